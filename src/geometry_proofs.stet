@@ -1,0 +1,89 @@
+// Why a gap between the shadows of two segments means a gap between the segments.
+part of geometry
+
+spec fn shadow(axis: Direction, point: Point) -> Int { axis.x * point.x + axis.y * point.y }
+
+// All of `a`'s shadow is at least `lead` beyond all of `b`'s.
+spec fn leads_by(axis: Direction, a: Segment, b: Segment, lead: Int) -> Bool {
+  min(shadow(axis, a.from), shadow(axis, a.to)) - max(shadow(axis, b.from), shadow(axis, b.to))
+    >= lead
+}
+
+proof fn shadows_part_points(
+  axis: Direction,
+  a: Segment,
+  b: Segment,
+  gap: Int,
+  lead: Int,
+  i: Int,
+  j: Int,
+  n: Int,
+) {
+  require 0 <= i <= n, 0 <= j <= n, n > 0, lead > 0
+  require leads_by(axis, a, b, lead) or leads_by(axis, b, a, lead)
+  require square(lead) > square(gap) * (square(axis.x) + square(axis.y))
+  claim are_points_apart(a, b, gap, i, j, n)
+
+  east = between(a.from.x, a.to.x, i, n) - between(b.from.x, b.to.x, j, n)
+  north = between(a.from.y, a.to.y, i, n) - between(b.from.y, b.to.y, j, n)
+  on_a = between(shadow(axis, a.from), shadow(axis, a.to), i, n)
+  on_b = between(shadow(axis, b.from), shadow(axis, b.to), j, n)
+  prove axis.x * east + axis.y * north == on_a - on_b
+  if leads_by(axis, a, b, lead) {
+    lead_holds_between(
+      shadow(axis, a.from),
+      shadow(axis, a.to),
+      shadow(axis, b.from),
+      shadow(axis, b.to),
+      lead,
+      i,
+      j,
+      n,
+    )
+  } else {
+    lead_holds_between(
+      shadow(axis, b.from),
+      shadow(axis, b.to),
+      shadow(axis, a.from),
+      shadow(axis, a.to),
+      lead,
+      j,
+      i,
+      n,
+    )
+  }
+
+  longer_than_shadow(axis.x, axis.y, east, north, gap, lead, n)
+}
+
+proof fn lead_holds_between(a1: Int, a2: Int, b1: Int, b2: Int, lead: Int, i: Int, j: Int, n: Int) {
+  require 0 <= i <= n, 0 <= j <= n, min(a1, a2) - max(b1, b2) >= lead
+  claim between(a1, a2, i, n) - between(b1, b2, j, n) >= lead * n
+
+  prove between(a1, a2, i, n) >= min(a1, a2) * n
+  prove between(b1, b2, j, n) <= max(b1, b2) * n
+}
+
+// A step is at least as long as its shadow, by the Cauchy-Schwarz inequality.
+proof fn longer_than_shadow(x: Int, y: Int, east: Int, north: Int, gap: Int, lead: Int, n: Int) {
+  require n > 0, lead > 0, square(lead) > square(gap) * (square(x) + square(y))
+  require x * east + y * north >= lead * n or x * east + y * north <= -(lead * n)
+  claim square(east) + square(north) > square(gap * n)
+
+  along = x * east + y * north
+  scale = square(x) + square(y)
+  prove scale * (square(east) + square(north)) == square(along) + square(x * north - y * east)
+  squares_keep_order(lead * n, along)
+  prove square(lead * n) > scale * square(gap * n)
+  cancel(scale, square(east) + square(north), square(gap * n))
+}
+
+proof fn squares_keep_order(small: Int, large: Int) {
+  require small >= 0, large >= small or large <= -small
+  claim square(large) >= square(small)
+}
+
+proof fn cancel(factor: Int, a: Int, b: Int) {
+  require factor >= 0, factor * a > factor * b
+  claim a > b
+}
