@@ -1,0 +1,69 @@
+// What there is to plan: a field, what's in the way, and the drone. Lengths are in centimetres.
+import ./geometry { Point, Segment }
+
+// The ranges are far beyond any drone's, and keep the arithmetic exact.
+pub type Margin = Int where 0 <= it <= 1_000_000
+pub type Width = Int where 10 <= it <= 100_000
+pub type Rate = Int where 1 <= it <= 100_000_000
+pub type Hopper = Int where 1 <= it <= 100_000_000
+pub type Range = Int where 100 <= it <= 100_000_000
+
+pub type Outline = List<Point> where it.size > 0
+
+pub table Kind     | is_off_limits: Bool {
+  pond             | true
+  pond_to_fly_over | false
+  trees            | true
+  no_fly_zone      | true
+}
+
+// Ground that gets no seed: all that's inside the outline, or within `radius` of it. So one point
+// makes a circle, and two make a corridor, such as a power line's.
+pub data Area { name: Text, kind: Kind, outline: Outline, radius: Margin }
+
+pub data Drone { width: Width, grams_per_hectare: Rate, hopper_grams: Hopper, range: Range }
+
+pub data Job {
+  name: Text,
+  boundary: Outline,
+  areas: List<Area>,
+  refill: Point,
+  clearance: Margin,  // how far every path stays from what's off limits
+  drone: Drone,
+}
+
+pub const cm2_per_hectare = 100_000_000
+
+// The seed that passes of this total length use, rounded up so that the hopper doesn't run dry.
+pub fn Drone.grams_for(self, sown: Size) -> Int {
+  spec exact = sown * @width * @grams_per_hectare
+  claim (result - 1) * cm2_per_hectare < exact <= result * cm2_per_hectare
+
+  sown.mul_div(@width * @grams_per_hectare, cm2_per_hectare, :ceiling)
+    else panic("no field takes that much seed")
+}
+
+// The greatest length that one hopper sows.
+pub fn Drone.hopper_length(self) -> Size {
+  @hopper_grams * cm2_per_hectare / (@width * @grams_per_hectare)
+}
+
+// Whether the point is in the area, or within `clearance` of it.
+pub fn Area.is_near(self, point: Point, clearance: Margin) -> Bool {
+  spot = Segment { from: point, to: point }
+  geometry.encloses(@outline, point)
+    or geometry.sides_of(@outline)
+      .any(side => not geometry.keeps_apart(spot, side, @radius + clearance))
+}
+
+test "a hectare takes the rate, and a part of a gram counts as one" {
+  drone = Drone { width: 500, grams_per_hectare: 25_000, hopper_grams: 25_000, range: 100 }
+  expect drone.grams_for(200_000) == 25_000
+  expect drone.grams_for(1) == 1
+  expect drone.hopper_length() == 200_000
+}
+
+test "a hopper's length is the most that it sows" (drone: Drone) {
+  expect drone.grams_for(drone.hopper_length()) <= drone.hopper_grams
+  expect drone.grams_for(drone.hopper_length() + 1) > drone.hopper_grams
+}

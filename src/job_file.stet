@@ -1,0 +1,119 @@
+// Reads a job from its JSON file, which is in metres and kilograms. README.md describes the format.
+import json { Json }
+import ./geometry { Point }
+import ./job { Area, Drone, Job, Kind, Outline }
+
+// What's wrong with a file, in words for the person who wrote it.
+pub data Invalid { message: Text }
+
+type Metres = Decimal(2)
+type Kilograms = Decimal(3)
+type Margin = Metres where 0 <= it <= 10_000
+type Width = Metres where 0.1 <= it <= 1_000
+type Range = Metres where 1 <= it <= 1_000_000
+type Weight = Kilograms where 0.001 <= it <= 100_000
+
+// A survey may give any number of decimals, so these are floats, and are rounded to centimetres.
+type Ordinate = F64 where -10_000_000.0 <= it <= 10_000_000.0, "must be within 10000000 m of zero"
+type Position = (Ordinate, Ordinate)
+type Positions = List<Position> where it.size > 0, "needs at least one point"
+
+data JobEntry is Json {
+  name: Text = "",
+  boundary: Positions,
+  refill: Position,
+  ponds: List<AreaEntry> = [],
+  trees: List<AreaEntry> = [],
+  off_limits: List<AreaEntry> = [],
+  clearance_m: Margin = 5,
+  spread_width_m: Width,
+  seed_rate_kg_per_ha: Weight,
+  hopper_kg: Weight,
+  range_m: Range,
+}
+
+data AreaEntry {
+  name: Text = "",
+  points: Positions,
+  radius_m: Margin = 0,
+  may_fly_over: Bool = false,
+}
+
+// An unknown name is refused, since a misspelled `off_limits` would otherwise be flown over.
+pub fn parse(source: [u8]) -> Job {
+  entry = json.decode_strict<JobEntry>(source) catch e { fail Invalid { message: "{e}" } }
+  boundary = read_outline(entry.boundary, "boundary")
+  if boundary.size < 3 {
+    fail Invalid { message: "boundary needs at least three corners" }
+  }
+
+  Job {
+    name: entry.name,
+    boundary,
+    areas: read_areas(entry.ponds, :pond, "ponds")
+      + read_areas(entry.trees, :trees, "trees")
+      + read_areas(entry.off_limits, :no_fly_zone, "off_limits"),
+    refill: read_point(entry.refill),
+    clearance: entry.clearance_m.units,
+    drone: Drone {
+      width: entry.spread_width_m.units,
+      grams_per_hectare: entry.seed_rate_kg_per_ha.units,
+      hopper_grams: entry.hopper_kg.units,
+      range: entry.range_m.units,
+    },
+  }
+}
+
+fn read_areas(entries: [AreaEntry], kind: Kind, list_name: Str) -> List<Area> {
+  var areas = List<Area>()
+  for i, entry in entries {
+    place = "{list_name}[{i}]"
+    outline = read_outline(entry.points, place)
+    if outline.size < 3 and entry.radius_m == 0 {
+      fail Invalid { message: "{place} needs a radius_m, or at least three corners" }
+    }
+
+    if entry.may_fly_over and kind != :pond {
+      fail Invalid { message: "{place} has may_fly_over, which is only for ponds" }
+    }
+
+    areas.push(Area {
+      name: entry.name,
+      kind: if entry.may_fly_over { :pond_to_fly_over } else { kind },
+      outline,
+      radius: entry.radius_m.units,
+    })
+  }
+
+  areas
+}
+
+// Drops repeated corners, such as a last one that closes the outline. An outline that crosses
+// itself is refused, because it isn't clear what's inside it.
+fn read_outline(positions: Positions, place: Str) -> Outline {
+  var corners = positions.map(position => read_point(position))
+  corners.dedup()
+  if corners.size > 1 and corners[0] == corners[corners.size - 1] {
+    corners.truncate(corners.size - 1)
+  }
+
+  sides = geometry.sides_of(corners)
+  for i in 2..sides.size {
+    first_apart = if i == sides.size - 1 { 1 } else { 0 }  // The last side meets the first.
+    if sides[first_apart..i - 1].any(side => not geometry.keeps_apart(side, sides[i], 0)) {
+      fail Invalid {
+        message: "{place} crosses or touches itself, so check the order of its corners",
+      }
+    }
+  }
+
+  corners
+}
+
+fn read_point(position: Position) -> Point {
+  Point { x: centimetres(position.0), y: centimetres(position.1) }
+}
+
+fn centimetres(metres: Ordinate) -> Int {
+  (metres * 100.0).round().to_int() else panic("an ordinate is finite")
+}

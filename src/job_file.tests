@@ -1,0 +1,62 @@
+const sample = `
+  {
+    "name": "Lote 4",
+    "boundary": [[0, 0], [100.004, 0], [100, 0], [100, 80.256], [0, 80], [0, 0]],
+    "refill": [-5, 0],
+    "ponds": [{"points": [[10, 10], [20, 10], [20, 20]], "may_fly_over": true}],
+    "trees": [{"name": "Ombú", "points": [[50, 50]], "radius_m": 6.5}],
+    "off_limits": [{"points": [[0, 90], [100, 90]], "radius_m": 3}],
+    "spread_width_m": 7, "seed_rate_kg_per_ha": 22.5, "hopper_kg": 40.3, "range_m": 5000
+  }
+  `
+
+fn complaint(before: Str, after: Str) -> Text {
+  _ = parse(sample.replace(before, after)) catch e { return e.message }
+  "accepted"
+}
+
+test "a file is read in centimetres and grams" {
+  read = parse(sample)
+  expect read.boundary.map(p => (p.x, p.y)) == [(0, 0), (10_000, 0), (10_000, 8_026), (0, 8_000)]
+  expect read.refill == Point { x: -500, y: 0 }
+  expect read.clearance == 500
+  expect read.drone
+    == Drone { width: 700, grams_per_hectare: 22_500, hopper_grams: 40_300, range: 500_000 }
+  expect read.areas.map(area => (area.kind, area.outline.size, area.radius))
+    == [(Kind.pond_to_fly_over, 3, 0), (Kind.trees, 1, 650), (Kind.no_fly_zone, 2, 300)]
+}
+
+test "a pond is off limits unless it says otherwise" {
+  expect parse(sample.replace(`, "may_fly_over": true`, "")).areas
+    .all(area => area.kind.is_off_limits)
+}
+
+test "a mistake is refused, and the message says where it is" {
+  expect complaint("off_limits", "offlimits")
+    == "line 7: offlimits isn't allowed here. Did you mean off_limits?"
+  expect complaint(`"spread_width_m": 7`, `"spread_width_m": 0`)
+    == `"spread_width_m": must be 0.1 to 1000`
+  expect complaint("40.3", "-1") == `"hopper_kg": must be 0.001 to 100000`
+  expect complaint("[-5, 0]", "[-5, 1e30]") == `"refill[1]": must be within 10000000 m of zero`
+  expect complaint("[-5, 0]", "[-5, 0, 3]") == `"refill[2]": has the wrong number of items`
+  expect complaint("[[50, 50]]", "[]") == `"trees[0].points": needs at least one point`
+  expect complaint(`, "radius_m": 6.5`, "")
+    == "trees[0] needs a radius_m, or at least three corners"
+  expect complaint("6.5", `6.5, "may_fly_over": true`)
+    == "trees[0] has may_fly_over, which is only for ponds"
+  expect complaint("[100, 80.256], [0, 80], ", "") == "boundary needs at least three corners"
+  expect complaint("[100, 80.256], [0, 80]", "[0, 80], [100, 80]")
+    == "boundary crosses or touches itself, so check the order of its corners"
+}
+
+test "a damaged file is read or refused" (position: u16, new_byte: u8?) {
+  var source = copy sample.bytes
+  at = Int(position) % source.size
+  if new_byte is some(byte) { source[at] = byte } else { source.truncate(at) }
+  read = parse(source) catch e {
+    expect not e.message.is_empty()
+    return
+  }
+
+  expect read.boundary.size >= 3
+}
