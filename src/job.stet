@@ -48,12 +48,34 @@ pub fn Drone.hopper_length(self) -> Size {
   @hopper_grams * cm2_per_hectare / (@width * @grams_per_hectare)
 }
 
+// Every point of the path is more than `clearance` beyond the area's radius, from all of its
+// outline.
+pub spec fn Area.is_apart_from(self, path: Segment, clearance: Int) -> Bool {
+  every i in 0..@outline.size {
+    geometry.are_apart(
+      path,
+      Segment { from: @outline[i], to: @outline[(i + 1) % @outline.size] },
+      @radius + clearance,
+    )
+  }
+}
+
+// A path that starts outside the area, and keeps apart from its outline, stays outside.
+pub fn Area.keeps_apart(self, path: Segment, clearance: Margin) -> Bool {
+  claim if result { @is_apart_from(path, clearance) }
+
+  for i, from in @outline {
+    side = Segment { from, to: @outline[(i + 1) % @outline.size] }
+    if not geometry.keeps_apart(path, side, @radius + clearance) { return false }
+  }
+
+  true
+}
+
 // Whether the point is in the area, or within `clearance` of it.
 pub fn Area.is_near(self, point: Point, clearance: Margin) -> Bool {
-  spot = Segment { from: point, to: point }
   geometry.encloses(@outline, point)
-    or geometry.sides_of(@outline)
-      .any(side => not geometry.keeps_apart(spot, side, @radius + clearance))
+    or not @keeps_apart(Segment { from: point, to: point }, clearance)
 }
 
 test "a hectare takes the rate, and a part of a gram counts as one" {

@@ -1,0 +1,189 @@
+// A plan that's safe to fly. The planner only proposes flights, and this module checks them.
+// Nothing else can make a Plan, and the sheet is drawn from one.
+import ./geometry { Segment }
+import ./job { Job, cm2_per_hectare }
+
+// A straight part of a flight. The spreader is open if it's a pass, and `pass` is then its index.
+pub data Leg { path: Segment, pass: Size? }
+
+pub data Flight { legs: List<Leg>, load_grams: Size }
+
+pub type Plan {
+  pub readonly job: Job,
+  pub readonly passes: List<Segment>,
+  pub readonly flights: List<Flight>,
+  pub readonly total_grams: Int,
+}
+  // Every pass belongs to exactly one flight, and nothing else is sown.
+  claim every n in 0..@passes.size { @flights.sum(flight => times_flown(flight.legs, n)) == 1 }
+  claim every flight in @flights { sows_only(flight.legs, @passes) }
+
+  // The loads add up to the total. Each is its flight's seed to the gram, and fits the hopper.
+  claim @total_grams == @flights.sum(flight => flight.load_grams)
+  claim every flight in @flights { has_its_seed(flight, @job) }
+  claim every flight in @flights { flight.load_grams <= @job.drone.hopper_grams }
+
+  // Every flight comes home, within the range.
+  claim every flight in @flights { is_round_trip(flight.legs, @job) }
+  claim every flight in @flights {
+    flight.legs.sum(leg => leg.path.length()) <= @job.drone.range
+  }
+
+  // Every flight starts outside what's off limits, and never comes near its outline.
+  claim starts_outside(@job)
+  claim every flight in @flights { stays_clear(flight.legs, @job) }
+
+spec fn times_flown(legs: [Leg], pass: Int) -> Int {
+  legs.count(leg => leg.pass is some(n) and n == pass)
+}
+
+spec fn sows_only(legs: [Leg], passes: [Segment]) -> Bool {
+  every leg in legs {
+    if leg.pass is some(n) { n < passes.size and leg.path == passes[n] }
+  }
+}
+
+spec fn has_its_seed(flight: Flight, job: Job) -> Bool {
+  sown = flight.legs.sum(leg => if leg.pass is none { 0 } else { leg.path.length() })
+  exact = sown * job.drone.width * job.drone.grams_per_hectare
+  (flight.load_grams - 1) * cm2_per_hectare < exact <= flight.load_grams * cm2_per_hectare
+}
+
+spec fn is_round_trip(legs: [Leg], job: Job) -> Bool {
+  legs.size > 0
+    and legs[0].path.from == job.refill
+    and legs[legs.size - 1].path.to == job.refill
+    and every i in 1..legs.size { legs[i].path.from == legs[i - 1].path.to }
+}
+
+spec fn starts_outside(job: Job) -> Bool {
+  every area in job.areas {
+    if area.kind.is_off_limits { not geometry.encloses(area.outline, job.refill) }
+  }
+}
+
+spec fn stays_clear(legs: [Leg], job: Job) -> Bool {
+  every leg in legs {
+    every area in job.areas {
+      if area.kind.is_off_limits { area.is_apart_from(leg.path, job.clearance) }
+    }
+  }
+}
+
+// The rule that a proposal broke.
+pub type Breach = passes | load | hopper | round_trip | range | off_limits
+
+pub fn Flight.length(self) -> Int { @legs.sum(leg => leg.path.length()) }
+
+pub fn Flight.sown_length(self) -> Int {
+  @legs.sum(leg => if leg.pass is none { 0 } else { leg.path.length() })
+}
+
+pub fn Flight.passes(self) -> List<Segment> {
+  @legs.filter(leg => leg.pass is not none).map(leg => leg.path)
+}
+
+// The passes have to be listed in the order that they're flown.
+pub fn Plan.checked(take job: Job, take passes: List<Segment>, take flights: List<Flight>) -> Plan {
+  claim if succeeds {
+    result.job == old job and result.passes == old passes and result.flights == old flights
+  }
+
+  if job.areas.any(
+    area => area.kind.is_off_limits and geometry.encloses(area.outline, job.refill)
+  ) {
+    fail Breach.off_limits
+  }
+
+  check_passes(flights, passes)
+  for flight in flights {
+    check_load(flight, job)
+    check_path(flight, job)
+  }
+
+  total_grams = flights.sum(flight => flight.load_grams)
+  Plan { job, passes, flights, total_grams }
+}
+
+fn check_passes(flights: [Flight], passes: [Segment]) {
+  claim if succeeds {
+    every n in 0..passes.size { flights.sum(flight => times_flown(flight.legs, n)) == 1 }
+  }
+
+  claim if succeeds {
+    every flight in flights { sows_only(flight.legs, passes) }
+  }
+
+  var next: Size = 0
+  for at, flight in flights {
+    invariant every n: Int {
+      flights[..at].sum(done => times_flown(done.legs, n)) == if 0 <= n < next { 1 } else { 0 }
+    }
+
+    next = check_passes_from(next, flight.legs, passes)
+  }
+
+  if next != passes.size { fail Breach.passes }
+}
+
+// Checks that the legs fly the passes in order from `first`, and returns the next one's index.
+fn check_passes_from(first: Size, legs: [Leg], passes: [Segment]) -> Size {
+  claim if succeeds { result >= first and sows_only(legs, passes) }
+  claim if succeeds {
+    every n: Int {
+      times_flown(legs, n) == if first <= n < result { 1 } else { 0 }
+    }
+  }
+
+  var next = first
+  for at, leg in legs {
+    invariant next >= first
+    invariant every n: Int {
+      times_flown(legs[..at], n) == if first <= n < next { 1 } else { 0 }
+    }
+
+    pass = leg.pass else continue
+    if pass != next or pass >= passes.size or leg.path != passes[pass] { fail Breach.passes }
+    next += 1
+  }
+
+  next
+}
+
+fn check_load(flight: Flight, job: Job) {
+  claim if succeeds {
+    has_its_seed(flight, job) and flight.load_grams <= job.drone.hopper_grams
+  }
+
+  if flight.load_grams != job.drone.grams_for(flight.sown_length()) { fail Breach.load }
+  if flight.load_grams > job.drone.hopper_grams { fail Breach.hopper }
+}
+
+fn check_path(flight: Flight, job: Job) {
+  claim if succeeds {
+    is_round_trip(flight.legs, job) and stays_clear(flight.legs, job)
+  }
+
+  claim if succeeds { flight.legs.sum(leg => leg.path.length()) <= job.drone.range }
+
+  legs = flight.legs
+  if legs.is_empty()
+      or legs[0].path.from != job.refill
+      or legs[legs.size - 1].path.to != job.refill {
+    fail Breach.round_trip
+  }
+
+  for i in 1..legs.size {
+    if legs[i].path.from != legs[i - 1].path.to { fail Breach.round_trip }
+  }
+
+  for leg in legs {
+    for area in job.areas {
+      if area.kind.is_off_limits and not area.keeps_apart(leg.path, job.clearance) {
+        fail Breach.off_limits
+      }
+    }
+  }
+
+  if flight.length() > job.drone.range { fail Breach.range }
+}
