@@ -1,0 +1,191 @@
+// The field, turned so that the passes run along one axis. This works in floats, in centimetres.
+import ./geometry { Point }
+import ./job { Job }
+
+// The passes run at `degrees` clockwise from north, and one swath's edge goes through `anchor`.
+pub data Heading { degrees: F64, anchor: Point }
+
+// A position relative to a heading's anchor. `across` grows to the right of the heading.
+pub data Spot { along: F64, across: F64 }
+
+// A stretch of one axis.
+pub data Span { from: F64, to: F64 }
+
+pub fn Span.length(self) -> F64 { @to - @from }
+
+pub fn Span.middle(self) -> F64 { (@from + @to) / 2.0 }
+
+pub fn Span.overlaps(self, other: Span) -> Bool { @from < other.to and other.from < @to }
+
+pub type Frame { anchor: Point, sine: F64, cosine: F64 }
+
+pub fn Frame.new(heading: Heading) -> Frame {
+  angle = heading.degrees.to_radians()
+  Frame { anchor: heading.anchor, sine: angle.sin(), cosine: angle.cos() }
+}
+
+pub fn Frame.spot(self, point: Point) -> Spot {
+  (east, north) = (F64(point.x - @anchor.x), F64(point.y - @anchor.y))
+  Spot { along: east * @sine + north * @cosine, across: east * @cosine - north * @sine }
+}
+
+pub fn Frame.point(self, spot: Spot) -> Point {
+  Point {
+    x: @anchor.x + nearest(spot.along * @sine + spot.across * @cosine),
+    y: @anchor.y + nearest(spot.along * @cosine - spot.across * @sine),
+  }
+}
+
+pub fn nearest(value: F64) -> Int { value.round().to_int() else panic("a measurement is finite") }
+
+// Rounding to whole centimetres moves a path by less than this, so paths are laid this much wider
+// of what's off limits than they have to be.
+pub const rounding_slack = 3.0
+
+// `extent` is how far the corners go across the heading.
+type Shape { corners: List<Spot>, extent: Span }
+
+// Seed stays `radius` from the shape, and the drone stays `keep_out` from it if it's off limits.
+type Obstacle { shape: Shape, radius: F64, keep_out: F64? }
+
+pub type Ground { pub readonly frame: Frame, boundary: Shape, obstacles: List<Obstacle> }
+
+pub fn Ground.new(job: Job, heading: Heading) -> Ground {
+  frame = Frame(heading)
+  obstacles = job.areas.map(area => {
+    keep_out = F64(area.radius + job.clearance) + rounding_slack
+    Obstacle {
+      shape: Shape(frame, area.outline),
+      radius: F64(area.radius),
+      keep_out: if area.kind.is_off_limits { keep_out } else { none },
+    }
+  })
+
+  Ground { frame, boundary: Shape(frame, job.boundary), obstacles }
+}
+
+// The swaths that touch the field are first..end, where swath n is from n to n + 1 widths across.
+pub fn Ground.swaths(self, width: F64) -> (Int, Int) {
+  (nearest((@boundary.extent.from / width).floor()), nearest((@boundary.extent.to / width).ceil()))
+}
+
+// The stretches, in order, where all the width of the band is in the field and clear of obstacles.
+pub fn Ground.sowable(self, band: Span) -> List<Span> {
+  var blocked = List<Span>()
+  @boundary.add_side_shadows(edit blocked, band, 0.0)
+  for obstacle in @obstacles {
+    obstacle.shape.add_shadow(edit blocked, band, obstacle.radius)
+  }
+
+  subtract(@boundary.inside(band.middle()), blocked)
+}
+
+// The stretches of a line that are too close to something that's off limits.
+pub fn Ground.unflyable(self, across: F64) -> List<Span> {
+  var blocked = List<Span>()
+  for obstacle in @obstacles {
+    keep_out = obstacle.keep_out else continue
+    obstacle.shape.add_shadow(edit blocked, Span { from: across, to: across }, keep_out)
+  }
+
+  blocked
+}
+
+// What's left of some spans, which are in order and apart, once any others are removed.
+pub fn subtract(spans: [Span], take holes: List<Span>) -> List<Span> {
+  holes.sort_by(hole => hole.from)
+  var left = List<Span>()
+  for span in spans {
+    var from = span.from
+    for hole in holes {
+      if hole.from >= span.to { break }
+      if hole.from > from { left.push(Span { from, to: hole.from }) }
+      from = max(from, hole.to)
+    }
+
+    if from < span.to { left.push(Span { from, to: span.to }) }
+  }
+
+  left
+}
+
+fn Shape.new(frame: Frame, outline: [Point]) -> Shape {
+  corners = outline.map(point => frame.spot(point))
+  var extent = Span { from: corners[0].across, to: corners[0].across }
+  for corner in corners {
+    extent = Span { from: min(extent.from, corner.across), to: max(extent.to, corner.across) }
+  }
+
+  Shape { corners, extent }
+}
+
+// The stretches of a line that are inside the outline, in order.
+fn Shape.inside(self, across: F64) -> List<Span> {
+  var crossings = List<F64>(), a = @corners[@corners.size - 1]
+  for b in @corners {
+    if (a.across > across) != (b.across > across) { crossings.push(along_at(a, b, across)) }
+    a = b
+  }
+
+  crossings.sort_by(along => along)
+  List.filled_by(crossings.size / 2, i => Span { from: crossings[2 * i], to: crossings[2 * i + 1] })
+}
+
+// Adds the stretches where some of the band is inside the shape, or within `radius` of it.
+fn Shape.add_shadow(self, edit shadows: List<Span>, band: Span, radius: F64) {
+  if @extent.to + radius < band.from or @extent.from - radius > band.to { return }
+  shadows.append(@inside(band.middle()))
+  @add_side_shadows(edit shadows, band, radius)
+}
+
+// The ground within `radius` of a side is a rectangle with a disc on each end.
+fn Shape.add_side_shadows(self, edit shadows: List<Span>, band: Span, radius: F64) {
+  var previous = @corners[@corners.size - 1]
+  for b in @corners {
+    a = replace(edit previous, b)
+    if max(a.across, b.across) + radius < band.from { continue }
+    if min(a.across, b.across) - radius > band.to { continue }
+
+    var shadow = Span { from: F64.infinity(), to: -F64.infinity() }
+    shadow.cover_disc(a, radius, band)
+    shadow.cover_disc(b, radius, band)
+    length = (b.along - a.along).hypot(b.across - a.across)
+    if length > 0.0 {
+      for offset in [radius / length, -radius / length] {
+        (along, across) = ((a.across - b.across) * offset, (b.along - a.along) * offset)
+        shadow.cover_line(a.moved(along, across), b.moved(along, across), band)
+      }
+    }
+
+    if shadow.from <= shadow.to { shadows.push(shadow) }
+  }
+}
+
+fn Spot.moved(self, along: F64, across: F64) -> Spot {
+  Spot { along: @along + along, across: @across + across }
+}
+
+fn along_at(a: Spot, b: Spot, across: F64) -> F64 {
+  a.along + (b.along - a.along) * (across - a.across) / (b.across - a.across)
+}
+
+fn Span.cover(edit self, along: F64) {
+  @from = min(@from, along)
+  @to = max(@to, along)
+}
+
+// Widens the span to cover the part of a disc that's in the band.
+fn Span.cover_disc(edit self, centre: Spot, radius: F64, band: Span) {
+  away = (centre.across - centre.across.clamp(band.from, band.to)).abs()
+  if away > radius { return }
+  half_chord = (radius * radius - away * away).sqrt()
+  @cover(centre.along - half_chord)
+  @cover(centre.along + half_chord)
+}
+
+// Widens the span to cover where a line crosses the edges of the band. The discs cover its ends.
+fn Span.cover_line(edit self, a: Spot, b: Spot, band: Span) {
+  for edge in [band.from, band.to] {
+    if (a.across > edge) != (b.across > edge) { @cover(along_at(a, b, edge)) }
+  }
+}
