@@ -1,0 +1,139 @@
+// Short routes that stay out of what's off limits. A route is a list of straight paths.
+import ./airspace { Airspace, Corner }
+import ./geometry { Point, Segment, distance }
+import ./job { Job }
+
+pub type Route = List<Segment>
+
+// A search reached `corner`, or its goal if that's none, by flying `length` from its start. It came
+// straight from `previous`, or from the start. No route that goes on from here is shorter than
+// `bound`.
+data Step { corner: Size?, previous: Size?, length: Int, bound: Int }
+
+pub type Router {
+  airspace: Airspace,
+  corners: List<Corner>,
+  home: Point,
+  from_home: Map<Size, Step> = Map(),  // the best way to each corner that can be reached
+}
+
+// The refill point has to be clear of everything that's off limits.
+pub fn Router.new(job: Job) -> Router {
+  space = Airspace(job)
+  var router = Router { corners: space.corners(), airspace: space, home: job.refill }
+  router.from_home = router.search(job.refill, none).0
+  router
+}
+
+// Returns none if the point is walled in.
+pub fn Router.route_home(self, from: Point) -> Route? {
+  if @airspace.is_clear(Segment { from, to: @home }) { return join([from, @home]) }
+
+  var choices = List<(Int, Size)>()
+  for corner, step in @from_home {
+    if not @corners[corner].may_join(from) { continue }
+    choices.push((step.length + distance(from, @corners[corner].point), corner))
+  }
+
+  var queue = Heap.of(choices, (a, b) => a < b)
+  while queue.pop((a, b) => a < b) is some((_, corner)) {
+    if @airspace.is_clear(Segment { from, to: @corners[corner].point }) {
+      return join(@trace_back(from, corner, @from_home, @home))
+    }
+  }
+
+  none
+}
+
+// Returns none if there's no way.
+pub fn Router.route(self, from: Point, to: Point) -> Route? {
+  if @airspace.is_clear(Segment { from, to }) { return join([from, to]) }
+  (reached, arrival) = @search(to, from)
+  join(@trace_back(from, (try arrival).previous, reached, to))
+}
+
+pub fn length(route: Route) -> Int { route.sum(path => path.length()) }
+
+pub fn reversed(route: Route) -> Route { route.reversed().map(path => path.reversed()) }
+
+// An A* search over the corners, which returns the steps to those that it reached, and to the goal.
+// With no goal it reaches all that it can. Testing a path is the slow part, so that waits until the
+// path is the best one left.
+fn Router.search(self, start: Point, goal: Point?) -> (Map<Size, Step>, Step?) {
+  var reached = Map<Size, Step>(), queue = Heap<Step>()
+  @queue_steps(edit queue, start, none, 0, goal, reached)
+  while queue.pop((a, b) => a.bound < b.bound) is some(step) {
+    from = if step.previous is some(previous) { @corners[previous].point } else { start }
+    corner = step.corner else {
+      if goal is some(to) and @airspace.is_clear(Segment { from, to }) { return (reached, step) }
+      continue
+    }
+
+    to = @corners[corner].point
+    if reached.has(corner) or not @airspace.is_clear(Segment { from, to }) { continue }
+    reached[corner] = step
+    @queue_steps(edit queue, to, corner, step.length, goal, reached)
+  }
+
+  (reached, none)
+}
+
+// Queues each step that could follow an arrival at `here`, which is the corner `previous` or the
+// start.
+fn Router.queue_steps(
+  self,
+  edit queue: Heap<Step>,
+  here: Point,
+  previous: Size?,
+  flown: Int,
+  goal: Point?,
+  reached: Map<Size, Step>,
+) {
+  if goal is some(to) and @may_leave(previous, to) {
+    total = flown + distance(here, to)
+    queue.push(
+      Step { corner: none, previous, length: total, bound: total },
+      (a, b) => a.bound < b.bound,
+    )
+  }
+
+  for i, corner in @corners {
+    if not corner.may_join(here) or not @may_leave(previous, corner.point) or reached.has(i) {
+      continue
+    }
+
+    total = flown + distance(here, corner.point)
+    left = if goal is some(to) { distance(corner.point, to) } else { 0 }
+    queue.push(
+      Step { corner: i, previous, length: total, bound: total + left },
+      (a, b) => a.bound < b.bound,
+    )
+  }
+}
+
+fn Router.may_leave(self, corner: Size?, to: Point) -> Bool {
+  @corners[corner else return true].may_join(to)
+}
+
+// The points from `end`, by way of the corner `last`, back to where a search started.
+fn Router.trace_back(
+  self,
+  end: Point,
+  last: Size?,
+  reached: Map<Size, Step>,
+  start: Point,
+) -> List<Point> {
+  var points: List<Point> = [end], next = last
+  while next is some(corner) {
+    points.push(@corners[corner].point)
+    next = reached[corner].previous
+  }
+
+  points + [start]
+}
+
+fn join(points: [Point]) -> Route {
+  List
+    .filled_by(points.size - 1, i => Segment { from: points[i], to: points[i + 1] })
+    .filter(path => path.from != path.to)
+}

@@ -1,0 +1,69 @@
+import ./job { Area }
+import ./samples { area, at, job_with, outline, rectangle, tree }
+
+fn metres(route: Route?) -> Int { length(route else panic("there should be a route")) / 100 }
+
+test "a clear route is straight" {
+  router = Router(job_with([tree(50, 0, 5), area(:pond_to_fly_over, rectangle(5, 5, 25, 25))]))
+  expect router.route_home(at(30, 40)) == [Segment { from: at(30, 40), to: at(0, 0) }]
+  expect router.route(at(7, 7), at(7, 7)) == []
+}
+
+test "a detour takes the shorter side, whichever way the outline winds" {
+  shore = rectangle(30, -40, 70, 300)
+  router = Router(Job { ..job_with([area(:pond, each(shore, shore.reversed()))]), clearance: 0 })
+  expect metres(router.route_home(at(100, 0))) == 140
+  expect metres(router.route(at(0, 260), at(100, 260))) == 140
+}
+
+test "a route backs out of a bay" {
+  bay = outline([
+    (20, -30),
+    (60, -30),
+    (60, -20),
+    (30, -20),
+    (30, 20),
+    (60, 20),
+    (60, 30),
+    (20, 30),
+  ])
+  router = Router(Job { ..job_with([area(:no_fly_zone, bay)]), clearance: 0 })
+  expect metres(router.route_home(at(45, 0))) == 25 + 10 + 40 + 36
+}
+
+test "there's no route into a ring of trees" {
+  router = Router(job_with([tree(40, 50, 8), tree(60, 50, 8), tree(50, 40, 8), tree(50, 60, 7)]))
+  expect router.route_home(Point { x: 5_000, y: 5_050 }) is none
+  expect router.route(at(0, 90), Point { x: 5_000, y: 5_050 }) is none
+}
+
+type Place = Int where 10 <= it <= 60
+type Radius = Int where 1 <= it <= 12
+
+fn expect_safe(route: Route, from: Point, to: Point, obstacles: [Area]) {
+  var position = from
+  for path in route {
+    expect path.from == position
+    expect obstacles.all(obstacle => obstacle.keeps_apart(path, 200))
+    position = path.to
+  }
+
+  expect position == to
+}
+
+// Two trees can't wall anything in, even if they overlap.
+test "there's a safe way around two trees" (
+  trees: [(Place, Place, Radius); 2],
+  x: Place,
+  y: Place,
+) {
+  obstacles = trees.map(((east, north, radius)) => tree(east + 10, north, radius))
+  if obstacles.any(obstacle => obstacle.is_near(at(x, y), 200)) { return }
+
+  router = Router(job_with(obstacles))
+  home = router.route_home(at(x, y)) else panic("no route home")
+  out = router.route(at(0, 0), at(x, y)) else panic("no route out")
+  expect_safe(home, at(x, y), at(0, 0), obstacles)
+  expect_safe(out, at(0, 0), at(x, y), obstacles)
+  expect length(home) == length(out)
+}
