@@ -48,6 +48,11 @@ pub fn Drone.hopper_length(self) -> Size {
   @hopper_grams * cm2_per_hectare / (@width * @grams_per_hectare)
 }
 
+// Whether one flight can be `flown` long, and sow for `sown` of that.
+pub fn Drone.can_fly(self, sown: Int, flown: Int) -> Bool {
+  sown <= @hopper_length() and flown <= @range
+}
+
 // Every point of the path is more than `clearance` beyond the area's radius, from all of its
 // outline.
 pub spec fn Area.is_apart_from(self, path: Segment, clearance: Int) -> Bool {

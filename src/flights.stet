@@ -1,0 +1,154 @@
+// Cuts a tour of the strips into flights that fit the hopper and the range. The strips are divided
+// into short pieces, and a flight may turn for home after any piece.
+import ./geometry { Point, Segment }
+import ./job { Drone, Job }
+import ./plan { Flight, Leg }
+import ./routes { Route, Router }
+
+// What things cost, as the centimetres that the drone could fly in the same time.
+pub const refill_effort = 60_000
+pub const pass_effort = 4_000
+
+// A strip that's left half done is harder to follow on paper, so that has to save this much.
+const interruption_effort = 20_000
+
+const pieces_per_flight = 16
+
+// The planner's answer, which hasn't been checked yet. `out_of_reach` is the length of strip that
+// no flight could sow, because it's too far away or walled in.
+pub data Proposal { passes: List<Segment>, flights: List<Flight>, out_of_reach: Int }
+
+// How the drone gets to a piece from the one before.
+type Link = same_pass | detour(Int) | none_found
+
+// `out` and `back` are the lengths of the routes between the refill point and the piece's two ends.
+data Piece { path: Segment, link: Link, out: Int, back: Int }
+
+pub fn propose(tour: [Segment], job: Job, router: Router) -> Proposal {
+  (pieces, out_of_reach) = divide(tour, job, router)
+  var proposal = Proposal { passes: [], flights: [], out_of_reach }
+  for (first, end) in cheapest_cuts(pieces, job.drone) {
+    proposal.add_flight(joined(pieces[first..end]), job.drone, router)
+  }
+
+  proposal
+}
+
+// Returns the pieces that would each fit a flight of their own, and the length of the others.
+fn divide(tour: [Segment], job: Job, router: Router) -> (List<Piece>, Int) {
+  drone = job.drone
+  longest = max(min(drone.hopper_length(), drone.range / 2) / pieces_per_flight, drone.width / 2)
+  var pieces = List<Piece>(), out_of_reach = 0
+  for strip in tour {
+    count = strip.length().ceil_div(longest)
+    marks = List.filled_by(count + 1, i => strip.point_at(i, count))
+    homeward = marks.map(mark => distance_home(mark, job, router))
+    var is_spreading = false
+    for i in 0..count {
+      path = Segment { from: marks[i], to: marks[i + 1] }
+      if homeward[i] is some(out)
+          and homeward[i + 1] is some(back)
+          and drone.can_fly(path.length(), out + path.length() + back) {
+        link = if is_spreading { Link.same_pass } else { link_to(path.from, pieces, router) }
+        pieces.push(Piece { path, link, out, back })
+        is_spreading = true
+      } else {
+        out_of_reach += path.length()
+        is_spreading = false
+      }
+    }
+  }
+
+  (pieces, out_of_reach)
+}
+
+// Returns none if there's no way home, and doesn't look for one from a point that's plainly too
+// far.
+fn distance_home(from: Point, job: Job, router: Router) -> Int? {
+  if 2 * geometry.distance(from, job.refill) > job.drone.range + 1 { return none }
+  routes.length(try router.route_home(from))
+}
+
+fn link_to(start: Point, earlier: [Piece], router: Router) -> Link {
+  last = earlier.last() else return :none_found
+  :detour(routes.length(router.route(last.path.to, start) else return :none_found))
+}
+
+// The first and end index of each flight's pieces, for the least effort in all.
+fn cheapest_cuts(pieces: [Piece], drone: Drone) -> List<(Size, Size)> {
+  // The least effort for the first n pieces, and where the last of those flights begins.
+  var efforts = List.filled(pieces.size + 1, Int.max_value())
+  var starts = List.filled(pieces.size + 1, Size(0))
+  efforts[0] = 0
+  for first, opening in pieces {
+    overhead = refill_effort + if opening.link is :same_pass { interruption_effort } else { 0 }
+    var flown = opening.out, sown = 0
+    for last in first..pieces.size {
+      piece = pieces[last]
+      if last > first {
+        match piece.link {
+          :same_pass => {}
+          :detour(length) => flown += length
+          :none_found => break
+        }
+      }
+
+      flown += piece.path.length()
+      sown += piece.path.length()
+      if not drone.can_fly(sown, flown + piece.back) { break }
+
+      effort = efforts[first] + overhead + flown + piece.back
+      if effort < efforts[last + 1] {
+        efforts[last + 1] = effort
+        starts[last + 1] = first
+      }
+    }
+  }
+
+  var cuts = List<(Size, Size)>(), end = pieces.size
+  while end > 0 {
+    cuts.push((starts[end], end))
+    end = starts[end]
+  }
+
+  cuts.reversed()
+}
+
+// Joins the pieces of each strip into one pass, which is no longer than they are together.
+fn joined(pieces: [Piece]) -> List<Segment> {
+  var passes = List<Segment>()
+  for piece in pieces {
+    if piece.link is :same_pass and not passes.is_empty() {
+      passes[passes.size - 1].to = piece.path.to
+    } else {
+      passes.push(piece.path)
+    }
+  }
+
+  passes
+}
+
+fn Proposal.add_flight(edit self, passes: [Segment], drone: Drone, router: Router) {
+  var legs = List<Leg>()
+  for i, path in passes {
+    approach = if i == 0 {
+      router.route_home(path.from).map(route => routes.reversed(route))
+    } else {
+      router.route(passes[i - 1].to, path.from)
+    }
+
+    legs.append(transit(approach))
+    legs.push(Leg { path, pass: @passes.size })
+    @passes.push(path)
+  }
+
+  legs.append(transit(router.route_home(passes[passes.size - 1].to)))
+  @flights.push(Flight { legs, load_grams: drone.grams_for(passes.sum(path => path.length())) })
+}
+
+fn transit(route: Route?) -> List<Leg> {
+  (route else panic("the route was found when the flight was cut")).map(path => Leg {
+    path,
+    pass: none,
+  })
+}
