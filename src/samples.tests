@@ -1,5 +1,6 @@
 // Jobs for the tests, which are written in metres.
-import ./geometry { Point }
+import math { tau }
+import ./geometry { Point, Segment }
 import ./job { Area, Drone, Job, Kind }
 
 pub fn at(x: Int, y: Int) -> Point { Point { x: x * 100, y: y * 100 } }
@@ -29,4 +30,137 @@ pub fn job_with(take areas: List<Area>) -> Job {
     clearance: 200,
     drone: Drone { width: 1_000, grams_per_hectare: 20_000, hopper_grams: 20_000, range: 300_000 },
   }
+}
+
+// A job for a test to generate. Its field is a star, which can't cross itself, and its obstacles
+// may overlap each other and the boundary.
+pub data Sketch {
+  spokes: [Spoke; 7],
+  obstacles: [Obstacle?; 5],
+  refill: (Place, Place),
+  clearance: Reach,
+  width: Width,
+  hopper_grams: Hopper,
+  range: Range,
+}
+
+pub data Obstacle {
+  kind: Kind,
+  x: Place,
+  y: Place,
+  size: Size,
+  corners: CornerCount,
+  radius: Reach,
+}
+
+pub type Spoke = Int where 2_000 <= it <= 12_000
+pub type Place = Int where -12_000 <= it <= 12_000
+pub type Reach = Int where 0 <= it <= 900
+pub type Width = Int where 400 <= it <= 1_500
+pub type Hopper = Int where 500 <= it <= 40_000
+pub type Range = Int where 15_000 <= it <= 300_000
+pub type CornerCount = Int where 1 <= it <= 5
+
+pub fn Sketch.job(self) -> Job {
+  areas = @obstacles.filter_map(entry => {
+    obstacle = try entry
+    spokes = List.filled(obstacle.corners, 500 + obstacle.size % 3_000)
+    Area {
+      name: "",
+      kind: obstacle.kind,
+      outline: star(obstacle.x, obstacle.y, spokes),
+      radius: obstacle.radius,
+    }
+  })
+
+  Job {
+    name: "Sketch",
+    boundary: star(0, 0, @spokes.map(spoke => Int(spoke))),
+    areas,
+    refill: Point { x: @refill.0, y: @refill.1 },
+    clearance: @clearance,
+    drone: Drone {
+      width: @width,
+      grams_per_hectare: 23_456,
+      hopper_grams: @hopper_grams,
+      range: @range,
+    },
+  }
+}
+
+fn star(x: Int, y: Int, spokes: [Int]) -> List<Point> {
+  List.filled_by(spokes.size, i => {
+    angle = tau * F64(i) / F64(spokes.size)
+    Point { x: x + whole(F64(spokes[i]) * angle.cos()), y: y + whole(F64(spokes[i]) * angle.sin()) }
+  })
+}
+
+fn whole(value: F64) -> Int { value.round().to_int() else panic("it's finite") }
+
+// What follows is a plain model of where seed lands, which shares nothing with the planner.
+
+// Points on the edges and the middle of a swath, 5 cm in from its outline to allow for rounding.
+pub fn swath_points(pass: Segment, width: F64) -> List<(F64, F64)> {
+  (east, north) = (F64(pass.to.x - pass.from.x), F64(pass.to.y - pass.from.y))
+  length = east.hypot(north)
+  var points = List<(F64, F64)>()
+  for step in 0..=12 {
+    ahead = (5.0 + (length - 10.0) * F64(step) / 12.0) / length
+    for side in [-1.0, 0.0, 1.0] {
+      aside = side * (width / 2.0 - 5.0) / length
+      points.push(
+        (
+          F64(pass.from.x) + east * ahead + north * aside,
+          F64(pass.from.y) + north * ahead - east * aside,
+        )
+      )
+    }
+  }
+
+  points
+}
+
+pub fn is_under(pass: Segment, width: F64, x: F64, y: F64) -> Bool {
+  (east, north) = (F64(pass.to.x - pass.from.x), F64(pass.to.y - pass.from.y))
+  (dx, dy) = (x - F64(pass.from.x), y - F64(pass.from.y))
+  length = east.hypot(north)
+  0.0 <= (dx * east + dy * north) / length <= length
+    and (dx * north - dy * east).abs() / length <= width / 2.0
+}
+
+pub fn is_sowable(field: Job, x: F64, y: F64) -> Bool {
+  is_wound_around(field.boundary, x, y)
+    and field.areas.all(
+      obstacle => not is_wound_around(obstacle.outline, x, y)
+        and distance_to(obstacle.outline, x, y) > F64(obstacle.radius)
+    )
+}
+
+// Adds up the angles that the sides take up, as seen from the point.
+fn is_wound_around(corners: [Point], x: F64, y: F64) -> Bool {
+  var turned = 0.0
+  for i, a in corners {
+    b = corners[(i + 1) % corners.size]
+    (ax, ay, bx, by) = (F64(a.x) - x, F64(a.y) - y, F64(b.x) - x, F64(b.y) - y)
+    turned += (ax * by - ay * bx).atan2(ax * bx + ay * by)
+  }
+
+  turned.abs() > tau / 2.0
+}
+
+fn distance_to(corners: [Point], x: F64, y: F64) -> F64 {
+  var least = F64.infinity()
+  for i, a in corners {
+    b = corners[(i + 1) % corners.size]
+    (east, north, dx, dy) = (F64(b.x - a.x), F64(b.y - a.y), x - F64(a.x), y - F64(a.y))
+    part = if a == b {
+      0.0
+    } else {
+      ((dx * east + dy * north) / (east * east + north * north)).clamp(0.0, 1.0)
+    }
+
+    least = min(least, (dx - part * east).hypot(dy - part * north))
+  }
+
+  least
 }

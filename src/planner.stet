@@ -1,0 +1,114 @@
+// Tries headings, and returns the checked plan for the best one.
+import parallel
+import ./flights { Proposal, pass_effort, refill_effort }
+import ./geometry { Segment }
+import ./ground { Frame, Heading }
+import ./job { Area, Job }
+import ./plan { Plan }
+import ./routes { Router }
+import ./strips
+import ./tour
+
+// Why there's no plan at all.
+pub type Refusal = refill_off_limits(Area) | hopper_too_small | no_room | all_out_of_reach
+
+// `out_of_reach` is the length of the strips that no flight could sow.
+pub data Choice { plan: Plan, heading: Heading, out_of_reach: Int }
+
+// Besides every whole degree, the planner tries the directions of this many of the longest fences.
+const fences_tried = 24
+
+// Headings are compared roughly first, and only the best in each sector is planned in full.
+const sector_degrees = 15.0
+
+// Sowing 1% more of the field is worth about this many percent more effort on each hectare.
+const coverage_worth = 4
+
+// Chooses the heading, unless `degrees` gives it.
+pub fn choose(job: Job, degrees: F64?) -> Choice {
+  claim if succeeds { result.plan.job == job }
+
+  for area in job.areas {
+    if area.kind.is_off_limits and area.is_near(job.refill, job.clearance) {
+      fail Refusal.refill_off_limits(area)
+    }
+  }
+
+  if job.drone.hopper_length() < job.drone.width { fail Refusal.hopper_too_small }
+
+  headings =
+    shortlist(job, if degrees is some(given) { [flush(job, given)] } else { candidates(job) })
+  if headings.is_empty() { fail Refusal.no_room }
+
+  router = Router(job)
+  proposals =
+    parallel.map(headings, heading => flights.propose(tour_along(heading, job), job, router))
+  best = proposals.find_min_by(proposal => full_cost(proposal)) else panic("there's a heading")
+  Proposal { passes, flights: chosen, out_of_reach } = copy proposals[best]
+  if passes.is_empty() { fail Refusal.all_out_of_reach }
+
+  checked = Plan.checked(job, passes, chosen) catch breach {
+    panic("the planner's proposal broke the rule about: {breach.name}")
+  }
+
+  Choice { plan: checked, heading: headings[best], out_of_reach }
+}
+
+fn candidates(job: Job) -> List<Heading> {
+  fences = geometry.sides_of(job.boundary).sorted_by(fence => -fence.length())
+  fences.first_items(fences_tried).map(fence => along(fence))
+    + List.filled_by(180, degrees => flush(job, F64(degrees)))
+}
+
+// The heading whose swaths run beside this fence.
+fn along(fence: Segment) -> Heading {
+  bearing = F64(fence.to.x - fence.from.x).atan2(F64(fence.to.y - fence.from.y)).to_degrees()
+  Heading { degrees: (bearing + 360.0) % 180.0, anchor: fence.from }
+}
+
+// The heading whose first swath begins at the field's leftmost corner.
+fn flush(job: Job, bearing: F64) -> Heading {
+  degrees = bearing % 180.0
+  frame = Frame(Heading { degrees, anchor: job.refill })
+  anchor =
+    job.boundary.min_by(corner => frame.spot(corner).across) else panic("a field has a corner")
+  Heading { degrees, anchor }
+}
+
+// The best heading of each sector, among those that have room for a pass.
+fn shortlist(job: Job, headings: [Heading]) -> List<Heading> {
+  costs = parallel.map(headings, heading => rough_cost(tour_along(heading, job), job))
+  var best_in_sector = Map<Int, Size>()
+  for i, heading in headings {
+    if costs[i] == F64.infinity() { continue }
+    edit best =
+      best_in_sector.get_or_insert(ground.nearest((heading.degrees / sector_degrees).floor()), i)
+    if costs[i] < costs[best] { best = i }
+  }
+
+  best_in_sector.values().map(i => headings[i])
+}
+
+fn tour_along(heading: Heading, job: Job) -> List<Segment> {
+  tour.order(strips.lay(job, heading), job.refill)
+}
+
+// Leaves out detours and the trips to refill.
+fn rough_cost(paths: [Segment], job: Job) -> F64 {
+  sown = paths.sum(path => path.length())
+  var effort =
+    sown + paths.size * pass_effort + sown.ceil_div(job.drone.hopper_length()) * refill_effort
+  for i in 1..paths.size { effort += geometry.distance(paths[i - 1].to, paths[i].from) }
+  cost(effort, sown)
+}
+
+fn full_cost(proposal: Proposal) -> F64 {
+  effort = proposal.flights.sum(flight => flight.length() + refill_effort)
+    + proposal.passes.size * pass_effort
+  cost(effort, proposal.passes.sum(path => path.length()))
+}
+
+// The effort for each centimetre that's sown, discounted for sowing more.
+fn cost(effort: Int, sown: Int) -> F64 {
+  if sown == 0 { F64.infinity() } else { F64(effort) / F64(sown).powi(1 + coverage_worth) }
+}

@@ -1,0 +1,70 @@
+import ./samples { Sketch, area, at, job_with, outline, rectangle, tree }
+
+test "passes run the long way of a field" {
+  expect choose(job_with([]), none).heading.degrees == 0.0
+  expect choose(Job { ..job_with([]), boundary: rectangle(0, 0, 200, 100) }, none).heading.degrees
+    == 90.0
+}
+
+test "passes follow a fence that's at no whole degree, and fill the field" {
+  field = Job { ..job_with([]), boundary: outline([(0, 0), (300, 400), (340, 370), (40, -30)]) }
+  choice = choose(field, none)
+  expect choice.heading.degrees.to_fixed(2) == "36.87"
+  expect choice.plan.total_grams == 50_000
+}
+
+test "a given heading is kept, whichever way it points" {
+  choice = choose(job_with([]), each(90.0, 270.0))
+  expect choice.heading.degrees == 90.0
+  expect choice.plan.passes.all(path => path.from.y == path.to.y)
+}
+
+test "a field has the same plan far out on a map grid" {
+  far = Job {
+    ..job_with([tree(9_999_950, -9_999_900, 4)]),
+    boundary: rectangle(9_999_900, -10_000_000, 10_000_000, -9_999_800),
+    refill: at(9_999_900, -10_000_000),
+  }
+
+  expect choose(far, none).plan.total_grams
+    == choose(job_with([tree(50, 100, 4)]), none).plan.total_grams
+}
+
+test "a job that can't be flown says why" {
+  expect choose(job_with([tree(5, 0, 3)]), none) fails :refill_off_limits(_)
+  expect choose(
+    job_with([area(:pond, rectangle(-50, -50, 50, 50))]),
+    none,
+  ) fails :refill_off_limits(_)
+  expect choose(Job { ..job_with([]), boundary: rectangle(0, 0, 9, 200) }, none) fails :no_room
+  expect choose(Job { ..job_with([]), refill: at(-1_500, 0) }, none) fails :all_out_of_reach
+
+  var small = job_with([])
+  small.drone.hopper_grams = 199
+  expect choose(small, none) fails :hopper_too_small
+}
+
+// The check of the plan panics if it breaks a safety rule. This also tries the rules that it leaves
+// out, at points all over each swath.
+test "seed lands once, in the field and off every obstacle" (sketch: Sketch, degrees: u8?) {
+  field = sketch.job()
+  choice = choose(field, degrees.map(whole => F64(whole))) catch _ { return }
+  width = F64(field.drone.width)
+  for i, pass in choice.plan.passes {
+    for (x, y) in samples.swath_points(pass, width) {
+      expect samples.is_sowable(field, x, y)
+      expect choice.plan.passes.find_where(other => samples.is_under(other, width, x, y)) == i
+    }
+  }
+}
+
+test "with range to spare, every strip among scattered trees is sown" (
+  places: Set<(Slot, Slot)>,
+  degrees: u8,
+) {
+  // The trees are on a grid, so there's always a way between them.
+  field = job_with(places.map(((x, y)) => tree(15 + 20 * x, 15 + 20 * y, 6)))
+  expect choose(field, F64(degrees)).out_of_reach == 0
+}
+
+type Slot = Int where 0 <= it <= 4
