@@ -1,0 +1,60 @@
+import ./planner
+import ./samples { Sketch, area, job_with, outline, rectangle, tree }
+
+fn patches_of(field: Job) -> List<Patch> {
+  choice = planner.choose(field, 0.0) catch _ { panic("there should be a plan") }
+  unsown(field, choice.heading, choice.plan.passes)
+}
+
+fn areas_of(field: Job) -> List<Int> {
+  patches_of(field).map(patch => nearest(patch.square_metres))
+}
+
+test "a field that the swaths fill has no patches" { expect areas_of(job_with([])) == [] }
+
+test "what's too narrow for a swath is one long patch" {
+  [patch] =
+    patches_of(Job { ..job_with([]), boundary: rectangle(0, 0, 105, 200) }) else panic("one patch")
+  expect nearest(patch.square_metres) == 1_000
+  expect 10_000 < patch.middle.x < 10_500 and patch.middle.y == 10_000
+}
+
+test "a slanting fence leaves a triangle at the end of each pass" {
+  field = Job { ..job_with([]), boundary: outline([(0, 0), (30, 0), (30, 130), (0, 100)]) }
+  expect areas_of(field) == [50, 50, 50]
+}
+
+test "an obstacle isn't counted as unsown, but its clearance is" {
+  expect areas_of(job_with([area(:pond_to_fly_over, rectangle(20, 50, 70, 80))])) == []
+  expect areas_of(job_with([area(:pond, rectangle(20, 50, 70, 80))])) == [102, 102]
+}
+
+test "ground that's out of range is a patch" {
+  var field = job_with([tree(50, 50, 3)])
+  field.drone.range = 30_000
+  expect patches_of(field)[0].middle.y > 15_000
+}
+
+test "the patches are as large as the unsown ground that's found by sampling" (
+  sketch: Sketch,
+  degrees: u8,
+) {
+  field = sketch.job()
+  choice = planner.choose(field, F64(degrees)) catch _ { return }
+  width = F64(field.drone.width)
+
+  // Each sample stands for 4 square metres. The rows are staggered, so that no swath's edge follows
+  // one.
+  var sampled = 0.0
+  for column in -62..62 {
+    for row in -62..62 {
+      x = 200.0 * (F64(column) + (F64(row) * 0.618) % 1.0)
+      y = 200.0 * (F64(row) + (F64(column) * 0.414) % 1.0)
+      if choice.plan.passes.any(pass => samples.is_under(pass, width, x, y)) { continue }
+      if samples.is_sowable(field, x, y) { sampled += 4.0 }
+    }
+  }
+
+  measured = unsown(field, choice.heading, choice.plan.passes).sum(patch => patch.square_metres)
+  expect (measured - sampled).abs() <= 150.0 + 0.02 * sampled
+}
