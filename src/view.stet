@@ -1,0 +1,81 @@
+// Which part of the ground the map shows, at what scale, and where on the paper.
+import ./geometry { Point }
+import ./plan { Plan }
+
+// A place on the paper, in millimetres from its top left corner.
+pub data Place { x: F64, y: F64 }
+
+pub fn Place.distance_to(self, other: Place) -> F64 { (@x - other.x).hypot(@y - other.y) }
+
+// A rectangle of the paper.
+pub data Panel { left: F64, top: F64, width: F64, height: F64 }
+
+pub fn Panel.right(self) -> F64 { @left + @width }
+
+pub fn Panel.bottom(self) -> F64 { @top + @height }
+
+pub fn Panel.has(self, place: Place) -> Bool {
+  @left <= place.x <= @right() and @top <= place.y <= @bottom()
+}
+
+// North is up, and the scale is 1 to `scale`. The refill point, `origin`, is drawn at
+// `origin_place`.
+pub data View { panel: Panel, scale: Int, origin: Point, origin_place: Place }
+
+// Millimetres that are left free around the field.
+const padding = 7.0
+
+// The closest view at a round scale that shows the whole field and every path. It fills the width
+// of `room`, and takes only the height that it needs.
+pub fn View.new(shown: Plan, room: Panel) -> View {
+  origin = shown.job.refill
+  var west = origin.x, east = origin.x, south = origin.y, north = origin.y
+  for point in shown.job.boundary
+      + shown.flights.flat_map(flight => flight.legs.map(leg => leg.path.to)) {
+    west = min(west, point.x)
+    east = max(east, point.x)
+    south = min(south, point.y)
+    north = max(north, point.y)
+  }
+
+  scale = round_number_from(
+    10.0 * max(
+      F64(east - west) / (room.width - 2.0 * padding),
+      F64(north - south) / (room.height - 2.0 * padding),
+    ),
+    [100, 125, 150, 200, 250, 300, 400, 500, 600, 750],
+  )
+  mm = 10.0 / F64(scale)
+  panel = Panel { ..room, height: (F64(north - south) * mm + 2.0 * padding).ceil() }
+  origin_place = Place {
+    x: panel.left + (panel.width + F64(2 * origin.x - west - east) * mm) / 2.0,
+    y: panel.top + (panel.height + F64(north + south - 2 * origin.y) * mm) / 2.0,
+  }
+
+  View { panel, scale, origin, origin_place }
+}
+
+// The first of the steps, or of ten or a hundred times them and so on, that's at least `least`.
+fn round_number_from(least: F64, steps: [Int]) -> Int {
+  var power = 1
+  loop {
+    if steps.first_where(step => F64(step * power) >= least) is some(step) { return step * power }
+    power *= 10
+  }
+}
+
+// The millimetres on paper for some centimetres of ground.
+pub fn View.on_paper(self, centimetres: Int) -> F64 { F64(centimetres) * 10.0 / F64(@scale) }
+
+// The centimetres of ground for some millimetres on paper.
+pub fn View.on_ground(self, millimetres: F64) -> F64 { millimetres * F64(@scale) / 10.0 }
+
+pub fn View.place(self, point: Point) -> Place {
+  Place {
+    x: @origin_place.x + @on_paper(point.x - @origin.x),
+    y: @origin_place.y - @on_paper(point.y - @origin.y),
+  }
+}
+
+// The metres between the grid's lines, which is also the length of the scale bar.
+pub fn View.grid_metres(self) -> Int { round_number_from(@on_ground(16.0) / 100.0, [1, 2, 5]) }
