@@ -26,7 +26,7 @@ pub fn unsown(job: Job, heading: Heading, passes: [Segment]) -> List<Patch> {
     for row in swath * rows_per_swath..(swath + 1) * rows_per_swath {
       across = (F64(row) + 0.5) * row_width
       this_row = slivers.size
-      for span in ground.subtract(land.sowable(Span { from: across, to: across }), covered) {
+      for span in ground.subtract(land.sowable(Span { from: across, to: across }), copy covered) {
         if span.length() <= rounding_slack { continue }
         for other in row_before..this_row {
           if slivers[other].span.overlaps(span) { touching.push((other, slivers.size)) }

@@ -1,0 +1,145 @@
+// The colours, symbols and numbers that the map and the rest of the sheet share. Sizes are in
+// millimetres.
+import markup
+import ./job { Kind }
+import ./view { Place }
+
+pub const ink = "#1d232a"
+pub const faint_ink = "#66707a"
+pub const danger = "#c1121f"
+
+// Flights take these in turn, so that neighbours differ.
+pub table Colour | tint: Str | line: Str {
+  green          | "#cfe8bd" | "#3b7a2a"
+  purple         | "#ded3f0" | "#6644a3"
+  teal           | "#bfe6e0" | "#13736b"
+  pink           | "#f6d3e2" | "#a83470"
+  olive          | "#ebebb4" | "#6f6f12"
+  slate          | "#d2dcec" | "#3b5688"
+}
+
+pub fn colour_of(flight: Size) -> Colour { Colour.all[flight % Colour.all.size] }
+
+pub table fill_of(kind: Kind) -> Str {
+  :pond or :pond_to_fly_over => "#7fbbe8"
+  :trees                     => "#3f7d4a"
+  :no_fly_zone               => "#e9a0a0"
+}
+
+pub fn edge_of(kind: Kind) -> Str {
+  if kind.is_off_limits { danger } else { "#2a6fa8" }
+}
+
+pub fn number(value: F64) -> Text { value.to_fixed(2) }
+
+// Thousands are set off by spaces, since a comma is the decimal mark in Argentina.
+pub fn grouped(value: Int) -> Text { value.with_commas().replace(",", " ") }
+
+// A name from the job's file, cut to fit, and without the control characters that XML forbids.
+pub fn shortened(name: Str, most: Size) -> Text {
+  var shown = ""
+  for char in name.char_list().first_items(most) {
+    shown.push_char(
+      if char.is_unsafe_to_print() or Int(char) is 0..=31 | 0xfffe | 0xffff { ' ' } else { char }
+    )
+  }
+
+  if name.char_count() > most { shown + "…" } else { shown }
+}
+
+pub table Align {
+  start
+  middle
+  end
+}
+
+pub table Style | fill: Str | weight: Str {
+  plain         | ink       | "normal"
+  bold          | ink       | "bold"
+  faint         | faint_ink | "normal"
+  reversed      | "#fff"    | "bold"
+  warning       | danger    | "bold"
+}
+
+// `place` is on the baseline.
+pub fn text(
+  place: Place,
+  size: F64,
+  content: Str,
+  align: Align = :start,
+  style: Style = :plain,
+) -> Html {
+  """
+    <text x="{number(place.x)}" y="{number(place.y)}" font-size="{number(size)}" text-anchor="{align.name}" fill="{style.fill}" font-weight="{style.weight}">{content}</text>
+
+    """
+}
+
+// A name on the map, with a white edge that keeps it legible over anything.
+pub fn name_tag(place: Place, name: Str) -> Html {
+  """
+    <g font-style="italic" stroke="#fff" stroke-width="0.6" stroke-linejoin="round" paint-order="stroke">{text(place, 2.5, shortened(name, 24), :middle)}</g>
+
+    """
+}
+
+pub fn line(from: Place, to: Place, colour: Str, width: F64) -> Html {
+  """
+    <line x1="{number(from.x)}" y1="{number(from.y)}" x2="{number(to.x)}" y2="{number(to.y)}" stroke="{colour}" stroke-width="{number(width)}"/>
+
+    """
+}
+
+pub fn disc(place: Place, radius: F64, fill: Str, edge: Str) -> Html {
+  """
+    <circle cx="{number(place.x)}" cy="{number(place.y)}" r="{number(radius)}" fill="{fill}" stroke="{edge}" stroke-width="0.3"/>
+
+    """
+}
+
+// The rectangle is centred on `place`.
+pub fn box(place: Place, width: F64, height: F64, fill: Str, edge: Str) -> Html {
+  """
+    <rect x="{number(place.x - width / 2.0)}" y="{number(place.y - height / 2.0)}" width="{number(width)}" height="{number(height)}" fill="{fill}" stroke="{edge}" stroke-width="0.3"/>
+
+    """
+}
+
+// The paint for unsown ground, whose stripes are `pitch` apart. It's striped so that it shows on a
+// black and white printer.
+pub fn stripes(id: Str, pitch: F64) -> Html {
+  """
+    <pattern id="{id}" width="{number(pitch)}" height="{number(pitch)}" patternUnits="userSpaceOnUse" patternTransform="rotate(45)">
+    <rect width="{number(pitch)}" height="{number(pitch)}" fill="#ffc04d"/>
+    <rect width="{number(pitch / 3.0)}" height="{number(pitch)}" fill="#b35c00"/>
+    </pattern>
+
+    """
+}
+
+pub fn flight_badge(place: Place, flight: Size) -> Html {
+  label = "{flight + 1}"
+  ring = disc(place, 2.2, "#fff", colour_of(flight).line)
+  "{ring}{centred(place, min(2.6, 6.3 / F64(label.size)), label,   :bold)}"
+}
+
+pub fn patch_badge(place: Place, letter: Str) -> Html {
+  "{box(place, 3.2, 3.2, "#ffe2ad", "#b35c00")}{centred(place, 2.4, letter,   :bold)}"
+}
+
+pub fn refill_mark(place: Place) -> Html {
+  "{box(place, 4.4, 4.4, ink, "#fff")}{centred(place, 3.2, "R", :reversed)}"
+}
+
+pub fn start_mark(place: Place, colour: Colour) -> Html { disc(place, 0.7, "#fff", colour.line) }
+
+pub fn turn_back_mark(place: Place, colour: Colour) -> Html {
+  box(place, 1.7, 1.7, colour.line, ink)
+}
+
+fn centred(place: Place, size: F64, content: Str, style: Style) -> Html {
+  text(Place { x: place.x, y: place.y + 0.35 * size }, size, content, :middle, style)
+}
+
+expect grouped(1_234_567) == "1 234 567"
+expect shortened("Ombú\ngrande", 6) == "Ombú g…"
