@@ -80,7 +80,9 @@ pub fn grid(view: View) -> Html {
     ((panel.right() - origin.x) / step).floor()
   ) {
     x = origin.x + F64(n) * step
-    lines.push(svg.line(Place { x, y: panel.top }, Place { x, y: panel.bottom() }, "#dde1e5", 0.15))
+    lines.push(
+      svg.line(Place { x, y: panel.top }, Place { x, y: panel.bottom() }, svg.rule_ink, 0.15)
+    )
     lines.push(
       svg.text(Place { x, y: panel.bottom() + 2.6 }, 2.0, svg.grouped(n * metres), :middle, :faint)
     )
@@ -90,7 +92,9 @@ pub fn grid(view: View) -> Html {
     ((origin.y - panel.top) / step).floor()
   ) {
     y = origin.y - F64(n) * step
-    lines.push(svg.line(Place { x: panel.left, y }, Place { x: panel.right(), y }, "#dde1e5", 0.15))
+    lines.push(
+      svg.line(Place { x: panel.left, y }, Place { x: panel.right(), y }, svg.rule_ink, 0.15)
+    )
     lines.push(
       svg.text(
         Place { x: panel.left - 0.8, y: y + 0.7 },

@@ -3,9 +3,8 @@ import cli
 import io
 import system
 import ./job_file
-import ./planner { Choice, Refusal }
+import ./planner { Refusal }
 import ./sheet
-import ./svg { grouped }
 
 // Plans the flights that sow a field, and draws them on a sheet of SVG.
 data Options {
@@ -44,12 +43,8 @@ fn run(options: Options) {
     fail Failure.write_failed("{e}")
   }
 
-  io.print_error(summary(choice))
-}
-
-fn summary(choice: Choice) -> Text {
-  made = choice.plan
-  "{made.flights.size.with_noun("flight", "flights")}, {made.passes.size.with_noun("pass", "passes")}, {grouped(made.total_grams)} g of seed"
+  io.print_error(sheet.summary(choice))
+  if sheet.warning(choice) is some(message) { io.print_error("warning: {message}") }
 }
 
 fn explain(refusal: Refusal) -> Text {

@@ -70,3 +70,13 @@ test "the field's file is never overwritten" with scenarios {
     expect read_file("field.json") == field
   })
 }
+
+test "ground that's out of range gets a warning, on the sheet too" with scenarios {
+  with_tool(() => {
+    outcome = run_changed("3000", "400")
+    [_, warning] = outcome.stderr.lines() else panic("expected a summary and a warning")
+    expect outcome.exit_code == 0
+    expect warning.ends_with(" m² is out of range or walled in, and is left unsown")
+    expect outcome.stdout.contains(warning.trim_prefix("warning: "))
+  })
+}

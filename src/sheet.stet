@@ -1,22 +1,115 @@
-// The sheet that the farmer is given, as an A4 page of SVG that's measured in millimetres.
+// The sheet that the farmer is given, as A4 pages of SVG that are measured in millimetres.
 import markup
+import ./ground { nearest }
 import ./labels
+import ./legend
+import ./load_table
 import ./map
-import ./patches
+import ./patches { Patch }
 import ./planner { Choice }
-import ./view { Panel, View }
+import ./svg { grouped, margin, page_height, page_width }
+import ./view { Panel, Place, View }
 
-const map_room = Panel { left: 16.0, top: 31.0, width: 182.0, height: 168.0 }
+const map_room = Panel { left: 18.0, top: 31.0, width: 180.0, height: 172.0 }
 
 pub fn draw(choice: Choice) -> Text {
   shown = choice.plan
   view = View(shown, map_room)
   unsown = patches.unsown(shown.job, choice.heading, shown.passes)
+  lettered = worth_a_letter(unsown, choice)
+  below = view.panel.bottom()
+  loads = load_table.draw(shown, below + 33.0)
+  height = page_height * F64(loads.page_count)
   page: Html = """
-    <svg xmlns="http://www.w3.org/2000/svg" width="210mm" height="297mm" viewBox="0 0 210 297" font-family="Helvetica, Arial, sans-serif">
+    <svg xmlns="http://www.w3.org/2000/svg" width="{svg.number(page_width)}mm" height="{svg.number(height)}mm" viewBox="0 0 {svg.number(page_width)} {svg.number(height)}" font-family="Helvetica, Arial, sans-serif">
     <rect width="100%" height="100%" fill="#fff"/>
-    {labels.grid(view)}{map.draw(shown, view)}{labels.draw(shown, unsown.first_items(labels.letters.size), view)}</svg>
+    {header(choice)}{labels.grid(view)}{map.draw(shown, view)}{labels.draw(shown, lettered, view)}
+    {legend.draw(view, below + 7.5)}{coverage(choice, unsown, lettered, below + 20.0)}{loads.drawing}</svg>
 
     """
   page.xml()
 }
+
+// The largest patches, but not the scraps that a slanting fence leaves at the end of each pass.
+fn worth_a_letter(unsown: [Patch], choice: Choice) -> List<Patch> {
+  width_metres = F64(choice.plan.job.drone.width) / 100.0
+  unsown.first_items(labels.letters.size)
+    .filter(patch => patch.square_metres >= 3.0 * width_metres * width_metres)
+}
+
+// Such as "21 flights, 141 passes, 709 570 g of seed".
+pub fn summary(choice: Choice) -> Text {
+  flights = counted(choice.plan.flights.size, "flight", "flights")
+  passes = counted(choice.plan.passes.size, "pass", "passes")
+  "{flights}, {passes}, {grouped(choice.plan.total_grams)} g of seed"
+}
+
+// Returns none if every strip is sown.
+pub fn warning(choice: Choice) -> Text? {
+  if choice.out_of_reach == 0 { return none }
+  "{swath_area(choice.out_of_reach, choice)} is out of range or walled in, and is left unsown"
+}
+
+fn header(choice: Choice) -> Html {
+  job = choice.plan.job
+  drone = job.drone
+  title = if job.name.is_blank() { "Seeding plan" } else { svg.shortened(job.name, 50) }
+  degrees = choice.heading.degrees
+  settings = [
+    "Width {decimal(drone.width, 2)} m",
+    "Rate {decimal(drone.grams_per_hectare, 3)} kg/ha",
+    "Hopper {grouped(drone.hopper_grams)} g",
+    "Range {decimal(drone.range, 2)} m",
+    "Clearance {decimal(job.clearance, 2)} m",
+  ]
+  lines: List<Html> = [
+    svg.text(Place { x: margin, y: 16.0 }, 6.0, title, style: :bold),
+    svg.text(
+      Place { x: margin, y: 22.5 },
+      3.6,
+      "{summary(choice)}. Headings {degrees.to_fixed(1)}° and {(degrees + 180.0).to_fixed(1)}°.",
+    ),
+    svg.text(Place { x: margin, y: 27.5 }, 2.8, settings.join(" · "), style: :faint),
+  ]
+  "{lines}"
+}
+
+fn coverage(choice: Choice, unsown: [Patch], lettered: [Patch], y: F64) -> Html {
+  sown = swath_area(choice.plan.passes.sum(pass => pass.length()), choice)
+  left = area_text(unsown.sum(patch => patch.square_metres))
+  var lines: List<Html> = [
+    svg.text(Place { x: margin, y }, 3.2, "Sown {sown}, unsown {left}", style: :bold),
+  ]
+  if warning(choice) is some(message) {
+    lines.push(svg.text(Place { x: page_width - margin, y }, 3.2, message, :end, :warning))
+  }
+
+  for i, patch in lettered {
+    x = margin + 23.5 * F64(i)
+    lines.push(svg.patch_badge(Place { x: x + 1.6, y: y + 4.5 }, labels.letters[i]))
+    lines.push(svg.text(Place { x: x + 4.4, y: y + 5.5 }, 2.8, area_text(patch.square_metres)))
+  }
+
+  "{lines}"
+}
+
+fn swath_area(length: Int, choice: Choice) -> Text {
+  area_text(F64(length) * F64(choice.plan.job.drone.width) / 10_000.0)
+}
+
+fn area_text(square_metres: F64) -> Text {
+  if square_metres < 10_000.0 { return "{grouped(nearest(square_metres))} m²" }
+  "{(square_metres / 10_000.0).to_fixed(2)} ha"
+}
+
+fn counted(count: Int, one: Str, many: Str) -> Text {
+  "{grouped(count)} {if count == 1 { one } else { many }}"
+}
+
+// Writes a number of hundredths or thousandths, without trailing zeros.
+fn decimal(units: Int, places: Int) -> Text {
+  one = 10.pow(places)
+  "{grouped(units / one)}.{(units % one).zero_pad(places)}".without_trailing_zeros()
+}
+
+expect decimal(400_000, 2) == "4 000" and decimal(22_050, 3) == "22.05"

@@ -4,8 +4,13 @@ import markup
 import ./job { Kind }
 import ./view { Place }
 
+pub const page_width = 210.0
+pub const page_height = 297.0
+pub const margin = 12.0
+
 pub const ink = "#1d232a"
 pub const faint_ink = "#66707a"
+pub const rule_ink = "#dde1e5"
 pub const danger = "#c1121f"
 
 // Flights take these in turn, so that neighbours differ.

@@ -1,0 +1,99 @@
+// These read the finished SVG back, since that's what the farmer gets.
+import ./geometry { Point, Segment }
+import ./job { Job }
+import ./samples { Sketch, job_with }
+
+fn sheet_for(field: Job) -> Text {
+  draw(planner.choose(field, none) catch _ { panic("there should be a plan") })
+}
+
+// Each piece of the text that's between `open` and the next `close`.
+fn all_between(source: Str, open: Str, close: Str) -> List<Text> {
+  source.split_text(open).list()[1..].map(rest => "{rest.cut_text(close).0}")
+}
+
+fn texts_in(source: Str) -> List<Text> {
+  all_between(source, "<text ", "</text>")
+    .map(element => "{element.cut('>').1 else panic("a tag ends")}")
+}
+
+fn whole(text: Str) -> Int {
+  text.replace(" ", "").to_int() else panic("{text} isn't whole")
+}
+
+fn attribute(source: Str, name: Str) -> F64 {
+  all_between(source, " {name}=\"", "\"")[0].trim_suffix("mm").to_float()
+    else panic("{name} is a number")
+}
+
+// The flight's number, passes, metres and grams.
+fn rows_in(source: Str) -> List<List<Int>> {
+  all_between(source, `<g class="load">`, "</g>").map(row => texts_in(row).map(cell => whole(cell)))
+}
+
+fn segments_in(group: Str, class: Str, origin: Point) -> List<Segment> {
+  all_between(all_between(group, "class=\"{class}\" d=\"", "\"")[0], "M", "M").map(piece => {
+    n = piece.replace("L", " ").words().map(word => whole(word))
+    Segment {
+      from: Point { x: origin.x + n[0], y: origin.y - n[1] },
+      to: Point { x: origin.x + n[2], y: origin.y - n[3] },
+    }
+  })
+}
+
+test "the sheet shows the checked paths, and its loads add up to its total" (
+  sketch: Sketch,
+  degrees: u8,
+) {
+  field = sketch.job()
+  choice = planner.choose(field, F64(degrees)) catch _ { return }
+  source = draw(choice)
+  rows = rows_in(source)
+  groups = all_between(source, `<g id="flight-`, "</g>")
+  expect rows.size == choice.plan.flights.size and groups.size == rows.size
+  expect rows.sum(row => row[3]) == whole(all_between(source, "Total load ", " g<")[0])
+
+  for i, flight in choice.plan.flights {
+    passes = segments_in(groups[i], "passes", field.refill)
+    transit = segments_in(groups[i], "transit", field.refill)
+    expect passes == flight.passes()
+    expect transit == flight.legs.filter(leg => leg.pass is none).map(leg => leg.path)
+    metres = (passes + transit).sum(path => path.length()).ceil_div(100)
+    expect rows[i] == [i + 1, passes.size, metres, flight.load_grams]
+  }
+}
+
+test "the map and the scale bar are true to the printed scale" {
+  source = sheet_for(job_with([]))
+  expect source.contains(`width="210.00mm" height="297.00mm" viewBox="0 0 210.00 297.00"`)
+  expect source.contains("Scale 1:1 500 ")
+
+  // 180 mm of paper shows 270 m of ground, and 50 m takes 33.33 mm.
+  inner = all_between(source, "<svg x=", ">")[0]
+  expect attribute(inner, "width") == 180.0
+  expect all_between(inner, `viewBox="`, `"`)[0].words().get(2) == "27000.00"
+  bar = all_between(source, `<g id="scale-bar">`, "</g>")[0]
+  expect attribute(bar, "width") == 33.33 and texts_in(bar) == ["50 m"]
+}
+
+test "the sheet says what's sown and what isn't" {
+  texts = texts_in(sheet_for(Job { ..job_with([]), boundary: samples.rectangle(0, 0, 105, 205) }))
+  expect texts.has("Sown 2.05 ha, unsown 1 025 m²")
+  expect texts.count(text => text == "A") == 2  // on the map and in the list
+}
+
+test "a long list of flights runs on to more pages, and keeps off their edges" {
+  var field = job_with([])
+  field.drone.hopper_grams = 200
+  source = sheet_for(field)
+  expect rows_in(source).size == 200
+  expect attribute(source, "height") == 2.0 * 297.0
+  for row in all_between(source, `<g class="load">`, "</g>") {
+    expect 12.0 < attribute(row, "y") % 297.0 < 285.0
+  }
+}
+
+test "a name can't break the file" {
+  source = sheet_for(Job { ..job_with([]), name: "<b>A & B\u{0}" })
+  expect texts_in(source)[0] == "&lt;b&gt;A &amp; B "
+}
