@@ -1,5 +1,5 @@
 // The field, turned so that the passes run along one axis. This works in floats, in centimetres.
-import ./geometry { Point }
+import ./geometry { Point, Segment }
 import ./job { Job }
 
 // The passes run at `degrees` clockwise from north, and one swath's edge goes through `anchor`.
@@ -34,6 +34,15 @@ pub fn Frame.point(self, spot: Spot) -> Point {
     x: @anchor.x + nearest(spot.along * @sine + spot.across * @cosine),
     y: @anchor.y + nearest(spot.along * @cosine - spot.across * @sine),
   }
+}
+
+// The swath that a pass along this heading is in, and its stretch of that swath.
+pub fn Frame.locate(self, pass: Segment, width: F64) -> (Int, Span) {
+  (a, b) = (@spot(pass.from), @spot(pass.to))
+  (
+    nearest((a.across / width).floor()),
+    Span { from: min(a.along, b.along), to: max(a.along, b.along) },
+  )
 }
 
 pub fn nearest(value: F64) -> Int { value.round().to_int() else panic("a measurement is finite") }

@@ -5,7 +5,7 @@ import ./ground { nearest }
 import ./job { Area }
 import ./patches { Patch }
 import ./plan { Flight, Plan }
-import ./svg
+import ./svg { Colour }
 import ./view { Place, View }
 
 // The largest patches are named by these, in order.
@@ -14,7 +14,7 @@ pub const letters = ["A", "B", "C", "D", "E", "F", "G", "H"]
 // Labels that are this many millimetres apart don't crowd each other.
 const elbow_room = 7.0
 
-pub fn draw(shown: Plan, lettered: [Patch], view: View) -> Html {
+pub fn draw(shown: Plan, colours: [Colour], lettered: [Patch], view: View) -> Html {
   var marks = List<Html>(), taken: List<Place> = [view.origin_place]
   for area in shown.job.areas {
     place = name_place(area, view)
@@ -31,9 +31,9 @@ pub fn draw(shown: Plan, lettered: [Patch], view: View) -> Html {
   for i, flight in shown.flights {
     passes = flight.passes()
     place = number_place(flight, taken, view)
-    marks.push(svg.flight_badge(place, i))
-    marks.push(svg.start_mark(view.place(passes[0].from), svg.colour_of(i)))
-    marks.push(svg.turn_back_mark(view.place(passes[passes.size - 1].to), svg.colour_of(i)))
+    marks.push(svg.flight_badge(place, i, colours[i]))
+    marks.push(svg.start_mark(view.place(passes[0].from), colours[i]))
+    marks.push(svg.turn_back_mark(view.place(passes[passes.size - 1].to), colours[i]))
     taken.push(place)
   }
 

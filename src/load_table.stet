@@ -2,7 +2,7 @@
 import markup
 import ./ground { nearest }
 import ./plan { Flight, Plan }
-import ./svg { grouped, margin, page_height, page_width }
+import ./svg { Colour, grouped, margin, page_height, page_width }
 import ./view { Place }
 
 pub data Table { drawing: Html, page_count: Int }
@@ -16,7 +16,7 @@ const row_height = 4.4
 const last_row_bottom = page_height - margin - 6.0
 
 // `top` is the baseline of the first page's column headings.
-pub fn draw(shown: Plan, top: F64) -> Table {
+pub fn draw(shown: Plan, colours: [Colour], top: F64) -> Table {
   var parts = List<Html>(), next = 0, page_count = 0, bottom = top
   while next < shown.flights.size {
     start = if page_count == 0 { top } else { margin + 4.0 }
@@ -27,7 +27,7 @@ pub fn draw(shown: Plan, top: F64) -> Table {
       x = margin + column_pitch * F64(column)
       parts.push(headings(Place { x, y }))
       for i, flight in flights {
-        parts.push(row(Place { x, y: y + row_height * F64(i + 1) }, next, flight))
+        parts.push(row(Place { x, y: y + row_height * F64(i + 1) }, next, flight, colours[next]))
         next += 1
       }
     }
@@ -51,8 +51,7 @@ fn headings(place: Place) -> Html {
 }
 
 // The box is for a tick once the flight is done.
-fn row(place: Place, index: Size, flight: Flight) -> Html {
-  colour = svg.colour_of(index)
+fn row(place: Place, index: Size, flight: Flight, colour: Colour) -> Html {
   tick = svg.box(Place { x: place.x + 1.5, y: place.y - 1.0 }, 2.8, 2.8, colour.tint, colour.line)
   values = [index + 1, flight.passes().size, flight.length().ceil_div(100), flight.load_grams]
   "<g class=\"load\">{tick}{cells(place, values.map(value => grouped(value)), 2.9, :plain, :bold)}</g>"

@@ -5,10 +5,10 @@ import markup
 import ./geometry { Point, Segment }
 import ./job { Area }
 import ./plan { Flight, Plan }
-import ./svg { number }
+import ./svg { Colour, number }
 import ./view { View }
 
-pub fn draw(shown: Plan, view: View) -> Html {
+pub fn draw(shown: Plan, colours: [Colour], view: View) -> Html {
   panel = view.panel
   window = [
     panel.left - view.origin_place.x,
@@ -25,26 +25,25 @@ pub fn draw(shown: Plan, view: View) -> Html {
   """
     <svg x="{number(panel.left)}" y="{number(panel.top)}" width="{number(panel.width)}" height="{number(panel.height)}" viewBox="{window}" fill="none" stroke-linejoin="round">
     {svg.stripes("unsown", view.on_ground(0.8))}<path d="{field}" fill="url(#unsown)"/>
-    {List.filled_by(shown.flights.size, i => swaths(shown.flights[i], i, width, view))}
+    {List.filled_by(shown.flights.size, i => swaths(shown.flights[i], colours[i], width, view))}
     {shown.job.areas.sorted_by(area => area.kind.is_off_limits).map(area => obstacle(area, view))}
     <path d="{field}" stroke="{svg.ink}" stroke-width="{pen(0.35, view)}"/>
-    {List.filled_by(shown.flights.size, i => paths(shown.flights[i], i, width, view))}
+    {List.filled_by(shown.flights.size, i => paths(shown.flights[i], i, colours[i].line, width, view))}
     </svg>
 
     """
 }
 
-fn swaths(flight: Flight, index: Size, width: Int, view: View) -> Html {
+fn swaths(flight: Flight, colour: Colour, width: Int, view: View) -> Html {
   """
-    <path class="swaths" d="{path_data(flight.passes(), view)}" stroke="{svg.colour_of(index).tint}" stroke-width="{width}"/>
+    <path class="swaths" d="{path_data(flight.passes(), view)}" stroke="{colour.tint}" stroke-width="{width}"/>
 
     """
 }
 
-fn paths(flight: Flight, index: Size, width: Int, view: View) -> Html {
+fn paths(flight: Flight, index: Size, colour: Str, width: Int, view: View) -> Html {
   passes = flight.passes()
   transit = flight.legs.filter(leg => leg.pass is none).map(leg => leg.path)
-  colour = svg.colour_of(index).line
   arrow_size = min(view.on_ground(0.55), 0.4 * F64(width))
   """
     <g id="flight-{index + 1}" stroke="{colour}">

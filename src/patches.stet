@@ -49,9 +49,8 @@ pub fn unsown(job: Job, heading: Heading, passes: [Segment]) -> List<Patch> {
 fn sown_by_swath(passes: [Segment], frame: Frame, width: F64) -> Map<Int, List<Span>> {
   var sown = Map<Int, List<Span>>()
   for pass in passes {
-    (a, b) = (frame.spot(pass.from), frame.spot(pass.to))
-    span = Span { from: min(a.along, b.along), to: max(a.along, b.along) }
-    sown.get_or_insert(nearest((a.across / width).floor()), []).push(span)
+    (swath, span) = frame.locate(pass, width)
+    sown.get_or_insert(swath, []).push(span)
   }
 
   sown

@@ -1,5 +1,6 @@
 // The sheet that the farmer is given, as A4 pages of SVG that are measured in millimetres.
 import markup
+import ./colours
 import ./ground { nearest }
 import ./labels
 import ./legend
@@ -17,13 +18,14 @@ pub fn draw(choice: Choice) -> Text {
   view = View(shown, map_room)
   unsown = patches.unsown(shown.job, choice.heading, shown.passes)
   lettered = worth_a_letter(unsown, choice)
+  palette = colours.assign(shown, choice.heading)
   below = view.panel.bottom()
-  loads = load_table.draw(shown, below + 33.0)
+  loads = load_table.draw(shown, palette, below + 33.0)
   height = page_height * F64(loads.page_count)
   page: Html = """
     <svg xmlns="http://www.w3.org/2000/svg" width="{svg.number(page_width)}mm" height="{svg.number(height)}mm" viewBox="0 0 {svg.number(page_width)} {svg.number(height)}" font-family="Helvetica, Arial, sans-serif">
     <rect width="100%" height="100%" fill="#fff"/>
-    {header(choice)}{labels.grid(view)}{map.draw(shown, view)}{labels.draw(shown, lettered, view)}
+    {header(choice)}{labels.grid(view)}{map.draw(shown, palette, view)}{labels.draw(shown, palette, lettered, view)}
     {legend.draw(view, below + 7.5)}{coverage(choice, unsown, lettered, below + 20.0)}{loads.drawing}</svg>
 
     """

@@ -13,7 +13,7 @@ pub const faint_ink = "#66707a"
 pub const rule_ink = "#dde1e5"
 pub const danger = "#c1121f"
 
-// Flights take these in turn, so that neighbours differ.
+// A flight's swaths are in the tint, and its paths and marks in the line's colour.
 pub table Colour | tint: Str | line: Str {
   green          | "#cfe8bd" | "#3b7a2a"
   purple         | "#ded3f0" | "#6644a3"
@@ -22,8 +22,6 @@ pub table Colour | tint: Str | line: Str {
   olive          | "#ebebb4" | "#6f6f12"
   slate          | "#d2dcec" | "#3b5688"
 }
-
-pub fn colour_of(flight: Size) -> Colour { Colour.all[flight % Colour.all.size] }
 
 pub table fill_of(kind: Kind) -> Str {
   :pond or :pond_to_fly_over => "#7fbbe8"
@@ -122,9 +120,9 @@ pub fn stripes(id: Str, pitch: F64) -> Html {
     """
 }
 
-pub fn flight_badge(place: Place, flight: Size) -> Html {
+pub fn flight_badge(place: Place, flight: Size, colour: Colour) -> Html {
   label = "{flight + 1}"
-  ring = disc(place, 2.2, "#fff", colour_of(flight).line)
+  ring = disc(place, 2.2, "#fff", colour.line)
   "{ring}{centred(place, min(2.6, 6.3 / F64(label.size)), label,   :bold)}"
 }
 
