@@ -1,8 +1,8 @@
 // What's written over the map: the grid, the flights' numbers and marks, and the names of things.
 import markup
-import ./geometry { Point }
+import ./geometry { Point, Segment }
 import ./ground { nearest }
-import ./job { Area }
+import ./job { Area, Width }
 import ./patches { Patch }
 import ./plan { Flight, Plan }
 import ./svg { Colour }
@@ -11,30 +11,50 @@ import ./view { Place, View }
 // The largest patches are named by these, in order.
 pub const letters = ["A", "B", "C", "D", "E", "F", "G", "H"]
 
-// Labels that are this many millimetres apart don't crowd each other.
+// Labels that are this many millimetres apart don't crowd each other, and closer than the second
+// they overlap.
 const elbow_room = 7.0
+const least_room = 4.6
+
+// How far a patch's letter stands from the patch, so that it doesn't hide it.
+const leader_length = 6.0
 
 pub fn draw(shown: Plan, colours: [Colour], lettered: [Patch], view: View) -> Html {
   var marks = List<Html>(), taken: List<Place> = [view.origin_place]
   for area in shown.job.areas {
+    if area.outline.size == 1 { taken.push(view.place(area.outline[0])) }
     place = name_place(area, view)
     if area.name.is_empty() or not view.panel.has(place) { continue }
     marks.push(svg.name_tag(place, area.name))
-    taken.push(place)
-  }
-
-  for i, patch in lettered {
-    marks.push(svg.patch_badge(view.place(patch.middle), letters[i]))
-    taken.push(view.place(patch.middle))
+    taken.extend([Place { ..place, x: place.x - 3.0 }, Place { ..place, x: place.x + 3.0 }])
   }
 
   for i, flight in shown.flights {
     passes = flight.passes()
-    place = number_place(flight, taken, view)
-    marks.push(svg.flight_badge(place, i, colours[i]))
-    marks.push(svg.start_mark(view.place(passes[0].from), colours[i]))
-    marks.push(svg.turn_back_mark(view.place(passes[passes.size - 1].to), colours[i]))
+    (start, end) = (view.place(passes[0].from), view.place(passes[passes.size - 1].to))
+    marks.extend([svg.start_mark(start, colours[i]), svg.turn_back_mark(end, colours[i])])
+    taken.extend([start, end])
+  }
+
+  for i, patch in lettered {
+    middle = view.place(patch.middle)
+    place = roomiest(around(middle), taken)
+    marks.extend([svg.line(middle, place, svg.ink, 0.25), svg.patch_badge(place, letters[i])])
     taken.push(place)
+  }
+
+  // Every flight gets its number. One that sows in several places gets it again in each that has
+  // room.
+  runs = shown.flights.map(flight => runs_of(flight, shown.job.drone.width))
+  for is_repeat in [false, true] {
+    for i, own in runs {
+      for run in if is_repeat { own[1..] } else { own[..1] } {
+        place = roomiest(places_on(run, view), taken)
+        if is_repeat and room_at(place, taken) < least_room { continue }
+        marks.push(svg.flight_badge(place, i, colours[i]))
+        taken.push(place)
+      }
+    }
   }
 
   "{marks}{svg.refill_mark(view.origin_place)}"
@@ -54,14 +74,39 @@ fn name_place(area: Area, view: View) -> Place {
   }
 }
 
-// A place on one of the flight's passes that's clear of other labels, or else the least crowded
-// one. Long passes and their middles come first.
-fn number_place(flight: Flight, taken: [Place], view: View) -> Place {
-  passes = flight.passes().sorted_by(pass => -pass.length())
-  choices = passes.first_items(4).flat_map(
-    pass => [5, 6, 4, 7, 3, 8, 2, 9, 1].map(tenths => view.place(pass.point_at(tenths, 10)))
+// The flight's passes in groups that lie side by side, with the largest group first.
+fn runs_of(flight: Flight, width: Width) -> List<List<Segment>> {
+  var runs = List<List<Segment>>(), previous: Segment? = none
+  for pass in flight.passes() {
+    is_beside = previous is some(last) and not geometry.keeps_apart(last, pass, width * 3 / 2)
+    if not is_beside { runs.push([]) }
+    runs[runs.size - 1].push(pass)
+    previous = pass
+  }
+
+  runs.sorted_by(run => -run.sum(pass => pass.length()))
+}
+
+// Places on the middle passes of a run, from its centre outward.
+fn places_on(run: [Segment], view: View) -> List<Place> {
+  middle = List.filled_by(run.size, i => i).sorted_by(i => (2 * i + 1 - run.size).abs())
+  middle.first_items(4).flat_map(
+    i => [5, 6, 4, 7, 3, 8, 2, 9, 1].map(tenths => view.place(run[i].point_at(tenths, 10)))
   )
-  choices.min_by(place => -room_at(place, taken)) else panic("a flight has a pass")
+}
+
+fn around(centre: Place) -> List<Place> {
+  List.filled_by(8, i => {
+    angle = F64(45 * i).to_radians()
+    Place { x: centre.x + leader_length * angle.cos(), y: centre.y - leader_length * angle.sin() }
+  })
+}
+
+// The first choice that's clear of other labels, or else the least crowded one.
+fn roomiest(choices: [Place], taken: [Place]) -> Place {
+  choices.first_where(place => room_at(place, taken) == elbow_room)
+    else choices.min_by(place => -room_at(place, taken))
+    else panic("there's a place to choose")
 }
 
 fn room_at(place: Place, taken: [Place]) -> F64 {

@@ -4,11 +4,11 @@ import ./svg { grouped, ink, margin, page_width }
 import ./view { Place, View }
 
 table Symbol | meaning: Str           | room: F64 {
-  refill     | "Refill point"         | 23.0
+  refill     | "Refill point"         | 22.0
   pass       | "Pass"                 | 15.0
   transit    | "Spreader shut"        | 25.0
-  start      | "Start sowing"         | 23.0
-  turn_back  | "Go back to refill"    | 27.0
+  start      | "Start sowing"         | 22.0
+  turn_back  | "Go back to refill"    | 26.0
   unsown     | "Unsown"               | 18.0
   trees      | "Trees"                | 15.0
   pond       | "Pond"                 | 15.0

@@ -1,0 +1,23 @@
+import ./planner
+import ./samples { area, job_with, rectangle }
+import ./view { Panel }
+
+// The numbers that are written on the map of a field that one flight sows.
+fn count_numbers(obstacles: [Area]) -> Int {
+  var field = job_with(copy obstacles)
+  field.drone.hopper_grams = 100_000
+  choice = planner.choose(field, 0.0) catch _ { panic("there should be a plan") }
+  view = View(choice.plan, Panel { left: 0.0, top: 0.0, width: 180.0, height: 180.0 })
+  draw(choice.plan, [:green], [], view).text().count(">1</text>")
+}
+
+test "a flight is numbered once in each place that it sows" {
+  expect count_numbers([]) == 1
+  expect count_numbers([area(:pond, rectangle(-5, 80, 105, 120))]) == 2
+}
+
+test "a label moves aside for another" {
+  choices = [0.0, 5.0, 10.0, 20.0].map(x => Place { x, y: 0.0 })
+  expect roomiest(choices, [choices[0]]) == choices[2]
+  expect roomiest(choices[..2], [choices[0]]) == choices[1]
+}
