@@ -6,7 +6,7 @@ import ./plan { Flight, Leg }
 import ./routes { Route, Router }
 
 // What things cost, as the centimetres that the drone could fly in the same time.
-pub const refill_effort = 60_000
+pub const refill_effort = 150_000
 pub const pass_effort = 4_000
 
 // A strip that's left half done is harder to follow on paper, so that has to save this much.

@@ -3,8 +3,9 @@ import ./geometry { Point, Segment }
 import ./job { Job }
 import ./samples { Sketch, job_with }
 
+// The passes run north.
 fn sheet_for(field: Job) -> Text {
-  draw(planner.choose(field, none) catch _ { panic("there should be a plan") })
+  draw(planner.choose(field, 0.0) catch _ { panic("there should be a plan") })
 }
 
 // Each piece of the text that's between `open` and the next `close`.
