@@ -20,6 +20,7 @@ const least_room = 4.6
 const leader_length = 6.0
 
 pub fn draw(shown: Plan, colours: [Colour], lettered: [Patch], view: View) -> Html {
+  size = svg.mark_size(shown.flights.size)
   var marks = List<Html>(), taken: List<Place> = [view.origin_place]
   for area in shown.job.areas {
     if area.outline.size == 1 { taken.push(view.place(area.outline[0])) }
@@ -32,13 +33,16 @@ pub fn draw(shown: Plan, colours: [Colour], lettered: [Patch], view: View) -> Ht
   for i, flight in shown.flights {
     passes = flight.passes()
     (start, end) = (view.place(passes[0].from), view.place(passes[passes.size - 1].to))
-    marks.extend([svg.start_mark(start, colours[i]), svg.turn_back_mark(end, colours[i])])
+    marks.extend([
+      svg.start_mark(start, colours[i], size),
+      svg.turn_back_mark(end, colours[i], size),
+    ])
     taken.extend([start, end])
   }
 
   for i, patch in lettered {
     middle = view.place(patch.middle)
-    place = roomiest(around(middle), taken)
+    place = roomiest(around(middle), taken, elbow_room)
     marks.extend([svg.line(middle, place, svg.ink, 0.25), svg.patch_badge(place, letters[i])])
     taken.push(place)
   }
@@ -49,9 +53,9 @@ pub fn draw(shown: Plan, colours: [Colour], lettered: [Patch], view: View) -> Ht
   for is_repeat in [false, true] {
     for i, own in runs {
       for run in if is_repeat { own[1..] } else { own[..1] } {
-        place = roomiest(places_on(run, view), taken)
-        if is_repeat and room_at(place, taken) < least_room { continue }
-        marks.push(svg.flight_badge(place, i, colours[i]))
+        place = roomiest(places_on(run, view), taken, elbow_room * size)
+        if is_repeat and room_at(place, taken) < least_room * size { continue }
+        marks.push(svg.flight_badge(place, i, colours[i], size))
         taken.push(place)
       }
     }
@@ -103,14 +107,14 @@ fn around(centre: Place) -> List<Place> {
 }
 
 // The first choice that's clear of other labels, or else the least crowded one.
-fn roomiest(choices: [Place], taken: [Place]) -> Place {
-  choices.first_where(place => room_at(place, taken) == elbow_room)
+fn roomiest(choices: [Place], taken: [Place], enough: F64) -> Place {
+  choices.first_where(place => room_at(place, taken) > enough)
     else choices.min_by(place => -room_at(place, taken))
     else panic("there's a place to choose")
 }
 
 fn room_at(place: Place, taken: [Place]) -> F64 {
-  var room = elbow_room
+  var room = F64.infinity()
   for other in taken { room = min(room, place.distance_to(other)) }
   room
 }

@@ -18,6 +18,6 @@ test "a flight is numbered once in each place that it sows" {
 
 test "a label moves aside for another" {
   choices = [0.0, 5.0, 10.0, 20.0].map(x => Place { x, y: 0.0 })
-  expect roomiest(choices, [choices[0]]) == choices[2]
-  expect roomiest(choices[..2], [choices[0]]) == choices[1]
+  expect roomiest(choices, [choices[0]], 7.0) == choices[2]
+  expect roomiest(choices[..2], [choices[0]], 7.0) == choices[1]
 }

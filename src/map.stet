@@ -28,7 +28,7 @@ pub fn draw(shown: Plan, colours: [Colour], view: View) -> Html {
     {List.filled_by(shown.flights.size, i => swaths(shown.flights[i], colours[i], width, view))}
     {shown.job.areas.sorted_by(area => area.kind.is_off_limits).map(area => obstacle(area, view))}
     <path d="{field}" stroke="{svg.ink}" stroke-width="{pen(0.35, view)}"/>
-    {List.filled_by(shown.flights.size, i => paths(shown.flights[i], i, colours[i].line, width, view))}
+    {List.filled_by(shown.flights.size, i => paths(shown.flights[i], i, colours[i].line, shown, view))}
     </svg>
 
     """
@@ -41,13 +41,14 @@ fn swaths(flight: Flight, colour: Colour, width: Int, view: View) -> Html {
     """
 }
 
-fn paths(flight: Flight, index: Size, colour: Str, width: Int, view: View) -> Html {
+fn paths(flight: Flight, index: Size, colour: Str, shown: Plan, view: View) -> Html {
+  width = shown.job.drone.width
   passes = flight.passes()
   transit = flight.legs.filter(leg => leg.pass is none).map(leg => leg.path)
   arrow_size = min(view.on_ground(0.55), 0.4 * F64(width))
   """
     <g id="flight-{index + 1}" stroke="{colour}">
-    <path class="transit" d="{path_data(transit, view)}" stroke-width="{pen(0.13, view)}" stroke-dasharray="{pen(0.8, view)} {pen(0.5, view)}"/>
+    <path class="transit" d="{path_data(transit, view)}" stroke-width="{pen(0.13 * svg.mark_size(shown.flights.size), view)}" stroke-dasharray="{pen(0.8, view)} {pen(0.5, view)}"/>
     <path class="passes" d="{path_data(passes, view)}" stroke-width="{number(min(view.on_ground(0.2), F64(width) / 6.0))}"/>
     <path d="{passes.map(pass => arrow_data(pass, arrow_size, view)).join("")}" fill="{colour}" stroke="none"/>
     </g>

@@ -93,17 +93,17 @@ pub fn line(from: Place, to: Place, colour: Str, width: F64) -> Html {
     """
 }
 
-pub fn disc(place: Place, radius: F64, fill: Str, edge: Str) -> Html {
+pub fn disc(place: Place, radius: F64, fill: Str, edge: Str, pen: F64 = 0.3) -> Html {
   """
-    <circle cx="{number(place.x)}" cy="{number(place.y)}" r="{number(radius)}" fill="{fill}" stroke="{edge}" stroke-width="0.3"/>
+    <circle cx="{number(place.x)}" cy="{number(place.y)}" r="{number(radius)}" fill="{fill}" stroke="{edge}" stroke-width="{number(pen)}"/>
 
     """
 }
 
 // The rectangle is centred on `place`.
-pub fn box(place: Place, width: F64, height: F64, fill: Str, edge: Str) -> Html {
+pub fn box(place: Place, width: F64, height: F64, fill: Str, edge: Str, pen: F64 = 0.3) -> Html {
   """
-    <rect x="{number(place.x - width / 2.0)}" y="{number(place.y - height / 2.0)}" width="{number(width)}" height="{number(height)}" fill="{fill}" stroke="{edge}" stroke-width="0.3"/>
+    <rect x="{number(place.x - width / 2.0)}" y="{number(place.y - height / 2.0)}" width="{number(width)}" height="{number(height)}" fill="{fill}" stroke="{edge}" stroke-width="{number(pen)}"/>
 
     """
 }
@@ -120,24 +120,30 @@ pub fn stripes(id: Str, pitch: F64) -> Html {
     """
 }
 
-pub fn flight_badge(place: Place, flight: Size, colour: Colour) -> Html {
+// The size of the flights' marks, where 1 is full size. They shrink when there are too many to fit,
+// so that the sheet can still be read when it's enlarged.
+pub fn mark_size(flight_count: Size) -> F64 { min(1.0, (60.0 / F64(flight_count)).sqrt()) }
+
+pub fn flight_badge(place: Place, flight: Size, colour: Colour, size: F64) -> Html {
   label = "{flight + 1}"
-  ring = disc(place, 2.2, "#fff", colour.line)
-  "{ring}{centred(place, min(2.6, 6.3 / F64(label.size)), label,   :bold)}"
+  ring = disc(place, 2.2 * size, "#fff", colour.line, 0.3 * size)
+  "{ring}{centred(place, size * min(2.6, 6.3 / F64(label.size)), label, :bold)}"
 }
 
 pub fn patch_badge(place: Place, letter: Str) -> Html {
-  "{box(place, 3.2, 3.2, "#ffe2ad", "#b35c00")}{centred(place, 2.4, letter,   :bold)}"
+  "{box(place, 3.2, 3.2, "#ffe2ad", "#b35c00")}{centred(place, 2.4, letter, :bold)}"
 }
 
 pub fn refill_mark(place: Place) -> Html {
   "{box(place, 4.4, 4.4, ink, "#fff")}{centred(place, 3.2, "R", :reversed)}"
 }
 
-pub fn start_mark(place: Place, colour: Colour) -> Html { disc(place, 0.7, "#fff", colour.line) }
+pub fn start_mark(place: Place, colour: Colour, size: F64 = 1.0) -> Html {
+  disc(place, 0.7 * size, "#fff", colour.line, 0.3 * size)
+}
 
-pub fn turn_back_mark(place: Place, colour: Colour) -> Html {
-  box(place, 1.7, 1.7, colour.line, ink)
+pub fn turn_back_mark(place: Place, colour: Colour, size: F64 = 1.0) -> Html {
+  box(place, 1.7 * size, 1.7 * size, colour.line, ink, 0.3 * size)
 }
 
 fn centred(place: Place, size: F64, content: Str, style: Style) -> Html {
@@ -146,3 +152,4 @@ fn centred(place: Place, size: F64, content: Str, style: Style) -> Html {
 
 expect grouped(1_234_567) == "1 234 567"
 expect shortened("Ombú\ngrande", 6) == "Ombú g…"
+expect mark_size(60) == 1.0 and mark_size(240) == 0.5
