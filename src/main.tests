@@ -25,7 +25,8 @@ fn refused(exit_code: u8, message: Str) -> CommandResult {
 test "the sheet is printed or saved" with scenarios {
   with_tool(() => {
     printed = run_command("field.json")
-    expect printed.exit_code == 0 and printed.stdout.starts_with("<svg ")
+    expect printed.exit_code == 0 and printed.stdout.starts_with("<?xml-stylesheet ")
+    expect printed.stdout.lines()[1].starts_with("<svg ")
     expect run_command("field.json -o sheet.svg")
       == CommandResult { stderr: "2 flights, 10 passes, 40 000 g of seed\n" }
     expect read_file("sheet.svg") == printed.stdout

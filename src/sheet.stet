@@ -13,6 +13,10 @@ import ./view { Panel, Place, View }
 
 const map_room = Panel { left: 18.0, top: 31.0, width: 180.0, height: 172.0 }
 
+// Without this, a browser would print inside its own margins, and spoil the scale and the pages.
+const print_setup =
+  `<?xml-stylesheet type="text/css" href="data:text/css,@page{size:A4;margin:0}"?>`
+
 pub fn draw(choice: Choice) -> Text {
   shown = choice.plan
   view = View(shown, map_room)
@@ -29,7 +33,7 @@ pub fn draw(choice: Choice) -> Text {
     {legend.draw(view, below + 7.5)}{coverage(choice, unsown, lettered, below + 20.0)}{loads.drawing}</svg>
 
     """
-  page.xml()
+  "{print_setup}\n{page.xml()}"
 }
 
 // The largest patches, but not the scraps that a slanting fence leaves at the end of each pass.

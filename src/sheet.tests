@@ -67,6 +67,7 @@ test "the sheet shows the checked paths, and its loads add up to its total" (
 test "the map and the scale bar are true to the printed scale" {
   source = sheet_for(job_with([]))
   expect source.contains(`width="210.00mm" height="297.00mm" viewBox="0 0 210.00 297.00"`)
+  expect source.contains(`@page{size:A4;margin:0}`)
   expect source.contains("Scale 1:1 500 ")
 
   // 180 mm of paper shows 270 m of ground, and 50 m takes 33.33 mm.
