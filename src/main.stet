@@ -53,6 +53,7 @@ fn explain(refusal: Refusal) -> Text {
       name = if area.name.is_empty() { "" } else { " ({area.name})" }
       "the refill point is in an area that's off limits{name}, or within clearance_m of it"
     }
+    :refill_in_pond => "the refill point is in a pond, where the drone can't land"
     :hopper_too_small => "a full hopper wouldn't sow a pass that's as long as it's wide"
     :no_room => "no pass of this width fits in the field"
     :all_out_of_reach => "the drone can't get to any pass and back within its range"

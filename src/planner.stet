@@ -10,7 +10,12 @@ import ./strips
 import ./tour
 
 // Why there's no plan at all.
-pub type Refusal = refill_off_limits(Area) | hopper_too_small | no_room | all_out_of_reach
+pub type Refusal =
+  | refill_off_limits(Area)
+  | refill_in_pond
+  | hopper_too_small
+  | no_room
+  | all_out_of_reach
 
 // `out_of_reach` is the length of the strips that no flight could sow.
 pub data Choice { plan: Plan, heading: Heading, out_of_reach: Int }
@@ -31,6 +36,10 @@ pub fn choose(job: Job, degrees: F64?) -> Choice {
   for area in job.areas {
     if area.kind.is_off_limits and area.is_near(job.refill, job.clearance) {
       fail Refusal.refill_off_limits(area)
+    }
+
+    if area.kind is :pond_to_fly_over and area.is_near(job.refill, 0) {
+      fail Refusal.refill_in_pond
     }
   }
 

@@ -44,6 +44,12 @@ test "a job that can't be flown says why" {
   expect choose(small, none) fails :hopper_too_small
 }
 
+test "the drone may land beside a pond that it may fly over, but not in it" {
+  beside = job_with([area(:pond_to_fly_over, rectangle(1, -20, 30, 20))])
+  expect choose(beside, none).out_of_reach == 0
+  expect choose(Job { ..beside, refill: at(2, 0) }, none) fails :refill_in_pond
+}
+
 // The check of the plan panics if it breaks a safety rule. This also tries the rules that it leaves
 // out, at points all over each swath.
 test "seed lands once, in the field and off every obstacle" (sketch: Sketch, degrees: u8?) {
