@@ -22,14 +22,6 @@ const leader_length = 6.0
 pub fn draw(shown: Plan, colours: [Colour], lettered: [Patch], view: View) -> Html {
   size = svg.mark_size(shown.flights.size)
   var marks = List<Html>(), taken: List<Place> = [view.origin_place]
-  for area in shown.job.areas {
-    if area.outline.size == 1 { taken.push(view.place(area.outline[0])) }
-    place = name_place(area, view)
-    if area.name.is_empty() or not view.panel.has(place) { continue }
-    marks.push(svg.name_tag(place, area.name))
-    taken.extend([Place { ..place, x: place.x - 3.0 }, Place { ..place, x: place.x + 3.0 }])
-  }
-
   for i, flight in shown.flights {
     passes = flight.passes()
     (start, end) = (view.place(passes[0].from), view.place(passes[passes.size - 1].to))
@@ -38,6 +30,18 @@ pub fn draw(shown: Plan, colours: [Colour], lettered: [Patch], view: View) -> Ht
       svg.turn_back_mark(end, colours[i], size),
     ])
     taken.extend([start, end])
+  }
+
+  for area in shown.job.areas {
+    if not area.name.is_empty() {
+      place = roomiest(name_places(area, view), taken, elbow_room)
+      if view.panel.has(place) {
+        marks.push(svg.name_tag(place, area.name))
+        taken.extend([Place { ..place, x: place.x - 3.0 }, Place { ..place, x: place.x + 3.0 }])
+      }
+    }
+
+    if area.outline.size == 1 { taken.push(view.place(area.outline[0])) }
   }
 
   for i, patch in lettered {
@@ -64,18 +68,17 @@ pub fn draw(shown: Plan, colours: [Colour], lettered: [Patch], view: View) -> Ht
   "{marks}{svg.refill_mark(view.origin_place)}"
 }
 
-// The middle of an outline, or just above a circle.
-fn name_place(area: Area, view: View) -> Place {
+// The middle of an outline, or just above and just below a circle.
+fn name_places(area: Area, view: View) -> List<Place> {
   count = area.outline.size
   middle = view.place(Point {
     x: area.outline.sum(p => p.x) / count,
     y: area.outline.sum(p => p.y) / count,
   })
 
-  Place {
-    x: middle.x,
-    y: middle.y + if count == 1 { -view.on_paper(area.radius) - 1.0 } else { 0.9 },
-  }
+  if count > 1 { return [Place { ..middle, y: middle.y + 0.9 }] }
+  radius = view.on_paper(area.radius)
+  [-radius - 1.0, radius + 2.8].map(down => Place { ..middle, y: middle.y + down })
 }
 
 // The flight's passes in groups that lie side by side, with the largest group first.

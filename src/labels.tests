@@ -1,5 +1,6 @@
+import ./job { Job }
 import ./planner
-import ./samples { area, job_with, rectangle }
+import ./samples { area, job_with, rectangle, tree }
 import ./view { Panel }
 
 // The numbers that are written on the map of a field that one flight sows.
@@ -20,4 +21,15 @@ test "a label moves aside for another" {
   choices = [0.0, 5.0, 10.0, 20.0].map(x => Place { x, y: 0.0 })
   expect roomiest(choices, [choices[0]], 7.0) == choices[2]
   expect roomiest(choices[..2], [choices[0]], 7.0) == choices[1]
+}
+
+test "a tree's name goes below it if there's a mark above" {
+  (north, is_below) = each((-10, true), (100, false))
+  named = Area { ..tree(0, north, 3), name: "Ombú" }
+  field = Job { ..job_with([named]), boundary: rectangle(0, -50, 100, 200) }
+  choice = planner.choose(field, 0.0) catch _ { panic("there should be a plan") }
+  view = View(choice.plan, Panel { left: 0.0, top: 0.0, width: 180.0, height: 180.0 })
+  drawn = draw(choice.plan, choice.plan.flights.map(_ => Colour.green), [], view)
+  place = name_places(named, view)[if is_below { 1 } else { 0 }]
+  expect drawn.text().contains(svg.name_tag(place, "Ombú").text())
 }

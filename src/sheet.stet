@@ -60,6 +60,9 @@ fn header(choice: Choice) -> Html {
   job = choice.plan.job
   drone = job.drone
   title = if job.name.is_blank() { "Seeding plan" } else { svg.shortened(job.name, 50) }
+
+  // No letter is much wider than the type's size.
+  title_size = min(6.0, (page_width - 2.0 * margin) / F64(title.char_count()))
   degrees = choice.heading.degrees
   settings = [
     "Width {decimal(drone.width, 2)} m",
@@ -69,7 +72,7 @@ fn header(choice: Choice) -> Html {
     "Clearance {decimal(job.clearance, 2)} m",
   ]
   lines: List<Html> = [
-    svg.text(Place { x: margin, y: 16.0 }, 6.0, title, style: :bold),
+    svg.text(Place { x: margin, y: 16.0 }, title_size, title, style: :bold),
     svg.text(
       Place { x: margin, y: 22.5 },
       3.6,

@@ -99,3 +99,9 @@ test "a name can't break the file" {
   source = sheet_for(Job { ..job_with([]), name: "<b>A & B\u{0}" })
   expect texts_in(source)[0] == "&lt;b&gt;A &amp; B "
 }
+
+test "a long title is set smaller, to stay on the page" {
+  (letters, size) = each((20, 6.0), (50, 3.72))
+  expect attribute(sheet_for(Job { ..job_with([]), name: "W".repeat(letters) }), "font-size")
+    == size
+}
