@@ -41,7 +41,13 @@ pub fn distance(from: Point, to: Point) -> Length {
   if root * root == squared { root } else { root + 1 }
 }
 
-pub fn Segment.length(self) -> Length { distance(@from, @to) }
+// The range and the loads are measured by this, so it's never short, nor a centimetre too long.
+pub fn Segment.length(self) -> Length {
+  spec exact_square = square(@to.x - @from.x) + square(@to.y - @from.y)
+  claim square(result) >= exact_square and (result == 0 or square(result - 1) < exact_square)
+
+  distance(@from, @to)
+}
 
 pub fn Segment.reversed(self) -> Segment { Segment { from: @to, to: @from } }
 

@@ -1,3 +1,5 @@
+import ./samples
+
 type Small = Int where -12 <= it <= 12
 data SmallSegment { x1: Small, y1: Small, x2: Small, y2: Small }
 
@@ -52,6 +54,19 @@ test "an outline encloses its inside and not its notch, whichever way it winds" 
   expect not encloses(outline, Point { x: -1, y: 4 })
   expect not encloses(outline, Point { x: -1, y: 10 })
   expect not encloses(outline[..2], Point { x: 5, y: 1 })
+}
+
+// The claim that flights start outside what's off limits takes `encloses` on trust. On a grid this
+// small, the ray often meets a corner or runs along a side. Four corners can't wind twice.
+test "encloses agrees with adding up angles" (corners: [(Small, Small); 4]) {
+  outline = corners.map(((x, y)) => Point { x, y })
+  sides = sides_of(outline)
+  for x in -13..=13 {
+    for y in -13..=13 {
+      if sides.any(side => not keeps_apart(side, segment(x, y, x, y), 0)) { continue }
+      expect encloses(outline, Point { x, y }) == samples.is_wound_around(outline, F64(x), F64(y))
+    }
+  }
 }
 
 test "an outline's sides close it" {

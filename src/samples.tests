@@ -137,7 +137,7 @@ pub fn is_sowable(field: Job, x: F64, y: F64) -> Bool {
 }
 
 // Adds up the angles that the sides take up, as seen from the point.
-fn is_wound_around(corners: [Point], x: F64, y: F64) -> Bool {
+pub fn is_wound_around(corners: [Point], x: F64, y: F64) -> Bool {
   var turned = 0.0
   for i, a in corners {
     b = corners[(i + 1) % corners.size]

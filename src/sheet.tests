@@ -64,6 +64,24 @@ test "the sheet shows the checked paths, and its loads add up to its total" (
   }
 }
 
+test "the map numbers every flight, and paints only its swaths over the unsown field" (
+  sketch: Sketch,
+  degrees: u8,
+) {
+  field = sketch.job()
+  choice = planner.choose(field, F64(degrees)) catch _ { return }
+  source = draw(choice)
+  over_unsown = source.cut_text(`fill="url(#unsown)"`).1 else panic("the field is painted")
+  painted =
+    all_between(over_unsown, "<path ", "/>").filter(path => path.starts_with(`class="swaths"`))
+  expect painted.map(path => segments_in(path, "swaths", field.refill))
+    == choice.plan.flights.map(flight => flight.passes())
+  expect painted.all(path => attribute(path, "stroke-width") == F64(field.drone.width))
+
+  written = Set.of(texts_in(all_between(source, "</svg>", `<g id="scale-bar">`)[0]))
+  for number in 1..=choice.plan.flights.size { expect written.has("{number}") }
+}
+
 test "the map and the scale bar are true to the printed scale" {
   source = sheet_for(job_with([]))
   expect source.contains(`width="210.00mm" height="297.00mm" viewBox="0 0 210.00 297.00"`)
