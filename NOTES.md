@@ -14,3 +14,16 @@
 5. No path enters an area that's off limits.
 6. No ground is sown twice, and no seed is aimed at a pond, at trees or outside the field.
 7. Ground that gets no seed is shown as unsown, on a map that's true to its printed scale.
+
+## Other rules that a user would notice
+- Positions are rounded to centimetres. Other lengths may have two decimals, and weights three.
+- A file is refused if it has an unknown or repeated key, an outline that crosses itself, or a number that's far beyond any drone's, such as a width under 10 cm or a range over 1,000 km.
+- There's no plan if the refill point is in any pond, or within the clearance of what's off limits, or if a full hopper wouldn't sow a pass that's as long as it's wide.
+- A pass stops where the first corner of its swath meets a fence or an obstacle, give or take 2 cm. A strip that's narrower than the spreading width, or shorter, is left unsown.
+- The planner tries every whole degree and the directions of the 24 longest fences. It takes the least effort for each hectare, where a refill counts as 1.5 km of flying and a turn as 40 m, and sowing 1% more is worth 4% more effort.
+- A flight may turn back in the middle of a strip, and the next one goes on from there. Each part counts as a pass.
+- The drone flies around obstacles, and never climbs over them. A detour rounds a circle as an octagon would, so a very tight gap may count as closed.
+- All unsown ground is striped and counted. The eight largest patches get a letter, if they're at least three times the square of the width. Ponds, trees and areas that are off limits don't count as unsown, but their clearance does.
+- The map always fits the first page. Past 60 flights its marks shrink, and with a few hundred it has to be enlarged to be read. The list of loads runs on to more pages.
+- The sheet is in English, and sets off thousands with spaces.
+- The field's file is never overwritten by the sheet.
