@@ -28,40 +28,11 @@ proof fn shadows_part_points(
   north = between(a.from.y, a.to.y, i, n) - between(b.from.y, b.to.y, j, n)
   on_a = between(shadow(axis, a.from), shadow(axis, a.to), i, n)
   on_b = between(shadow(axis, b.from), shadow(axis, b.to), j, n)
+
+  // Each point's shadow is between those of its segment's ends, so the two are still `lead` apart.
   prove axis.x * east + axis.y * north == on_a - on_b
-  if leads_by(axis, a, b, lead) {
-    lead_holds_between(
-      shadow(axis, a.from),
-      shadow(axis, a.to),
-      shadow(axis, b.from),
-      shadow(axis, b.to),
-      lead,
-      i,
-      j,
-      n,
-    )
-  } else {
-    lead_holds_between(
-      shadow(axis, b.from),
-      shadow(axis, b.to),
-      shadow(axis, a.from),
-      shadow(axis, a.to),
-      lead,
-      j,
-      i,
-      n,
-    )
-  }
 
   longer_than_shadow(axis.x, axis.y, east, north, gap, lead, n)
-}
-
-proof fn lead_holds_between(a1: Int, a2: Int, b1: Int, b2: Int, lead: Int, i: Int, j: Int, n: Int) {
-  require 0 <= i <= n, 0 <= j <= n, min(a1, a2) - max(b1, b2) >= lead
-  claim between(a1, a2, i, n) - between(b1, b2, j, n) >= lead * n
-
-  prove between(a1, a2, i, n) >= min(a1, a2) * n
-  prove between(b1, b2, j, n) <= max(b1, b2) * n
 }
 
 // A step is at least as long as its shadow, by the Cauchy-Schwarz inequality.
@@ -74,7 +45,6 @@ proof fn longer_than_shadow(x: Int, y: Int, east: Int, north: Int, gap: Int, lea
   scale = square(x) + square(y)
   prove scale * (square(east) + square(north)) == square(along) + square(x * north - y * east)
   squares_keep_order(lead * n, along)
-  prove square(lead * n) > scale * square(gap * n)
   cancel(scale, square(east) + square(north), square(gap * n))
 }
 

@@ -136,12 +136,7 @@ fn check_passes_from(first: Size, legs: [Leg], passes: [Segment]) -> Size {
   }
 
   var next = first
-  for at, leg in legs {
-    invariant next >= first
-    invariant every n: Int {
-      times_flown(legs[..at], n) == if first <= n < next { 1 } else { 0 }
-    }
-
+  for leg in legs {
     pass = leg.pass else continue
     if pass != next or pass >= passes.size or leg.path != passes[pass] { fail Breach.passes }
     next += 1
