@@ -1,10 +1,7 @@
 # Notes
 
 ## Open questions about the spec
-- **Are ponds and trees off limits?** The spec doesn't say. They are, since a drone that comes down in a pond is lost. A pond can be marked as safe to fly over, and it still gets no seed.
-- **May the drone leave the field?** It may, with the spreader shut, as when it crosses a notch in the boundary or the refill point is on the road. To keep it off a neighbour's land, mark that land as off limits.
-- **What if part of the field is out of range, or walled in?** The rest is planned, and that part is shown as unsown, with a warning.
-- **Does the range depend on the load?** No. It's one distance, which should be what the drone can fly with a full hopper and its reserve left over.
+None.
 
 ## Rules that must always hold
 1. Every pass belongs to exactly one flight.
@@ -16,6 +13,10 @@
 7. Ground that gets no seed is shown as unsown, on a map that's true to its printed scale.
 
 ## Other rules that a user would notice
+- Ponds and trees are off limits, since a drone that comes down in a pond is lost. A pond can be marked as safe to fly over, and it still gets no seed.
+- The drone may leave the field with the spreader shut, as when it crosses a notch in the boundary or the refill point is on the road. To keep it off a neighbour's land, mark that land as off limits.
+- If part of the field is out of range or walled in, the rest is planned, and that part is shown as unsown, with a warning.
+- The range doesn't depend on the load. It's one distance, which should be what the drone can fly with a full hopper and its reserve left over.
 - Positions are rounded to centimetres. Other lengths may have two decimals, and weights three.
 - A file is refused if it has an unknown or repeated key, an outline that crosses itself, or a number that's far beyond any drone's, such as a width under 10 cm or a range over 1,000 km.
 - There's no plan if the refill point is in any pond, or within the clearance of what's off limits, or if a full hopper wouldn't sow a pass that's as long as it's wide.
