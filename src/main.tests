@@ -81,3 +81,50 @@ test "ground that's out of range gets a warning, on the sheet too" with scenario
     expect outcome.stdout.contains(warning.trim_prefix("warning: "))
   })
 }
+
+// What the sheet says of a field's areas: its line of totals, and then each letter and its size.
+fn areas_shown(boundary: Str, ponds: Str = "", options: Str = " --heading 0") -> List<Text> {
+  write_file(
+    "plot.json",
+    """
+      \{"boundary": [{boundary}], "ponds": [{ponds}], "refill": [0, 0], "spread_width_m": 10,
+      "seed_rate_kg_per_ha": 25, "hopper_kg": 50, "range_m": 5000}
+      """,
+  )
+  outcome = run_command("plot.json{options}")
+  expect outcome.exit_code == 0
+  texts = outcome.stdout.split_text("</text>").map(piece => "{piece.cut_last('>').1 else ""}")
+  first = texts.find_where(text => text.starts_with("Sown ")) else panic("there are totals")
+  var end = first + 1
+  while texts[end].size == 1 { end += 2 }
+  copy texts[first..end]
+}
+
+test "a strip that's too narrow for a pass is shown at its true size" with scenarios {
+  with_tool(() => {
+    expect areas_shown("[0, 0], [101, 0], [101, 1000], [0, 1000]")
+      == ["Sown 10.00 ha, unsown 1 000 m²", "A", "1 000 m²"]
+    expect areas_shown("[0, 0], [100.25, 0], [100.25, 1000], [0, 1000]")
+      == ["Sown 10.00 ha, unsown 250 m²"]
+    expect areas_shown("[0, 0], [109, 0], [109, 109], [0, 109]")
+      == ["Sown 1.09 ha, unsown 981 m²", "A", "981 m²"]
+    expect areas_shown("[0, 0], [100, 0], [100, 1000], [0, 1000]") == ["Sown 10.00 ha, unsown 0 m²"]
+  })
+}
+
+test "so are the strips beside a pond" with scenarios {
+  with_tool(() => {
+    pond = `{"points": [[21, 100], [49, 100], [49, 900], [21, 900]], "may_fly_over": true}`
+    expect areas_shown("[0, 0], [100, 0], [100, 1000], [0, 1000]", pond)
+      == ["Sown 7.60 ha, unsown 1 600 m²", "A", "800 m²", "B", "800 m²"]
+  })
+}
+
+test "so are a thin wedge, and a strip in a field that doesn't run north" with scenarios {
+  with_tool(() => {
+    expect areas_shown("[0, 0], [100, 0], [100.4, 1000], [0, 1000]")
+      == ["Sown 10.00 ha, unsown 200 m²"]
+    expect areas_shown("[0, 0], [600, 800], [680.8, 739.4], [80.8, -60.6]", options: "")
+      == ["Sown 10.00 ha, unsown 1 000 m²", "A", "1 000 m²"]
+  })
+}
