@@ -1,5 +1,6 @@
 import ./planner
-import ./samples { Sketch, area, job_with, outline, rectangle, tree }
+import ./samples { Plot, Sketch, area, job_with, outline, rectangle, tree }
+import ./survey { margin }
 
 fn patches_of(field: Job) -> List<Patch> {
   choice = planner.choose(field, 0.0) catch _ { panic("there should be a plan") }
@@ -57,4 +58,38 @@ test "the patches are as large as the unsown ground that's found by sampling" (
 
   measured = unsown(field, choice.heading, choice.plan.passes).sum(patch => patch.square_metres)
   expect (measured - sampled).abs() <= 150.0 + 0.02 * sampled
+}
+
+fn expect_true_total(field: Job, degrees: F64) {
+  choice = planner.choose(field, degrees) catch _ { return }
+  truth = survey.of(field, degrees, choice.plan.passes)
+  total = unsown(field, choice.heading, choice.plan.passes).sum(patch => patch.square_metres)
+  least = truth.unsown - truth.slivers
+  expect least - margin(least) <= total <= truth.unsown + margin(truth.unsown)
+}
+
+test "the unsown total is true among any obstacles" (sketch: Sketch, degrees: u8) {
+  expect_true_total(sketch.job(), F64(degrees))
+}
+
+test "the unsown total is true where a fence runs beside the passes" (plot: Plot) {
+  expect_true_total(plot.job(), plot.degrees())
+}
+
+test "each part of a strip beside a fence is a patch of its true size" (plot: Plot) {
+  field = plot.job()
+  choice = planner.choose(field, plot.degrees()) catch _ { panic("there should be a plan") }
+  width = F64(plot.width)
+
+  // There's a trapezium between the fence and each pass of the last swath.
+  sizes = choice.plan.passes.filter_map(pass => {
+    (x, y) = (F64(pass.from.x + pass.to.x) / 2.0, F64(pass.from.y + pass.to.y) / 2.0)
+    gap = samples.distance_to(field.boundary[2..], x, y) - width / 2.0
+    if gap < width { gap * F64(pass.length()) / 10_000.0 } else { none }
+  })
+
+  found = unsown(field, choice.heading, choice.plan.passes).map(patch => patch.square_metres)
+  expect found.size >= sizes.size
+  for i, size in sizes.sorted_by(size => -size) { expect found[i].is_near(size, margin(size)) }
+  expect found[sizes.size..].all(size => size <= margin(0.0))
 }

@@ -88,6 +88,53 @@ pub fn Sketch.job(self) -> Job {
   }
 }
 
+// A field of the usual kind, for a test to generate. It's as wide as some swaths and a strip that's
+// too narrow for another, and may taper. Ditches may run right across it, and so divide the strip.
+pub data Plot {
+  tenths_of_degree: Bearing,
+  width: Width,
+  swaths: SwathCount,
+  strip_percents: (Percent, Percent),  // of the width, at each end
+  length: Length,
+  ditch_radii: [DitchRadius?; 2],
+}
+
+pub type Bearing = Int where 0 <= it < 1_800
+pub type SwathCount = Int where 1 <= it <= 3
+pub type Percent = Int where 1 <= it <= 98
+pub type Length = Int where 10_000 <= it <= 100_000
+pub type DitchRadius = Int where 1 <= it <= 300
+
+pub fn Plot.degrees(self) -> F64 { F64(@tenths_of_degree) / 10.0 }
+
+// One flight sows it all. The strip is beside the fence from the third corner to the fourth.
+pub fn Plot.job(self) -> Job {
+  (near, far) = @strip_percents
+  (near_width, far_width) =
+    (@width * (100 * @swaths + near) / 100, @width * (100 * @swaths + far) / 100)
+  var areas = List<Area>()
+  for i, entry in @ditch_radii {
+    radius = entry else continue
+    ahead = @length * (2 * i + 1) / 5
+    ends = [@point(ahead, -@width), @point(ahead, (@swaths + 2) * @width)]
+    areas.push(Area { name: "", kind: :pond_to_fly_over, outline: ends, radius })
+  }
+
+  Job {
+    ..job_with(areas),
+    boundary: [@point(0, 0), @point(@length, 0), @point(@length, far_width), @point(0, near_width)],
+    drone: Drone { width: @width, grams_per_hectare: 1_000, hopper_grams: 9_000, range: 900_000 },
+  }
+}
+
+fn Plot.point(self, ahead: Int, right: Int) -> Point {
+  (sine, cosine) = (@degrees().to_radians().sin(), @degrees().to_radians().cos())
+  Point {
+    x: whole(F64(ahead) * sine + F64(right) * cosine),
+    y: whole(F64(ahead) * cosine - F64(right) * sine),
+  }
+}
+
 fn star(x: Int, y: Int, spokes: [Int]) -> List<Point> {
   List.filled_by(spokes.size, i => {
     angle = tau * F64(i) / F64(spokes.size)
@@ -148,7 +195,7 @@ pub fn is_wound_around(corners: [Point], x: F64, y: F64) -> Bool {
   turned.abs() > tau / 2.0
 }
 
-fn distance_to(corners: [Point], x: F64, y: F64) -> F64 {
+pub fn distance_to(corners: [Point], x: F64, y: F64) -> F64 {
   var least = F64.infinity()
   for i, a in corners {
     b = corners[(i + 1) % corners.size]
