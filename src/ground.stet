@@ -174,7 +174,8 @@ fn Spot.moved(self, along: F64, across: F64) -> Spot {
   Spot { along: @along + along, across: @across + across }
 }
 
-fn along_at(a: Spot, b: Spot, across: F64) -> F64 {
+// How far along the line from `a` to `b` is, at a place across.
+pub fn along_at(a: Spot, b: Spot, across: F64) -> F64 {
   a.along + (b.along - a.along) * (across - a.across) / (b.across - a.across)
 }
 

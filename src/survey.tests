@@ -18,8 +18,8 @@ type Lines = Map<Int, List<Crossing>>
 
 const spacing = 5.0
 
-// The lines run at about 45° to the passes, so that none follows a swath's side or end. They're this
-// long where they cross a sliver of 2 cm there.
+// The lines run at about 45° to the passes, so that none follows a swath's side or end. They're
+// this long where they cross a sliver of 2 cm there.
 const sliver_length = 2.8
 
 pub fn of(field: Job, degrees: F64, passes: [Segment]) -> Survey {
@@ -85,7 +85,9 @@ fn add_polygon(edit lines: Lines, corners: [Place], layer: Layer) {
   }
 
   hits.sort_by(hit => hit)
-  for i in 0..hits.size by 2 { add_stretch(edit lines, hits[i].0, hits[i].1, hits[i + 1].1, layer) }
+  for i in 0..hits.size by 2 {
+    add_stretch(edit lines, hits[i].0, hits[i].1, hits[i + 1].1, layer)
+  }
 }
 
 fn add_disc(edit lines: Lines, centre: Place, radius: F64) {
@@ -100,7 +102,10 @@ fn add_band(edit lines: Lines, a: Place, b: Place, reach: F64, layer: Layer) {
   if a == b { return }
   scale = reach / (b.x - a.x).hypot(b.y - a.y)
   (x, y) = ((a.y - b.y) * scale, (b.x - a.x) * scale)
-  corners = [(a, 1.0), (b, 1.0), (b, -1.0), (a, -1.0)]
-    .map(((end, side)) => Place { x: end.x + side * x, y: end.y + side * y })
+  corners = [(a, 1.0), (b, 1.0), (b, -1.0), (a, -1.0)].map(((end, side)) => Place {
+    x: end.x + side * x,
+    y: end.y + side * y,
+  })
+
   add_polygon(edit lines, corners, layer)
 }
