@@ -135,7 +135,7 @@ fn Plot.point(self, ahead: Int, right: Int) -> Point {
   }
 }
 
-fn star(x: Int, y: Int, spokes: [Int]) -> List<Point> {
+pub fn star(x: Int, y: Int, spokes: [Int]) -> List<Point> {
   List.filled_by(spokes.size, i => {
     angle = tau * F64(i) / F64(spokes.size)
     Point { x: x + whole(F64(spokes[i]) * angle.cos()), y: y + whole(F64(spokes[i]) * angle.sin()) }
