@@ -11,6 +11,7 @@ None.
 5. No path enters an area that's off limits.
 6. No ground is sown twice, and no seed is aimed at a pond, at trees or outside the field.
 7. Ground that gets no seed is shown as unsown, on a map that's true to its printed scale.
+8. The unsown total, and each lettered patch's size, is the true area to within 1% or 2 m², whichever is more, before it's rounded. Slivers no wider than 2 cm may be left out.
 
 ## Other rules that a user would notice
 - Ponds and trees are off limits, since a drone that comes down in a pond is lost. A pond can be marked as safe to fly over, and it still gets no seed.
@@ -24,7 +25,7 @@ None.
 - The planner tries every whole degree and the directions of the 24 longest fences. It takes the least effort for each hectare, where a refill counts as 1.5 km of flying and a turn as 40 m, and sowing 1% more is worth 4% more effort.
 - A flight may turn back in the middle of a strip, and the next one goes on from there. Each part counts as a pass.
 - The drone flies around obstacles, and never climbs over them. A detour rounds a circle as an octagon would, so a very tight gap may count as closed.
-- All unsown ground is striped and counted. The eight largest patches get a letter, if they're at least three times the square of the width. Ponds, trees and areas that are off limits don't count as unsown, but their clearance does.
+- All unsown ground is striped, and all but slivers is counted. Ground that touches only at a corner, or by a sliver beside a pass, is separate patches. The eight largest patches get a letter, if they're at least three times the square of the width. Ponds, trees and areas that are off limits don't count as unsown, but their clearance does.
 - The map always fits the first page. Past 60 flights its marks shrink, and with a few hundred it has to be enlarged to be read. The list of loads runs on to more pages.
 - The sheet is in English, and sets off thousands with spaces.
 - The field's file is never overwritten by the sheet.

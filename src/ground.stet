@@ -170,7 +170,7 @@ fn Shape.add_side_shadows(self, edit shadows: List<Span>, band: Span, radius: F6
   }
 }
 
-fn Spot.moved(self, along: F64, across: F64) -> Spot {
+pub fn Spot.moved(self, along: F64, across: F64) -> Spot {
   Spot { along: @along + along, across: @across + across }
 }
 

@@ -128,3 +128,12 @@ test "so are a thin wedge, and a strip in a field that doesn't run north" with s
       == ["Sown 10.00 ha, unsown 1 000 m²", "A", "1 000 m²"]
   })
 }
+
+test "a patch gets a letter from exactly three times the square of the width" with scenarios {
+  with_tool(() => {
+    expect areas_shown("[0, 0], [1000, 0], [1000, -100.3], [0, -100.3]", options: " --heading 90")
+      == ["Sown 10.00 ha, unsown 300 m²", "A", "300 m²"]
+    expect areas_shown("[0, 0], [1000, 0], [1000, -100.29], [0, -100.29]", options: " --heading 90")
+      == ["Sown 10.00 ha, unsown 290 m²"]
+  })
+}

@@ -1,49 +1,76 @@
-// Measures the ground that could be sown but that no pass covers, by slicing the field into thin
-// rows.
-import graph { Graph }
+// Measures the ground that could be sown but that no pass covers.
+import ./borders { Border }
 import ./geometry { Point, Segment }
-import ./ground { Frame, Ground, Heading, Span, Spot, nearest, rounding_slack }
+import ./ground { Frame, Ground, Heading, Span, Spot }
 import ./job { Job }
+import ./regions { Region, sliver_width }
 
 // A connected piece of unsown ground. `middle` is a point in it.
 pub data Patch { square_metres: F64, middle: Point }
-
-const rows_per_swath = 16
-
-// An unsown stretch of the row whose middle is at `across`.
-data Sliver { span: Span, across: F64 }
 
 // The patches, largest first. The passes have to have been laid along this heading.
 pub fn unsown(job: Job, heading: Heading, passes: [Segment]) -> List<Patch> {
   land = Ground(job, heading)
   width = F64(job.drone.width)
-  row_width = width / F64(rows_per_swath)
-  var sown = sown_by_swath(passes, land.frame, width)
-  var slivers = List<Sliver>(), touching = List<(Int, Int)>(), row_before = 0
-  (first, end) = land.swaths(width)
-  for swath in first..end {
-    covered = sown.swap_remove(swath) else []
-    for row in swath * rows_per_swath..(swath + 1) * rows_per_swath {
-      across = (F64(row) + 0.5) * row_width
-      this_row = slivers.size
-      for span in ground.subtract(land.sowable(Span { from: across, to: across }), copy covered) {
-        if span.length() <= rounding_slack { continue }
-        for other in row_before..this_row {
-          if slivers[other].span.overlaps(span) { touching.push((other, slivers.size)) }
-        }
+  covers = passes.flat_map(pass => swath_of(pass, land.frame, width)) + seams(land, passes, width)
+  left_by(covers, job, land.frame)
+    .map(region => Patch {
+      // Rounding keeps a float's error from deciding which patches get letters, and in what order.
+      square_metres: region.area.round() / 10_000.0,
+      middle: land.frame.point(region.middle),
+    })
+    .sorted_by(patch => -patch.square_metres)
+}
 
-        slivers.push(Sliver { span, across })
+// The regions of the field that are clear of its obstacles, and of the shapes with these borders.
+fn left_by(covers: [Border], job: Job, frame: Frame) -> List<Region> {
+  obstacles = job.areas.flat_map(
+    area => borders.around(area.outline.map(corner => frame.spot(corner)), F64(area.radius))
+  )
+  regions.left_in(job.boundary.map(corner => frame.spot(corner)), obstacles + copy covers)
+}
+
+// This follows the pass as it's flown, whose ends were rounded to centimetres. Beside a long, thin
+// patch, half a centimetre is more than 1%.
+fn swath_of(pass: Segment, frame: Frame, width: F64) -> List<Border> {
+  (a, b) = (frame.spot(pass.from), frame.spot(pass.to))
+  scale = width / 2.0 / (b.along - a.along).hypot(b.across - a.across)
+  (along, across) = ((a.across - b.across) * scale, (b.along - a.along) * scale)
+  borders.around(
+    [
+      a.moved(along, across),
+      b.moved(along, across),
+      b.moved(-along, -across),
+      a.moved(-along, -across),
+    ],
+    0.0,
+  )
+}
+
+// That rounding also leaves slivers between a swath and the next one, a fence or an obstacle.
+// They'd add up, and join patches that are far apart, so each is covered by a seam as wide as a
+// sliver.
+fn seams(land: Ground, passes: [Segment], width: F64) -> List<Border> {
+  sown = sown_by_swath(passes, land.frame, width)
+  var covers = List<Border>()
+  for swath, spans in sown {
+    for side in [-1, 1] {
+      edge = (F64(swath) + 0.5 + F64(side) / 2.0) * width
+      beyond = edge + F64(side) * sliver_width / 2.0
+      bare = ground.subtract(
+        land.sowable(Span { from: beyond, to: beyond }),
+        sown.get(swath + side) else [],
+      )
+      for span in ground.subtract(spans.sorted_by(span => span.from), bare) {
+        corners = [(span.from, -0.5), (span.to, -0.5), (span.to, 0.5), (span.from, 0.5)].map(
+          ((along, part)) => Spot { along, across: edge + part * sliver_width }
+        )
+        covers.append(borders.around(corners, 0.0))
       }
-
-      row_before = this_row
     }
   }
 
-  links = Graph.from_edges(slivers.size, touching) else panic("every link joins two slivers")
-  links.connected_components()
-    .to_lists()
-    .map(members => Patch(members.sorted().map(i => slivers[i]), row_width, land.frame))
-    .sorted_by(patch => -patch.square_metres)
+  covers
 }
 
 fn sown_by_swath(passes: [Segment], frame: Frame, width: F64) -> Map<Int, List<Span>> {
@@ -54,20 +81,4 @@ fn sown_by_swath(passes: [Segment], frame: Frame, width: F64) -> Map<Int, List<S
   }
 
   sown
-}
-
-// The middle is on the sliver that has half of the patch before it, since a centroid could be in a
-// pond.
-fn Patch.new(slivers: [Sliver], row_width: F64, frame: Frame) -> Patch {
-  total = slivers.sum(sliver => sliver.span.length())
-  var passed = 0.0, median = slivers[0]
-  for sliver in slivers {
-    if passed <= total / 2.0 { median = sliver }
-    passed += sliver.span.length()
-  }
-
-  Patch {
-    square_metres: total * row_width / 10_000.0,
-    middle: frame.point(Spot { along: median.span.middle(), across: median.across }),
-  }
 }

@@ -1,5 +1,6 @@
+import ./ground { nearest }
 import ./planner
-import ./samples { Plot, Sketch, area, job_with, outline, rectangle, tree }
+import ./samples { Plot, Sketch, area, at, job_with, outline, rectangle, tree }
 import ./survey { margin }
 
 fn patches_of(field: Job) -> List<Patch> {
@@ -28,6 +29,30 @@ test "a slanting fence leaves a triangle at the end of each pass" {
 test "an obstacle isn't counted as unsown, but its clearance is" {
   expect areas_of(job_with([area(:pond_to_fly_over, rectangle(20, 50, 70, 80))])) == []
   expect areas_of(job_with([area(:pond, rectangle(20, 50, 70, 80))])) == [102, 102]
+}
+
+test "a sliver along a fence doesn't join two patches, but a wider strip does" {
+  (east, count) = each((10_001, 2), (10_003, 1))
+  boundary: List<Point> = [
+    at(0, 0),
+    Point { x: east, y: 0 },
+    Point { x: east, y: 20_000 },
+    at(0, 200),
+  ]
+  field = Job { ..job_with([tree(93, 50, 2), tree(93, 150, 2)]), boundary }
+  expect areas_of(field).count(size => size > 0) == count
+}
+
+test "slivers between swaths that were rounded to centimetres don't add up" {
+  var field = Job {
+    ..job_with([]),
+    boundary: outline([(0, 0), (500, 1_200), (740, 1_100), (240, -100)]),
+  }
+
+  field.drone.range = 900_000
+  choice = planner.choose(field, none) catch _ { panic("there should be a plan") }
+  expect choice.plan.total_grams >= 676_000
+  expect unsown(field, choice.heading, choice.plan.passes).sum(patch => patch.square_metres) < 2.0
 }
 
 test "ground that's out of range is a patch" {
@@ -80,11 +105,13 @@ test "each part of a strip beside a fence is a patch of its true size" (plot: Pl
   field = plot.job()
   choice = planner.choose(field, plot.degrees()) catch _ { panic("there should be a plan") }
   width = F64(plot.width)
+  (near, far) = plot.strip_percents
+  taper = (width * F64(far - near) / 100.0).atan2(F64(plot.length))
 
   // There's a trapezium between the fence and each pass of the last swath.
   sizes = choice.plan.passes.filter_map(pass => {
     (x, y) = (F64(pass.from.x + pass.to.x) / 2.0, F64(pass.from.y + pass.to.y) / 2.0)
-    gap = samples.distance_to(field.boundary[2..], x, y) - width / 2.0
+    gap = samples.distance_to(field.boundary[2..], x, y) / taper.cos() - width / 2.0
     if gap < width { gap * F64(pass.length()) / 10_000.0 } else { none }
   })
 

@@ -31,6 +31,7 @@ pub fn left_in(outline: [Spot], covers: [Border]) -> List<Region> {
     }
 
     in_row.retain(border => border.right.across >= row.to)
+    in_row.sort_by(border => border.along_at(row.middle()))
     cells = cells_of(row, in_row)
     first_before = pieces.size - before.size
     for cell in cells {
@@ -67,15 +68,15 @@ fn rows_of(all: [Border]) -> List<Span> {
     .filter(row => row.length() >= least_row_width)
 }
 
-// No borders cross in the row, so their mean places put them in order, even where two touch.
+// The borders have to be in order along the row.
 fn cells_of(row: Span, in_row: [Border]) -> List<Cell> {
-  order = List.filled_by(in_row.size, i => (in_row[i].mean_along(row), i)).sorted_by(pair => pair.0)
   var cells = List<Cell>(), depth = 1  // A line starts outside the outline.
-  for i in 1..order.size {
-    (low, high) = (in_row[order[i - 1].1], in_row[order[i].1])
+  for i in 1..in_row.size {
+    (low, high) = (in_row[i - 1], in_row[i])
     depth += low.step
-    length = order[i].0 - order[i - 1].0
-    if depth > 0 or length < least_row_width { continue }
+    if depth > 0 { continue }
+    length = high.mean_along(row) - low.mean_along(row)
+    if length < least_row_width { continue }
     middle = Spot { along: between(low, high, row.middle()).middle(), across: row.middle() }
     cells.push(Cell {
       region: Region { area: length * row.length(), middle },
