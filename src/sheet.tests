@@ -102,6 +102,14 @@ test "the sheet says what's sown and what isn't" {
   expect texts.count(text => text == "A") == 2  // on the map and in the list
 }
 
+test "seed that falls over the fence isn't counted as sown ground" {
+  var field = job_with([])
+  field.boundary = [(0, 0), (79, 0), (79, 100_000), (0, 100_000)].map(((x, y)) => Point { x, y })
+  field.drone.width = 80
+  expect texts_in(sheet_for(field)).first_where(text => text.starts_with("Sown "))
+    == "Sown 790 m², unsown 0 m²"
+}
+
 test "a long list of flights runs on to more pages, and keeps off their edges" {
   var field = job_with([])
   field.drone.hopper_grams = 200
