@@ -2,6 +2,7 @@
 import ./geometry { Point, Segment }
 import ./job { Job }
 import ./samples { Sketch, job_with }
+import ./survey
 
 // The passes run north.
 fn sheet_for(field: Job) -> Text {
@@ -130,4 +131,46 @@ test "a long title is set smaller, to stay on the page" {
   (letters, size) = each((20, 6.0), (50, 3.72))
   expect attribute(sheet_for(Job { ..job_with([]), name: "W".repeat(letters) }), "font-size")
     == size
+}
+
+// The square metres that a figure stands for, and how much its rounding may have changed them.
+fn area_in(figure: Str) -> (F64, F64) {
+  hectares = figure.strip_suffix(" ha") else return (F64(whole(figure.trim_suffix(" m²"))), 0.5)
+  (10_000.0 * (hectares.to_float() else panic("{figure} is a number")), 50.0)
+}
+
+fn expect_areas_add_up(field: Job, degrees: F64) {
+  choice = planner.choose(field, degrees) catch _ { return }
+  [(sown, sown_rounding), (unsown, unsown_rounding)] = all_between(draw(choice), ">Sown ", "<")[0]
+      .split_text(", unsown ")
+      .map(figure => area_in(figure))
+    else panic("there are two figures")
+  sowable = survey.of(field, degrees, []).sowable
+  expect (sown + unsown).is_near(sowable, survey.margin(sowable) + sown_rounding + unsown_rounding)
+}
+
+test "the sown and unsown areas add up to the field less its obstacles" (
+  sketch: Sketch,
+  degrees: u8,
+) {
+  expect_areas_add_up(sketch.job(), F64(degrees))
+}
+
+type NarrowWidth = Int where 10 <= it <= 400
+type Spare = Int where -4 <= it <= 4
+
+test "they also add up in a narrow bed that the swaths only just fit" (
+  width: NarrowWidth,
+  swaths: samples.SwathCount,
+  spare: Spare,
+  degrees: u8,
+) {
+  east = swaths * width + spare
+  frame = ground.Frame(ground.Heading { degrees: F64(degrees), anchor: Point { x: 0, y: 0 } })
+  var field = job_with([])
+  field.boundary = [(0, 0), (east, 0), (east, 50_000), (0, 50_000)].map(
+    ((across, along)) => frame.point(ground.Spot { along: F64(along), across: F64(across) })
+  )
+  field.drone.width = width
+  expect_areas_add_up(field, F64(degrees))
 }
