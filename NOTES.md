@@ -12,6 +12,7 @@ None.
 6. No ground is sown twice, and no seed is aimed at a pond, at trees or outside the field.
 7. Ground that gets no seed is shown as unsown, on a map that's true to its printed scale.
 8. The unsown total, and each lettered patch's size, is the true area to within 1% or 2 m², whichever is more, before it's rounded. Slivers no wider than 2 cm may be left out.
+9. The sown and unsown areas add up to the field, less its ponds, trees and areas that are off limits, within that margin and the rounding.
 
 ## Other rules that a user would notice
 - Ponds and trees are off limits, since a drone that comes down in a pond is lost. A pond can be marked as safe to fly over, and it still gets no seed.
@@ -26,6 +27,7 @@ None.
 - A flight may turn back in the middle of a strip, and the next one goes on from there. Each part counts as a pass.
 - The drone flies around obstacles, and never climbs over them. A detour rounds a circle as an octagon would, so a very tight gap may count as closed.
 - All unsown ground is striped, and all but slivers is counted. Ground that touches only at a corner, or by a sliver beside a pass, is separate patches. The eight largest patches get a letter, if they're at least three times the square of the width. Ponds, trees and areas that are off limits don't count as unsown, but their clearance does.
+- The sown area is all the rest of the field, so it has the slivers that were left out, and not the edge of a swath that hangs over a fence.
 - The map always fits the first page. Past 60 flights its marks shrink, and with a few hundred it has to be enlarged to be read. The list of loads runs on to more pages.
 - The sheet is in English, and sets off thousands with spaces.
 - The field's file is never overwritten by the sheet.

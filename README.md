@@ -46,6 +46,7 @@ Open the sheet in a browser, and print it at 100%. `--heading` fixes the passes'
 - The file is read correctly, and the planner finds a plan that passes the check.
 - No ground is sown twice, and no seed is aimed at an obstacle or over the fence, to within 5 cm.
 - The unsown total and each patch are the true size, to within 1% or 2 m², whichever is more. Slivers no wider than 2 cm may be left out.
+- The sown and unsown areas add up to the field less its obstacles, within the same margin.
 - The sheet shows the paths, loads and total that were checked, at its printed scale.
 
 The heading and the flights are the best of those tried, and may not be the best there are.

@@ -22,6 +22,11 @@ pub fn unsown(job: Job, heading: Heading, passes: [Segment]) -> List<Patch> {
     .sorted_by(patch => -patch.square_metres)
 }
 
+// The field, less its ponds, trees and areas that are off limits.
+pub fn sowable_square_metres(job: Job, heading: Heading) -> F64 {
+  left_by([], job, Frame(heading)).sum(region => region.area) / 10_000.0
+}
+
 // The regions of the field that are clear of its obstacles, and of the shapes with these borders.
 fn left_by(covers: [Border], job: Job, frame: Frame) -> List<Region> {
   obstacles = job.areas.flat_map(

@@ -84,11 +84,13 @@ fn header(choice: Choice) -> Html {
 }
 
 fn coverage(choice: Choice, unsown: [Patch], lettered: [Patch], y: F64) -> Html {
-  sown = swath_area(choice.plan.passes.sum(pass => pass.length()), choice)
-  left = area_text(unsown.sum(patch => patch.square_metres))
-  var lines: List<Html> = [
-    svg.text(Place { x: margin, y }, 3.2, "Sown {sown}, unsown {left}", style: :bold),
-  ]
+  left = unsown.sum(patch => patch.square_metres)
+
+  // The swaths' own area would count what hangs over a fence. Rounding keeps a float's error from
+  // taking a whole hectare for less.
+  sown = (patches.sowable_square_metres(choice.plan.job, choice.heading) - left).round_to(2)
+  totals = "Sown {area_text(sown)}, unsown {area_text(left)}"
+  var lines: List<Html> = [svg.text(Place { x: margin, y }, 3.2, totals, style: :bold)]
   if warning(choice) is some(message) {
     lines.push(svg.text(Place { x: page_width - margin, y }, 3.2, message, :end, :warning))
   }
