@@ -13,11 +13,12 @@ None.
 7. Ground that gets no seed is shown as unsown, on a map that's true to its printed scale.
 8. The unsown total, and each lettered patch's size, is the true area to within 1% or 2 m², whichever is more, before it's rounded. Slivers no wider than 2 cm may be left out.
 9. The sown and unsown areas add up to the field, less its ponds, trees and areas that are off limits, within that margin and the rounding.
+10. Ground is only called out of range if its route home is longer than half the range, less one spreading width. The rest of every strip is sown, unless it's walled in.
 
 ## Other rules that a user would notice
 - Ponds and trees are off limits, since a drone that comes down in a pond is lost. A pond can be marked as safe to fly over, and it still gets no seed.
 - The drone may leave the field with the spreader shut, as when it crosses a notch in the boundary or the refill point is on the road. To keep it off a neighbour's land, mark that land as off limits.
-- If part of the field is out of range or walled in, the rest is planned, and that part is shown as unsown, with a warning.
+- If part of the field is out of range or walled in, the rest is planned, and that part is shown as unsown, with a warning. Near the edge of the range, a flight may sow only a few metres. The warning's figure is the strips that were left out, so it doesn't count scraps beside a fence that no pass would cover anyway.
 - The range doesn't depend on the load. It's one distance, which should be what the drone can fly with a full hopper and its reserve left over.
 - Positions are rounded to centimetres. Other lengths may have two decimals, and weights three.
 - A file is refused if it has an unknown or repeated key, an outline that crosses itself, or a number that's far beyond any drone's, such as a width under 10 cm or a range over 1,000 km.

@@ -24,6 +24,10 @@ type Link = same_pass | detour(Int) | none_found
 // `out` and `back` are the lengths of the routes between the refill point and the piece's two ends.
 data Piece { path: Segment, link: Link, out: Int, back: Int }
 
+// A point on a strip. `homeward` is the length of its route home, or none if it's walled in. For a
+// point that's plainly too far, it's just the straight distance.
+data Mark { point: Point, homeward: Int? }
+
 pub fn propose(tour: [Segment], job: Job, router: Router) -> Proposal {
   (pieces, out_of_reach) = divide(tour, job, router)
   var proposal = Proposal { passes: [], flights: [], out_of_reach }
@@ -36,19 +40,15 @@ pub fn propose(tour: [Segment], job: Job, router: Router) -> Proposal {
 
 // Returns the pieces that would each fit a flight of their own, and the length of the others.
 fn divide(tour: [Segment], job: Job, router: Router) -> (List<Piece>, Int) {
-  drone = job.drone
-  longest = max(min(drone.hopper_length(), drone.range / 2) / pieces_per_flight, drone.width / 2)
   var pieces = List<Piece>(), out_of_reach = 0
   for strip in tour {
-    count = strip.length().ceil_div(longest)
-    marks = List.filled_by(count + 1, i => strip.point_at(i, count))
-    homeward = marks.map(mark => distance_home(mark, job, router))
+    marks = marks_along(strip, job, router)
     var is_spreading = false
-    for i in 0..count {
-      path = Segment { from: marks[i], to: marks[i + 1] }
-      if homeward[i] is some(out)
-          and homeward[i + 1] is some(back)
-          and drone.can_fly(path.length(), out + path.length() + back) {
+    for i in 1..marks.size {
+      path = Segment { from: marks[i - 1].point, to: marks[i].point }
+      if marks[i - 1].homeward is some(out)
+          and marks[i].homeward is some(back)
+          and job.drone.can_fly(path.length(), out + path.length() + back) {
         link = if is_spreading { Link.same_pass } else { link_to(path.from, pieces, router) }
         pieces.push(Piece { path, link, out, back })
         is_spreading = true
@@ -62,11 +62,43 @@ fn divide(tour: [Segment], job: Job, router: Router) -> (List<Piece>, Int) {
   (pieces, out_of_reach)
 }
 
-// Returns none if there's no way home, and doesn't look for one from a point that's plainly too
-// far.
-fn distance_home(from: Point, job: Job, router: Router) -> Int? {
-  if 2 * geometry.distance(from, job.refill) > job.drone.range + 1 { return none }
-  routes.length(try router.route_home(from))
+// The ends of a strip's pieces. They're evenly spaced, but closer at the edge of the range, so that
+// ground in reach isn't left out along with what's beyond it.
+fn marks_along(strip: Segment, job: Job, router: Router) -> List<Mark> {
+  drone = job.drone
+  longest = max(min(drone.hopper_length(), drone.range / 2) / pieces_per_flight, drone.width / 2)
+  count = strip.length().ceil_div(longest)
+  var marks: List<Mark> = [Mark(strip.from, job, router)]
+
+  // Each piece that's still to come ends `part / whole` of the way along, and the next one is last.
+  var ahead = List.filled_by(count, i => (count - i, count))
+  while ahead.pop() is some((part, whole)) {
+    end = Mark(strip.point_at(part, whole), job, router)
+    if is_worth_halving(marks[marks.size - 1], end, drone) {
+      ahead.extend([(2 * part, 2 * whole), (2 * part - 1, 2 * whole)])
+    } else {
+      marks.push(end)
+    }
+  }
+
+  marks
+}
+
+// Whether a piece is out of reach as a whole, though a part of it may not be. One that's no longer
+// than it's wide stays whole, since each half could take a flight of its own.
+fn is_worth_halving(start: Mark, end: Mark, drone: Drone) -> Bool {
+  length = geometry.distance(start.point, end.point)
+  length > drone.width and match (start.homeward, end.homeward) {
+    (some(out), some(back)) => out + back - length <= drone.range < out + back + length
+    (none, none) => false
+    else => true
+  }
+}
+
+fn Mark.new(point: Point, job: Job, router: Router) -> Mark {
+  straight = geometry.distance(point, job.refill)
+  if 2 * straight > job.drone.range + 1 { return Mark { point, homeward: straight } }
+  Mark { point, homeward: router.route_home(point).map(route => routes.length(route)) }
 }
 
 fn link_to(start: Point, earlier: [Piece], router: Router) -> Link {

@@ -54,6 +54,13 @@ test "what's too far to come home from is left out" {
   expect proposal.passes.any(path => path.to.y >= 14_000 or path.from.y >= 14_000)
 }
 
+test "a strip at the edge of the range is sown a few metres at a time" {
+  var field = with_drone(100_000, 3_040)
+  field.refill = at(-1_500, 100)
+  proposal = northward(field)
+  expect proposal.passes.any(path => samples.is_under(path, 1_000.0, 500.0, 10_000.0))
+}
+
 test "the trip home is measured around obstacles" {
   var field = with_drone(100_000, 600)
   field.areas = [area(:no_fly_zone, rectangle(-400, 95, 500, 105))]

@@ -82,6 +82,20 @@ test "ground that's out of range gets a warning, on the sheet too" with scenario
   })
 }
 
+// 3.09 ha of this square is more than 1,250 m from the refill point. The warning leaves out the
+// scraps beside the fences there, and takes in a few metres at the edge of the range.
+test "the warning gives the area that's really out of range" with scenarios {
+  with_tool(() => {
+    write_file(
+      "square.json",
+      `{"boundary": [[0, 0], [1000, 0], [1000, 1000], [0, 1000]], "refill": [0, -10], `
+        + `"spread_width_m": 7, "seed_rate_kg_per_ha": 25, "hopper_kg": 50, "range_m": 2500}`,
+    )
+    expect run_command("square.json").stderr.lines()[1]
+      == "warning: 3.06 ha is out of range or walled in, and is left unsown"
+  })
+}
+
 // What the sheet says of a field's areas: its line of totals, and then each letter and its size.
 fn areas_shown(boundary: Str, ponds: Str = "", options: Str = " --heading 0") -> List<Text> {
   write_file(
