@@ -1,3 +1,4 @@
+import ./reach { Reach }
 import ./samples { Sketch, area, at, job_with, outline, rectangle, tree }
 
 test "passes run the long way of a field" {
@@ -74,3 +75,50 @@ test "with range to spare, every strip among scattered trees is sown" (
 }
 
 type Slot = Int where 0 <= it <= 4
+
+type ShortRange = Int where 6_000 <= it <= 50_000
+
+// Walks along every strip in steps of a metre at most. The 3 cm are for rounding.
+fn expect_all_in_reach_sown(field: Job, degrees: F64) {
+  var passes = List<Segment>()
+  laid = strips.lay(field, flush(field, degrees)).map(strip => strip.path)
+  {
+    choice = choose(field, degrees)
+    passes = choice.plan.passes
+    left = laid.sum(path => path.length()) - passes.sum(path => path.length())
+    expect F64(choice.out_of_reach).is_near(F64(left), 0.01 * F64(left) + 2.0 * F64(passes.size))
+  } catch refusal {
+    if refusal is not :all_out_of_reach { return }
+  }
+
+  model = Reach(field)
+  for strip in laid {
+    steps = strip.length().ceil_div(100)
+    for step in 0..=steps {
+      point = strip.point_at(step, steps)
+      if passes.any(pass => reach.gap([pass.from, pass.to], point) < 3.0) { continue }
+      expect model.homeward(point) > F64(field.drone.range / 2 - field.drone.width - 3)
+    }
+  }
+}
+
+test "on open ground, only what's too far away is left out" (
+  sketch: Sketch,
+  range: ShortRange,
+  degrees: u8,
+) {
+  var field = Job { ..sketch.job(), areas: [] }
+  field.drone.range = range
+  field.drone.width /= 4  // This makes a piece many times as long as it's wide.
+  expect_all_in_reach_sown(field, F64(degrees))
+}
+
+test "among obstacles, only what a plain search can't reach is left out" (
+  sketch: Sketch,
+  range: ShortRange?,
+  degrees: u8,
+) {
+  var field = sketch.job()
+  field.drone.range = range else field.drone.range
+  expect_all_in_reach_sown(field, F64(degrees))
+}

@@ -1,0 +1,73 @@
+// A slow, plain model of the way home, which shares nothing with the router. It gives obstacles a
+// wider berth than an octagon does, so the router has to find a way that's no longer.
+import math { tau }
+import ./geometry { Point }
+import ./job { Job }
+import ./samples
+
+// Paths stay more than `berth` from the line between the two ends.
+data Wall { ends: [Point; 2], berth: F64 }
+
+// A place to turn, and the length of the way home from there.
+data Waypoint { point: Point, homeward: F64 }
+
+pub type Reach { walls: List<Wall>, waypoints: List<Waypoint> }
+
+pub fn Reach.new(field: Job) -> Reach {
+  var reach = Reach { walls: [], waypoints: [] }
+  var waiting: List<Waypoint> = [Waypoint { point: field.refill, homeward: 0.0 }]
+  for area in field.areas.filter(area => area.kind.is_off_limits) {
+    berth = F64(area.radius + field.clearance + 5) / (tau / 16.0).cos()
+    spoke = (area.radius + field.clearance + 10) * 6 / 5
+    for i, corner in area.outline {
+      reach.walls.push(Wall { ends: [corner, area.outline[(i + 1) % area.outline.size]], berth })
+      for point in samples.star(corner.x, corner.y, [spoke; 8]) {
+        waiting.push(Waypoint { point, homeward: F64.infinity() })
+      }
+    }
+  }
+
+  // This is Dijkstra's algorithm.
+  while waiting.find_min_by(waypoint => waypoint.homeward) is some(nearest) {
+    settled = waiting.swap_remove(nearest)
+    reach.waypoints.push(settled)
+    for edit other in waiting { other.homeward = reach.shorter(other, settled) }
+  }
+
+  reach
+}
+
+// This is infinite if the model finds no way.
+pub fn Reach.homeward(self, point: Point) -> F64 {
+  var best = Waypoint { point, homeward: F64.infinity() }
+  for waypoint in @waypoints { best.homeward = @shorter(best, waypoint) }
+  best.homeward
+}
+
+// The way that's known from `start`, or the one through `next` if that's clear and shorter.
+fn Reach.shorter(self, start: Waypoint, next: Waypoint) -> F64 {
+  length = gap([start.point], next.point) + next.homeward
+  if length >= start.homeward { return start.homeward }
+  if @walls.any(wall => wall.blocks([start.point, next.point])) { start.homeward } else { length }
+}
+
+fn Wall.blocks(self, path: [Point; 2]) -> Bool {
+  (divides(path, @ends) and divides(@ends, path))
+    or path.any(end => gap(@ends, end) <= @berth)
+    or @ends.any(end => gap(path, end) <= @berth)
+}
+
+// Whether the two points are on opposite sides of the line.
+fn divides(line: [Point; 2], points: [Point; 2]) -> Bool {
+  [a, b] = line
+  [first, second] = points
+  turn(a, b, first) * turn(a, b, second) < 0
+}
+
+fn turn(a: Point, b: Point, c: Point) -> Int {
+  ((b.x - a.x) * (c.y - a.y) - (b.y - a.y) * (c.x - a.x)).sign()
+}
+
+pub fn gap(line: [Point], point: Point) -> F64 {
+  samples.distance_to(line, F64(point.x), F64(point.y))
+}
