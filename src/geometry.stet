@@ -1,6 +1,6 @@
 // Exact geometry in whole centimetres. The safety rules rest on this module, so it never rounds in
 // the drone's favour.
-part geometry_proofs
+part geometry_proofs, inside_proofs
 
 // This holds any map grid's coordinates, with room to fly around them, and a squared distance still
 // fits in an Int.
@@ -71,18 +71,106 @@ pub fn sides_of(outline: [Point]) -> List<Segment> {
   })
 }
 
-// Whether a ray from the point crosses the outline an odd number of times. The answer for a point
-// on the outline may be either.
+// The side of an outline that starts at corner `i`.
+pub spec fn side_at(outline: [Point], i: Int) -> Segment {
+  require 0 <= i < outline.size
+
+  Segment { from: outline[i], to: outline[(i + 1) % outline.size] }
+}
+
+// This is positive if the point is to the left of the line, and negative if it's to the right.
+spec fn turn(line: Segment, point: Point) -> Int {
+  (line.to.x - line.from.x) * (point.y - line.from.y)
+    - (line.to.y - line.from.y) * (point.x - line.from.x)
+}
+
+// Whether a ray that runs east from just north of the point meets the side.
+spec fn is_east_of(side: Segment, point: Point) -> Bool {
+  (side.from.y > point.y) != (side.to.y > point.y)
+    and (turn(side, point) > 0) == (side.to.y > side.from.y)
+}
+
+// Among the first `sides` sides.
+spec fn count_east_of(outline: [Point], point: Point, sides: Int) -> Int {
+  require 0 <= sides <= outline.size
+
+  range_list(0, sides).count(i => is_east_of(side_at(outline, i), point))
+}
+
+// This is worked out along one ray, and the two lemmas below show that it means what it should.
+pub spec fn is_inside(outline: [Point], point: Point) -> Bool {
+  count_east_of(outline, point, outline.size) % 2 == 1
+}
+
+// The answer for a point on the outline may be either.
 pub fn encloses(outline: [Point], point: Point) -> Bool {
-  var is_inside = false
+  claim result == is_inside(outline, point)
+
+  var is_odd = false
   for i, from in outline {
+    invariant is_odd == (count_east_of(outline, point, i) % 2 == 1)
+
     to = outline[(i + 1) % outline.size]
     if (from.y > point.y) == (to.y > point.y) { continue }
     is_on_left = (to.x - from.x) * (point.y - from.y) > (to.y - from.y) * (point.x - from.x)
-    if is_on_left == (to.y > from.y) { is_inside = not is_inside }
+    if is_on_left == (to.y > from.y) { is_odd = not is_odd }
   }
 
-  is_inside
+  is_odd
+}
+
+spec fn lies_on(line: Segment, point: Point) -> Bool {
+  turn(line, point) == 0
+    and min(line.from.x, line.to.x) <= point.x <= max(line.from.x, line.to.x)
+    and min(line.from.y, line.to.y) <= point.y <= max(line.from.y, line.to.y)
+}
+
+// An end of one segment is on the other.
+spec fn touches(a: Segment, b: Segment) -> Bool {
+  lies_on(a, b.from) or lies_on(a, b.to) or lies_on(b, a.from) or lies_on(b, a.to)
+}
+
+// Each segment has an end on either side of the other. This is for those that don't touch.
+spec fn crosses(a: Segment, b: Segment) -> Bool {
+  (turn(a, b.from) > 0) != (turn(a, b.to) > 0) and (turn(b, a.from) > 0) != (turn(b, a.to) > 0)
+}
+
+spec fn count_crossed(outline: [Point], path: Segment, sides: Int) -> Int {
+  require 0 <= sides <= outline.size
+
+  range_list(0, sides).count(i => crosses(path, side_at(outline, i)))
+}
+
+// All that's north of an outline is outside it.
+pub proof fn beyond_is_outside(outline: [Point], point: Point) {
+  require every corner in outline { corner.y < point.y }
+  claim not is_inside(outline, point)
+}
+
+// A path in any direction goes in or out each time that it crosses the outline, and only then. With
+// the lemma above, that settles what's inside, for an outline of any shape and size.
+pub proof fn crossing_changes_side(outline: [Point], path: Segment) {
+  require every i in 0..outline.size { not touches(path, side_at(outline, i)) }
+  claim (is_inside(outline, path.from) != is_inside(outline, path.to))
+    == (count_crossed(outline, path, outline.size) % 2 == 1)
+
+  if outline.size > 0 { crossings_so_far(outline, path, outline.size) }
+}
+
+// So a path that keeps apart from the outline ends on the side where it began.
+pub proof fn stays_on_its_side(outline: [Point], path: Segment, gap: Int) {
+  require every i in 0..outline.size { are_apart(path, side_at(outline, i), gap) }
+  claim is_inside(outline, path.from) == is_inside(outline, path.to)
+
+  prove every i in 0..outline.size {
+    not touches(path, side_at(outline, i)) and not crosses(path, side_at(outline, i))
+  } by {
+    apart_never_meet(path, side_at(outline, i), gap)
+  }
+
+  none_crossed(outline, path, outline.size)
+
+  crossing_changes_side(outline, path)
 }
 
 // A coordinate that's `part / whole` of the way from one value to another, times `whole`.

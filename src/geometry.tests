@@ -56,17 +56,29 @@ test "an outline encloses its inside and not its notch, whichever way it winds" 
   expect not encloses(outline[..2], Point { x: 5, y: 1 })
 }
 
-// The claim that flights start outside what's off limits takes `encloses` on trust. On a grid this
-// small, the ray often meets a corner or runs along a side. Four corners can't wind twice.
-test "encloses agrees with adding up angles" (corners: [(Small, Small); 4]) {
-  outline = corners.map(((x, y)) => Point { x, y })
+type Corners = List<(Small, Small)> where it.size <= 20
+
+// An outline that winds twice around a point doesn't enclose it.
+fn expect_agrees_with_angles(outline: [Point]) {
   sides = sides_of(outline)
   for x in -13..=13 {
     for y in -13..=13 {
       if sides.any(side => not keeps_apart(side, segment(x, y, x, y), 0)) { continue }
-      expect encloses(outline, Point { x, y }) == samples.is_wound_around(outline, F64(x), F64(y))
+      expect encloses(outline, Point { x, y })
+        == (samples.windings(outline, F64(x), F64(y)) % 2 != 0)
     }
   }
+}
+
+// On a grid this small, the ray often meets a corner or runs along a side.
+test "encloses agrees with adding up angles" (corners: [(Small, Small); 4], more: Corners) {
+  outline = (corners[..] + more).map(((x, y)) => Point { x, y })
+  for count in [1, 2, 3, 4, outline.size] { expect_agrees_with_angles(outline[..count]) }
+}
+
+test "it does in a comb too, where a ray crosses many sides" {
+  teeth = List.filled_by(13, i => Point { x: 2 * i - 12, y: if i % 2 == 0 { 12 } else { -6 } })
+  expect_agrees_with_angles(teeth + [Point { x: 12, y: -12 }, Point { x: -12, y: -12 }])
 }
 
 test "an outline's sides close it" {

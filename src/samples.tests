@@ -183,8 +183,10 @@ pub fn is_sowable(field: Job, x: F64, y: F64) -> Bool {
     )
 }
 
-// Adds up the angles that the sides take up, as seen from the point.
-pub fn is_wound_around(corners: [Point], x: F64, y: F64) -> Bool {
+fn is_wound_around(corners: [Point], x: F64, y: F64) -> Bool { windings(corners, x, y) != 0 }
+
+// Adds up the angles that the sides take up, as seen from the point, in whole turns.
+pub fn windings(corners: [Point], x: F64, y: F64) -> Int {
   var turned = 0.0
   for i, a in corners {
     b = corners[(i + 1) % corners.size]
@@ -192,7 +194,7 @@ pub fn is_wound_around(corners: [Point], x: F64, y: F64) -> Bool {
     turned += (ax * by - ay * bx).atan2(ax * bx + ay * by)
   }
 
-  turned.abs() > tau / 2.0
+  whole(turned / tau)
 }
 
 pub fn distance_to(corners: [Point], x: F64, y: F64) -> F64 {
