@@ -57,11 +57,7 @@ pub fn Drone.can_fly(self, sown: Int, flown: Int) -> Bool {
 // outline.
 pub spec fn Area.is_apart_from(self, path: Segment, clearance: Int) -> Bool {
   every i in 0..@outline.size {
-    geometry.are_apart(
-      path,
-      Segment { from: @outline[i], to: @outline[(i + 1) % @outline.size] },
-      @radius + clearance,
-    )
+    geometry.are_apart(path, geometry.side_at(@outline, i), @radius + clearance)
   }
 }
 

@@ -1,6 +1,6 @@
 // A plan that's safe to fly. The planner only proposes flights, and this module checks them.
 // Nothing else can make a Plan, and the sheet is drawn from one.
-import ./geometry { Segment }
+import ./geometry { Point, Segment }
 import ./job { Job, cm2_per_hectare }
 
 // A straight part of a flight. The spreader is open if it's a pass, and `pass` is then its index.
@@ -29,8 +29,9 @@ pub type Plan {
     flight.legs.sum(leg => leg.path.length()) <= @job.drone.range
   }
 
-  // Every flight starts outside what's off limits, and never comes near its outline.
-  claim starts_outside(@job)
+  // Every leg begins and ends outside what's off limits, and never comes near its outline.
+  claim is_in_the_open(@job.refill, @job)
+  claim every flight in @flights { stays_outside(flight.legs, @job) }
   claim every flight in @flights { stays_clear(flight.legs, @job) }
 
 spec fn times_flown(legs: [Leg], pass: Int) -> Int {
@@ -56,9 +57,15 @@ spec fn is_round_trip(legs: [Leg], job: Job) -> Bool {
     and every i in 1..legs.size { legs[i].path.from == legs[i - 1].path.to }
 }
 
-spec fn starts_outside(job: Job) -> Bool {
+spec fn is_in_the_open(point: Point, job: Job) -> Bool {
   every area in job.areas {
-    if area.kind.is_off_limits { not geometry.encloses(area.outline, job.refill) }
+    if area.kind.is_off_limits { not geometry.is_inside(area.outline, point) }
+  }
+}
+
+spec fn stays_outside(legs: [Leg], job: Job) -> Bool {
+  every leg in legs {
+    is_in_the_open(leg.path.from, job) and is_in_the_open(leg.path.to, job)
   }
 }
 
@@ -99,6 +106,10 @@ pub fn Plan.checked(take job: Job, take passes: List<Segment>, take flights: Lis
   for flight in flights {
     check_load(flight, job)
     check_path(flight, job)
+  }
+
+  prove every flight in flights { stays_outside(flight.legs, job) } by {
+    never_gets_in(flight.legs, job, flight.legs.size)
   }
 
   total_grams = flights.sum(flight => flight.load_grams)
@@ -181,4 +192,24 @@ fn check_path(flight: Flight, job: Job) {
   }
 
   if flight.length() > job.drone.range { fail Breach.range }
+}
+
+// Only the refill point has to be tested, since each leg begins where the one before it ended.
+proof fn never_gets_in(legs: [Leg], job: Job, flown: Int) {
+  require is_in_the_open(job.refill, job), is_round_trip(legs, job), stays_clear(legs, job)
+  require 0 <= flown <= legs.size
+  claim every i in 0..flown {
+    is_in_the_open(legs[i].path.from, job) and is_in_the_open(legs[i].path.to, job)
+  }
+
+  if flown > 0 {
+    never_gets_in(legs, job, flown - 1)
+    path = legs[flown - 1].path
+    prove is_in_the_open(path.from, job)
+    prove every area in job.areas {
+      if area.kind.is_off_limits { not geometry.is_inside(area.outline, path.to) }
+    } by {
+      geometry.stays_on_its_side(area.outline, path, area.radius + job.clearance)
+    }
+  }
 }

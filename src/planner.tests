@@ -45,6 +45,22 @@ test "a job that can't be flown says why" {
   expect choose(small, none) fails :hopper_too_small
 }
 
+test "the refill point may be in a bay of what's off limits, but not in one of its arms" {
+  arms = outline([
+    (-90, -90),
+    (-10, -90),
+    (-10, -10),
+    (-30, -10),
+    (-30, -70),
+    (-70, -70),
+    (-70, -10),
+    (-90, -10),
+  ])
+  field = job_with([area(:no_fly_zone, each(arms, arms.reversed()))])
+  expect choose(Job { ..field, refill: at(-50, -40) }, 0.0).out_of_reach == 0
+  expect choose(Job { ..field, refill: at(each(-80, -20), -70) }, 0.0) fails :refill_off_limits(_)
+}
+
 test "the drone may land beside a pond that it may fly over, but not in it" {
   beside = job_with([area(:pond_to_fly_over, rectangle(1, -20, 30, 20))])
   expect choose(beside, none).out_of_reach == 0
