@@ -10,24 +10,26 @@ pub type Coordinate = Int where -1_050_000_000 <= it <= 1_050_000_000
 pub type Gap = Int where 0 <= it <= 10_000_000
 
 pub type Length = Int where 0 <= it <= 4_000_000_000
-type Difference = Int where -2_100_000_000 <= it <= 2_100_000_000
+pub type Difference = Int where -2_100_000_000 <= it <= 2_100_000_000
 
 // x runs east, and y runs north.
 pub data Point { x: Coordinate, y: Coordinate }
 
 pub data Segment { from: Point, to: Point }
 
-data Direction { x: Difference, y: Difference }
+pub data Direction { x: Difference, y: Difference }
 
-fn direction(from: Point, to: Point) -> Direction {
+pub fn direction(from: Point, to: Point) -> Direction {
   Direction { x: to.x - from.x, y: to.y - from.y }
 }
 
-fn Direction.turned(self) -> Direction { Direction { x: -@y, y: @x } }
+pub fn Direction.turned(self) -> Direction { Direction { x: -@y, y: @x } }
 
-fn Direction.dot(self, point: Point) -> Int { @x * point.x + @y * point.y }
+pub fn Direction.dot(self, point: Point) -> Int { @x * point.x + @y * point.y }
 
-spec fn square(n: Int) -> Int { n * n }
+pub fn Direction.squared_length(self) -> Int { @x * @x + @y * @y }
+
+pub spec fn square(n: Int) -> Int { n * n }
 
 // The straight distance, rounded up.
 pub fn distance(from: Point, to: Point) -> Length {
@@ -35,8 +37,7 @@ pub fn distance(from: Point, to: Point) -> Length {
   claim square(result) >= exact_square
   claim result == 0 or square(result - 1) < exact_square
 
-  step = direction(from, to)
-  squared = step.x * step.x + step.y * step.y
+  squared = direction(from, to).squared_length()
   root = squared.isqrt()
   if root * root == squared { root } else { root + 1 }
 }
@@ -213,21 +214,33 @@ pub fn keeps_apart(a: Segment, b: Segment, gap: Gap) -> Bool {
 fn is_gap_along(axis: Direction, a: Segment, b: Segment, gap: Gap) -> Bool {
   claim if result { are_apart(a, b, gap) }
 
-  (a_from, a_to) = (axis.dot(a.from), axis.dot(a.to))
-  (b_from, b_to) = (axis.dot(b.from), axis.dot(b.to))
-  lead = max(min(a_from, a_to) - max(b_from, b_to), min(b_from, b_to) - max(a_from, a_to))
-  if lead <= 0 or i128(lead) * lead <= i128(gap * gap) * (axis.x * axis.x + axis.y * axis.y) {
-    return false
+  (from, to) = (axis.dot(a.from), axis.dot(a.to))
+  Shadow { axis, low: min(from, to), high: max(from, to) }.keeps_apart(b, gap)
+}
+
+// The stretch of an axis that a shape takes up, times the axis's length.
+pub data Shadow { axis: Direction, low: Int, high: Int }
+
+pub spec fn shadow(axis: Direction, point: Point) -> Int { axis.x * point.x + axis.y * point.y }
+
+pub spec fn Shadow.has(self, point: Point) -> Bool { @low <= shadow(@axis, point) <= @high }
+
+// Whether all that casts this shadow is more than `gap` from the segment.
+pub fn Shadow.keeps_apart(self, b: Segment, gap: Gap) -> Bool {
+  claim if result {
+    every a: Segment {
+      if @has(a.from) and @has(a.to) { are_apart(a, b, gap) }
+    }
   }
 
-  prove every n: Int {
-    every i in 0..=n {
-      every j in 0..=n {
-        if n > 0 { are_points_apart(a, b, gap, i, j, n) }
-      }
-    }
+  (from, to) = (@axis.dot(b.from), @axis.dot(b.to))
+  lead = max(@low - max(from, to), min(from, to) - @high)
+  if lead <= 0 or i128(lead) * lead <= i128(gap * gap) * @axis.squared_length() { return false }
+
+  prove every a: Segment {
+    if @has(a.from) and @has(a.to) { are_apart(a, b, gap) }
   } by {
-    shadows_part_points(axis, a, b, gap, lead, i, j, n)
+    shadows_part_segments(@axis, a, b, gap, lead)
   }
 
   true

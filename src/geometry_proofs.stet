@@ -1,12 +1,26 @@
 // Why a gap between the shadows of two segments means a gap between the segments.
 part of geometry
 
-spec fn shadow(axis: Direction, point: Point) -> Int { axis.x * point.x + axis.y * point.y }
-
 // All of `a`'s shadow is at least `lead` beyond all of `b`'s.
 spec fn leads_by(axis: Direction, a: Segment, b: Segment, lead: Int) -> Bool {
   min(shadow(axis, a.from), shadow(axis, a.to)) - max(shadow(axis, b.from), shadow(axis, b.to))
     >= lead
+}
+
+proof fn shadows_part_segments(axis: Direction, a: Segment, b: Segment, gap: Int, lead: Int) {
+  require lead > 0, leads_by(axis, a, b, lead) or leads_by(axis, b, a, lead)
+  require square(lead) > square(gap) * (square(axis.x) + square(axis.y))
+  claim are_apart(a, b, gap)
+
+  prove every n: Int {
+    every i in 0..=n {
+      every j in 0..=n {
+        if n > 0 { are_points_apart(a, b, gap, i, j, n) }
+      }
+    }
+  } by {
+    shadows_part_points(axis, a, b, gap, lead, i, j, n)
+  }
 }
 
 proof fn shadows_part_points(

@@ -146,15 +146,22 @@ fn whole(value: F64) -> Int { value.round().to_int() else panic("it's finite") }
 
 // What follows is a plain model of where seed lands, which shares nothing with the planner.
 
-// Points on the edges and the middle of a swath, 5 cm in from its outline to allow for rounding.
-pub fn swath_points(pass: Segment, width: F64) -> List<(F64, F64)> {
+// A grid of points over a swath. The outer ones are `inset` from its outline, to allow for
+// rounding.
+pub fn swath_points(
+  pass: Segment,
+  width: F64,
+  inset: F64 = 5.0,
+  rows: Int = 12,
+  columns: Int = 2,
+) -> List<(F64, F64)> {
   (east, north) = (F64(pass.to.x - pass.from.x), F64(pass.to.y - pass.from.y))
   length = east.hypot(north)
   var points = List<(F64, F64)>()
-  for step in 0..=12 {
-    ahead = (5.0 + (length - 10.0) * F64(step) / 12.0) / length
-    for side in [-1.0, 0.0, 1.0] {
-      aside = side * (width / 2.0 - 5.0) / length
+  for row in 0..=rows {
+    ahead = (inset + (length - 2.0 * inset) * F64(row) / F64(rows)) / length
+    for column in 0..=columns {
+      aside = (F64(column) / F64(columns) - 0.5) * (width - 2.0 * inset) / length
       points.push(
         (
           F64(pass.from.x) + east * ahead + north * aside,
