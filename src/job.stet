@@ -79,6 +79,14 @@ pub fn Area.is_near(self, point: Point, clearance: Margin) -> Bool {
     or not @keeps_apart(Segment { from: point, to: point }, clearance)
 }
 
+// The point is in the field, and is neither inside any area nor within its radius.
+pub spec fn Job.may_be_sown(self, point: Point) -> Bool {
+  geometry.is_inside(@boundary, point) and every area in @areas {
+    not geometry.is_inside(area.outline, point)
+      and area.is_apart_from(Segment { from: point, to: point }, 0)
+  }
+}
+
 test "a hectare takes the rate, and a part of a gram counts as one" {
   drone = Drone { width: 500, grams_per_hectare: 25_000, hopper_grams: 25_000, range: 100 }
   expect drone.grams_for(200_000) == 25_000

@@ -2,6 +2,8 @@
 // Nothing else can make a Plan, and the sheet is drawn from one.
 import ./geometry { Point, Segment }
 import ./job { Job, cm2_per_hectare }
+import ./sowing
+import ./swath { is_under }
 
 // A straight part of a flight. The spreader is open if it's a pass, and `pass` is then its index.
 pub data Leg { path: Segment, pass: Size? }
@@ -33,6 +35,9 @@ pub type Plan {
   claim is_in_the_open(@job.refill, @job)
   claim every flight in @flights { stays_outside(flight.legs, @job) }
   claim every flight in @flights { stays_clear(flight.legs, @job) }
+
+  // No seed is aimed over the fence or at an obstacle.
+  claim every pass in @passes { lands_in_field(pass, @job) }
 
 spec fn times_flown(legs: [Leg], pass: Int) -> Int {
   legs.count(leg => leg.pass is some(n) and n == pass)
@@ -77,8 +82,15 @@ spec fn stays_clear(legs: [Leg], job: Job) -> Bool {
   }
 }
 
+// This leaves out the outer 5 cm of the swath.
+spec fn lands_in_field(pass: Segment, job: Job) -> Bool {
+  every point: Point {
+    if is_under(pass, job.drone.width, 2 * 5, point) { job.may_be_sown(point) }
+  }
+}
+
 // The rule that a proposal broke.
-pub type Breach = passes | load | hopper | round_trip | range | off_limits
+pub type Breach = passes | load | hopper | round_trip | range | off_limits | stray_seed
 
 pub fn Flight.length(self) -> Int { @legs.sum(leg => leg.path.length()) }
 
@@ -108,6 +120,7 @@ pub fn Plan.checked(take job: Job, take passes: List<Segment>, take flights: Lis
     check_path(flight, job)
   }
 
+  check_seed(passes, job)
   prove every flight in flights { stays_outside(flight.legs, job) } by {
     never_gets_in(flight.legs, job, flight.legs.size)
   }
@@ -192,6 +205,16 @@ fn check_path(flight: Flight, job: Job) {
   }
 
   if flight.length() > job.drone.range { fail Breach.range }
+}
+
+fn check_seed(passes: [Segment], job: Job) {
+  claim if succeeds {
+    every pass in passes { lands_in_field(pass, job) }
+  }
+
+  for pass in passes {
+    if not sowing.is_on_target(pass, job) { fail Breach.stray_seed }
+  }
 }
 
 // Only the refill point has to be tested, since each leg begins where the one before it ended.

@@ -61,6 +61,43 @@ test "a flight can't come near what's off limits, or be wholly inside it" {
 }
 
 test "a flight may pass a tree, and cross a pond that allows it" {
-  obstacles = [tree(36, 20, 3), area(:pond_to_fly_over, rectangle(10, -1, 12, 1))]
-  expect Plan.checked(job_with(obstacles), [pass], [triangle()]).flights.size == 1
+  var field = job_with([tree(36, 20, 3), area(:pond_to_fly_over, rectangle(10, -1, 12, 1))])
+  field.drone.width = 500  // A wider swath would reach the tree.
+  field.drone.grams_per_hectare = 40_000
+  expect Plan.checked(field, [pass], [triangle()]).flights.size == 1
+}
+
+// The swath runs from 25 m to 35 m east, and from 0 to 40 m north.
+test "a swath may hang over the fence by less than 5 cm, and no more" {
+  (left, bottom, right, top) = each((1, 0, 0, 0), (0, 1, 0, 0), (0, 0, 1, 0), (0, 0, 0, 1))
+  over = each(4, 5)
+  (west, south) = (2_500 + left * over, bottom * over)
+  (east, north) = (3_500 - right * over, 4_000 - top * over)
+  var field = job_with([])
+  field.boundary =
+    [(west, south), (east, south), (east, north), (west, north)].map(((x, y)) => Point { x, y })
+  if over < 5 {
+    expect Plan.checked(field, [pass], [triangle()]).passes == [pass]
+  } else {
+    expect Plan.checked(field, [pass], [triangle()]) fails :stray_seed
+  }
+}
+
+test "a swath can't be wholly outside the field, be larger than it, or span a notch" {
+  boundary = each(
+    rectangle(50, 0, 100, 200),
+    rectangle(28, 18, 32, 22),
+    samples.outline([(0, 0), (100, 0), (100, 9), (33, 10), (100, 11), (100, 200), (0, 200)]),
+  )
+  expect Plan.checked(Job { ..job_with([]), boundary }, [pass], [triangle()]) fails :stray_seed
+}
+
+test "seed can't land on an obstacle, though the drone keeps clear or may fly over it" {
+  obstacle = each(
+    tree(37, 20, 3),
+    area(:no_fly_zone, rectangle(33, 5, 34, 6)),  // wholly under the swath
+    area(:pond_to_fly_over, rectangle(10, 30, 50, 31)),
+    area(:pond_to_fly_over, rectangle(10, -10, 50, 50)),  // all around the swath
+  )
+  expect Plan.checked(job_with([tree(90, 90, 1), obstacle]), [pass], [triangle()]) fails :stray_seed
 }

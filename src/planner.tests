@@ -67,8 +67,8 @@ test "the drone may land beside a pond that it may fly over, but not in it" {
   expect choose(Job { ..beside, refill: at(2, 0) }, none) fails :refill_in_pond
 }
 
-// The check of the plan panics if it breaks a safety rule. This also tries the rules that it leaves
-// out, at points all over each swath.
+// `choose` panics if its plan fails the check. This also tries points all over each swath, in a
+// model that shares nothing with the check.
 test "seed lands once, in the field and off every obstacle" (sketch: Sketch, degrees: u8?) {
   field = sketch.job()
   choice = choose(field, degrees.map(whole => F64(whole))) catch _ { return }
@@ -79,6 +79,11 @@ test "seed lands once, in the field and off every obstacle" (sketch: Sketch, deg
       expect choice.plan.passes.find_where(other => samples.is_under(other, width, x, y)) == i
     }
   }
+}
+
+test "rounding never makes a plan fail its check" (seed: u64, tenths_of_degree: samples.Bearing) {
+  choice = choose(samples.awkward_job(seed), F64(tenths_of_degree) / 10.0) catch _ { return }
+  expect choice.plan.total_grams > 0
 }
 
 test "with range to spare, every strip among scattered trees is sown" (

@@ -1,5 +1,6 @@
 // Jobs for the tests, which are written in metres.
 import math { tau }
+import random { Rng }
 import ./geometry { Point, Segment }
 import ./job { Area, Drone, Job, Kind }
 
@@ -86,6 +87,45 @@ pub fn Sketch.job(self) -> Job {
       range: @range,
     },
   }
+}
+
+// A job that's hard on rounding. Its width is anything from 10 cm to 20 m, and most often small,
+// its outlines are jagged, and its hopper often cuts the strips into the shortest passes there are.
+pub fn awkward_job(seed: u64) -> Job {
+  var rng = random.new(seed)
+  width = 10 + rng.below([5, 40, 200, 2_000][rng.below(4)])
+  boundary = jagged(edit rng, 0, 0, 3 + rng.below(12), 12 * width)
+  var areas = List<Area>()
+  for _ in 0..rng.below(5) {
+    (x, y) = (rng.below(12 * width) - 6 * width, rng.below(12 * width) - 6 * width)
+    corner_count = 1 + rng.below(9)
+    areas.push(Area {
+      name: "",
+      kind: Kind.all[rng.below(Kind.all.size)],
+      outline: jagged(edit rng, x, y, corner_count, 3 * width),
+      radius: max(rng.below(2) * rng.below(2 * width), 3 - corner_count),
+    })
+  }
+
+  // The drone spreads a gram on each 10 cm².
+  hopper_length = width + rng.below([1, 3, 100][rng.below(3)] * width)
+  Job {
+    name: "Awkward",
+    boundary,
+    areas,
+    refill: Point { x: rng.below(20 * width) - 10 * width, y: rng.below(20 * width) - 10 * width },
+    clearance: rng.below(2) * rng.below(width),
+    drone: Drone {
+      width,
+      grams_per_hectare: 10_000_000,
+      hopper_grams: (hopper_length * width).ceil_div(10),
+      range: (10 + rng.below(100)) * width,
+    },
+  }
+}
+
+fn jagged(edit rng: Rng, x: Int, y: Int, corner_count: Size, size: Int) -> List<Point> {
+  star(x, y, List.filled_by(corner_count, _ => size / 5 + rng.below(size - size / 5)))
 }
 
 // A field of the usual kind, for a test to generate. It's as wide as some swaths and a strip that's
