@@ -40,7 +40,7 @@ pub fn propose(tour: [Segment], job: Job, router: Router) -> Proposal {
 
 // Returns the pieces that would each fit a flight of their own, and the length of the others.
 fn divide(tour: [Segment], job: Job, router: Router) -> (List<Piece>, Int) {
-  var pieces = List<Piece>(), out_of_reach = 0
+  var pieces = List<Piece>(), missed = List<Segment>()
   for strip in tour {
     marks = marks_along(strip, job, router)
     var is_spreading = false
@@ -52,14 +52,17 @@ fn divide(tour: [Segment], job: Job, router: Router) -> (List<Piece>, Int) {
         link = if is_spreading { Link.same_pass } else { link_to(path.from, pieces, router) }
         pieces.push(Piece { path, link, out, back })
         is_spreading = true
-      } else {
-        out_of_reach += path.length()
+      } else if i == 1 or is_spreading {
+        missed.push(path)
         is_spreading = false
+      } else {
+        // Each length is rounded up, so a stretch is measured whole.
+        missed[missed.size - 1].to = path.to
       }
     }
   }
 
-  (pieces, out_of_reach)
+  (pieces, missed.sum(stretch => stretch.length()))
 }
 
 // The ends of a strip's pieces. They're evenly spaced, but closer at the edge of the range, so that

@@ -92,7 +92,7 @@ test "the warning gives the area that's really out of range" with scenarios {
         + `"spread_width_m": 7, "seed_rate_kg_per_ha": 25, "hopper_kg": 50, "range_m": 2500}`,
     )
     expect run_command("square.json").stderr.lines()[1]
-      == "warning: 3.06 ha is out of range or walled in, and is left unsown"
+      == "warning: 3.05 ha is out of range or walled in, and is left unsown"
   })
 }
 

@@ -107,7 +107,7 @@ fn expect_all_in_reach_sown(field: Job, degrees: F64) {
     choice = choose(field, degrees)
     passes = choice.plan.passes
     left = laid.sum(path => path.length()) - passes.sum(path => path.length())
-    expect F64(choice.out_of_reach).is_near(F64(left), 0.01 * F64(left) + 2.0 * F64(passes.size))
+    expect (choice.out_of_reach - left).abs() <= 3 * passes.size
   } catch refusal {
     if refusal is not :all_out_of_reach { return }
   }
@@ -142,4 +142,12 @@ test "among obstacles, only what a plain search can't reach is left out" (
   var field = sketch.job()
   field.drone.range = range else field.drone.range
   expect_all_in_reach_sown(field, F64(degrees))
+}
+
+test "so it is among jagged obstacles, at any width" (seed: u64, degrees: u8) {
+  expect_all_in_reach_sown(samples.awkward_job(seed), F64(degrees))
+}
+
+test "the shortest pieces don't add their rounding to what's out of reach" {
+  expect_all_in_reach_sown(samples.awkward_job(13), 3.0)
 }
