@@ -36,8 +36,9 @@ pub type Plan {
   claim every flight in @flights { stays_outside(flight.legs, @job) }
   claim every flight in @flights { stays_clear(flight.legs, @job) }
 
-  // No seed is aimed over the fence or at an obstacle.
+  // No seed is aimed over the fence or at an obstacle, and no ground is sown twice.
   claim every pass in @passes { lands_in_field(pass, @job) }
+  claim sows_nothing_twice(@passes, @job.drone.width)
 
 spec fn times_flown(legs: [Leg], pass: Int) -> Int {
   legs.count(leg => leg.pass is some(n) and n == pass)
@@ -89,8 +90,19 @@ spec fn lands_in_field(pass: Segment, job: Job) -> Bool {
   }
 }
 
+// No point is 2.5 cm inside two swaths, as it would be where they overlapped by 5 cm.
+spec fn sows_nothing_twice(passes: [Segment], width: Int) -> Bool {
+  every i, a in passes {
+    every j, b in passes {
+      every point: Point {
+        if is_under(a, width, 5, point) and is_under(b, width, 5, point) { i == j }
+      }
+    }
+  }
+}
+
 // The rule that a proposal broke.
-pub type Breach = passes | load | hopper | round_trip | range | off_limits | stray_seed
+pub type Breach = passes | load | hopper | round_trip | range | off_limits | stray_seed | sown_twice
 
 pub fn Flight.length(self) -> Int { @legs.sum(leg => leg.path.length()) }
 
@@ -212,9 +224,13 @@ fn check_seed(passes: [Segment], job: Job) {
     every pass in passes { lands_in_field(pass, job) }
   }
 
+  claim if succeeds { sows_nothing_twice(passes, job.drone.width) }
+
   for pass in passes {
     if not sowing.is_on_target(pass, job) { fail Breach.stray_seed }
   }
+
+  if not sowing.sows_once(passes, job.drone.width) { fail Breach.sown_twice }
 }
 
 // Only the refill point has to be tested, since each leg begins where the one before it ended.

@@ -101,3 +101,9 @@ test "seed can't land on an obstacle, though the drone keeps clear or may fly ov
   )
   expect Plan.checked(job_with([tree(90, 90, 1), obstacle]), [pass], [triangle()]) fails :stray_seed
 }
+
+test "two flights can't sow the same ground, even as different passes" {
+  var again = triangle()
+  again.legs[1].pass = 1
+  expect Plan.checked(job_with([]), [pass, pass], [triangle(), again]) fails :sown_twice
+}

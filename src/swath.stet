@@ -174,6 +174,23 @@ pub fn Swath.keeps_apart(self, outline: [Point], gap: Gap) -> Bool {
   true
 }
 
+// Two rectangles that don't meet have a gap between their shadows, along or across one of them.
+pub fn Swath.misses(self, other: Swath) -> Bool {
+  claim if result {
+    every point: Point { not (@has(point) and other.has(point)) }
+  }
+
+  for pass in [@pass, other.pass] {
+    step = direction(pass.from, pass.to)
+    for axis in [step, step.turned()] {
+      (own, others) = (@shadow_on(axis), other.shadow_on(axis))
+      if own.high < others.low or others.high < own.low { return true }
+    }
+  }
+
+  false
+}
+
 spec fn Swath.is_apart_from(self, side: Segment, gap: Int) -> Bool {
   every line: Segment {
     if @has(line.from) and @has(line.to) { geometry.are_apart(line, side, gap) }
