@@ -2,6 +2,7 @@
 // millimetres.
 import markup
 import ./job { Kind }
+import ./reading { is_plain, reads_as }
 import ./view { Place }
 
 pub const page_width = 210.0
@@ -36,7 +37,25 @@ pub fn edge_of(kind: Kind) -> Str {
 pub fn number(value: F64) -> Text { value.to_fixed(2) }
 
 // Thousands are set off by spaces, since a comma is the decimal mark in Argentina.
-pub fn grouped(value: Int) -> Text { value.with_commas().replace(",", " ") }
+pub spec fn in_thousands(value: Int) -> [u8] {
+  claim is_plain(result)
+
+  decimal_with_commas(value).map(byte => if byte == ',' { ' ' } else { byte })
+}
+
+pub fn grouped(value: Int) -> Text {
+  claim result == in_thousands(value)
+
+  proof commas_to_spaces(decimal_with_commas(value))
+  value.with_commas().replace(",", " ")
+}
+
+proof fn commas_to_spaces(digits: [u8]) {
+  decreases digits.size
+  claim digits.replace(",", " ") == digits.map(byte => if byte == ',' { ' ' } else { byte })
+
+  if digits.find_bytes(",") is some(comma) { commas_to_spaces(digits[comma + 1..]) }
+}
 
 // A name from the job's file, cut to fit, and without the control characters that XML forbids.
 pub fn shortened(name: Str, most: Size) -> Text {
@@ -72,10 +91,17 @@ pub fn text(
   align: Align = :start,
   style: Style = :plain,
 ) -> Html {
-  """
+  claim if is_plain(content) { reads_as(result.text(), content.bytes + ['\n']) }
+
+  element: Html = """
     <text x="{number(place.x)}" y="{number(place.y)}" font-size="{number(size)}" text-anchor="{align.name}" fill="{style.fill}" font-weight="{style.weight}">{content}</text>
 
     """
+  proof {
+    if is_plain(content) { reading.text_element(element.text(), content) }
+  }
+
+  element
 }
 
 // A name on the map, with a white edge that keeps it legible over anything.
@@ -87,10 +113,14 @@ pub fn name_tag(place: Place, name: Str) -> Html {
 }
 
 pub fn line(from: Place, to: Place, colour: Str, width: F64) -> Html {
-  """
+  claim reads_as(result.text(), [])
+
+  element: Html = """
     <line x1="{number(from.x)}" y1="{number(from.y)}" x2="{number(to.x)}" y2="{number(to.y)}" stroke="{colour}" stroke-width="{number(width)}"/>
 
     """
+  proof reading.lone_tag(element.text())
+  element
 }
 
 pub fn disc(place: Place, radius: F64, fill: Str, edge: Str, pen: F64 = 0.3) -> Html {
@@ -102,10 +132,14 @@ pub fn disc(place: Place, radius: F64, fill: Str, edge: Str, pen: F64 = 0.3) -> 
 
 // The rectangle is centred on `place`.
 pub fn box(place: Place, width: F64, height: F64, fill: Str, edge: Str, pen: F64 = 0.3) -> Html {
-  """
+  claim reads_as(result.text(), [])
+
+  element: Html = """
     <rect x="{number(place.x - width / 2.0)}" y="{number(place.y - height / 2.0)}" width="{number(width)}" height="{number(height)}" fill="{fill}" stroke="{edge}" stroke-width="{number(pen)}"/>
 
     """
+  proof reading.lone_tag(element.text())
+  element
 }
 
 // The paint for unsown ground, whose stripes are `pitch` apart. It's striped so that it shows on a
