@@ -38,6 +38,19 @@ pub proof fn one_after_another(first: [u8], first_lines: [u8], second: [u8], sec
   starts_afresh(first, second)
 }
 
+// Neither a group's own tags nor a shape in it add anything to read.
+pub proof fn in_group(opening: [u8], shape: [u8], texts: [u8], lines: [u8]) {
+  require opening.starts_with("<"), opening.ends_with(">"), opening.count_of('>') == 1
+  require reads_as(shape, []), reads_as(texts, lines)
+  claim reads_as(opening + shape + texts + "</g>", lines)
+
+  lone_tag(opening)
+  lone_tag("</g>")
+  one_after_another(opening, [], shape, [])
+  one_after_another(opening + shape, [], texts, lines)
+  one_after_another(opening + shape + texts, lines, "</g>", [])
+}
+
 pub proof fn nothing_to_read() { claim reads_as([], []) }
 
 pub proof fn lone_tag(source: [u8]) {

@@ -17,7 +17,20 @@ const map_room = Panel { left: 18.0, top: 31.0, width: 180.0, height: 172.0 }
 const print_setup =
   `<?xml-stylesheet type="text/css" href="data:text/css,@page{size:A4;margin:0}"?>`
 
+// `xml` only replaces the control characters that XML forbids.
 pub fn draw(choice: Choice) -> Text {
+  claim result == "{print_setup}\n{pages(choice).xml()}"
+
+  "{print_setup}\n{pages(choice).xml()}"
+}
+
+fn pages(choice: Choice) -> Html {
+  // The sheet ends with a row for each of the checked flights, and the sum of their loads.
+  claim any list: Html {
+    result.text().ends_with(list.text() + "</svg>\n")
+      and load_table.lists_loads(list.text(), choice.plan.flights)
+  }
+
   shown = choice.plan
   view = View(shown, map_room)
   unsown = patches.unsown(shown.job, choice.heading, shown.passes)
@@ -30,10 +43,11 @@ pub fn draw(choice: Choice) -> Text {
     <svg xmlns="http://www.w3.org/2000/svg" width="{svg.number(page_width)}mm" height="{svg.number(height)}mm" viewBox="0 0 {svg.number(page_width)} {svg.number(height)}" font-family="Helvetica, Arial, sans-serif">
     <rect width="100%" height="100%" fill="#fff"/>
     {header(choice)}{labels.grid(view)}{map.draw(shown, palette, view)}{labels.draw(shown, palette, lettered, view)}
-    {legend.draw(view, below + 7.5)}{coverage(choice, unsown, lettered, below + 20.0)}{loads.drawing}</svg>
+    {legend.draw(view, below + 7.5)}{coverage(choice, unsown, lettered, below + 20.0)}{loads.headings}{loads.figures}</svg>
 
     """
-  "{print_setup}\n{page.xml()}"
+  prove page.text().ends_with(loads.figures.text() + "</svg>\n")
+  page
 }
 
 // The largest patches, but not the scraps that a slanting fence leaves at the end of each pass.
