@@ -25,6 +25,9 @@ pub fn draw(choice: Choice) -> Text {
 }
 
 fn pages(choice: Choice) -> Html {
+  // The map has the checked paths of every flight, under its number.
+  claim map.has_flights(result.text(), choice.plan.flights, choice.plan.job.refill)
+
   // The sheet ends with a row for each of the checked flights, and the sum of their loads.
   claim any list: Html {
     result.text().ends_with(list.text() + "</svg>\n")
@@ -36,16 +39,28 @@ fn pages(choice: Choice) -> Html {
   unsown = patches.unsown(shown.job, choice.heading, shown.passes)
   lettered = worth_a_letter(unsown, choice)
   palette = colours.assign(shown, choice.heading)
+  field_map = map.draw(shown, palette, view)
   below = view.panel.bottom()
   loads = load_table.draw(shown, palette, below + 33.0)
   height = page_height * F64(loads.page_count)
-  page: Html = """
+  above_map: Html = """
     <svg xmlns="http://www.w3.org/2000/svg" width="{svg.number(page_width)}mm" height="{svg.number(height)}mm" viewBox="0 0 {svg.number(page_width)} {svg.number(height)}" font-family="Helvetica, Arial, sans-serif">
     <rect width="100%" height="100%" fill="#fff"/>
-    {header(choice)}{labels.grid(view)}{map.draw(shown, palette, view)}{labels.draw(shown, palette, lettered, view)}
-    {legend.draw(view, below + 7.5)}{coverage(choice, unsown, lettered, below + 20.0)}{loads.headings}{loads.figures}</svg>
-
+    {header(choice)}{labels.grid(view)}
     """
+  after_map: Html = """
+    {labels.draw(shown, palette, lettered, view)}
+    {legend.draw(view, below + 7.5)}{coverage(choice, unsown, lettered, below + 20.0)}{loads.headings}
+    """
+  rest: Html = "{after_map}{loads.figures}</svg>\n"
+  page: Html = "{above_map}{field_map}{rest}"
+  proof map.flights_carry_over(
+    above_map.text(),
+    field_map.text(),
+    rest.text(),
+    shown.flights,
+    shown.job.refill,
+  )
   prove page.text().ends_with(loads.figures.text() + "</svg>\n")
   page
 }
