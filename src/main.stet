@@ -21,7 +21,19 @@ Options is cli.Cli {
 
 type Failure = no_plan(Refusal) | bad_input(Text) | write_failed(Text)
 
+// All that's printed or saved is the sheet of a checked plan, for the job that was read.
+claim before deliver(drawn, _) {
+  any sheet.draw(choice) returned text {
+    text == drawn and any job_file.parse(_) returned job { choice.plan.job == job }
+  }
+}
+
+claim never uses files except [files.read, deliver]
+claim never uses Stdout except [deliver, cli.read, cli.report]  // cli prints the help.
+
 fn run(options: Options) {
+  claim if succeeds { deliver returned _ }
+
   source = io.read(options.field.path()) catch e { fail Failure.bad_input("{e}") }
   job = job_file.parse(source) catch e {
     fail Failure.bad_input("{options.field.text()}: {e.message}")
@@ -38,13 +50,13 @@ fn run(options: Options) {
   }
 
   choice = planner.choose(job, options.heading) catch refusal { fail Failure.no_plan(refusal) }
-  drawn = sheet.draw(choice)
-  io.save_or_print(options.out?.path(), add => add(drawn)) catch e {
-    fail Failure.write_failed("{e}")
-  }
-
+  deliver(sheet.draw(choice), options.out?.path())
   io.print_error(sheet.summary(choice))
   if sheet.warning(choice) is some(message) { io.print_error("warning: {message}") }
+}
+
+fn deliver(drawn: Text, out: Path?) {
+  io.save_or_print(out, add => add(drawn)) catch e { fail Failure.write_failed("{e}") }
 }
 
 fn explain(refusal: Refusal) -> Text {
