@@ -54,6 +54,12 @@ test "the sheet shows the checked paths, and its loads add up to its total" (
   groups = all_between(source, `<g id="flight-`, "</g>")
   expect rows.size == choice.plan.flights.size and groups.size == rows.size
   expect rows.sum(row => row[3]) == whole(all_between(source, "Total load ", " g<")[0])
+  [flight_count, pass_count, grams] = texts_in(source)[1]
+      .split(',')
+      .map(phrase => whole(phrase[..phrase.bytes.skip(0, ascii_set("0123456789 "))]))
+    else panic("the summary has three figures")
+  expect flight_count == rows.size
+  expect pass_count == rows.sum(row => row[1]) and grams == rows.sum(row => row[3])
 
   for i, flight in choice.plan.flights {
     passes = segments_in(groups[i], "passes", field.refill)
@@ -97,6 +103,56 @@ test "the map and the scale bar are true to the printed scale" {
   expect attribute(bar, "width") == 33.33 and texts_in(bar) == ["50 m"]
 }
 
+test "so they are for any field, and the map lines up with its refill mark" (
+  sketch: Sketch,
+  degrees: u8,
+) {
+  source = draw(planner.choose(sketch.job(), F64(degrees)) catch _ { return })
+  mm_per_cm = 10.0 / F64(whole(all_between(source, "Scale 1:", " when")[0]))
+  inner = all_between(source, "<svg", ">")[1]
+  [left, top, width, height] = all_between(inner, `viewBox="`, `"`)[0]
+      .words()
+      .map(word => mm_per_cm * (word.to_float() else panic("{word} is a number")))
+    else panic("a viewBox has four numbers")
+  expect attribute(inner, "width").is_near(width, 0.01)
+  expect attribute(inner, "height").is_near(height, 0.01)
+
+  bar = all_between(source, `<g id="scale-bar">`, "</g>")[0]
+  bar_metres = whole(texts_in(bar)[0].trim_suffix(" m"))
+  expect attribute(bar, "width").is_near(F64(100 * bar_metres) * mm_per_cm, 0.01)
+
+  // The mark is a square of 4.4 mm, under the letter.
+  mark =
+    all_between(source.cut_text(">R</text>").0, "<rect", ">").last() else panic("there's a mark")
+  expect (attribute(mark, "x") + 2.2).is_near(attribute(inner, "x") - left, 0.01)
+  expect (attribute(mark, "y") + 2.2).is_near(attribute(inner, "y") - top, 0.01)
+}
+
+fn corners_in(path: Str, origin: Point) -> List<Point> {
+  all_between(all_between(path, `d="`, "Z")[0], "L", "L").map(piece => {
+    n = piece.words().map(word => whole(word))
+    Point { x: origin.x + n[0], y: origin.y - n[1] }
+  })
+}
+
+test "the whole field is striped, and each obstacle is painted at its true size" (
+  sketch: Sketch,
+  degrees: u8,
+) {
+  field = sketch.job()
+  source = draw(planner.choose(field, F64(degrees)) catch _ { return })
+  paths = all_between(source, "<path ", "/>")
+  expect paths[0].contains("url(#unsown)") and corners_in(paths[0], field.refill) == field.boundary
+
+  filled =
+    paths.filter(path => job.Kind.all.any(kind => path.contains("fill=\"{svg.fill_of(kind)}")))
+  shapes = filled.map(path => (corners_in(path, field.refill), attribute(path, "stroke-width")))
+  expect shapes.size == field.areas.size
+  for area in field.areas {
+    expect shapes.any(((corners, pen)) => corners == area.outline and pen == F64(2 * area.radius))
+  }
+}
+
 test "the sheet says what's sown and what isn't" {
   texts = texts_in(sheet_for(Job { ..job_with([]), boundary: samples.rectangle(0, 0, 105, 205) }))
   expect texts.has("Sown 2.05 ha, unsown 1 025 m²")
@@ -125,6 +181,14 @@ test "a long list of flights runs on to more pages, and keeps off their edges" {
 test "a name can't break the file" {
   source = sheet_for(Job { ..job_with([]), name: "<b>A & B\u{0}" })
   expect texts_in(source)[0] == "&lt;b&gt;A &amp; B "
+}
+
+test "no name changes the figures or the paths" (name: Text) {
+  plain = sheet_for(job_with([samples.tree(50, 50, 3)]))
+  named = sheet_for(Job { ..job_with([job.Area { ..samples.tree(50, 50, 3), name }]), name })
+  expect rows_in(named) == rows_in(plain)
+  expect all_between(named, `<g id="flight-`, "</g>")
+    == all_between(plain, `<g id="flight-`, "</g>")
 }
 
 test "a long title is set smaller, to stay on the page" {

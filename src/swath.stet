@@ -54,8 +54,8 @@ spec fn squared_length(pass: Segment) -> Int {
 
 spec fn magnitude(n: Int) -> Int { max(n, -n) }
 
-// A trimmed swath. Its limits are in the units of `ahead` and `aside`. It has its middle even if
-// all the rest is trimmed away, so that no pass is too small to be checked.
+// A trimmed swath. Its limits are in the units of `ahead` and `aside`, and are rounded up. It has
+// its middle even if all the rest is trimmed away, so that no pass is too small to be checked.
 pub type Swath { pass: Segment, pub readonly middle: Point, most_ahead: Int, most_aside: Int }
 
 pub spec fn Swath.has(self, point: Point) -> Bool {
@@ -71,7 +71,7 @@ pub fn Swath.new(pass: Segment, width: Width, trim: Trim) -> Swath {
   }
 
   step = direction(pass.from, pass.to)
-  (trimmed, most_aside) = (scaled_length(pass, trim), scaled_length(pass, width - trim))
+  (trimmed, most_aside) = (scaled_length(pass, trim), scaled_length(pass, width - trim) + 1)
   most_ahead = step.squared_length() - trimmed
   prove every point: Point {
     if is_under(pass, width, trim, point) {
@@ -79,7 +79,7 @@ pub fn Swath.new(pass: Segment, width: Width, trim: Trim) -> Swath {
     }
   } by {
     roots_keep_order(trimmed, squared_length(pass) - magnitude(ahead(pass, point)))
-    roots_keep_order(most_aside + 1, aside(pass, point))
+    roots_keep_order(most_aside, aside(pass, point))
   }
 
   Swath { pass, middle: pass.point_at(1, 2), most_ahead, most_aside }
@@ -102,6 +102,7 @@ fn scaled_length(pass: Segment, factor: Gap) -> Size {
   root
 }
 
+// This is rounded outward, so it also has the parts of the swath between whole points.
 pub fn Swath.shadow_on(self, axis: Direction) -> Shadow {
   claim result.axis == axis
   claim every point: Point {
@@ -114,7 +115,7 @@ pub fn Swath.shadow_on(self, axis: Direction) -> Shadow {
 
   along = (axis.x * step.x + axis.y * step.y).abs()
   across = (axis.y * step.x - axis.x * step.y).abs()
-  size = (i128(@most_ahead) * along + i128(@most_aside) * across) / step.squared_length()
+  size = (i128(@most_ahead) * along + i128(@most_aside) * across) / step.squared_length() + 1
   ends = axis.dot(@pass.from) + axis.dot(@pass.to)
   prove every point: Point {
     if @has(point) and point != @middle {
@@ -126,8 +127,8 @@ pub fn Swath.shadow_on(self, axis: Direction) -> Shadow {
 
   Shadow {
     axis,
-    low: min(middle, Int((ends - size) / 2)),
-    high: max(middle, Int((ends + size) / 2)),
+    low: min(middle, Int((ends - size).floor_div(2))),
+    high: max(middle, Int((ends + size + 1).floor_div(2))),
   }
 }
 

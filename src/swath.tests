@@ -21,6 +21,12 @@ test "a fence may pass a swath's corner, but not clip it" {
   expect Swath(slanting, 20, 0).keeps_apart(fence, 0) == is_apart
 }
 
+test "a corner that's between whole points isn't rounded away" {
+  pass = Segment { from: Point { x: 13, y: -17 }, to: Point { x: 18, y: 2 } }
+  side = [Point { x: 22, y: 4 }, Point { x: 0, y: 14 }]  // 4.97 cm from it
+  expect not Swath(pass, 10, 4).keeps_apart(side, 5)
+}
+
 test "a swath that's trimmed away still has its middle" {
   speck = Swath(Segment { from: Point { x: 0, y: 0 }, to: Point { x: 0, y: each(0, 1) } }, 900, 10)
   expect not speck.keeps_apart([Point { x: 3, y: 0 }], 3)

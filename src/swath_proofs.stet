@@ -30,7 +30,7 @@ proof fn falls_in_shadow(swath: Swath, axis: Direction, point: Point, size: Int)
     - geometry.shadow(axis, pass.to)
 
   require swath.has(point), point != swath.middle, squared_length(pass) > 0
-  require size == limit / squared_length(pass)
+  require size >= limit / squared_length(pass)
 
   claim magnitude(offset) <= size
 
