@@ -1,7 +1,7 @@
 # Notes
 
 ## Open questions about the spec
-None.
+- Is a flight worth making to sow only a few metres at the edge of the range? Today it's planned, since all that's in reach is. On a square of 100 ha with a range of 2,500 m, the last 1.5 ha takes 57 of the 201 flights. A least load for a flight would save them, but would leave out ground that's in range.
 
 ## Rules that must always hold
 1. Every pass belongs to exactly one flight.

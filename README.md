@@ -39,14 +39,28 @@ Open the sheet in a browser, and print it at 100%. `--heading` fixes the passes'
 - Every pass belongs to exactly one flight.
 - Each load is its flight's seed, rounded up to a gram, and fits the hopper. The loads add up to the total.
 - Every flight is one unbroken path from the refill point and back, and is no longer than the range.
-- Every point of every path is more than the radius and the clearance from the outline of each area that's off limits. So a flight that starts outside stays outside. Telling whether the refill point is outside is only tested.
+- Every leg of every flight begins and ends outside each area that's off limits, and all of it is more than the radius and the clearance from that area's outline.
+- No seed is aimed over the fence or at an obstacle, apart from the outer 5 cm of a swath.
+- No ground is sown twice, apart from overlaps of under 5 cm: no point is 2.5 cm inside two swaths.
+
+The last two are proved of every point in whole centimetres. They take a swath to be a rectangle, as long as its pass and as wide as the spread.
+
+**Proved.**
+
+- The inside of an outline is told from its outside, for any number of corners. What's north of all its corners is outside. A straight path in any direction changes side just if it crosses the outline an odd number of times, so long as it meets no corner and neither of its ends is on the outline.
+- The sheet ends with a row for each checked flight, once and in order, with its number, passes, metres and load. The total after them is the sum of those loads.
+- The map has a group under each flight's number, with exactly that flight's passes and other legs, in centimetres from the refill point.
+- The only sheet that's sent to be printed or saved is that of a checked plan, for the job that was read.
+
+The proofs about the sheet are about its SVG source, before the last step replaces any characters that XML forbids. They don't say where things fall on the paper, or what else is drawn.
 
 **Only tested,** on examples and generated fields:
 
-- The file is read correctly, and the planner finds a plan that passes the check.
-- No ground is sown twice, and no seed is aimed at an obstacle or over the fence, to within 5 cm.
+- The file is read correctly, the planner finds a plan that passes the check, and the sheet is written out whole.
+- Ground is only called out of range if it's beyond half the range, or within one spreading width of that. The warning gives the size of the strips that were left out. Among obstacles, this is compared with a separate search that gives them a berth about a fifth wider, so a gap that's tighter than that isn't tested.
 - The unsown total and each patch are the true size, to within 1% or 2 m², whichever is more. Slivers no wider than 2 cm may be left out.
 - The sown and unsown areas add up to the field less its obstacles, within the same margin.
-- The sheet shows the paths, loads and total that were checked, at its printed scale.
+- The map is true to its printed scale, numbers every flight, and paints the field, the obstacles and the swaths where they are.
+- Every row has its own place on a page, and the summary at the top agrees with the rows.
 
 The heading and the flights are the best of those tried, and may not be the best there are.
