@@ -24,16 +24,6 @@ proof fn crossings_so_far(outline: [Point], path: Segment, sides: Int) {
     crossings_of_side(path, side)
     prove (sides - 1) % outline.size == sides - 1
     one_more(
-      count_east_of(outline, path.from, sides - 1),
-      is_east_of(side, path.from),
-      count_east_of(outline, path.from, sides),
-    )
-    one_more(
-      count_east_of(outline, path.to, sides - 1),
-      is_east_of(side, path.to),
-      count_east_of(outline, path.to, sides),
-    )
-    one_more(
       count_crossed(outline, path, sides - 1),
       crosses(path, side),
       count_crossed(outline, path, sides),
@@ -99,14 +89,6 @@ proof fn for_end(own: Segment, other: Segment, end: Point) {
     second,
     other.from.x - end.x,
   )
-  signs_add_up(
-    other.from.y - end.y,
-    other.to.x - end.x,
-    turn(other, end),
-    1,
-    other.from.x - end.x,
-    other.to.y - end.y,
-  )
 }
 
 spec fn product_sign(a: Int, b: Int) -> Int {
@@ -121,19 +103,15 @@ spec fn may_add_up(a: Int, b: Int, sum: Int) -> Bool {
 proof fn signs_add_up(a: Int, b: Int, c: Int, d: Int, e: Int, f: Int) {
   require a * b + c * d == e * f
   claim may_add_up(product_sign(a, b), product_sign(c, d), product_sign(e, f))
-
-  sign_of_product(a, b)
-  sign_of_product(c, d)
-  sign_of_product(e, f)
 }
-
-proof fn sign_of_product(a: Int, b: Int) { claim product_sign(a, b) == product_sign(a * b, 1) }
 
 proof fn apart_never_meet(a: Segment, b: Segment, gap: Int) {
   require are_apart(a, b, gap)
   claim not touches(a, b) and not crosses(a, b)
 
   (along_a, along_b) = (max(blocks(a.from, a.to), 1), max(blocks(b.from, b.to), 1))
+
+  // Each way of meeting gives a point that's on both segments.
   if lies_on(a, b.from) {
     place_on(a, b.from)
     shared_point(a, b, gap, blocks(a.from, b.from), 0, along_a)
@@ -155,16 +133,9 @@ proof fn crossing_is_shared(a: Segment, b: Segment, gap: Int) {
   require crosses(a, b)
   claim not are_apart(a, b, gap)
 
+  // They cross `i / n` of the way along `a`, and `j / n` along `b`.
   (i, j, n) = (turn(b, a.from), -turn(a, b.from), turn(b, a.from) - turn(b, a.to))
-  prove n == turn(a, b.to) - turn(a, b.from)
-  prove n == (a.to.x - a.from.x) * (b.to.y - b.from.y) - (a.to.y - a.from.y) * (b.to.x - b.from.x)
-  product_fits(a.to.x - a.from.x, b.to.y - b.from.y)
-  product_fits(a.to.y - a.from.y, b.to.x - b.from.x)
   if n > 0 { shared_point(a, b, gap, i, j, n) } else { shared_point(a, b, gap, -i, -j, -n) }
-}
-
-proof fn product_fits(a: Difference, b: Difference) {
-  claim -square(2_100_000_000) <= a * b <= square(2_100_000_000)
 }
 
 // The distance by way of a street grid, which is a whole number.
@@ -185,6 +156,4 @@ proof fn shared_point(a: Segment, b: Segment, gap: Int, i: Int, j: Int, n: Int) 
   require between(a.from.x, a.to.x, i, n) == between(b.from.x, b.to.x, j, n)
   require between(a.from.y, a.to.y, i, n) == between(b.from.y, b.to.y, j, n)
   claim not are_apart(a, b, gap)
-
-  prove not are_points_apart(a, b, gap, i, j, n)
 }

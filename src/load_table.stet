@@ -94,8 +94,8 @@ fn rows(flights: [Flight], colours: [Colour], places: [Place]) -> Html {
   claim reads_as(result.text(), rows_lines(flights))
 
   var drawn: Html = ""
-  proof reading.nothing_to_read()
   for i, flight in flights {
+    // What's drawn so far reads as the rows of the flights that are done.
     invariant reads_as(drawn.text(), rows_lines(flights[..i]))
 
     next = row(places[i], i, flight, colours[i])
@@ -124,8 +124,6 @@ fn row(place: Place, index: Size, flight: Flight, colour: Colour) -> Html {
   ]
   figures = cells(place, texts, 2.9, :plain, :bold)
   prove flight.passes().size == flight.legs.count(leg => leg.pass is not none)
-  proof four_lines(texts)
-  prove lines_of(texts) == row_lines(index, flight)
   proof reading.in_group(`<g class="load">`, tick.text(), figures.text(), row_lines(index, flight))
   "<g class=\"load\">{tick}{figures}</g>"
 }
@@ -141,10 +139,7 @@ fn cells(
   claim if are_plain { reads_as(result.text(), lines_of(texts)) }
 
   var drawn: Html = ""
-  proof reading.nothing_to_read()
   for i, text in texts {
-    invariant if are_plain { reads_as(drawn.text(), lines_of(texts[..i])) }
-
     right = Place { ..place, x: place.x + [11.0, 23.0, 40.0, column_width][i] }
     cell = svg.text(right, size, text, :end, if i == texts.size - 1 { last_style } else { style })
     proof {
@@ -168,12 +163,3 @@ fn cells(
 }
 
 spec fn lines_of(texts: [Text]) -> [u8] { texts.flat_map(text => text.bytes + ['\n']) }
-
-proof fn four_lines(texts: [Text]) {
-  require texts.size == 4
-  claim lines_of(texts)
-    == (texts[0].bytes + ['\n'])
-      + (texts[1].bytes + ['\n'])
-      + (texts[2].bytes + ['\n'])
-      + (texts[3].bytes + ['\n'])
-}

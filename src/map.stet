@@ -70,7 +70,6 @@ pub fn draw(shown: Plan, colours: [Colour], view: View) -> Html {
 
     """
   flown = all_paths(shown, colours, view)
-  proof flights_carry_over(land.text(), flown.text(), "\n</svg>\n", shown.flights, view.origin)
   "{land}{flown}\n</svg>\n"
 }
 
@@ -86,8 +85,6 @@ fn all_paths(shown: Plan, colours: [Colour], view: View) -> Html {
 
   var drawn: Html = ""
   for i, flight in shown.flights {
-    invariant has_flights(drawn.text(), shown.flights[..i], view.origin)
-
     group = paths(flight, i, colours[i].line, shown, view)
     proof one_more_flight(drawn.text(), group, shown.flights, i, view.origin)
     drawn.add(group)

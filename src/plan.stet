@@ -244,7 +244,6 @@ proof fn never_gets_in(legs: [Leg], job: Job, flown: Int) {
   if flown > 0 {
     never_gets_in(legs, job, flown - 1)
     path = legs[flown - 1].path
-    prove is_in_the_open(path.from, job)
     prove every area in job.areas {
       if area.kind.is_off_limits { not geometry.is_inside(area.outline, path.to) }
     } by {

@@ -45,13 +45,10 @@ pub proof fn in_group(opening: [u8], shape: [u8], texts: [u8], lines: [u8]) {
   claim reads_as(opening + shape + texts + "</g>", lines)
 
   lone_tag(opening)
-  lone_tag("</g>")
   one_after_another(opening, [], shape, [])
   one_after_another(opening + shape, [], texts, lines)
   one_after_another(opening + shape + texts, lines, "</g>", [])
 }
-
-pub proof fn nothing_to_read() { claim reads_as([], []) }
 
 pub proof fn lone_tag(source: [u8]) {
   require source.starts_with("<"), source.count_of('>') == 1
@@ -59,8 +56,6 @@ pub proof fn lone_tag(source: [u8]) {
   claim reads_as(source, [])
 
   close = if source.ends_with(">") { source.size - 1 } else { source.size - 2 }
-  prove source == source[..close] + source[close..]
-  prove source[close..].count_of('>') >= 1
   whole_tag(source[..close + 1])
 }
 
@@ -71,14 +66,10 @@ pub proof fn text_element(source: [u8], content: [u8]) {
 
   end = source.size - "</text>\n".size
   start = end - content.size
-  prove source == source[..start - 1] + (['>'] + content + "</text>\n")
   prove source[..start - 1].count_of('>') == 0
   whole_tag(source[..start])
   plain_text(content)
   closing_tag(content, "/text")
-  prove source == source[..start] + (content + ['<'] + "/text" + ['>'] + ['\n'])
-  prove reads_as(content + ['<'] + "/text" + ['>'], content + ['\n'])
-  prove reads_as(content + ['<'] + "/text" + ['>'] + ['\n'], content + ['\n'])
   starts_afresh(source[..start], content + ['<'] + "/text" + ['>'] + ['\n'])
 }
 

@@ -53,16 +53,7 @@ fn pages(choice: Choice) -> Html {
     {legend.draw(view, below + 7.5)}{coverage(choice, unsown, lettered, below + 20.0)}{loads.headings}
     """
   rest: Html = "{after_map}{loads.figures}</svg>\n"
-  page: Html = "{above_map}{field_map}{rest}"
-  proof map.flights_carry_over(
-    above_map.text(),
-    field_map.text(),
-    rest.text(),
-    shown.flights,
-    shown.job.refill,
-  )
-  prove page.text().ends_with(loads.figures.text() + "</svg>\n")
-  page
+  "{above_map}{field_map}{rest}"
 }
 
 // The largest patches, but not the scraps that a slanting fence leaves at the end of each pass.

@@ -46,15 +46,7 @@ pub spec fn in_thousands(value: Int) -> [u8] {
 pub fn grouped(value: Int) -> Text {
   claim result == in_thousands(value)
 
-  proof commas_to_spaces(decimal_with_commas(value))
   value.with_commas().replace(",", " ")
-}
-
-proof fn commas_to_spaces(digits: [u8]) {
-  decreases digits.size
-  claim digits.replace(",", " ") == digits.map(byte => if byte == ',' { ' ' } else { byte })
-
-  if digits.find_bytes(",") is some(comma) { commas_to_spaces(digits[comma + 1..]) }
 }
 
 // A name from the job's file, cut to fit, and without the control characters that XML forbids.

@@ -91,11 +91,9 @@ fn scaled_length(pass: Segment, factor: Gap) -> Size {
 
   squared = i128(factor * factor) * direction(pass.from, pass.to).squared_length()
   var root: Size = factor * pass.length()
-  proof mul_monotonic(squared_length(pass), square(pass.length()), square(factor))
   while i128(root) * root > squared {
     invariant squared < square(root + 1)
 
-    proof newton_stays_above(squared, root)
     root = Size((root + squared / root) / 2)
   }
 
@@ -161,7 +159,6 @@ pub fn Swath.keeps_apart(self, outline: [Point], gap: Gap) -> Bool {
       or @is_gap_along(direction(@nearest_to(side.from), side.from), side, gap)
       or @is_gap_along(direction(@nearest_to(side.to), side.to), side, gap)
     if not is_apart { return false }
-    prove @is_apart_from(side, gap)
   }
 
   prove every point: Point {

@@ -3,20 +3,6 @@ part of swath
 
 proof fn roots_keep_order(a: Int, b: Int) {
   claim (square(a) <= square(b)) == (magnitude(a) <= magnitude(b))
-
-  product_grows(magnitude(a), magnitude(a), magnitude(b), magnitude(b))
-  product_grows(magnitude(b) + 1, magnitude(b) + 1, magnitude(a), magnitude(a))
-}
-
-proof fn newton_stays_above(squared: Int, root: Int) {
-  require squared >= 0, root > 0
-
-  spec next = (root + squared / root) / 2
-  claim squared < square(next + 1)
-
-  prove squared < (squared / root + 1) * root
-  mul_monotonic(squared / root + 1, 2 * (next + 1) - root, root)
-  prove square(next + 1 - root) >= 0
 }
 
 // A point's shadow is that of its step ahead plus that of its step aside, and each has a limit.
@@ -48,6 +34,4 @@ proof fn product_is_limited(n: Int, most: Int, factor: Int) {
 proof fn quotient_is_limited(n: Int, divisor: Int, limit: Int) {
   require divisor > 0, magnitude(n * divisor) <= limit
   claim magnitude(n) <= limit / divisor
-
-  quotient_bound(limit, divisor, magnitude(n))
 }
