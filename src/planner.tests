@@ -151,3 +151,30 @@ test "so it is among jagged obstacles, at any width" (seed: u64, degrees: u8) {
 test "the shortest pieces don't add their rounding to what's out of reach" {
   expect_all_in_reach_sown(samples.awkward_job(13), 3.0)
 }
+
+// No part of this field is 850 m from the refill point, and the range is 3,000 m.
+test "a field on the rim of an airfield's zone is all in reach" {
+  airfield = Area { ..tree(0, 0, 3_000), kind: :no_fly_zone }
+  field = Job {
+    ..job_with([airfield]),
+    boundary: rectangle(-400, 2_900, 400, 3_300),
+    refill: at(-390, 2_990),
+  }
+
+  expect choose(field, 90.0).out_of_reach == 0
+}
+
+test "a gap of 27 m between two wide zones doesn't wall in what's beyond it" {
+  zones = [1, -1].map(side => Area {
+    ..area(:no_fly_zone, outline([(-290 * side, 120 * side), (-3_000 * side, 120 * side)])),
+    radius: 30_000,
+  })
+
+  field = Job {
+    ..job_with(zones),
+    boundary: rectangle(-300, -300, 300, 300),
+    refill: at(-290, -250),
+  }
+
+  expect choose(field, 90.0).out_of_reach == 0
+}
