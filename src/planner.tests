@@ -148,6 +148,17 @@ test "so it is among jagged obstacles, at any width" (seed: u64, degrees: u8) {
   expect_all_in_reach_sown(samples.awkward_job(seed), F64(degrees))
 }
 
+test "and beside zones of any size, or between them" (
+  sketch: Sketch,
+  zones: [samples.WideZone; 2],
+  range: ShortRange,
+  degrees: u8,
+) {
+  var field = Job { ..sketch.job(), areas: zones.map(zone => zone.area()) }
+  field.drone.range = range
+  expect_all_in_reach_sown(field, F64(degrees))
+}
+
 test "the shortest pieces don't add their rounding to what's out of reach" {
   expect_all_in_reach_sown(samples.awkward_job(13), 3.0)
 }

@@ -1,5 +1,6 @@
 // A slow, plain model of the way home, which shares nothing with the router. It gives obstacles a
-// wider berth than an octagon does, so the router has to find a way that's no longer.
+// wider berth than the router may, so the router has to find a way that's no longer. That's a fifth
+// more than they need, but never more than 2.2 m.
 import math { tau }
 import ./geometry { Point }
 import ./job { Job }
@@ -17,11 +18,14 @@ pub fn Reach.new(field: Job) -> Reach {
   var reach = Reach { walls: [], waypoints: [] }
   var waiting: List<Waypoint> = [Waypoint { point: field.refill, homeward: 0.0 }]
   for area in field.areas.filter(area => area.kind.is_off_limits) {
-    berth = F64(area.radius + field.clearance + 5) / (tau / 16.0).cos()
-    spoke = (area.radius + field.clearance + 10) * 6 / 5
+    needed = area.radius + field.clearance
+    berth = min(F64(needed + 5) / (tau / 16.0).cos(), F64(needed + 105))
+    spoke = min((needed + 10) * 6 / 5, needed + 220)
+    var spokes = List.filled(8, spoke)
+    while F64(spoke) * (tau / F64(2 * spokes.size)).cos() < berth + 1.0 { spokes.push(spoke) }
     for i, corner in area.outline {
       reach.walls.push(Wall { ends: [corner, area.outline[(i + 1) % area.outline.size]], berth })
-      for point in samples.star(corner.x, corner.y, [spoke; 8]) {
+      for point in samples.star(corner.x, corner.y, spokes) {
         waiting.push(Waypoint { point, homeward: F64.infinity() })
       }
     }

@@ -67,3 +67,31 @@ test "there's a safe way around two trees" (
   expect_safe(out, at(0, 0), at(x, y), obstacles)
   expect length(home) == length(out)
 }
+
+type Height = Int where 3 <= it <= 5_000
+type Apart = Int where 0 <= it <= 100_000
+
+// Two places are some centimetres outside a circle's clearance, and `apart` along its rim. The
+// shortest way between them follows a tangent, the rim and another tangent.
+test "a way around a circle of any size is within 15 m of the shortest" (
+  radius: samples.WideRadius,
+  degrees: samples.Compass,
+  heights: [Height; 2],
+  apart: Apart,
+) {
+  rim = radius + 200
+  (start, between) = (F64(degrees).to_radians(), min(F64(apart) / F64(rim), 3.14))
+  refill = samples.polar(rim + heights[0], start)
+  far = samples.polar(rim + heights[1], start + between)
+  angles = heights.map(height => (F64(rim) / F64(rim + height)).acos())
+  shortest = if between <= angles[0] + angles[1] {
+    F64(distance(refill, far))
+  } else {
+    F64(rim) * (between + angles.sum(angle => angle.tan() - angle))
+  }
+
+  router = Router(Job { ..job_with([Area { ..tree(0, 0, 0), radius }]), refill })
+  for route in [router.route_home(far), router.route(refill, far)] {
+    expect F64(length(route else panic("there should be a route"))) <= shortest + 1_500.0
+  }
+}

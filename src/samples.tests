@@ -89,6 +89,23 @@ pub fn Sketch.job(self) -> Job {
   }
 }
 
+// A round zone, such as a school's or an airfield's, for a test to generate. It may be far larger
+// than a sketch's field, and its rim passes `rim` from the middle of that.
+pub data WideZone { radius: WideRadius, degrees: Compass, rim: Place }
+
+pub type WideRadius = Int where 1_000 <= it <= 300_000
+pub type Compass = Int where 0 <= it < 360
+
+pub fn WideZone.area(self) -> Area {
+  centre = polar(@radius + @rim.abs(), F64(@degrees).to_radians())
+  Area { name: "", kind: :no_fly_zone, outline: [centre], radius: @radius }
+}
+
+// This is in centimetres.
+pub fn polar(distance: Int, angle: F64) -> Point {
+  Point { x: whole(F64(distance) * angle.cos()), y: whole(F64(distance) * angle.sin()) }
+}
+
 // A job that's hard on rounding. Its width is anything from 10 cm to 20 m, and most often small,
 // its outlines are jagged, and its hopper often cuts the strips into the shortest passes there are.
 pub fn awkward_job(seed: u64) -> Job {
