@@ -13,8 +13,10 @@ pub type Airspace { hazards: List<Hazard>, clearance: Margin }
 // an angle there, whose sine is `bend`, and (`east`, `north`) is a unit step away from the hazard.
 pub type Corner { pub readonly point: Point, east: F64, north: F64, bend: F64, margin: F64 }
 
-// A detour goes around a circle as an octagon would.
+// A detour goes around a small circle as an octagon would, and around a larger one by sides of at
+// most this many centimetres. So it strays no more than a metre from either.
 const sharpest_turn = tau / 8.0
+const longest_side = 1_000.0
 
 pub fn Airspace.new(job: Job) -> Airspace {
   hazards = job.areas.filter(area => area.kind.is_off_limits).map(area => {
@@ -55,6 +57,7 @@ pub fn Airspace.corners(self) -> List<Corner> {
 // drops the result, so it doesn't matter which way the outline winds.
 fn corners_around(area: Area, clearance: Margin) -> List<Corner> {
   margin = F64(area.radius + clearance) + rounding_slack
+  most_turn = min(sharpest_turn, 2.0 * (longest_side / 2.0).atan2(margin))
   count = area.outline.size
   var corners = List<Corner>()
   for i, vertex in area.outline {
@@ -64,7 +67,7 @@ fn corners_around(area: Area, clearance: Margin) -> List<Corner> {
       outside_of_bend(area.outline[(i + count - 1) % count], vertex, area.outline[(i + 1) % count])
     }
 
-    turns = nearest((arc.sweep / sharpest_turn).ceil())
+    turns = nearest((arc.sweep / most_turn).ceil())
     for turn in 0..turns {
       half_turn = arc.sweep / F64(2 * turns)
       angle = arc.start + half_turn * F64(2 * turn + 1)
@@ -95,6 +98,6 @@ fn outside_of_bend(before: Point, vertex: Point, after: Point) -> Arc {
 pub fn Corner.may_join(self, other: Point) -> Bool {
   (east, north) = (F64(other.x - @point.x), F64(other.y - @point.y))
   length = (east * east + north * north).sqrt()
-  length <= @margin
+  length <= min(@margin, 2.0 * longest_side)
     or (east * @east + north * @north).abs() <= length * @bend + 2.0 * rounding_slack
 }

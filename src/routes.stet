@@ -20,12 +20,16 @@ pub type Router {
 // The refill point has to be clear of everything that's off limits.
 pub fn Router.new(job: Job) -> Router {
   space = Airspace(job)
-  var router = Router { corners: space.corners(), airspace: space, home: job.refill }
+
+  // A wide zone has thousands of corners, and those that are far beyond any flight only slow a
+  // search.
+  corners = space.corners().filter(corner => distance(corner.point, job.refill) <= job.drone.range)
+  var router = Router { corners, airspace: space, home: job.refill }
   router.from_home = router.search(job.refill, none).0
   router
 }
 
-// Returns none if the point is walled in.
+// Returns none if the point is walled in, or the only way goes far beyond the range.
 pub fn Router.route_home(self, from: Point) -> Route? {
   if @airspace.is_clear(Segment { from, to: @home }) { return join([from, @home]) }
 
