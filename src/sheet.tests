@@ -1,7 +1,7 @@
 // These read the finished SVG back, since that's what the farmer gets.
 import ./geometry { Point, Segment }
 import ./job { Job }
-import ./samples { Sketch, job_with }
+import ./samples { Sketch, at, job_with }
 import ./survey
 
 // The passes run north.
@@ -237,4 +237,59 @@ test "they also add up in a narrow bed that the swaths only just fit" (
   )
   field.drone.width = width
   expect_areas_add_up(field, F64(degrees))
+}
+
+// A disc or a square that's painted over the map. `reach` is its radius or half its side.
+data Mark { centre: Place, reach: F64, is_round: Bool, label: Text? }
+
+fn over_the_map(source: Str) -> Text { all_between(source, "</svg>", `<g id="scale-bar">`)[0] }
+
+fn marks_in(source: Str) -> List<Mark> {
+  var marks = List<Mark>()
+  for line in over_the_map(source).lines() {
+    if line.starts_with("<circle") {
+      centre = Place { x: attribute(line, "cx"), y: attribute(line, "cy") }
+      marks.push(Mark { centre, reach: attribute(line, "r"), is_round: true, label: none })
+    } else if line.starts_with("<rect") {
+      reach = attribute(line, "width") / 2.0
+      centre = Place { x: attribute(line, "x") + reach, y: attribute(line, "y") + reach }
+      marks.push(Mark { centre, reach, is_round: false, label: none })
+    } else if line.starts_with("<text") {
+      marks[marks.size - 1].label = texts_in(line)[0]
+    }
+  }
+
+  marks
+}
+
+fn Mark.overlaps(self, other: Mark) -> Bool {
+  straight = [self, other].sum(mark => if mark.is_round { 0.0 } else { mark.reach })
+  x = max((@centre.x - other.centre.x).abs() - straight, 0.0)
+  y = max((@centre.y - other.centre.y).abs() - straight, 0.0)
+  x.hypot(y) <= @reach + other.reach - straight
+}
+
+// The flights that have no number which is clear of every other mark.
+fn hidden_flights(source: Str) -> List<Int> {
+  marks = marks_in(source)
+  rows_in(source)
+    .map(row => row[0])
+    .filter(
+      number => not marks.any(
+        mark => mark.label == "{number}" and marks.count(other => mark.overlaps(other)) == 1
+      )
+    )
+}
+
+test "no number is hidden among the short flights at the edge of the range" {
+  var field = job_with([])
+  field.drone.range = 20_000
+  field.drone.width = 500
+  expect hidden_flights(sheet_for(field)) == []
+}
+
+test "no number is hidden in a field that's far from the refill point" {
+  var field = Job { ..job_with([]), refill: at(0, -1_200) }
+  field.drone.hopper_grams = 4_000
+  expect hidden_flights(sheet_for(field)) == []
 }
