@@ -293,3 +293,60 @@ test "no number is hidden in a field that's far from the refill point" {
   field.drone.hopper_grams = 4_000
   expect hidden_flights(sheet_for(field)) == []
 }
+
+// Where a label stands, and the other end of each line that leads to it.
+fn Mark.points_at(self, source: Str) -> List<Place> {
+  all_between(over_the_map(source), "<line", ">")
+      .filter(line => {
+        @centre.distance_to(Place { x: attribute(line, "x2"), y: attribute(line, "y2") }) < 0.02
+      })
+      .map(line => Place { x: attribute(line, "x1"), y: attribute(line, "y1") })
+    + [@centre]
+}
+
+fn expect_labels_clear(choice: Choice) {
+  source = draw(choice)
+  view = View(choice.plan, map_room)
+  marks = marks_in(source)
+  expect hidden_flights(source) == []
+  for mark in marks {
+    label = mark.label else continue
+    if label == "R" { continue }  // It has to be where it is, and so do the marks under it.
+    expect view.panel.has(mark.centre) and marks.count(other => mark.overlaps(other)) == 1
+
+    number = label.to_int() else continue
+    expect mark.points_at(source)
+      .any(place => choice.plan.flights[number - 1].passes().any(pass => {
+        (x, y) = ground_at(place, view)
+        samples.distance_to([pass.from, pass.to], x, y) <= view.on_ground(0.01) + 1.0
+      }))
+  }
+}
+
+fn ground_at(place: Place, view: View) -> (F64, F64) {
+  (
+    F64(view.origin.x) + view.on_ground(place.x - view.origin_place.x),
+    F64(view.origin.y) - view.on_ground(place.y - view.origin_place.y),
+  )
+}
+
+type Away = Int where 0 <= it <= 500_000
+
+// Moving the refill point away makes the field small on paper, and the map low.
+test "no number or letter touches another mark, and each number points at its own flight" (
+  sketch: Sketch,
+  away: Away?,
+  degrees: u8,
+) {
+  var field = sketch.job()
+  field.refill.x -= away else 0
+  field.drone.range += 2 * (away else 0)
+  expect_labels_clear(planner.choose(field, F64(degrees)) catch _ { return })
+}
+
+test "nor does one on a map that's too low for all the numbers at full size" {
+  var field = Job { ..job_with([]), boundary: samples.rectangle(0, 0, 1_600, 30) }
+  field.drone.hopper_grams = 1_600
+  field.drone.range = 400_000
+  expect_labels_clear(planner.choose(field, 0.0) catch _ { panic("there should be a plan") })
+}
