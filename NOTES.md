@@ -14,6 +14,7 @@
 8. The unsown total, and each lettered patch's size, is the true area to within 1% or 2 m², whichever is more, before it's rounded. Slivers no wider than 2 cm may be left out.
 9. The sown and unsown areas add up to the field, less its ponds, trees and areas that are off limits, within that margin and the rounding.
 10. Ground is only called out of range if its route home is longer than half the range, less one spreading width. The rest of every strip is sown, unless it's walled in.
+11. Every flight has its number on the map, and no number or patch's letter touches another, or any other mark.
 
 ## Other rules that a user would notice
 - Ponds and trees are off limits, since a drone that comes down in a pond is lost. A pond can be marked as safe to fly over, and it still gets no seed.
@@ -30,5 +31,6 @@
 - All unsown ground is striped, and all but slivers is counted. Patches that touch only at a corner are separate, and so are those with only a sliver of about a centimetre between a pass and a fence to join them. The eight largest patches get a letter, if they're at least three times the square of the width. Ponds, trees and areas that are off limits don't count as unsown, but their clearance does.
 - The sown area is all the rest of the field, so it has the slivers that were left out, and not the edge of a swath that hangs over a fence.
 - The map always fits the first page. Past 60 flights its marks shrink, and with a few hundred it has to be enlarged to be read. The list of loads runs on to more pages.
+- A number that has no room on its flight's passes stands in the nearest empty place, with a thin line to them, and shrinks further if the map is full. The marks for starting, turning back and refilling never move, so they may cover each other.
 - The sheet is in English, and sets off thousands with spaces.
 - The field's file is never overwritten by the sheet.

@@ -1,5 +1,6 @@
 // What's written over the map: the grid, the flights' numbers and marks, and the names of things.
 import markup
+import ./crowd { Crowd }
 import ./geometry { Point, Segment }
 import ./ground { nearest }
 import ./job { Area, Width }
@@ -11,17 +12,19 @@ import ./view { Place, View }
 // The largest patches are named by these, in order.
 pub const letters = ["A", "B", "C", "D", "E", "F", "G", "H"]
 
-// Labels that are this many millimetres apart don't crowd each other, and closer than the second
-// they overlap.
-const elbow_room = 7.0
-const least_room = 4.6
+// The radius in millimetres that each mark takes up at full size, with its corners and its edge.
+const badge_radius = 2.5
+const refill_radius = 3.4
+const start_radius = 0.9
+const turn_back_radius = 1.5
 
 // How far a patch's letter stands from the patch, so that it doesn't hide it.
 const leader_length = 6.0
 
 pub fn draw(shown: Plan, colours: [Colour], lettered: [Patch], view: View) -> Html {
   size = svg.mark_size(shown.flights.size)
-  var marks = List<Html>(), taken: List<Place> = [view.origin_place]
+  var leaders = List<Html>(), marks = List<Html>(), taken = Crowd(view.panel)
+  taken.add(view.origin_place, refill_radius)
   for i, flight in shown.flights {
     passes = flight.passes()
     (start, end) = (view.place(passes[0].from), view.place(passes[passes.size - 1].to))
@@ -29,43 +32,56 @@ pub fn draw(shown: Plan, colours: [Colour], lettered: [Patch], view: View) -> Ht
       svg.start_mark(start, colours[i], size),
       svg.turn_back_mark(end, colours[i], size),
     ])
-    taken.extend([start, end])
+    taken.add(start, start_radius * size)
+    taken.add(end, turn_back_radius * size)
   }
 
-  for area in shown.job.areas {
-    if not area.name.is_empty() {
-      place = roomiest(name_places(area, view), taken, elbow_room)
-      if view.panel.has(place) {
-        marks.push(svg.name_tag(place, area.name))
-        taken.extend([Place { ..place, x: place.x - 3.0 }, Place { ..place, x: place.x + 3.0 }])
-      }
-    }
-
-    if area.outline.size == 1 { taken.push(view.place(area.outline[0])) }
+  names = draw_names(shown.job.areas, view, edit taken)
+  middles = lettered.map(patch => view.place(patch.middle))
+  for i, badge in taken.fit_all(middles.map(middle => around(middle)), badge_radius) {
+    leaders.push(svg.line(middles[i], badge.centre, svg.ink, 0.25))
+    marks.push(svg.patch_badge(badge.centre, letters[i], badge.radius / badge_radius))
   }
 
-  for i, patch in lettered {
-    middle = view.place(patch.middle)
-    place = roomiest(around(middle), taken, elbow_room)
-    marks.extend([svg.line(middle, place, svg.ink, 0.25), svg.patch_badge(place, letters[i])])
-    taken.push(place)
-  }
-
-  // Every flight gets its number. One that sows in several places gets it again in each that has
-  // room.
+  // Every flight gets its number, with a line to its passes if there's no room on them.
   runs = shown.flights.map(flight => runs_of(flight, shown.job.drone.width))
-  for is_repeat in [false, true] {
-    for i, own in runs {
-      for run in if is_repeat { own[1..] } else { own[..1] } {
-        place = roomiest(places_on(run, view), taken, elbow_room * size)
-        if is_repeat and room_at(place, taken) < least_room * size { continue }
-        marks.push(svg.flight_badge(place, i, colours[i], size))
-        taken.push(place)
-      }
+  choices = runs.map(own => places_on(own[0], view))
+  for i, badge in taken.fit_all(choices, badge_radius * size) {
+    if not choices[i].has(badge.centre) {
+      leaders.push(svg.line(choices[i][0], badge.centre, svg.ink, 0.12 * size))
+    }
+
+    marks.push(svg.flight_badge(badge.centre, i, colours[i], badge.radius / badge_radius))
+  }
+
+  // One that sows in several places gets it again in each that has room.
+  for i, own in runs {
+    for run in own[1..] {
+      badge = taken.fit(places_on(run, view), badge_radius * size) else continue
+      marks.push(svg.flight_badge(badge.centre, i, colours[i], size))
     }
   }
 
-  "{marks}{svg.refill_mark(view.origin_place)}"
+  "{leaders}{names}{marks}{svg.refill_mark(view.origin_place)}"
+}
+
+// Names and trees take up only points, so that no number of them can leave the flights without
+// room.
+fn draw_names(areas: [Area], view: View, edit taken: Crowd) -> List<Html> {
+  var names = List<Html>()
+  for area in areas {
+    if not area.name.is_empty() {
+      place = taken.roomiest(name_places(area, view), badge_radius)
+      if view.panel.has(place) {
+        names.push(svg.name_tag(place, area.name))
+        for right in [-3.0, 0.0, 3.0] { taken.add(Place { ..place, x: place.x + right }, 0.0) }
+      }
+    }
+
+    if area.outline.size == 1 { taken.add(view.place(area.outline[0]), 0.0) }
+  }
+
+  names
 }
 
 // The middle of an outline, or just above and just below a circle.
@@ -107,19 +123,6 @@ fn around(centre: Place) -> List<Place> {
     angle = F64(45 * i).to_radians()
     Place { x: centre.x + leader_length * angle.cos(), y: centre.y - leader_length * angle.sin() }
   })
-}
-
-// The first choice that's clear of other labels, or else the least crowded one.
-fn roomiest(choices: [Place], taken: [Place], enough: F64) -> Place {
-  choices.first_where(place => room_at(place, taken) > enough)
-    else choices.min_by(place => -room_at(place, taken))
-    else panic("there's a place to choose")
-}
-
-fn room_at(place: Place, taken: [Place]) -> F64 {
-  var room = F64.infinity()
-  for other in taken { room = min(room, place.distance_to(other)) }
-  room
 }
 
 // A frame, with lines at round distances east and north of the refill point.

@@ -17,12 +17,6 @@ test "a flight is numbered once in each place that it sows" {
   expect count_numbers([area(:pond, rectangle(-5, 80, 105, 120))]) == 2
 }
 
-test "a label moves aside for another" {
-  choices = [0.0, 5.0, 10.0, 20.0].map(x => Place { x, y: 0.0 })
-  expect roomiest(choices, [choices[0]], 7.0) == choices[2]
-  expect roomiest(choices[..2], [choices[0]], 7.0) == choices[1]
-}
-
 test "a tree's name goes below it if there's a mark above" {
   (north, is_below) = each((-10, true), (100, false))
   named = Area { ..tree(0, north, 3), name: "Ombú" }

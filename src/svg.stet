@@ -156,8 +156,9 @@ pub fn flight_badge(place: Place, flight: Size, colour: Colour, size: F64) -> Ht
   "{ring}{centred(place, size * min(2.6, 6.3 / F64(label.size)), label, :bold)}"
 }
 
-pub fn patch_badge(place: Place, letter: Str) -> Html {
-  "{box(place, 3.2, 3.2, "#ffe2ad", "#b35c00")}{centred(place, 2.4, letter, :bold)}"
+pub fn patch_badge(place: Place, letter: Str, size: F64 = 1.0) -> Html {
+  frame = box(place, 3.2 * size, 3.2 * size, "#ffe2ad", "#b35c00", 0.3 * size)
+  "{frame}{centred(place, 2.4 * size, letter, :bold)}"
 }
 
 pub fn refill_mark(place: Place) -> Html {

@@ -1,11 +1,14 @@
 // Which part of the ground the map shows, at what scale, and where on the paper.
 import ./geometry { Point }
+import ./ground { nearest }
 import ./plan { Plan }
 
 // A place on the paper, in millimetres from its top left corner.
 pub data Place { x: F64, y: F64 }
 
-pub fn Place.distance_to(self, other: Place) -> F64 { (@x - other.x).hypot(@y - other.y) }
+pub fn Place.distance_to(self, other: Place) -> F64 {
+  ((@x - other.x).powi(2) + (@y - other.y).powi(2)).sqrt()
+}
 
 // A rectangle of the paper.
 pub data Panel { left: F64, top: F64, width: F64, height: F64 }
@@ -16,6 +19,16 @@ pub fn Panel.bottom(self) -> F64 { @top + @height }
 
 pub fn Panel.has(self, place: Place) -> Bool {
   @left <= place.x <= @right() and @top <= place.y <= @bottom()
+}
+
+// The centres of as many squares of this size as fit in the panel, row by row.
+pub fn Panel.rows(self, side: F64) -> List<List<Place>> {
+  List.filled_by(nearest((@height / side).floor()), row => {
+    List.filled_by(nearest((@width / side).floor()), column => Place {
+      x: @left + (F64(column) + 0.5) * side,
+      y: @top + (F64(row) + 0.5) * side,
+    })
+  })
 }
 
 // North is up, and the scale is 1 to `scale`. The refill point, `origin`, is drawn at
