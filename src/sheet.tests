@@ -350,3 +350,37 @@ test "nor does one on a map that's too low for all the numbers at full size" {
   field.drone.range = 400_000
   expect_labels_clear(planner.choose(field, 0.0) catch _ { panic("there should be a plan") })
 }
+
+// How many millimetres from an area its name is written, or none if it isn't.
+fn name_gap(named: job.Area, choice: Choice) -> F64? {
+  line = try over_the_map(draw(choice))
+    .lines()
+    .map(line => "{line}")
+    .first_where(line => line.contains(">{named.name}<"))
+  view = View(choice.plan, map_room)
+  place = Place { x: attribute(line, "x"), y: attribute(line, "y") }
+  expect view.panel.has(place)
+  gap_to(named, place, view)
+}
+
+fn gap_to(area: job.Area, place: Place, view: View) -> F64 {
+  (x, y) = ground_at(place, view)
+  if samples.windings(area.outline, x, y) != 0 { return 0.0 }
+  max(samples.distance_to(area.outline, x, y) - F64(area.radius), 0.0) / view.on_ground(1.0)
+}
+
+fn expect_named(shape: job.Area) {
+  named = job.Area { ..shape, name: "Arroyo" }
+  choice = planner.choose(job_with([named]), 0.0) catch _ { panic("there should be a plan") }
+  expect name_gap(named, choice) is some(gap) and gap <= 3.0
+}
+
+test "a bent pond's name is on the pond, and not on the ground inside its bend" {
+  shore = samples.outline([(20, 20), (95, 20), (95, 25), (25, 25), (25, 180), (20, 180)])
+  expect_named(samples.area(:pond, shore))
+}
+
+test "a power line that runs far off the map still has its name" {
+  line = samples.area(:no_fly_zone, [at(-50, 190), at(3_000, 190)])
+  expect_named(job.Area { ..line, radius: 500 })
+}
