@@ -384,3 +384,26 @@ test "a power line that runs far off the map still has its name" {
   line = samples.area(:no_fly_zone, [at(-50, 190), at(3_000, 190)])
   expect_named(job.Area { ..line, radius: 500 })
 }
+
+type Spoke = Int where 200 <= it <= 60_000
+type Spokes = List<Spoke> where 1 <= it.size <= 9
+
+// The stars are jagged, and many run off the map. So do most of the zones.
+test "an area that shows on the map has its name on it or beside it" (
+  spokes: Spokes,
+  middle: (samples.Place, samples.Place),
+  zone: samples.WideZone,
+) {
+  jagged = samples.star(middle.0, middle.1, spokes.map(spoke => Int(spoke)))
+  for shape in [job.Area { ..samples.area(:pond_to_fly_over, jagged), radius: 100 }, zone.area()] {
+    named = job.Area { ..shape, name: "Arroyo" }
+    choice = planner.choose(job_with([named]), 0.0) catch _ { continue }
+    if name_gap(named, choice) is some(gap) {
+      expect gap <= 3.0
+    } else {
+      // It may only clip the edge of the map.
+      view = View(choice.plan, map_room)
+      expect view.panel.rows(10.0).all(row => row.all(place => gap_to(named, place, view) > 0.0))
+    }
+  }
+}
