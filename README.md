@@ -61,7 +61,7 @@ The proofs about the sheet are about its SVG source, before the last step replac
 - The unsown total and each patch are the true size, to within 1% or 2 m², whichever is more. Slivers no wider than 2 cm may be left out.
 - The sown and unsown areas add up to the field less its obstacles, within the same margin.
 - The map is true to its printed scale, numbers every flight, and paints the field, the obstacles and the swaths where they are.
-- No flight's number or patch's letter touches another mark, and each number is on its flight or has a line to it.
+- No flight's number or patch's letter touches another mark, and each number is on its flight or has a line to it. An area's name is within 3 mm of it, and is only left out if the area is off the map or just clips its edge.
 - Every row has its own place on a page, and the summary at the top agrees with the rows.
 
 The heading and the flights are the best of those tried, and may not be the best there are.

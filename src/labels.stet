@@ -71,8 +71,9 @@ fn draw_names(areas: [Area], view: View, edit taken: Crowd) -> List<Html> {
   var names = List<Html>()
   for area in areas {
     if not area.name.is_empty() {
-      place = taken.roomiest(name_places(area, view), badge_radius)
-      if view.panel.has(place) {
+      choices = name_places(area, view)
+      if not choices.is_empty() {
+        place = taken.roomiest(choices, badge_radius)
         names.push(svg.name_tag(place, area.name))
         for right in [-3.0, 0.0, 3.0] { taken.add(Place { ..place, x: place.x + right }, 0.0) }
       }
@@ -84,17 +85,37 @@ fn draw_names(areas: [Area], view: View, edit taken: Crowd) -> List<Html> {
   names
 }
 
-// The middle of an outline, or just above and just below a circle.
+// Where a name's baseline may go. There's nowhere if the area is off the map.
 fn name_places(area: Area, view: View) -> List<Place> {
-  count = area.outline.size
-  middle = view.place(Point {
-    x: area.outline.sum(p => p.x) / count,
-    y: area.outline.sum(p => p.y) / count,
-  })
+  central = central_places(area, view).filter(place => view.panel.has(place))
+  if central.is_empty() { edge_places(area, view) } else { central }
+}
 
+// The middle of an outline, unless that's outside it, or just above and just below a circle.
+fn central_places(area: Area, view: View) -> List<Place> {
+  count = area.outline.size
+  mean = Point { x: area.outline.sum(p => p.x) / count, y: area.outline.sum(p => p.y) / count }
+  if not area.is_near(mean, 0) { return [] }
+
+  middle = view.place(mean)
   if count > 1 { return [Place { ..middle, y: middle.y + 0.9 }] }
   radius = view.on_paper(area.radius)
   [-radius - 1.0, radius + 2.8].map(down => Place { ..middle, y: middle.y + down })
+}
+
+// The parts of an area that are nearest to places all over the map, from the map's centre outward.
+fn edge_places(area: Area, view: View) -> List<Place> {
+  sides = geometry.sides_of(area.outline).map(side => (view.place(side.from), view.place(side.to)))
+  view.panel.rows(10.0)
+    .flat_map(row => row.map(from => {
+      on_outline = sides
+          .map(((a, b)) => from.nearest_between(a, b))
+          .min_by(place => place.distance_to(from))
+        else panic("an outline has a side")
+      on_outline.moved_toward(from, view.on_paper(area.radius))
+    }))
+    .filter(place => view.panel.has(place))
+    .sorted_by(place => place.distance_to(view.panel.centre()))
 }
 
 // The flight's passes in groups that lie side by side, with the largest group first.
@@ -161,6 +182,5 @@ pub fn grid(view: View) -> Html {
     )
   }
 
-  centre = Place { x: panel.left + panel.width / 2.0, y: panel.top + panel.height / 2.0 }
-  "{lines}{svg.box(centre, panel.width, panel.height, "none", svg.faint_ink)}"
+  "{lines}{svg.box(panel.centre(), panel.width, panel.height, "none", svg.faint_ink)}"
 }

@@ -10,12 +10,27 @@ pub fn Place.distance_to(self, other: Place) -> F64 {
   ((@x - other.x).powi(2) + (@y - other.y).powi(2)).sqrt()
 }
 
+// This stops at the other place, if that's closer than `distance`.
+pub fn Place.moved_toward(self, other: Place, distance: F64) -> Place {
+  whole = @distance_to(other)
+  if whole <= distance { return other }
+  Place { x: @x + (other.x - @x) * distance / whole, y: @y + (other.y - @y) * distance / whole }
+}
+
+// The nearest place on the line from `a` to `b`.
+pub fn Place.nearest_between(self, a: Place, b: Place) -> Place {
+  ahead = (@x - a.x) * (b.x - a.x) + (@y - a.y) * (b.y - a.y)
+  if ahead <= 0.0 { a } else { a.moved_toward(b, ahead / a.distance_to(b)) }
+}
+
 // A rectangle of the paper.
 pub data Panel { left: F64, top: F64, width: F64, height: F64 }
 
 pub fn Panel.right(self) -> F64 { @left + @width }
 
 pub fn Panel.bottom(self) -> F64 { @top + @height }
+
+pub fn Panel.centre(self) -> Place { Place { x: @left + @width / 2.0, y: @top + @height / 2.0 } }
 
 pub fn Panel.has(self, place: Place) -> Bool {
   @left <= place.x <= @right() and @top <= place.y <= @bottom()
