@@ -56,6 +56,14 @@ test "a job that can't be flown exits with 1" with scenarios {
   })
 }
 
+test "a heading with no room for a pass is blamed, and not the field" with scenarios {
+  with_tool(() => {
+    expect run_changed("[100, 0], [100, 200]", "[12, 0], [12, 200]").exit_code == 0
+    expect run_command("changed.json --heading 45")
+      == refused(1, "found no room for a pass at that heading, so try without --heading")
+  })
+}
+
 test "bad input exits with 2, and a sheet that can't be saved with 3" with scenarios {
   with_tool(() => {
     expect run_command("x") == refused(2, `"x": no such file or folder`)
