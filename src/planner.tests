@@ -189,3 +189,15 @@ test "a gap of 27 m between two wide zones doesn't wall in what's beyond it" {
 
   expect choose(field, 90.0).out_of_reach == 0
 }
+
+type BedWidth = Int where 10 <= it <= 25
+
+test "a field that a pass fits is never said to have no room, whatever the heading" (
+  metres: BedWidth,
+  degrees: u8?,
+) {
+  bed = Job { ..job_with([]), boundary: rectangle(0, 0, metres, 200) }
+  _ = choose(bed, degrees.map(whole => F64(whole))) catch refusal {
+    expect refusal is not :no_room and degrees is not none
+  }
+}
