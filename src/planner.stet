@@ -15,6 +15,7 @@ pub type Refusal =
   | refill_in_pond
   | hopper_too_small
   | no_room
+  | no_room_at_heading
   | all_out_of_reach
 
 // `out_of_reach` is the length of the strips that no flight could sow.
@@ -47,7 +48,9 @@ pub fn choose(job: Job, degrees: F64?) -> Choice {
 
   headings =
     shortlist(job, if degrees is some(given) { [flush(job, given)] } else { candidates(job) })
-  if headings.is_empty() { fail Refusal.no_room }
+  if headings.is_empty() {
+    fail if degrees is none { Refusal.no_room } else { Refusal.no_room_at_heading }
+  }
 
   router = Router(job)
   proposals =
