@@ -1,7 +1,7 @@
 // A plan that's safe to fly. The planner only proposes flights, and this module checks them.
 // Nothing else can make a Plan, and the sheet is drawn from one.
 import ./geometry { Point, Segment }
-import ./job { Job, cm2_per_hectare }
+import ./job { Area, Job }
 import ./sowing
 import ./swath { is_under }
 
@@ -53,7 +53,8 @@ spec fn sows_only(legs: [Leg], passes: [Segment]) -> Bool {
 spec fn has_its_seed(flight: Flight, job: Job) -> Bool {
   sown = flight.legs.sum(leg => if leg.pass is none { 0 } else { leg.path.length() })
   exact = sown * job.drone.width * job.drone.grams_per_hectare
-  (flight.load_grams - 1) * cm2_per_hectare < exact <= flight.load_grams * cm2_per_hectare
+  hectare = geometry.square(100 * 100)  // Its side is 100 m.
+  (flight.load_grams - 1) * hectare < exact <= flight.load_grams * hectare
 }
 
 spec fn is_round_trip(legs: [Leg], job: Job) -> Bool {
@@ -63,9 +64,12 @@ spec fn is_round_trip(legs: [Leg], job: Job) -> Bool {
     and every i in 1..legs.size { legs[i].path.from == legs[i - 1].path.to }
 }
 
+// This doesn't ask `is_off_limits`, so that a slip in that table can't change the rule too.
+spec fn is_forbidden(area: Area) -> Bool { area.kind is not :pond_to_fly_over }
+
 spec fn is_in_the_open(point: Point, job: Job) -> Bool {
   every area in job.areas {
-    if area.kind.is_off_limits { not geometry.is_inside(area.outline, point) }
+    if is_forbidden(area) { not geometry.is_inside(area.outline, point) }
   }
 }
 
@@ -78,7 +82,7 @@ spec fn stays_outside(legs: [Leg], job: Job) -> Bool {
 spec fn stays_clear(legs: [Leg], job: Job) -> Bool {
   every leg in legs {
     every area in job.areas {
-      if area.kind.is_off_limits { area.is_apart_from(leg.path, job.clearance) }
+      if is_forbidden(area) { area.is_apart_from(leg.path, job.clearance) }
     }
   }
 }
@@ -245,7 +249,7 @@ proof fn never_gets_in(legs: [Leg], job: Job, flown: Int) {
     never_gets_in(legs, job, flown - 1)
     path = legs[flown - 1].path
     prove every area in job.areas {
-      if area.kind.is_off_limits { not geometry.is_inside(area.outline, path.to) }
+      if is_forbidden(area) { not geometry.is_inside(area.outline, path.to) }
     } by {
       geometry.stays_on_its_side(area.outline, path, area.radius + job.clearance)
     }
