@@ -51,6 +51,7 @@ The last two are proved of every point in whole centimetres. They take a swath t
 - The sheet ends with a row for each checked flight, once and in order, with its number, passes, metres and load. The total after them is the sum of those loads.
 - The map has a group under each flight's number, with exactly that flight's passes and other legs, in centimetres from the refill point.
 - The only sheet that's sent to be printed or saved is that of a checked plan, for the job that was read.
+- It's only saved to a path that the system has just said isn't the field's file.
 
 The proofs about the sheet are about its SVG source, before the last step replaces any characters that XML forbids. They don't say where things fall on the paper, or what else is drawn.
 

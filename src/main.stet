@@ -34,6 +34,11 @@ claim never uses Stdout except [deliver, cli.read, cli.report]  // cli prints th
 fn run(options: Options) {
   claim if succeeds { deliver returned _ }
 
+  // The sheet is never saved over the field's file.
+  claim before deliver(_, out) {
+    if out is some(path) { io.is_same_file(path, options.field.path()) returned false }
+  }
+
   source = io.read(options.field.path()) catch e { fail Failure.bad_input("{e}") }
   job = job_file.parse(source) catch e {
     fail Failure.bad_input("{options.field.text()}: {e.message}")
