@@ -95,3 +95,8 @@ test "a way around a circle of any size is within 15 m of the shortest" (
     expect F64(length(route else panic("there should be a route"))) <= shortest + 1_500.0
   }
 }
+
+test "there's a way out of the notch between two trees that overlap" {
+  router = Router(job_with([tree(21, 12, 12), tree(22, 29, 11)]))
+  expect metres(router.route_home(at(11, 22))) <= 26
+}
