@@ -100,3 +100,35 @@ test "there's a way out of the notch between two trees that overlap" {
   router = Router(job_with([tree(21, 12, 12), tree(22, 29, 11)]))
   expect metres(router.route_home(at(11, 22))) <= 26
 }
+
+type Crown = Int where 100 <= it <= 6_000
+type Spare = Int where 2 <= it <= 60
+type Opening = Int where 5 <= it <= 175
+
+// Two clearances pass just by the notch, and leave an opening of some degrees between them. The far
+// tree can be seen from the notch, so it offers a long way round.
+test "the way out of a notch is little longer than straight out of its mouth" (
+  crowns: [(Crown, Spare); 2],
+  facing: samples.Compass,
+  opening: Opening,
+  bearing: samples.Compass,
+) {
+  outward = F64(facing).to_radians()
+  (notch, mouth) = (at(0, 0), samples.polar(2_000, outward))
+  var obstacles: List<Area> = [Area { ..tree(0, 0, 3), outline: [samples.polar(90_000, outward)] }]
+  for i, (radius, spare) in crowns {
+    aside = F64(2 * i - 1) * (90.0 + F64(opening) / 2.0).to_radians()
+    centre = samples.polar(radius + 200 + spare, outward + aside)
+    obstacles.push(Area { ..tree(0, 0, 0), outline: [centre], radius })
+  }
+
+  open = samples.polar(20_000, F64(bearing).to_radians())
+  for (from, refill) in [(notch, open), (open, notch)] {
+    router = Router(Job { ..job_with(obstacles), refill })
+    by_mouth = 20 + metres(router.route(mouth, open))
+    for route in [router.route_home(from), router.route(from, refill)] {
+      expect metres(route) <= by_mouth + 15
+      expect_safe(route else panic("it was measured"), from, refill, obstacles)
+    }
+  }
+}
