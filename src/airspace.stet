@@ -10,8 +10,16 @@ type Hazard { area: Area, centre: Point, reach: F64 }
 pub type Airspace { hazards: List<Hazard>, clearance: Margin }
 
 // A vertex of a polygon that's drawn around a hazard and its clearance. The polygon turns by twice
-// an angle there, whose sine is `bend`, and (`east`, `north`) is a unit step away from the hazard.
-pub type Corner { pub readonly point: Point, east: F64, north: F64, bend: F64, margin: F64 }
+// an angle there, whose sine is `bend`, and (`east`, `north`) is a unit step away from the hazard's
+// `vertex`.
+pub type Corner {
+  pub readonly point: Point,
+  vertex: Point,
+  east: F64,
+  north: F64,
+  bend: F64,
+  margin: F64,
+}
 
 // A detour goes around a small circle as an octagon would, and around a larger one by sides of at
 // most this many centimetres. So it strays no more than a metre from either.
@@ -43,18 +51,19 @@ fn Hazard.may_touch(self, path: Segment) -> Bool {
   (x - closest * east).powi(2) + (y - closest * north).powi(2) <= @reach * @reach
 }
 
-// The corners of all the hazards, apart from those that are inside one.
+// The corners of all the hazards, including those that are blocked.
 pub fn Airspace.corners(self) -> List<Corner> {
-  @hazards.flat_map(hazard => corners_around(hazard.area, @clearance)).filter(corner => {
-    spot = Segment { from: corner.point, to: corner.point }
-    @hazards.all(
-      hazard => not hazard.may_touch(spot) or not hazard.area.is_near(corner.point, @clearance)
-    )
-  })
+  @hazards.flat_map(hazard => corners_around(hazard.area, @clearance))
 }
 
-// Rounds the outside of each bend in the outline. Where that's the inside of the area, `corners`
-// drops the result, so it doesn't matter which way the outline winds.
+// Whether the corner is inside a hazard or its clearance.
+pub fn Airspace.blocks(self, corner: Corner) -> Bool {
+  spot = Segment { from: corner.point, to: corner.point }
+  @hazards.any(hazard => hazard.may_touch(spot) and hazard.area.is_near(corner.point, @clearance))
+}
+
+// Rounds the outside of each bend in the outline. Where that's the inside of the area, the corners
+// are blocked, so it doesn't matter which way the outline winds.
 fn corners_around(area: Area, clearance: Margin) -> List<Corner> {
   margin = F64(area.radius + clearance) + rounding_slack
   most_turn = min(sharpest_turn, 2.0 * (longest_side / 2.0).atan2(margin))
@@ -74,7 +83,7 @@ fn corners_around(area: Area, clearance: Margin) -> List<Corner> {
       (east, north) = (angle.cos(), angle.sin())
       out = margin / half_turn.cos()
       point = Point { x: vertex.x + nearest(east * out), y: vertex.y + nearest(north * out) }
-      corners.push(Corner { point, east, north, bend: half_turn.sin(), margin })
+      corners.push(Corner { point, vertex, east, north, bend: half_turn.sin(), margin })
     }
   }
 
@@ -100,4 +109,29 @@ pub fn Corner.may_join(self, other: Point) -> Bool {
   length = (east * east + north * north).sqrt()
   length <= min(@margin, 2.0 * longest_side)
     or (east * @east + north * @north).abs() <= length * @bend + 2.0 * rounding_slack
+}
+
+// A point between a corner and its hazard can see no other corner of that curve. Its other ways out
+// are along the tangent, to either side, and a route may go on from those in any direction. Returns
+// none for a point that's elsewhere.
+pub fn Corner.exits(self, from: Point) -> List<Corner>? {
+  // This quick test rules out nearly every corner.
+  if F64(geometry.direction(from, @point).squared_length()) > longest_side.powi(2) { return none }
+
+  out = geometry.distance(@vertex, @point)
+  half_side = F64(out) * @bend + rounding_slack
+  if F64(geometry.distance(from, @point)) > half_side { return none }
+
+  height = geometry.distance(@vertex, from)
+  if not (0 < height <= out) { return none }
+
+  (east, north) = (F64(from.x - @vertex.x) / F64(height), F64(from.y - @vertex.y) / F64(height))
+  [half_side, -half_side].map(aside => {
+    point = Point {
+      x: from.x + nearest(east * rounding_slack - north * aside),
+      y: from.y + nearest(north * rounding_slack + east * aside),
+    }
+
+    Corner { ..self, point, east, north, bend: 1.0 }
+  })
 }

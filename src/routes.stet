@@ -12,7 +12,8 @@ data Step { corner: Size?, previous: Size?, length: Int, bound: Int }
 
 pub type Router {
   airspace: Airspace,
-  corners: List<Corner>,
+  all_corners: List<Corner>,
+  corners: List<Corner>,  // those that aren't blocked
   home: Point,
   from_home: Map<Size, Step> = Map(),  // the best way to each corner that can be reached
 }
@@ -23,14 +24,53 @@ pub fn Router.new(job: Job) -> Router {
 
   // A wide zone has thousands of corners, and those that are far beyond any flight only slow a
   // search.
-  corners = space.corners().filter(corner => distance(corner.point, job.refill) <= job.drone.range)
-  var router = Router { corners, airspace: space, home: job.refill }
+  all_corners =
+    space.corners().filter(corner => distance(corner.point, job.refill) <= job.drone.range)
+  corners = all_corners.filter(corner => not space.blocks(corner))
+  var router = Router { airspace: space, all_corners, corners, home: job.refill }
+  router.corners.append(router.exits(job.refill))
   router.from_home = router.search(job.refill, none).0
   router
 }
 
 // Returns none if the point is walled in, or the only way goes far beyond the range.
 pub fn Router.route_home(self, from: Point) -> Route? {
+  if @airspace.is_clear(Segment { from, to: @home }) { return join([from, @home]) }
+  shortest(@doors(from).filter_map(door => join([from, door]) + try @home_by_corners(door)))
+}
+
+// Returns none if there's no way.
+pub fn Router.route(self, from: Point, to: Point) -> Route? {
+  if @airspace.is_clear(Segment { from, to }) { return join([from, to]) }
+  entries = @doors(to)
+  shortest(@doors(from).flat_map(door => entries.filter_map(entry => {
+    between = try @route_by_corners(door, entry)
+    join([from, door]) + between + join([entry, to])
+  })))
+}
+
+// Where a route by the corners may begin or end, to serve this point.
+fn Router.doors(self, point: Point) -> List<Point> {
+  var doors: List<Point> = [point]
+  for exit in @exits(point) { doors.push(exit.point) }
+  doors
+}
+
+// The ways out for a point that can't see its own corner, as in the notch between two trees.
+fn Router.exits(self, from: Point) -> List<Corner> {
+  for corner in @all_corners {
+    exits = corner.exits(from) else continue
+    if @airspace.is_clear(Segment { from, to: corner.point }) { continue }
+    clear = exits.filter(exit => @airspace.is_clear(Segment { from, to: exit.point }))
+    if not clear.is_empty() { return clear }
+  }
+
+  []
+}
+
+fn shortest(choices: [Route]) -> Route? { copy try choices.min_by(route => length(route)) }
+
+fn Router.home_by_corners(self, from: Point) -> Route? {
   if @airspace.is_clear(Segment { from, to: @home }) { return join([from, @home]) }
 
   var choices = List<(Int, Size)>()
@@ -49,8 +89,7 @@ pub fn Router.route_home(self, from: Point) -> Route? {
   none
 }
 
-// Returns none if there's no way.
-pub fn Router.route(self, from: Point, to: Point) -> Route? {
+fn Router.route_by_corners(self, from: Point, to: Point) -> Route? {
   if @airspace.is_clear(Segment { from, to }) { return join([from, to]) }
   (reached, arrival) = @search(to, from)
   join(@trace_back(from, (try arrival).previous, reached, to))

@@ -107,12 +107,7 @@ type Opening = Int where 5 <= it <= 175
 
 // Two clearances pass just by the notch, and leave an opening of some degrees between them. The far
 // tree can be seen from the notch, so it offers a long way round.
-test "the way out of a notch is little longer than straight out of its mouth" (
-  crowns: [(Crown, Spare); 2],
-  facing: samples.Compass,
-  opening: Opening,
-  bearing: samples.Compass,
-) {
+fn expect_short_way_out(crowns: [(Crown, Spare); 2], facing: Int, opening: Int, bearing: Int) {
   outward = F64(facing).to_radians()
   (notch, mouth) = (at(0, 0), samples.polar(2_000, outward))
   var obstacles: List<Area> = [Area { ..tree(0, 0, 3), outline: [samples.polar(90_000, outward)] }]
@@ -131,4 +126,17 @@ test "the way out of a notch is little longer than straight out of its mouth" (
       expect_safe(route else panic("it was measured"), from, refill, obstacles)
     }
   }
+}
+
+test "the way out of a notch is little longer than straight out of its mouth" (
+  crowns: [(Crown, Spare); 2],
+  facing: samples.Compass,
+  opening: Opening,
+  bearing: samples.Compass,
+) {
+  expect_short_way_out(crowns, facing, opening, bearing)
+}
+
+test "so it is if the notch's own corners are in the open, but out of its sight" {
+  expect_short_way_out([(623, 2), (792, 2)], 0, 152, 80)
 }
