@@ -27,7 +27,7 @@
 - A pass stops where the first corner of its swath meets a fence or an obstacle, give or take 2 cm. A strip that's narrower than the spreading width, or shorter, is left unsown.
 - The planner tries every whole degree and the directions of the 24 longest fences. It takes the least effort for each hectare, where a refill counts as 1.5 km of flying and a turn as 40 m, and sowing 1% more is worth 4% more effort.
 - A flight may turn back in the middle of a strip, and the next one goes on from there. Each part counts as a pass.
-- The drone flies around obstacles, and never climbs over them. A detour rounds a curve in straight legs of up to 10 m, which stray up to a metre beyond the clearance. So a gap with under 2 m to spare may count as closed, and a route that begins or ends that close to a curve may double back by a few metres.
+- The drone flies around obstacles, and never climbs over them. A detour rounds a curve in straight legs of up to 10 m, which stray up to a metre beyond the clearance. So a gap with under 2 m to spare may count as closed, and a route that begins or ends that close to a curve may double back by up to 5 m.
 - All unsown ground is striped, and all but slivers is counted. Patches that touch only at a corner are separate, and so are those with only a sliver of about a centimetre between a pass and a fence to join them. The eight largest patches get a letter, if they're at least three times the square of the width. Ponds, trees and areas that are off limits don't count as unsown, but their clearance does.
 - The sown area is all the rest of the field, so it has the slivers that were left out, and not the edge of a swath that hangs over a fence.
 - The map always fits the first page. Past 60 flights its marks shrink, and with a few hundred it has to be enlarged to be read. The list of loads runs on to more pages.

@@ -58,7 +58,7 @@ The proofs about the sheet are about its SVG source, before the last step replac
 **Only tested,** on examples and generated fields:
 
 - The file is read correctly, the planner finds a plan that passes the check, and the sheet is written out whole.
-- Ground is only called out of range if it's beyond half the range, or within one spreading width of that, along the drone's route home. The warning gives the size of the strips that were left out. Among obstacles, this is compared with a separate search that gives each up to 2.2 m more room, so a gap that's tighter than that isn't tested. A route around one circle, with a radius of up to 3 km, is within 15 m of the shortest.
+- Ground is only called out of range if it's beyond half the range, or within one spreading width of that, along the drone's route home. The warning gives the size of the strips that were left out. Among obstacles, this is compared with a separate search that gives each up to 2.2 m more room, so a gap that's tighter than that isn't tested. A route around one circle, with a radius of up to 3 km, is within 20 m of the shortest, and a notch between two circles has a way out.
 - The unsown total and each patch are the true size, to within 1% or 2 m², whichever is more. Slivers no wider than 2 cm may be left out.
 - The sown and unsown areas add up to the field less its obstacles, within the same margin.
 - The map is true to its printed scale, numbers every flight, and paints the field, the obstacles and the swaths where they are.

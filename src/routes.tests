@@ -73,12 +73,7 @@ type Apart = Int where 0 <= it <= 100_000
 
 // Two places are some centimetres outside a circle's clearance, and `apart` along its rim. The
 // shortest way between them follows a tangent, the rim and another tangent.
-test "a way around a circle of any size is within 15 m of the shortest" (
-  radius: samples.WideRadius,
-  degrees: samples.Compass,
-  heights: [Height; 2],
-  apart: Apart,
-) {
+fn expect_near_shortest(radius: Int, degrees: Int, heights: [Height; 2], apart: Int) {
   rim = radius + 200
   (start, between) = (F64(degrees).to_radians(), min(F64(apart) / F64(rim), 3.14))
   refill = samples.polar(rim + heights[0], start)
@@ -92,9 +87,21 @@ test "a way around a circle of any size is within 15 m of the shortest" (
 
   router = Router(Job { ..job_with([Area { ..tree(0, 0, 0), radius }]), refill })
   for route in [router.route_home(far), router.route(refill, far)] {
-    expect F64(length(route else panic("there should be a route"))) <= shortest + 1_500.0
+    expect F64(length(route else panic("there should be a route"))) <= shortest + 2_000.0
   }
 }
+
+// Each end may go back half of a 10 m leg to its corner, and then come forward again.
+test "a way around a circle of any size is within 20 m of the shortest" (
+  radius: samples.WideRadius,
+  degrees: samples.Compass,
+  heights: [Height; 2],
+  apart: Apart,
+) {
+  expect_near_shortest(radius, degrees, heights, apart)
+}
+
+test "so it is when both ends double back" { expect_near_shortest(1_000, 309, [3, 3], 1_160) }
 
 test "there's a way out of the notch between two trees that overlap" {
   router = Router(job_with([tree(21, 12, 12), tree(22, 29, 11)]))
