@@ -2,6 +2,10 @@
 
 ## Open questions about the spec
 - Is a flight worth making to sow only a few metres at the edge of the range? Today it's planned, since all that's in reach is. On a square of 100 ha with a range of 2,500 m, the last 1.5 ha takes 57 of the 201 flights. A least load for a flight would save them, but would leave out ground that's in range.
+- Should an area that's nowhere near the field get a warning? Today it gets none, so a mast whose east and north were swapped, or that was given in degrees, is off the map and the plan flies through its real place. A warning would also go off for a list of zones that covers a whole district.
+- Should a file be able to give a line that bends? Today three points or more always close into an outline. A power line round two sides of a field then takes out the triangle between them, which doesn't count as unsown. The way to give it is an area for each span.
+- Should the drone use a gap with under 2 m to spare beyond the clearances? Today it may not find one, and then warns that the ground behind is walled in. Finding them all would take a slower search.
+- Is a better plan worth a slower search? Today only 12 headings are planned in full, and the passes are never shifted sideways to fit between obstacles. Of 100 random fields, planning every degree in full saved 10% of the effort or more on two, and under 2% on 96.
 
 ## Rules that must always hold
 1. Every pass belongs to exactly one flight.
@@ -25,12 +29,13 @@
 - A file is refused if it has an unknown or repeated key, an outline that crosses itself, or a number that's far beyond any drone's, such as a width under 10 cm or a range over 1,000 km.
 - There's no plan if the refill point is in any pond, or within the clearance of what's off limits, or if a full hopper wouldn't sow a pass that's as long as it's wide.
 - A pass stops where the first corner of its swath meets a fence or an obstacle, give or take 2 cm. A strip that's narrower than the spreading width, or shorter, is left unsown.
-- The planner tries every whole degree and the directions of the 24 longest fences. It takes the least effort for each hectare, where a refill counts as 1.5 km of flying and a turn as 40 m, and sowing 1% more is worth 4% more effort.
+- The planner tries every whole degree and the directions of the 24 longest fences. It compares them without detours or trips home, and plans the best in each 15° in full. Of those it takes the least effort for each hectare, where a refill counts as 1.5 km of flying and a turn as 40 m, and sowing 1% more is worth 4% more effort.
 - A flight may turn back in the middle of a strip, and the next one goes on from there. Each part counts as a pass.
 - The drone flies around obstacles, and never climbs over them. A detour rounds a curve in straight legs of up to 10 m, which stray up to a metre beyond the clearance. So a gap with under 2 m to spare may count as closed, and a route that begins or ends that close to a curve may double back by up to 5 m.
 - All unsown ground is striped, and all but slivers is counted. Patches that touch only at a corner are separate, and so are those with only a sliver of about a centimetre between a pass and a fence to join them. The eight largest patches get a letter, if they're at least three times the square of the width. Ponds, trees and areas that are off limits don't count as unsown, but their clearance does.
 - The sown area is all the rest of the field, so it has the slivers that were left out, and not the edge of a swath that hangs over a fence.
 - The map always fits the first page. Past 60 flights its marks shrink, and with a few hundred it has to be enlarged to be read. The list of loads runs on to more pages.
 - A number that has no room on its flight's passes stands in the nearest empty place, with a thin line to them, and shrinks further if the map is full. The marks for starting, turning back and refilling never move, so they may cover each other.
+- A flight's length is listed rounded up to a metre, so it may read as 601 m when the range is 600.5 m. Areas are rounded to the nearest, so a warning about a tiny scrap may say 0 m².
 - The sheet is in English, and sets off thousands with spaces.
 - The field's file is never overwritten by the sheet.

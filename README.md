@@ -26,8 +26,8 @@ Open the sheet in a browser, and print it at 100%. `--heading` fixes the passes'
 }
 ```
 
-- A position is `[east, north]` in metres, from any origin or on a map grid such as UTM. Latitude and longitude won't do.
-- An area is all that's inside its `points`, or within `radius_m` of them. So one point makes a circle, and two make a corridor.
+- A position is `[east, north]` in metres, from any origin or on a map grid such as UTM. Latitude and longitude won't do. See that each area shows on the map, since one that's put far away by mistake gets no warning.
+- An area is all that's inside its `points`, or within `radius_m` of them. So one point makes a circle, and two make a corridor. Three or more are closed into an outline, so give a line that bends as an area for each span.
 - No area gets seed. The drone also stays `clearance_m` from each one, apart from a pond that has `may_fly_over`.
 - `range_m` is how far the drone can fly on one charge, with a full hopper and its reserve left over.
 - The names and the three lists of areas may be left out. So may `clearance_m`, which is then 5.
