@@ -92,6 +92,7 @@ fn scaled_length(pass: Segment, factor: Gap) -> Size {
   squared = i128(factor * factor) * direction(pass.from, pass.to).squared_length()
   var root: Size = factor * pass.length()
   while i128(root) * root > squared {
+    // A step never goes below the true root, rounded down.
     invariant squared < square(root + 1)
 
     root = Size((root + squared / root) / 2)
