@@ -1,11 +1,7 @@
 # Notes
 
 ## Open questions about the spec
-- Is a flight worth making to sow only a few metres at the edge of the range? Today it's planned, since all that's in reach is. On a square of 100 ha with a range of 2,500 m, the last 1.5 ha takes 57 of the 201 flights. A least load for a flight would save them, but would leave out ground that's in range.
-- Should an area that's nowhere near the field get a warning? Today it gets none, so a mast whose east and north were swapped, or that was given in degrees, is off the map and the plan flies through its real place. A warning would also go off for a list of zones that covers a whole district.
-- Should a file be able to give a line that bends? Today three points or more always close into an outline. A power line round two sides of a field then takes out the triangle between them, which doesn't count as unsown. The way to give it is an area for each span.
-- Should the drone use a gap with under 2 m to spare beyond the clearances? Today it may not find one, and then warns that the ground behind is walled in. Finding them all would take a slower search.
-- Is a better plan worth a slower search? Today only 12 headings are planned in full, and the passes are never shifted sideways to fit between obstacles. Of 100 random fields, planning every degree in full saved 10% of the effort or more on two, and under 2% on 96.
+- Does a line that runs right round the field "surround" it? Today it doesn't, since a line encloses nothing. So a ring road that's given as a line, and is everywhere more than 100 m away, is warned of as far.
 
 ## Rules that must always hold
 1. Every pass belongs to exactly one flight.
@@ -17,21 +13,27 @@
 7. Ground that gets no seed is shown as unsown, on a map that's true to its printed scale.
 8. The unsown total, and each lettered patch's size, is the true area to within 1% or 2 m², whichever is more, before it's rounded. Slivers no wider than 2 cm may be left out.
 9. The sown and unsown areas add up to the field, less its ponds, trees and areas that are off limits, within that margin and the rounding.
-10. Ground is only called out of range if its route home is longer than half the range, less one spreading width. The rest of every strip is sown, unless it's walled in.
+10. Ground is only called out of range if its route home is longer than half the range, less one spreading width. The rest of every strip is sown, unless it's walled in or its flight is under the least load.
 11. Every flight has its number on the map, and no number or patch's letter touches another, or any other mark.
+12. Every far area is warned of, and no other. An area is far if all of it, with its radius but not its clearance, is more than 100 m from the field and from the refill point. One that lies inside the field, or surrounds it, isn't far.
+13. A line keeps seed and flights off just the ground that its spans would, given as separate areas.
+14. No flight carries less than the least load, and none that carries that much is dropped.
 
 ## Other rules that a user would notice
 - Ponds and trees are off limits, since a drone that comes down in a pond is lost. A pond can be marked as safe to fly over, and it still gets no seed.
 - The drone may leave the field with the spreader shut, as when it crosses a notch in the boundary or the refill point is on the road. To keep it off a neighbour's land, mark that land as off limits.
 - If part of the field is out of range or walled in, the rest is planned, and that part is shown as unsown, with a warning. Near the edge of the range, a flight may sow only a few metres. The warning's figure is the strips that were left out, so it doesn't count scraps beside a fence that no pass would cover anyway.
+- Flights are dropped for their load only after the heading is chosen and the plan is made. The rest keep their order, paths and loads, and are numbered from 1, and the counts and the total cover only those. The dropped passes' ground is unsown, isn't called out of range, and has a warning of its own. The sheet lists a least load above 0 with the other settings, in grams.
+- Warnings come in this order, on standard error and on the first page: range, least load, far areas. Standard error has a line for each far area (ponds, then trees, then off limits), with any control characters in its name escaped. The sheet only counts them. There are no warnings without a sheet.
 - The range doesn't depend on the load. It's one distance, which should be what the drone can fly with a full hopper and its reserve left over.
 - Positions are rounded to centimetres. Other lengths may have two decimals, and weights three.
 - A file is refused if it has an unknown or repeated key, an outline that crosses itself, or a number that's far beyond any drone's, such as a width under 10 cm or a range over 1,000 km.
+- A line needs a radius above 0, and two points that still differ once they're rounded. It may cross itself, double back or end where it began. It's one area, with one name on the map and at most one warning.
 - There's no plan if the refill point is in any pond, or within the clearance of what's off limits, or if a full hopper wouldn't sow a pass that's as long as it's wide.
 - A pass stops where the first corner of its swath meets a fence or an obstacle, give or take 2 cm. A strip that's narrower than the spreading width, or shorter, is left unsown.
-- The planner tries every whole degree and the directions of the 24 longest fences. It compares them without detours or trips home, and plans the best in each 15° in full. Of those it takes the least effort for each hectare, where a refill counts as 1.5 km of flying and a turn as 40 m, and sowing 1% more is worth 4% more effort.
+- The planner tries every whole degree and the directions of the 24 longest fences. It compares them without detours or trips home, and plans the best in each 15° in full. Of those it takes the least effort for each hectare, where a refill counts as 1.5 km of flying and a turn as 40 m, and sowing 1% more is worth 4% more effort. It never shifts the passes sideways to fit between obstacles. A better plan isn't worth a slower search.
 - A flight may turn back in the middle of a strip, and the next one goes on from there. Each part counts as a pass.
-- The drone flies around obstacles, and never climbs over them. A detour rounds a curve in straight legs of up to 10 m, which stray up to a metre beyond the clearance. So a gap with under 2 m to spare may count as closed, and a route that begins or ends that close to a curve may double back by up to 5 m.
+- The drone flies around obstacles, and never climbs over them. A detour rounds a curve in straight legs of up to 10 m, which stray up to a metre beyond the clearance. So a gap with under 2 m to spare may count as closed, and the ground behind it as walled in. Finding every such gap isn't worth a slower search. A route that begins or ends that close to a curve may double back by up to 5 m.
 - All unsown ground is striped, and all but slivers is counted. Patches that touch only at a corner are separate, and so are those with only a sliver of about a centimetre between a pass and a fence to join them. The eight largest patches get a letter, if they're at least three times the square of the width. Ponds, trees and areas that are off limits don't count as unsown, but their clearance does.
 - The sown area is all the rest of the field, so it has the slivers that were left out, and not the edge of a swath that hangs over a fence.
 - The map always fits the first page. Past 60 flights its marks shrink, and with a few hundred it has to be enlarged to be read. The list of loads runs on to more pages.
