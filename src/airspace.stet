@@ -27,7 +27,7 @@ const sharpest_turn = tau / 8.0
 const longest_side = 1_000.0
 
 pub fn Airspace.new(job: Job) -> Airspace {
-  hazards = job.areas.filter(area => area.kind.is_off_limits).map(area => {
+  hazards = job.obstacles().filter(area => area.kind.is_off_limits).map(area => {
     count = area.outline.size
     centre = Point { x: area.outline.sum(p => p.x) / count, y: area.outline.sum(p => p.y) / count }
     farthest =

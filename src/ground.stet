@@ -61,7 +61,7 @@ pub type Ground { pub readonly frame: Frame, boundary: Shape, obstacles: List<Ob
 
 pub fn Ground.new(job: Job, heading: Heading) -> Ground {
   frame = Frame(heading)
-  obstacles = job.areas.map(area => {
+  obstacles = job.obstacles().map(area => {
     keep_out = F64(area.radius + job.clearance) + rounding_slack
     Obstacle {
       shape: Shape(frame, area.outline),

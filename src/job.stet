@@ -19,7 +19,13 @@ pub table Kind     | is_off_limits: Bool {
 
 // Ground that gets no seed: all that's inside the outline, or within `radius` of it. So one point
 // makes a circle, and two make a corridor, such as a power line's.
-pub data Area { name: Text, kind: Kind, outline: Outline, radius: Margin }
+pub data Area {
+  name: Text,
+  kind: Kind,
+  outline: Outline,
+  radius: Margin,
+  is_line: Bool = false,  // the outline is left open, and has no inside
+} where not is_line or outline.size >= 2
 
 pub data Drone { width: Width, grams_per_hectare: Rate, hopper_grams: Hopper, range: Range }
 
@@ -53,10 +59,36 @@ pub fn Drone.can_fly(self, sown: Int, flown: Int) -> Bool {
   sown <= @hopper_length() and flown <= @range
 }
 
+// A corridor for each of a line's spans. Any other area is its own only part.
+pub fn Area.parts(self) -> List<Area> {
+  if not @is_line { return [self] }
+  List.filled_by(@outline.size - 1, i => @span(i))
+}
+
+fn Area.span(self, i: Size) -> Area {
+  require i < @outline.size - 1
+
+  Area { name: "", kind: @kind, outline: [@outline[i], @outline[i + 1]], radius: @radius }
+}
+
+// The same ground as the areas, in closed outlines.
+pub fn Job.obstacles(self) -> List<Area> { @areas.flat_map(area => area.parts()) }
+
+pub spec fn Area.has_inside(self, point: Point) -> Bool {
+  not @is_line and geometry.is_inside(@outline, point)
+}
+
+pub fn Area.encloses(self, point: Point) -> Bool {
+  claim result == @has_inside(point)
+
+  not @is_line and geometry.encloses(@outline, point)
+}
+
 // Every point of the path is more than `clearance` beyond the area's radius, from all of its
 // outline.
 pub spec fn Area.is_apart_from(self, path: Segment, clearance: Int) -> Bool {
-  every i in 0..@outline.size {
+  sides = if @is_line { @outline.size - 1 } else { @outline.size }
+  every i in 0..sides {
     geometry.are_apart(path, geometry.side_at(@outline, i), @radius + clearance)
   }
 }
@@ -66,6 +98,7 @@ pub fn Area.keeps_apart(self, path: Segment, clearance: Margin) -> Bool {
   claim if result { @is_apart_from(path, clearance) }
 
   for i, from in @outline {
+    if @is_line and i == @outline.size - 1 { break }
     side = Segment { from, to: @outline[(i + 1) % @outline.size] }
     if not geometry.keeps_apart(path, side, @radius + clearance) { return false }
   }
@@ -75,15 +108,13 @@ pub fn Area.keeps_apart(self, path: Segment, clearance: Margin) -> Bool {
 
 // Whether the point is in the area, or within `clearance` of it.
 pub fn Area.is_near(self, point: Point, clearance: Margin) -> Bool {
-  geometry.encloses(@outline, point)
-    or not @keeps_apart(Segment { from: point, to: point }, clearance)
+  @encloses(point) or not @keeps_apart(Segment { from: point, to: point }, clearance)
 }
 
 // The point is in the field, and is neither inside any area nor within its radius.
 pub spec fn Job.may_be_sown(self, point: Point) -> Bool {
   geometry.is_inside(@boundary, point) and every area in @areas {
-    not geometry.is_inside(area.outline, point)
-      and area.is_apart_from(Segment { from: point, to: point }, 0)
+    not area.has_inside(point) and area.is_apart_from(Segment { from: point, to: point }, 0)
   }
 }
 

@@ -29,7 +29,7 @@ pub fn sowable_square_metres(job: Job, heading: Heading) -> F64 {
 
 // The regions of the field that are clear of its obstacles, and of the shapes with these borders.
 fn left_by(covers: [Border], job: Job, frame: Frame) -> List<Region> {
-  obstacles = job.areas.flat_map(
+  obstacles = job.obstacles().flat_map(
     area => borders.around(area.outline.map(corner => frame.spot(corner)), F64(area.radius))
   )
   regions.left_in(job.boundary.map(corner => frame.spot(corner)), obstacles + copy covers)

@@ -1,6 +1,6 @@
 import ./ground { nearest }
 import ./planner
-import ./samples { Plot, Sketch, area, at, job_with, outline, rectangle, tree }
+import ./samples { Plot, Sketch, Trail, area, at, job_with, outline, rectangle, tree }
 import ./survey { margin }
 
 fn patches_of(field: Job) -> List<Patch> {
@@ -95,6 +95,10 @@ fn expect_true_total(field: Job, degrees: F64) {
 
 test "the unsown total is true among any obstacles" (sketch: Sketch, degrees: u8) {
   expect_true_total(sketch.job(), F64(degrees))
+}
+
+test "the unsown total is true around a line" (sketch: Sketch, trail: Trail, degrees: u8) {
+  expect_true_total(sketch.job_with(trail), F64(degrees))
 }
 
 test "the unsown total is true where a fence runs beside the passes" (plot: Plot) {

@@ -69,7 +69,7 @@ spec fn is_forbidden(area: Area) -> Bool { area.kind is not :pond_to_fly_over }
 
 spec fn is_in_the_open(point: Point, job: Job) -> Bool {
   every area in job.areas {
-    if is_forbidden(area) { not geometry.is_inside(area.outline, point) }
+    if is_forbidden(area) { not area.has_inside(point) }
   }
 }
 
@@ -124,9 +124,7 @@ pub fn Plan.checked(take job: Job, take passes: List<Segment>, take flights: Lis
     result.job == old job and result.passes == old passes and result.flights == old flights
   }
 
-  if job.areas.any(
-    area => area.kind.is_off_limits and geometry.encloses(area.outline, job.refill)
-  ) {
+  if job.areas.any(area => area.kind.is_off_limits and area.encloses(job.refill)) {
     fail Breach.off_limits
   }
 
@@ -249,9 +247,11 @@ proof fn never_gets_in(legs: [Leg], job: Job, flown: Int) {
     never_gets_in(legs, job, flown - 1)
     path = legs[flown - 1].path
     prove every area in job.areas {
-      if is_forbidden(area) { not geometry.is_inside(area.outline, path.to) }
+      if is_forbidden(area) { not area.has_inside(path.to) }
     } by {
-      geometry.stays_on_its_side(area.outline, path, area.radius + job.clearance)
+      if not area.is_line {
+        geometry.stays_on_its_side(area.outline, path, area.radius + job.clearance)
+      }
     }
   }
 }

@@ -1,4 +1,4 @@
-import ./samples { area, at, job_with, rectangle, tree }
+import ./samples { area, at, job_with, line, rectangle, tree }
 
 const pass = Segment { from: at(30, 0), to: at(30, 40) }
 
@@ -106,4 +106,19 @@ test "two flights can't sow the same ground, even as different passes" {
   var again = triangle()
   again.legs[1].pass = 1
   expect Plan.checked(job_with([]), [pass, pass], [triangle(), again]) fails :sown_twice
+}
+
+test "a flight may be inside a line's bend, and cross between its ends" {
+  bend = line(:no_fly_zone, [(-20, -40), (-20, 60), (70, 60)], 1)
+  expect Plan.checked(job_with([bend]), [pass], [triangle()]).passes == [pass]
+  closed = Area { ..bend, is_line: false }
+  expect Plan.checked(job_with([closed]), [pass], [triangle()]) fails :off_limits
+}
+
+test "neither a flight nor its seed can touch a line's first or last span" {
+  points: List<(Int, Int)> = [(90, 90), (90, 20), (32, 20)]
+  path = each(points, points.reversed())
+  expect Plan.checked(job_with([line(:trees, path, 1)]), [pass], [triangle()]) fails :off_limits
+  ditch = line(:pond_to_fly_over, path, 1)
+  expect Plan.checked(job_with([ditch]), [pass], [triangle()]) fails :stray_seed
 }

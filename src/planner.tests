@@ -1,5 +1,5 @@
 import ./reach { Reach }
-import ./samples { Sketch, area, at, job_with, outline, rectangle, tree }
+import ./samples { Sketch, Trail, area, at, job_with, line, outline, rectangle, tree }
 
 test "passes run the long way of a field" {
   expect choose(job_with([]), none).heading.degrees == 0.0
@@ -69,8 +69,7 @@ test "the drone may land beside a pond that it may fly over, but not in it" {
 
 // `choose` panics if its plan fails the check. This also tries points all over each swath, in a
 // model that shares nothing with the check.
-test "seed lands once, in the field and off every obstacle" (sketch: Sketch, degrees: u8?) {
-  field = sketch.job()
+fn expect_seed_on_target(field: Job, degrees: u8?) {
   choice = choose(field, degrees.map(whole => F64(whole))) catch _ { return }
   width = F64(field.drone.width)
   for i, pass in choice.plan.passes {
@@ -79,6 +78,47 @@ test "seed lands once, in the field and off every obstacle" (sketch: Sketch, deg
       expect choice.plan.passes.find_where(other => samples.is_under(other, width, x, y)) == i
     }
   }
+}
+
+test "seed lands once, in the field and off every obstacle" (sketch: Sketch, degrees: u8?) {
+  expect_seed_on_target(sketch.job(), degrees)
+}
+
+test "it stays off a line too" (sketch: Sketch, trail: Trail, degrees: u8) {
+  expect_seed_on_target(sketch.job_with(trail), degrees)
+}
+
+test "a line has just the plan that its spans would have, as separate areas" (
+  sketch: Sketch,
+  trail: Trail,
+  degrees: u8,
+) {
+  var apart = sketch.job()
+  for [from, to] in samples.edges_of(trail.area()) {
+    apart.areas.push(Area { ..area(trail.kind, [from, to]), radius: trail.radius })
+  }
+
+  whole = choose(sketch.job_with(trail), F64(degrees)) catch _ {
+    expect choose(apart, F64(degrees)) fails _
+    return
+  }
+
+  spans = choose(apart, F64(degrees))
+  expect whole.plan.flights == spans.plan.flights and whole.out_of_reach == spans.out_of_reach
+}
+
+test "the refill point may be inside a line's bend, but not on the line" {
+  field = job_with([line(:no_fly_zone, [(-20, -20), (-20, 220), (120, 220)], 5)])
+  expect choose(Job { ..field, refill: at(0, 200) }, 0.0).plan.total_grams == 40_000
+  expect choose(Job { ..field, refill: at(100, 213) }, 0.0) fails :refill_off_limits(_)
+}
+
+test "a line that ends where it began walls ground in, unless it may be flown over" {
+  ring = [(15, 50), (85, 50), (85, 150), (15, 150), (15, 50)]
+  expect choose(job_with([line(:trees, ring, 1)]), 0.0).out_of_reach == 6 * (10_000 - 2 * 303)
+  ditch = choose(job_with([line(:pond_to_fly_over, ring, 1)]), 0.0)
+  expect ditch.out_of_reach == 0
+  expect ditch.plan.passes.any(pass => samples.is_under(pass, 1_000.0, 4_500.0, 10_000.0))
 }
 
 test "rounding never makes a plan fail its check" (seed: u64, tenths_of_degree: samples.Bearing) {
@@ -157,6 +197,10 @@ test "and beside zones of any size, or between them" (
   var field = Job { ..sketch.job(), areas: zones.map(zone => zone.area()) }
   field.drone.range = range
   expect_all_in_reach_sown(field, F64(degrees))
+}
+
+test "and among the bends of a line" (sketch: Sketch, trail: Trail, degrees: u8) {
+  expect_all_in_reach_sown(Job { ..sketch.job(), areas: [trail.area()] }, F64(degrees))
 }
 
 test "the shortest pieces don't add their rounding to what's out of reach" {

@@ -23,8 +23,8 @@ pub fn Reach.new(field: Job) -> Reach {
     spoke = min((needed + 10) * 6 / 5, needed + 220)
     var spokes = List.filled(8, spoke)
     while F64(spoke) * (tau / F64(2 * spokes.size)).cos() < berth + 1.0 { spokes.push(spoke) }
-    for i, corner in area.outline {
-      reach.walls.push(Wall { ends: [corner, area.outline[(i + 1) % area.outline.size]], berth })
+    for ends in samples.edges_of(area) { reach.walls.push(Wall { ends, berth }) }
+    for corner in area.outline {
       for point in samples.star(corner.x, corner.y, spokes) {
         waiting.push(Waypoint { point, homeward: F64.infinity() })
       }

@@ -20,6 +20,10 @@ pub fn area(kind: Kind, take corners: List<Point>) -> Area {
   Area { name: "", kind, outline: corners, radius: 0 }
 }
 
+pub fn line(kind: Kind, points: [(Int, Int)], radius: Int) -> Area {
+  Area { name: "", kind, outline: outline(points), radius: radius * 100, is_line: true }
+}
+
 // A field 100 m wide and 200 m long, with its refill point at a corner. The drone spreads 20 g on
 // each metre of a pass that's 10 m wide, so its hopper lasts for 1,000 m.
 pub fn job_with(take areas: List<Area>) -> Job {
@@ -87,6 +91,31 @@ pub fn Sketch.job(self) -> Job {
       range: @range,
     },
   }
+}
+
+// A line for a test to generate. It wanders among a few posts, so it often crosses itself, doubles
+// back or ends where it began.
+pub data Trail { kind: Kind, posts: [(Place, Place); 5], hops: [Hop; 5], radius: TrailRadius }
+
+pub type Hop = Int where 1 <= it <= 4
+pub type TrailRadius = Int where 1 <= it <= 900
+
+pub fn Trail.area(self) -> Area {
+  // No two posts are in the same place, even if they were drawn so.
+  posts = List.filled_by(5, i => Point { x: @posts[i].0 / 5 * 5 + i, y: @posts[i].1 })
+  var points: List<Point> = [posts[0]], post = 0
+  for hop in @hops {
+    post = (post + hop) % posts.size
+    points.push(posts[post])
+  }
+
+  Area { name: "", kind: @kind, outline: points, radius: @radius, is_line: true }
+}
+
+pub fn Sketch.job_with(self, trail: Trail) -> Job {
+  var field = @job()
+  field.areas.push(trail.area())
+  field
 }
 
 // A round zone, such as a school's or an airfield's, for a test to generate. It may be far larger
@@ -241,10 +270,24 @@ pub fn is_under(pass: Segment, width: F64, x: F64, y: F64) -> Bool {
 
 pub fn is_sowable(field: Job, x: F64, y: F64) -> Bool {
   is_wound_around(field.boundary, x, y)
-    and field.areas.all(
-      obstacle => not is_wound_around(obstacle.outline, x, y)
-        and distance_to(obstacle.outline, x, y) > F64(obstacle.radius)
-    )
+    and field.areas.all(obstacle => distance_to_area(obstacle, x, y) > 0.0)
+}
+
+// This is 0 for a point that's in the area.
+pub fn distance_to_area(obstacle: Area, x: F64, y: F64) -> F64 {
+  if not obstacle.is_line and is_wound_around(obstacle.outline, x, y) { return 0.0 }
+  var least = F64.infinity()
+  for ends in edges_of(obstacle) { least = min(least, distance_to(ends, x, y)) }
+  max(least - F64(obstacle.radius), 0.0)
+}
+
+// Each point is joined to the next, and the last to the first unless the area is a line.
+pub fn edges_of(obstacle: Area) -> List<[Point; 2]> {
+  points = obstacle.outline
+  var edges = List<[Point; 2]>()
+  for i in 1..points.size { edges.push([points[i - 1], points[i]]) }
+  if not obstacle.is_line { edges.push([points[points.size - 1], points[0]]) }
+  edges
 }
 
 fn is_wound_around(corners: [Point], x: F64, y: F64) -> Bool { windings(corners, x, y) != 0 }

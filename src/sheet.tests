@@ -1,7 +1,7 @@
 // These read the finished SVG back, since that's what the farmer gets.
 import ./geometry { Point, Segment }
 import ./job { Job }
-import ./samples { Sketch, at, job_with }
+import ./samples { Sketch, Trail, at, job_with }
 import ./survey
 
 // The passes run north.
@@ -218,6 +218,14 @@ test "the sown and unsown areas add up to the field less its obstacles" (
   degrees: u8,
 ) {
   expect_areas_add_up(sketch.job(), F64(degrees))
+}
+
+test "they add up around a line, which encloses nothing" (
+  sketch: Sketch,
+  trail: Trail,
+  degrees: u8,
+) {
+  expect_areas_add_up(sketch.job_with(trail), F64(degrees))
 }
 
 type NarrowWidth = Int where 10 <= it <= 400

@@ -1,6 +1,6 @@
 // Checks where a plan's seed lands.
 import ./geometry { Direction, Point, Segment, Shadow }
-import ./job { Job, Width }
+import ./job { Area, Job, Width }
 import ./swath { Swath, is_under }
 
 // Seed may fall this many centimetres out of place. A swath may overhang by 2, and the rest is for
@@ -21,8 +21,19 @@ pub fn is_on_target(pass: Segment, job: Job) -> Bool {
   }
 
   for area in job.areas {
-    if not sown.keeps_apart(area.outline, area.radius) { return false }
-    if geometry.encloses(area.outline, sown.middle) { return false }
+    if not keeps_off(sown, area) { return false }
+  }
+
+  true
+}
+
+fn keeps_off(sown: Swath, area: Area) -> Bool {
+  if not area.is_line {
+    return sown.keeps_apart(area.outline, area.radius) and not area.encloses(sown.middle)
+  }
+
+  for i in 0..area.outline.size - 1 {
+    if not sown.keeps_apart(area.outline[i..i + 2], area.radius) { return false }
   }
 
   true
