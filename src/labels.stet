@@ -105,7 +105,9 @@ fn central_places(area: Area, view: View) -> List<Place> {
 
 // The parts of an area that are nearest to places all over the map, from the map's centre outward.
 fn edge_places(area: Area, view: View) -> List<Place> {
-  sides = geometry.sides_of(area.outline).map(side => (view.place(side.from), view.place(side.to)))
+  sides = area.parts()
+    .flat_map(part => geometry.sides_of(part.outline))
+    .map(side => (view.place(side.from), view.place(side.to)))
   view.panel.rows(10.0)
     .flat_map(row => row.map(from => {
       on_outline = sides

@@ -154,12 +154,18 @@ fn arrows(passes: [Segment], colour: Str, width: Int, view: View) -> Html {
 // A pen that's twice the radius wide draws all that's within the radius. A wider one under it
 // leaves an edge.
 fn obstacle(area: Area, view: View) -> Html {
-  shape = outline_data(area.outline, view)
-  fill = svg.fill_of(area.kind)
+  paint = svg.fill_of(area.kind)
+  shape = if area.is_line {
+    line_data(area.outline, view)
+  } else {
+    outline_data(area.outline, view)
+  }
+
+  fill = if area.is_line { "none" } else { paint }
   """
     <g stroke-linecap="round">
     <path d="{shape}" stroke="{svg.edge_of(area.kind)}" stroke-width="{number(F64(2 * area.radius) + view.on_ground(0.5))}"/>
-    <path d="{shape}" fill="{fill}" stroke="{fill}" stroke-width="{2 * area.radius}"/>
+    <path d="{shape}" fill="{fill}" stroke="{paint}" stroke-width="{2 * area.radius}"/>
     </g>
 
     """
@@ -176,10 +182,12 @@ fn path_data(segments: [Segment], view: View) -> Text {
   segments.map(segment => "M{pair(segment.from, view)}L{pair(segment.to, view)}").join("")
 }
 
+fn outline_data(outline: [Point], view: View) -> Text { line_data(outline, view) + "Z" }
+
 // The first corner is repeated, so that an outline of one point is still a line, which has round
 // ends.
-fn outline_data(outline: [Point], view: View) -> Text {
-  "M{pair(outline[0], view)}" + outline.map(corner => "L{pair(corner, view)}").join("") + "Z"
+fn line_data(points: [Point], view: View) -> Text {
+  "M{pair(points[0], view)}" + points.map(point => "L{pair(point, view)}").join("")
 }
 
 // An arrowhead that reaches `size` to each side of the pass, a third of the way along it.

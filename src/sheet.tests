@@ -129,7 +129,7 @@ test "so they are for any field, and the map lines up with its refill mark" (
 }
 
 fn corners_in(path: Str, origin: Point) -> List<Point> {
-  all_between(all_between(path, `d="`, "Z")[0], "L", "L").map(piece => {
+  all_between(all_between(path, `d="`, `"`)[0].trim_suffix("Z"), "L", "L").map(piece => {
     n = piece.words().map(word => whole(word))
     Point { x: origin.x + n[0], y: origin.y - n[1] }
   })
@@ -148,9 +148,24 @@ test "the whole field is striped, and each obstacle is painted at its true size"
     paths.filter(path => job.Kind.all.any(kind => path.contains("fill=\"{svg.fill_of(kind)}")))
   shapes = filled.map(path => (corners_in(path, field.refill), attribute(path, "stroke-width")))
   expect shapes.size == field.areas.size
+  expect paths[0].contains(`Z"`) and filled.all(path => path.contains(`Z"`))
   for area in field.areas {
     expect shapes.any(((corners, pen)) => corners == area.outline and pen == F64(2 * area.radius))
   }
+}
+
+test "a line is painted through its points, and is neither closed nor filled" (trail: Trail) {
+  line = trail.area()
+  source = draw(planner.choose(job_with([line]), 0.0) catch _ { return })
+  [group] = all_between(source, `<g stroke-linecap="round">`, "</g>") else panic("one area")
+  [edge, body] = all_between(group, "<path ", "/>") else panic("two pens")
+  for path in [edge, body] {
+    expect corners_in(path, at(0, 0)) == line.outline and not path.contains("Z")
+  }
+
+  expect body.contains(`fill="none"`) and not edge.contains("fill=")
+  expect body.contains("stroke=\"{svg.fill_of(line.kind)}\"")
+  expect attribute(body, "stroke-width") == F64(2 * line.radius)
 }
 
 test "the sheet says what's sown and what isn't" {
@@ -373,8 +388,7 @@ fn name_gap(named: job.Area, choice: Choice) -> F64? {
 
 fn gap_to(area: job.Area, place: Place, view: View) -> F64 {
   (x, y) = ground_at(place, view)
-  if samples.windings(area.outline, x, y) != 0 { return 0.0 }
-  max(samples.distance_to(area.outline, x, y) - F64(area.radius), 0.0) / view.on_ground(1.0)
+  samples.distance_to_area(area, x, y) / view.on_ground(1.0)
 }
 
 fn expect_named(shape: job.Area) {
@@ -393,6 +407,18 @@ test "a power line that runs far off the map still has its name" {
   expect_named(job.Area { ..line, radius: 500 })
 }
 
+fn expect_named_if_shown(shape: job.Area) {
+  named = job.Area { ..shape, name: "Arroyo" }
+  choice = planner.choose(job_with([named]), 0.0) catch _ { return }
+  if name_gap(named, choice) is some(gap) {
+    expect gap <= 3.0
+  } else {
+    // It may only clip the edge of the map.
+    view = View(choice.plan, map_room)
+    expect view.panel.rows(10.0).all(row => row.all(place => gap_to(named, place, view) > 0.0))
+  }
+}
+
 type Spoke = Int where 200 <= it <= 60_000
 type Spokes = List<Spoke> where 1 <= it.size <= 9
 
@@ -403,15 +429,16 @@ test "an area that shows on the map has its name on it or beside it" (
   zone: samples.WideZone,
 ) {
   jagged = samples.star(middle.0, middle.1, spokes.map(spoke => Int(spoke)))
-  for shape in [job.Area { ..samples.area(:pond_to_fly_over, jagged), radius: 100 }, zone.area()] {
-    named = job.Area { ..shape, name: "Arroyo" }
-    choice = planner.choose(job_with([named]), 0.0) catch _ { continue }
-    if name_gap(named, choice) is some(gap) {
-      expect gap <= 3.0
-    } else {
-      // It may only clip the edge of the map.
-      view = View(choice.plan, map_room)
-      expect view.panel.rows(10.0).all(row => row.all(place => gap_to(named, place, view) > 0.0))
-    }
-  }
+  expect_named_if_shown(job.Area { ..samples.area(:pond_to_fly_over, jagged), radius: 100 })
+  expect_named_if_shown(zone.area())
+}
+
+test "so has a line, and not where its ends would be joined" (trail: Trail) {
+  expect_named_if_shown(trail.area())
+}
+
+test "a line's name is written once" {
+  bend = samples.line(:no_fly_zone, [(20, 20), (20, 180), (90, 180)], 2)
+  expect_named(bend)
+  expect sheet_for(job_with([job.Area { ..bend, name: "Arroyo" }])).count("Arroyo") == 1
 }
