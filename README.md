@@ -17,7 +17,7 @@ Open the sheet in a browser, and print it at 100%. `--heading` fixes the passes'
   "refill": [150, -10],
   "ponds": [{"points": [[60, 60], [110, 70], [90, 120]], "may_fly_over": true}],
   "trees": [{"name": "Ombú", "points": [[220, 100]], "radius_m": 9}],
-  "off_limits": [{"name": "Power line", "points": [[0, 185], [340, 225]], "radius_m": 10}],
+  "off_limits": [{"name": "Power line", "points": [[-15, 0], [-15, 185], [340, 225]], "line": true, "radius_m": 10}],
   "clearance_m": 5,
   "spread_width_m": 7,
   "seed_rate_kg_per_ha": 25,
@@ -27,7 +27,8 @@ Open the sheet in a browser, and print it at 100%. `--heading` fixes the passes'
 ```
 
 - A position is `[east, north]` in metres, from any origin or on a map grid such as UTM. Latitude and longitude won't do. See that each area shows on the map, since one that's put far away by mistake gets no warning.
-- An area is all that's inside its `points`, or within `radius_m` of them. So one point makes a circle, and two make a corridor. Three or more are closed into an outline, so give a line that bends as an area for each span.
+- An area is all that's inside its `points`, or within `radius_m` of them. So one point makes a circle, and two make a corridor. Three or more are closed into an outline.
+- With `"line": true`, an area is all that's within `radius_m` of the path through its points, in order. The last isn't joined to the first, and nothing is enclosed. A line needs two different points and a radius above 0, and may cross itself.
 - No area gets seed. The drone also stays `clearance_m` from each one, apart from a pond that has `may_fly_over`.
 - `range_m` is how far the drone can fly on one charge, with a full hopper and its reserve left over.
 - The names and the three lists of areas may be left out. So may `clearance_m`, which is then 5.

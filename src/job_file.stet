@@ -36,6 +36,7 @@ data AreaEntry {
   name: Text = "",
   points: Positions,
   radius_m: Margin = 0,
+  line: Bool = false,
   may_fly_over: Bool = false,
 }
 
@@ -68,7 +69,7 @@ fn read_areas(entries: [AreaEntry], kind: Kind, list_name: Str) -> List<Area> {
   var areas = List<Area>()
   for i, entry in entries {
     place = "{list_name}[{i}]"
-    outline = read_outline(entry.points, place)
+    outline = if entry.line { read_line(entry, place) } else { read_outline(entry.points, place) }
     if outline.size < 3 and entry.radius_m == 0 {
       fail Invalid { message: "{place} needs a radius_m, or at least three corners" }
     }
@@ -82,6 +83,7 @@ fn read_areas(entries: [AreaEntry], kind: Kind, list_name: Str) -> List<Area> {
       kind: if entry.may_fly_over { :pond_to_fly_over } else { kind },
       outline,
       radius: entry.radius_m.units,
+      is_line: entry.line,
     })
   }
 
@@ -108,6 +110,19 @@ fn read_outline(positions: Positions, place: Str) -> Outline {
   }
 
   corners
+}
+
+// A line keeps a last point that's the same as its first, since that ends its last span.
+fn read_line(entry: AreaEntry, place: Str) -> Outline {
+  var points = entry.points.map(position => read_point(position))
+  points.dedup()
+  if points.size < 2 or entry.radius_m == 0 {
+    fail Invalid {
+      message: "{place} is a line, so it needs two different points and a radius_m above 0",
+    }
+  }
+
+  points
 }
 
 fn read_point(position: Position) -> Point {

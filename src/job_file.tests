@@ -49,6 +49,37 @@ test "a mistake is refused, and the message says where it is" {
     == "boundary crosses or touches itself, so check the order of its corners"
 }
 
+const corridor = `[[0, 90], [100, 90]], "radius_m": 3`
+
+test "a line may cross itself, double back or end where it began" {
+  (points, count) = each(
+    ("[0, 90], [9, 90]", 2),
+    ("[0, 90], [0, 90], [9, 90], [0, 90]", 3),
+    ("[0, 90], [9, 99], [9, 90], [0, 99]", 4),
+    ("[0, 90], [9, 90], [9, 99], [0, 90]", 4),
+  )
+  read = parse(sample.replace(corridor, "[{points}]" + `, "radius_m": 3, "line": true`))
+  expect read.areas.map(area => area.is_line) == [false, false, true]
+  expect read.areas[2].outline.size == count
+}
+
+test "any area may be a line, or say that it isn't" {
+  pond = parse(sample.replace("true", `true, "line": true, "radius_m": 0.01`)).areas[0]
+  expect pond.is_line and pond.kind is :pond_to_fly_over
+  expect parse(sample.replace(`{"points"`, `{"line": false, "points"`)) == parse(sample)
+}
+
+test "a line needs two different points and a radius" {
+  line = each(
+    `[[0, 90]], "radius_m": 3`,
+    `[[0, 90], [0, 90], [0.004, 90]], "radius_m": 3`,
+    `[[0, 90], [9, 90]], "radius_m": 0`,
+    `[[0, 90], [9, 90], [9, 99]]`,
+  )
+  expect complaint(corridor, line + `, "line": true`)
+    == "off_limits[0] is a line, so it needs two different points and a radius_m above 0"
+}
+
 test "a damaged file is read or refused" (position: u16, new_byte: u8?) {
   var source = copy sample.bytes
   at = Int(position) % source.size

@@ -159,3 +159,25 @@ test "a patch gets a letter from exactly three times the square of the width" wi
       == ["Sown 10.00 ha, unsown 290 m²"]
   })
 }
+
+// The passes run north, 10 m apart.
+fn run_northward(keys: Str) -> CommandResult {
+  drone = `"spread_width_m": 10, "seed_rate_kg_per_ha": 25, "range_m": 5000`
+  write_file("plot.json", "\{{keys}, {drone}}")
+  run_command("plot.json --heading 0")
+}
+
+test "a power line round two sides of a field takes none of it" with scenarios {
+  with_tool(() => {
+    keys = `"boundary": [[0, 0], [400, 0], [400, 400], [0, 400]], "refill": [400, 0], `
+      + `"hopper_kg": 50, "off_limits": [{"name": "Power line", `
+      + `"points": [[-20, 0], [-20, 420], [400, 420]], "line": true, "radius_m": 10}]`
+    outcome = run_northward(keys)
+    expect outcome.exit_code == 0 and outcome.stderr == "8 flights, 40 passes, 400 000 g of seed\n"
+    expect outcome.stdout.contains(">Sown 16.00 ha, unsown 0 m²<")
+    expect run_northward(keys.replace(`, "radius_m": 10`, "")) == refused(
+      2,
+      "plot.json: off_limits[0] is a line, so it needs two different points and a radius_m above 0",
+    )
+  })
+}
