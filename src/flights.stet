@@ -38,6 +38,24 @@ pub fn propose(tour: [Segment], job: Job, router: Router) -> Proposal {
   proposal
 }
 
+// Drops the flights that carry less, with their passes. Only the passes' indexes change in the
+// rest.
+pub fn Proposal.carrying_at_least(self, grams: Size) -> Proposal {
+  var passes = List<Segment>()
+  var kept = @flights.filter(flight => flight.load_grams >= grams)
+  for edit flight in kept {
+    for edit leg in flight.legs {
+      if leg.pass is none { continue }
+      leg.pass = passes.size
+      passes.push(leg.path)
+    }
+  }
+
+  Proposal { passes, flights: kept, out_of_reach: @out_of_reach }
+}
+
+pub fn Proposal.sown_length(self) -> Int { @passes.sum(path => path.length()) }
+
 // Returns the pieces that would each fit a flight of their own, and the length of the others.
 fn divide(tour: [Segment], job: Job, router: Router) -> (List<Piece>, Int) {
   var pieces = List<Piece>(), missed = List<Segment>()

@@ -36,6 +36,7 @@ pub data Job {
   refill: Point,
   clearance: Margin,  // how far every path stays from what's off limits
   drone: Drone,
+  least_load_grams: Size = 0,  // a flight that would carry less is dropped
 }
 
 pub const cm2_per_hectare = 100_000_000

@@ -75,6 +75,7 @@ fn explain(refusal: Refusal) -> Text {
     :no_room => "no pass of this width fits in the field"
     :no_room_at_heading => "found no room for a pass at that heading, so try without --heading"
     :all_out_of_reach => "the drone can't get to any pass and back within its range"
+    :all_under_least_load => "every flight would be under the least load"
   }
 }
 

@@ -101,6 +101,15 @@ test "the unsown total is true around a line" (sketch: Sketch, trail: Trail, deg
   expect_true_total(sketch.job_with(trail), F64(degrees))
 }
 
+test "the unsown total has the ground of flights that were dropped" (
+  sketch: Sketch,
+  percent: samples.Percent,
+  degrees: u8,
+) {
+  least_load_grams = sketch.hopper_grams * percent / 100
+  expect_true_total(Job { ..sketch.job(), least_load_grams }, F64(degrees))
+}
+
 test "the unsown total is true where a fence runs beside the passes" (plot: Plot) {
   expect_true_total(plot.job(), plot.degrees())
 }

@@ -25,6 +25,9 @@ pub type Plan {
   claim every flight in @flights { has_its_seed(flight, @job) }
   claim every flight in @flights { flight.load_grams <= @job.drone.hopper_grams }
 
+  // No flight carries less than the least load.
+  claim every flight in @flights { flight.load_grams >= @job.least_load_grams }
+
   // Every flight comes home, within the range.
   claim every flight in @flights { is_round_trip(flight.legs, @job) }
   claim every flight in @flights {
@@ -106,7 +109,16 @@ spec fn sows_nothing_twice(passes: [Segment], width: Int) -> Bool {
 }
 
 // The rule that a proposal broke.
-pub type Breach = passes | load | hopper | round_trip | range | off_limits | stray_seed | sown_twice
+pub type Breach =
+  | passes
+  | load
+  | hopper
+  | least_load
+  | round_trip
+  | range
+  | off_limits
+  | stray_seed
+  | sown_twice
 
 pub fn Flight.length(self) -> Int { @legs.sum(leg => leg.path.length()) }
 
@@ -185,11 +197,13 @@ fn check_passes_from(first: Size, legs: [Leg], passes: [Segment]) -> Size {
 
 fn check_load(flight: Flight, job: Job) {
   claim if succeeds {
-    has_its_seed(flight, job) and flight.load_grams <= job.drone.hopper_grams
+    has_its_seed(flight, job)
+      and job.least_load_grams <= flight.load_grams <= job.drone.hopper_grams
   }
 
   if flight.load_grams != job.drone.grams_for(flight.sown_length()) { fail Breach.load }
   if flight.load_grams > job.drone.hopper_grams { fail Breach.hopper }
+  if flight.load_grams < job.least_load_grams { fail Breach.least_load }
 }
 
 fn check_path(flight: Flight, job: Job) {

@@ -26,6 +26,13 @@ test "a flight may use all of the hopper and the range, and no more" {
   expect Plan.checked(tight, [pass], [triangle()]) fails :hopper
 }
 
+test "a flight may carry the least load, and no less" {
+  var field = Job { ..job_with([]), least_load_grams: 800 }
+  expect Plan.checked(field, [pass], [triangle()]).total_grams == 800
+  field.least_load_grams += 1
+  expect Plan.checked(field, [pass], [triangle()]) fails :least_load
+}
+
 test "a pass can't be skipped, repeated or moved" {
   expect Plan.checked(job_with([]), [pass], []) fails :passes
   expect Plan.checked(job_with([]), [pass], [triangle(), triangle()]) fails :passes

@@ -17,9 +17,11 @@ pub type Refusal =
   | no_room
   | no_room_at_heading
   | all_out_of_reach
+  | all_under_least_load
 
-// `out_of_reach` is the length of the strips that no flight could sow.
-pub data Choice { plan: Plan, heading: Heading, out_of_reach: Int }
+// `out_of_reach` is the length of the strips that no flight could sow, and `under_least_load` that
+// of the passes whose flights were dropped.
+pub data Choice { plan: Plan, heading: Heading, out_of_reach: Int, under_least_load: Int }
 
 // Besides every whole degree, the planner tries the directions of this many of the longest fences.
 const fences_tried = 24
@@ -56,14 +58,22 @@ pub fn choose(job: Job, degrees: F64?) -> Choice {
   proposals =
     parallel.map(headings, heading => flights.propose(tour_along(heading, job), job, router))
   best = proposals.find_min_by(proposal => full_cost(proposal)) else panic("there's a heading")
-  Proposal { passes, flights: chosen, out_of_reach } = copy proposals[best]
-  if passes.is_empty() { fail Refusal.all_out_of_reach }
+  planned = proposals[best]
+  if planned.passes.is_empty() { fail Refusal.all_out_of_reach }
 
-  checked = Plan.checked(job, passes, chosen) catch breach {
+  kept = planned.carrying_at_least(job.least_load_grams)
+  if kept.flights.is_empty() { fail Refusal.all_under_least_load }
+
+  checked = Plan.checked(job, kept.passes, kept.flights) catch breach {
     panic("the planner's proposal broke the rule about: {breach.name}")
   }
 
-  Choice { plan: checked, heading: headings[best], out_of_reach }
+  Choice {
+    plan: checked,
+    heading: headings[best],
+    out_of_reach: kept.out_of_reach,
+    under_least_load: planned.sown_length() - kept.sown_length(),
+  }
 }
 
 fn candidates(job: Job) -> List<Heading> {
@@ -117,7 +127,7 @@ fn rough_cost(paths: [Segment], job: Job) -> F64 {
 fn full_cost(proposal: Proposal) -> F64 {
   effort = proposal.flights.sum(flight => flight.length() + refill_effort)
     + proposal.passes.size * pass_effort
-  cost(effort, proposal.passes.sum(path => path.length()))
+  cost(effort, proposal.sown_length())
 }
 
 // The effort for each centimetre that's sown, discounted for sowing more.

@@ -245,3 +245,38 @@ test "a field that a pass fits is never said to have no room, whatever the headi
     expect refusal is not :no_room and degrees is not none
   }
 }
+
+// The least load is that of one of the flights, or a gram more.
+test "a least load drops just the lighter flights, and changes nothing else" (
+  sketch: Sketch,
+  degrees: u8?,
+  pick: Size,
+  is_above: Bool,
+) {
+  heading = degrees.map(whole => F64(whole))
+  full = choose(sketch.job(), heading) catch _ { return }
+  all = full.plan.flights
+  least = all[pick % all.size].load_grams + if is_above { 1 } else { 0 }
+  field = Job { ..sketch.job(), least_load_grams: least }
+  heavy = all.filter(flight => flight.load_grams >= least)
+  if heavy.is_empty() {
+    expect choose(field, heading) fails :all_under_least_load
+    return
+  }
+
+  choice = choose(field, heading)
+  expect choice.heading == full.heading and choice.out_of_reach == full.out_of_reach
+  expect choice.under_least_load
+    == all.sum(flight => if flight.load_grams < least { flight.sown_length() } else { 0 })
+  expect choice.plan.passes == heavy.flat_map(flight => flight.passes())
+  expect choice.plan.flights.size == heavy.size
+  for i, flight in choice.plan.flights {
+    expect flight.load_grams == heavy[i].load_grams
+    expect flight.legs.map(leg => leg.path) == heavy[i].legs.map(leg => leg.path)
+  }
+}
+
+test "a field that's all out of reach isn't blamed on the least load" {
+  field = Job { ..job_with([]), refill: at(-1_500, 0), least_load_grams: 1_000 }
+  expect choose(field, none) fails :all_out_of_reach
+}
