@@ -6,7 +6,7 @@ Plans the flights that sow a field from a drone, and draws them on an A4 sheet o
     tmp/field-sheet examples/la-esperanza.json -o tmp/sheet.svg
     tmp/field-sheet examples/la-esperanza.json --heading 75 > tmp/across.svg
 
-Open the sheet in a browser, and print it at 100%. `--heading` fixes the passes' direction, in degrees clockwise from north. A summary goes to standard error, with a warning if some ground is out of reach. The exit code is 1 if nothing can be flown, 2 for a mistake in the input, and 3 if the sheet can't be saved.
+Open the sheet in a browser, and print it at 100%. `--heading` fixes the passes' direction, in degrees clockwise from north. A summary goes to standard error, with a warning if some ground is out of reach or under the least load. The exit code is 1 if nothing can be flown, 2 for a mistake in the input, and 3 if the sheet can't be saved.
 
 ## The field's file
 
@@ -22,6 +22,7 @@ Open the sheet in a browser, and print it at 100%. `--heading` fixes the passes'
   "spread_width_m": 7,
   "seed_rate_kg_per_ha": 25,
   "hopper_kg": 30,
+  "least_load_kg": 2,
   "range_m": 3000
 }
 ```
@@ -31,7 +32,8 @@ Open the sheet in a browser, and print it at 100%. `--heading` fixes the passes'
 - With `"line": true`, an area is all that's within `radius_m` of the path through its points, in order. The last isn't joined to the first, and nothing is enclosed. A line needs two different points and a radius above 0, and may cross itself.
 - No area gets seed. The drone also stays `clearance_m` from each one, apart from a pond that has `may_fly_over`.
 - `range_m` is how far the drone can fly on one charge, with a full hopper and its reserve left over.
-- The names and the three lists of areas may be left out. So may `clearance_m`, which is then 5.
+- A flight that would carry less than `least_load_kg` is dropped, and its ground is left unsown. That may be from 0 up to `hopper_kg`.
+- The names and the three lists of areas may be left out. So may `clearance_m`, which is then 5, and `least_load_kg`, which is then 0.
 
 ## What's proved, checked and tested
 

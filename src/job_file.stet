@@ -30,6 +30,7 @@ data JobEntry is Json {
   seed_rate_kg_per_ha: Weight,
   hopper_kg: Weight,
   range_m: Range,
+  least_load_kg: Kilograms = 0,
 }
 
 data AreaEntry {
@@ -48,6 +49,10 @@ pub fn parse(source: [u8]) -> Job {
     fail Invalid { message: "boundary needs at least three corners" }
   }
 
+  if not (0 <= entry.least_load_kg <= entry.hopper_kg) {
+    fail Invalid { message: "least_load_kg must be from 0 up to hopper_kg" }
+  }
+
   Job {
     name: entry.name,
     boundary,
@@ -62,6 +67,7 @@ pub fn parse(source: [u8]) -> Job {
       hopper_grams: entry.hopper_kg.units,
       range: entry.range_m.units,
     },
+    least_load_grams: entry.least_load_kg.units,
   }
 }
 

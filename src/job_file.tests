@@ -80,6 +80,18 @@ test "a line needs two different points and a radius" {
     == "off_limits[0] is a line, so it needs two different points and a radius_m above 0"
 }
 
+test "a least load is from 0 up to the hopper, and 0 if it's left out" {
+  expect parse(sample).least_load_grams == 0
+  (kilograms, grams) = each(("0", 0), ("0.001", 1), ("40.3", 40_300))
+  expect parse(sample.replace("5000", `5000, "least_load_kg": ` + kilograms)).least_load_grams
+    == grams
+}
+
+test "any other least load is refused by name" {
+  wrong = each("40.301", "-0.001", "0.0001", "1e30", "null", `"two"`)
+  expect complaint("5000", `5000, "least_load_kg": ` + wrong).contains("least_load_kg")
+}
+
 test "a damaged file is read or refused" (position: u16, new_byte: u8?) {
   var source = copy sample.bytes
   at = Int(position) % source.size

@@ -57,7 +57,7 @@ fn run(options: Options) {
   choice = planner.choose(job, options.heading) catch refusal { fail Failure.no_plan(refusal) }
   deliver(sheet.draw(choice), options.out?.path())
   io.print_error(sheet.summary(choice))
-  if sheet.warning(choice) is some(message) { io.print_error("warning: {message}") }
+  for message in sheet.unsown_warnings(choice) { io.print_error("warning: {message}") }
 }
 
 fn deliver(drawn: Text, out: Path?) {

@@ -90,15 +90,18 @@ test "ground that's out of range gets a warning, on the sheet too" with scenario
   })
 }
 
+const square = `
+  {
+    "boundary": [[0, 0], [1000, 0], [1000, 1000], [0, 1000]], "refill": [0, -10],
+    "spread_width_m": 7, "seed_rate_kg_per_ha": 25, "hopper_kg": 50, "range_m": 2500
+  }
+  `
+
 // 3.09 ha of this square is more than 1,250 m from the refill point. The warning leaves out the
 // scraps beside the fences there, and takes in a few metres at the edge of the range.
 test "the warning gives the area that's really out of range" with scenarios {
   with_tool(() => {
-    write_file(
-      "square.json",
-      `{"boundary": [[0, 0], [1000, 0], [1000, 1000], [0, 1000]], "refill": [0, -10], `
-        + `"spread_width_m": 7, "seed_rate_kg_per_ha": 25, "hopper_kg": 50, "range_m": 2500}`,
-    )
+    write_file("square.json", square)
     expect run_command("square.json").stderr.lines()[1]
       == "warning: 3.05 ha is out of range or walled in, and is left unsown"
   })
@@ -179,5 +182,53 @@ test "a power line round two sides of a field takes none of it" with scenarios {
       2,
       "plot.json: off_limits[0] is a line, so it needs two different points and a radius_m above 0",
     )
+  })
+}
+
+// One strip of 1,000 m, which takes two flights of 11,765 g and one of 1,471 g.
+fn run_strip(least_load: Str) -> CommandResult {
+  run_northward(
+    `"boundary": [[0, 0], [10, 0], [10, 1000], [0, 1000]], "refill": [5, 0], "hopper_kg": 12, `
+      + `"least_load_kg": `
+      + least_load
+  )
+}
+
+test "a flight that carries just the least load is kept" with scenarios {
+  with_tool(() => {
+    outcome = run_strip("1.471")
+    expect outcome.exit_code == 0 and outcome.stderr == "3 flights, 3 passes, 25 001 g of seed\n"
+    expect outcome.stdout.contains("Clearance 5 m · Least load 1 471 g<")
+    expect outcome.stdout.replace(" · Least load 1 471 g", "") == run_strip("0").stdout
+  })
+}
+
+test "one that's a gram under it is dropped, and its ground is unsown" with scenarios {
+  with_tool(() => {
+    outcome = run_strip("1.472")
+    warning = "588 m² is under the least load, and is left unsown"
+    expect outcome.exit_code == 0
+    expect outcome.stderr == "2 flights, 2 passes, 23 530 g of seed\nwarning: {warning}\n"
+    expect outcome.stdout.contains(">{warning}<") and not outcome.stdout.contains("out of range")
+    expect outcome.stdout.contains(">Sown 9 412 m², unsown 588 m²<")
+  })
+}
+
+test "a least load that no flight has exits with 1, and one over the hopper with 2" with scenarios {
+  with_tool(() => {
+    expect run_strip("12") == refused(1, "every flight would be under the least load")
+    expect run_strip("12.001")
+      == refused(2, "plot.json: least_load_kg must be from 0 up to hopper_kg")
+  })
+}
+
+test "what's under the least load is warned of after what's out of range" with scenarios {
+  with_tool(() => {
+    write_file("square.json", square.replace("2500", `2500, "least_load_kg": 2`))
+    expect run_command("square.json").stderr.lines() == [
+      "164 flights, 255 passes, 2 367 143 g of seed",
+      "warning: 3.05 ha is out of range or walled in, and is left unsown",
+      "warning: 1.31 ha is under the least load, and is left unsown",
+    ]
   })
 }

@@ -13,6 +13,9 @@ import ./view { Panel, Place, View }
 
 const map_room = Panel { left: 18.0, top: 31.0, width: 180.0, height: 172.0 }
 
+// The first warning stands beside the totals, and each of the others is this much lower.
+const warning_pitch = 4.4
+
 // Without this, a browser would print inside its own margins, and spoil the scale and the pages.
 const print_setup =
   `<?xml-stylesheet type="text/css" href="data:text/css,@page{size:A4;margin:0}"?>`
@@ -41,7 +44,8 @@ fn pages(choice: Choice) -> Html {
   palette = colours.assign(shown, choice.heading)
   field_map = map.draw(shown, palette, view)
   below = view.panel.bottom()
-  loads = load_table.draw(shown, palette, below + 33.0)
+  warnings = unsown_warnings(choice)
+  loads = load_table.draw(shown, palette, below + 33.0 + room_for(warnings))
   height = page_height * F64(loads.page_count)
   above_map: Html = """
     <svg xmlns="http://www.w3.org/2000/svg" width="{svg.number(page_width)}mm" height="{svg.number(height)}mm" viewBox="0 0 {svg.number(page_width)} {svg.number(height)}" font-family="Helvetica, Arial, sans-serif">
@@ -50,7 +54,7 @@ fn pages(choice: Choice) -> Html {
     """
   after_map: Html = """
     {labels.draw(shown, palette, lettered, view)}
-    {legend.draw(view, below + 7.5)}{coverage(choice, unsown, lettered, below + 20.0)}{loads.headings}
+    {legend.draw(view, below + 7.5)}{coverage(choice, unsown, lettered, warnings, below + 20.0)}{loads.headings}
     """
   rest: Html = "{after_map}{loads.figures}</svg>\n"
   "{above_map}{field_map}{rest}"
@@ -70,11 +74,18 @@ pub fn summary(choice: Choice) -> Text {
   "{flights}, {passes}, {grouped(choice.plan.total_grams)} g of seed"
 }
 
-// Returns none if every strip is sown.
-pub fn warning(choice: Choice) -> Text? {
-  if choice.out_of_reach == 0 { return none }
-  "{swath_area(choice.out_of_reach, choice)} is out of range or walled in, and is left unsown"
+// There are none if every strip is sown.
+pub fn unsown_warnings(choice: Choice) -> List<Text> {
+  [
+    (choice.out_of_reach, "out of range or walled in"),
+    (choice.under_least_load, "under the least load"),
+  ]
+    .filter(((length, _)) => length > 0)
+    .map(((length, why)) => "{swath_area(length, choice)} is {why}, and is left unsown")
 }
+
+// How far the warnings push down what's under them.
+fn room_for(warnings: [Text]) -> F64 { warning_pitch * F64(max(warnings.size - 1, 0)) }
 
 fn header(choice: Choice) -> Html {
   job = choice.plan.job
@@ -84,13 +95,17 @@ fn header(choice: Choice) -> Html {
   // No letter is much wider than the type's size.
   title_size = min(6.0, (page_width - 2.0 * margin) / F64(title.char_count()))
   degrees = choice.heading.degrees
-  settings = [
+  var settings: List<Text> = [
     "Width {decimal(drone.width, 2)} m",
     "Rate {decimal(drone.grams_per_hectare, 3)} kg/ha",
     "Hopper {grouped(drone.hopper_grams)} g",
     "Range {decimal(drone.range, 2)} m",
     "Clearance {decimal(job.clearance, 2)} m",
   ]
+  if job.least_load_grams > 0 {
+    settings.push("Least load {grouped(job.least_load_grams)} g")
+  }
+
   lines: List<Html> = [
     svg.text(Place { x: margin, y: 16.0 }, title_size, title, style: :bold),
     svg.text(
@@ -103,7 +118,7 @@ fn header(choice: Choice) -> Html {
   "{lines}"
 }
 
-fn coverage(choice: Choice, unsown: [Patch], lettered: [Patch], y: F64) -> Html {
+fn coverage(choice: Choice, unsown: [Patch], lettered: [Patch], warnings: [Text], y: F64) -> Html {
   left = unsown.sum(patch => patch.square_metres)
 
   // The swaths' own area would count what hangs over a fence. Rounding keeps a float's error from
@@ -111,14 +126,16 @@ fn coverage(choice: Choice, unsown: [Patch], lettered: [Patch], y: F64) -> Html 
   sown = (patches.sowable_square_metres(choice.plan.job, choice.heading) - left).round_to(2)
   totals = "Sown {area_text(sown)}, unsown {area_text(left)}"
   var lines: List<Html> = [svg.text(Place { x: margin, y }, 3.2, totals, style: :bold)]
-  if warning(choice) is some(message) {
-    lines.push(svg.text(Place { x: page_width - margin, y }, 3.2, message, :end, :warning))
+  for i, message in warnings {
+    place = Place { x: page_width - margin, y: y + warning_pitch * F64(i) }
+    lines.push(svg.text(place, 3.2, message, :end, :warning))
   }
 
+  top = y + room_for(warnings)
   for i, patch in lettered {
     x = margin + 23.5 * F64(i)
-    lines.push(svg.patch_badge(Place { x: x + 1.6, y: y + 4.5 }, labels.letters[i]))
-    lines.push(svg.text(Place { x: x + 4.4, y: y + 5.5 }, 2.8, area_text(patch.square_metres)))
+    lines.push(svg.patch_badge(Place { x: x + 1.6, y: top + 4.5 }, labels.letters[i]))
+    lines.push(svg.text(Place { x: x + 4.4, y: top + 5.5 }, 2.8, area_text(patch.square_metres)))
   }
 
   "{lines}"
