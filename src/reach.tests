@@ -56,20 +56,9 @@ fn Reach.shorter(self, start: Waypoint, next: Waypoint) -> F64 {
 }
 
 fn Wall.blocks(self, path: [Point; 2]) -> Bool {
-  (divides(path, @ends) and divides(@ends, path))
+  samples.cross(path, @ends)
     or path.any(end => gap(@ends, end) <= @berth)
     or @ends.any(end => gap(path, end) <= @berth)
-}
-
-// Whether the two points are on opposite sides of the line.
-fn divides(line: [Point; 2], points: [Point; 2]) -> Bool {
-  [a, b] = line
-  [first, second] = points
-  turn(a, b, first) * turn(a, b, second) < 0
-}
-
-fn turn(a: Point, b: Point, c: Point) -> Int {
-  ((b.x - a.x) * (c.y - a.y) - (b.y - a.y) * (c.x - a.x)).sign()
 }
 
 pub fn gap(line: [Point], point: Point) -> F64 {

@@ -320,3 +320,16 @@ pub fn distance_to(corners: [Point], x: F64, y: F64) -> F64 {
 
   least
 }
+
+pub fn cross(a: [Point; 2], b: [Point; 2]) -> Bool { divides(a, b) and divides(b, a) }
+
+// Whether the two points are on opposite sides of the line.
+fn divides(line: [Point; 2], points: [Point; 2]) -> Bool {
+  [a, b] = line
+  [first, second] = points
+  turn(a, b, first) * turn(a, b, second) < 0
+}
+
+fn turn(a: Point, b: Point, c: Point) -> Int {
+  ((b.x - a.x) * (c.y - a.y) - (b.y - a.y) * (c.x - a.x)).sign()
+}
