@@ -27,7 +27,7 @@ Open the sheet in a browser, and print it at 100%. `--heading` fixes the passes'
 }
 ```
 
-- A position is `[east, north]` in metres, from any origin or on a map grid such as UTM. Latitude and longitude won't do. See that each area shows on the map, since one that's put far away by mistake gets no warning.
+- A position is `[east, north]` in metres, from any origin or on a map grid such as UTM. Latitude and longitude won't do. An area that's all more than 100 m from the field and the refill point still counts, but gets a warning, in case its position is a mistake. One that's misplaced nearer than that gets none, so check the map too.
 - An area is all that's inside its `points`, or within `radius_m` of them. So one point makes a circle, and two make a corridor. Three or more are closed into an outline.
 - With `"line": true`, an area is all that's within `radius_m` of the path through its points, in order. The last isn't joined to the first, and nothing is enclosed. A line needs two different points and a radius above 0, and may cross itself.
 - No area gets seed. The drone also stays `clearance_m` from each one, apart from a pond that has `may_fly_over`.

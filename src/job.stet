@@ -25,6 +25,7 @@ pub data Area {
   outline: Outline,
   radius: Margin,
   is_line: Bool = false,  // the outline is left open, and has no inside
+  place: Text = "",       // where it is in the field's file, such as trees[2]
 } where not is_line or outline.size >= 2
 
 pub data Drone { width: Width, grams_per_hectare: Rate, hopper_grams: Hopper, range: Range }

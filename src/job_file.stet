@@ -90,6 +90,7 @@ fn read_areas(entries: [AreaEntry], kind: Kind, list_name: Str) -> List<Area> {
       outline,
       radius: entry.radius_m.units,
       is_line: entry.line,
+      place,
     })
   }
 

@@ -2,6 +2,8 @@
 import cli
 import io
 import system
+import ./far
+import ./job { Area }
 import ./job_file
 import ./planner { Refusal }
 import ./sheet
@@ -58,6 +60,14 @@ fn run(options: Options) {
   deliver(sheet.draw(choice), options.out?.path())
   io.print_error(sheet.summary(choice))
   for message in sheet.unsown_warnings(choice) { io.print_error("warning: {message}") }
+  for area in far.areas(job) { warn_of_far(area) }
+}
+
+// The name is escaped, so that it can't add a line.
+fn warn_of_far(area: Area) {
+  name = if area.name.is_empty() { "" } else { " \"{area.name}\"" }
+  line = "warning: {area.place}{name} is far from the field, so check its position"
+  io.print_error("{system.unquoted_line(line)}")
 }
 
 fn deliver(drawn: Text, out: Path?) {

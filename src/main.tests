@@ -232,3 +232,66 @@ test "what's under the least load is warned of after what's out of range" with s
     ]
   })
 }
+
+// Ten hectares, among these areas.
+fn run_among(areas: Str) -> CommandResult {
+  run_northward(
+    `"boundary": [[0, 0], [100, 0], [100, 1000], [0, 1000]], "refill": [0, 0], "hopper_kg": 50, `
+      + areas
+  )
+}
+
+fn expect_warned_of(areas: Str, far_ones: [Str], on_sheet: Str) {
+  outcome = run_among(areas)
+  warnings = far_ones.map(one => "warning: {one} is far from the field, so check its position\n")
+  expect outcome.exit_code == 0
+  expect outcome.stderr == "5 flights, 10 passes, 250 000 g of seed\n" + warnings.join("")
+  expect outcome.stdout.contains(">{on_sheet} far from the field<")
+}
+
+test "a mast with east and north swapped is warned of" with scenarios {
+  with_tool(() => {
+    mast = `"off_limits": [{"name": "Mast", "points": [[800, 50]], "radius_m": 10}]`
+    expect_warned_of(mast, [`off_limits[0] "Mast"`], "1 area is")
+    mended = run_among(mast.replace("800, 50", "50, 800"))
+    expect mended.stderr.lines().size == 1 and not mended.stdout.contains("far from")
+  })
+}
+
+test "a tree that's just 100 m away isn't" with scenarios {
+  with_tool(() => {
+    trees = `"trees": [{"points": [[210, 500]], "radius_m": 10}, `
+      + `{"points": [[210.01, 600]], "radius_m": 10}]`
+    expect_warned_of(trees, ["trees[1]"], "1 area is")
+  })
+}
+
+test "each far area has one line: ponds, then trees, then off limits" with scenarios {
+  with_tool(() => {
+    areas = `
+      "off_limits": [{"points": [[900, 0], [900, 90], [990, 90]], "line": true, "radius_m": 1}],
+      "trees": [{"name": "Ombú\ngrande", "points": [[700, 0]], "radius_m": 1}],
+      "ponds": [
+        {"points": [[150, 0]], "radius_m": 1},
+        {"points": [[500, 0]], "radius_m": 1, "may_fly_over": true},
+        {"points": [[600, 0]], "radius_m": 1}
+      ]
+      `
+    far_ones = ["ponds[1]", "ponds[2]", `trees[0] "Ombú\x0agrande"`, "off_limits[0]"]
+    expect_warned_of(areas, far_ones, "4 areas are")
+  })
+}
+
+test "far areas are warned of last, and only if there's a sheet" with scenarios {
+  with_tool(() => {
+    more = `2500, "least_load_kg": 2, "trees": [{"points": [[2000, 0]], "radius_m": 1}]`
+    write_file("square.json", square.replace("2500", more))
+    [_, range, load, tree] = run_command("square.json --heading 0").stderr.lines()
+      else panic("expected a summary and three warnings")
+    expect range.contains("out of range") and load.contains("least load")
+    expect tree.starts_with("warning: trees[0] is far")
+
+    unsaved = run_command("square.json --heading 0 -o missing/sheet.svg")
+    expect unsaved.exit_code == 3 and not unsaved.stderr.contains("warning")
+  })
+}

@@ -1,6 +1,7 @@
 // The sheet that the farmer is given, as A4 pages of SVG that are measured in millimetres.
 import markup
 import ./colours
+import ./far
 import ./ground { nearest }
 import ./labels
 import ./legend
@@ -44,7 +45,7 @@ fn pages(choice: Choice) -> Html {
   palette = colours.assign(shown, choice.heading)
   field_map = map.draw(shown, palette, view)
   below = view.panel.bottom()
-  warnings = unsown_warnings(choice)
+  warnings = all_warnings(choice)
   loads = load_table.draw(shown, palette, below + 33.0 + room_for(warnings))
   height = page_height * F64(loads.page_count)
   above_map: Html = """
@@ -82,6 +83,16 @@ pub fn unsown_warnings(choice: Choice) -> List<Text> {
   ]
     .filter(((length, _)) => length > 0)
     .map(((length, why)) => "{swath_area(length, choice)} is {why}, and is left unsown")
+}
+
+fn all_warnings(choice: Choice) -> List<Text> {
+  var warnings = unsown_warnings(choice)
+  count = far.areas(choice.plan.job).size
+  if count > 0 {
+    warnings.push("{counted(count, "area is", "areas are")} far from the field")
+  }
+
+  warnings
 }
 
 // How far the warnings push down what's under them.

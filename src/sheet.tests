@@ -193,6 +193,29 @@ test "a long list of flights runs on to more pages, and keeps off their edges" {
   }
 }
 
+test "three warnings have a line each on the first page, under the tallest map" {
+  var field = Job {
+    ..job_with([samples.tree(900, 0, 5)]),
+    boundary: samples.rectangle(0, 0, 100, 237),
+    least_load_grams: 1_000,
+  }
+
+  field.drone.range = 40_000
+  source = sheet_for(field)
+  expect attribute(all_between(source, "<svg x=", ">")[0], "height") == map_room.height
+
+  // These are in order down the page, and the last A is a patch's letter.
+  var above = 0.0
+  for words in [
+    "Red edge", "out of range", "under the least", "is far", ">A<", ">Flight<", "Total",
+  ] {
+    element = source.lines().last_where(line => line.contains(words)) else panic("no {words}")
+    text = all_between(element, "<text", ">")[0]
+    expect above + attribute(text, "font-size") < attribute(text, "y") <= page_height - margin
+    above = attribute(text, "y")
+  }
+}
+
 test "a name can't break the file" {
   source = sheet_for(Job { ..job_with([]), name: "<b>A & B\u{0}" })
   expect texts_in(source)[0] == "&lt;b&gt;A &amp; B "
