@@ -174,6 +174,30 @@ pub proof fn stays_on_its_side(outline: [Point], path: Segment, gap: Int) {
   crossing_changes_side(outline, path)
 }
 
+// An outline of two points goes out and back along the same side, and encloses nothing beside it.
+pub proof fn corridor_has_one_side(ends: [Point], path: Segment, gap: Int) {
+  require ends.size == 2
+  claim if are_apart(path, side_at(ends, 0), gap) {
+    are_apart(path, side_at(ends, 1), gap) and not is_inside(ends, path.from)
+  }
+
+  (out, back) = (side_at(ends, 0), side_at(ends, 1))
+  if are_apart(path, out, gap) {
+    prove every n: Int {
+      every i in 0..=n {
+        every j in 0..=n {
+          if n > 0 { are_points_apart(path, back, gap, i, j, n) }
+        }
+      }
+    } by {
+      prove are_points_apart(path, out, gap, i, n - j, n)
+    }
+
+    apart_never_meet(path, out, gap)
+    east_either_way(out, path.from)
+  }
+}
+
 // A coordinate that's `part / whole` of the way from one value to another, times `whole`.
 spec fn between(from: Int, to: Int, part: Int, whole: Int) -> Int {
   from * (whole - part) + to * part

@@ -157,3 +157,14 @@ proof fn shared_point(a: Segment, b: Segment, gap: Int, i: Int, j: Int, n: Int) 
   require between(a.from.y, a.to.y, i, n) == between(b.from.y, b.to.y, j, n)
   claim not are_apart(a, b, gap)
 }
+
+// It doesn't matter which way a side runs, unless the point is on it.
+proof fn east_either_way(side: Segment, point: Point) {
+  spec back = Segment { from: side.to, to: side.from }
+
+  require not lies_on(side, point)
+
+  claim is_east_of(side, point) == is_east_of(back, point)
+
+  prove turn(back, point) == -turn(side, point)
+}

@@ -108,6 +108,23 @@ pub fn Area.keeps_apart(self, path: Segment, clearance: Margin) -> Bool {
   true
 }
 
+// A line rules out just the paths and the points that its spans would, as separate areas.
+pub proof fn line_is_its_spans(line: Area, path: Segment, clearance: Int) {
+  require line.is_line
+  claim not line.has_inside(path.from)
+  claim line.is_apart_from(path, clearance) == every i in 0..line.outline.size - 1 {
+    line.span(i).is_apart_from(path, clearance) and not line.span(i).has_inside(path.from)
+  }
+
+  gap = line.radius + clearance
+  prove every i in 0..line.outline.size - 1 {
+    geometry.are_apart(path, geometry.side_at(line.outline, i), gap)
+      == (line.span(i).is_apart_from(path, clearance) and not line.span(i).has_inside(path.from))
+  } by {
+    geometry.corridor_has_one_side(line.span(i).outline, path, gap)
+  }
+}
+
 // Whether the point is in the area, or within `clearance` of it.
 pub fn Area.is_near(self, point: Point, clearance: Margin) -> Bool {
   @encloses(point) or not @keeps_apart(Segment { from: point, to: point }, clearance)

@@ -28,6 +28,14 @@ pub fn is_on_target(pass: Segment, job: Job) -> Bool {
 }
 
 fn keeps_off(sown: Swath, area: Area) -> Bool {
+  claim if result {
+    every point: Point {
+      if sown.has(point) {
+        not area.has_inside(point) and area.is_apart_from(Segment { from: point, to: point }, 0)
+      }
+    }
+  }
+
   if not area.is_line {
     return sown.keeps_apart(area.outline, area.radius) and not area.encloses(sown.middle)
   }
