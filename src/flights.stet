@@ -41,6 +41,8 @@ pub fn propose(tour: [Segment], job: Job, router: Router) -> Proposal {
 // Drops the flights that carry less, with their passes. Only the passes' indexes change in the
 // rest.
 pub fn Proposal.carrying_at_least(self, grams: Size) -> Proposal {
+  claim are_same_trips(result.flights, @flights.filter(flight => flight.load_grams >= grams))
+
   var passes = List<Segment>()
   var kept = @flights.filter(flight => flight.load_grams >= grams)
   for edit flight in kept {
@@ -52,6 +54,19 @@ pub fn Proposal.carrying_at_least(self, grams: Size) -> Proposal {
   }
 
   Proposal { passes, flights: kept, out_of_reach: @out_of_reach }
+}
+
+// They have the same loads and paths, in the same order, and sow on the same legs.
+pub spec fn are_same_trips(a: [Flight], b: [Flight]) -> Bool {
+  a.size == b.size and every i in 0..a.size {
+    a[i].load_grams == b[i].load_grams and are_same_legs(a[i].legs, b[i].legs)
+  }
+}
+
+spec fn are_same_legs(a: [Leg], b: [Leg]) -> Bool {
+  a.size == b.size and every i in 0..a.size {
+    a[i].path == b[i].path and (a[i].pass is none) == (b[i].pass is none)
+  }
 }
 
 pub fn Proposal.sown_length(self) -> Int { @passes.sum(path => path.length()) }

@@ -58,7 +58,18 @@ pub fn choose(job: Job, degrees: F64?) -> Choice {
   proposals =
     parallel.map(headings, heading => flights.propose(tour_along(heading, job), job, router))
   best = proposals.find_min_by(proposal => full_cost(proposal)) else panic("there's a heading")
-  planned = proposals[best]
+  settle(proposals[best], headings[best], job)
+}
+
+// Drops the flights that are under the least load, and checks the rest.
+fn settle(planned: Proposal, heading: Heading, job: Job) -> Choice {
+  spec heavy = planned.flights.filter(flight => flight.load_grams >= job.least_load_grams)
+  claim if succeeds {
+    result.plan.job == job and flights.are_same_trips(result.plan.flights, heavy)
+  }
+
+  claim fails == (planned.passes.is_empty() or heavy.is_empty())
+
   if planned.passes.is_empty() { fail Refusal.all_out_of_reach }
 
   kept = planned.carrying_at_least(job.least_load_grams)
@@ -70,7 +81,7 @@ pub fn choose(job: Job, degrees: F64?) -> Choice {
 
   Choice {
     plan: checked,
-    heading: headings[best],
+    heading,
     out_of_reach: kept.out_of_reach,
     under_least_load: planned.sown_length() - kept.sown_length(),
   }
