@@ -40,9 +40,9 @@ Open the sheet in a browser, and print it at 100%. `--heading` fixes the passes'
 **Checked on every run.** The planner isn't proved. Its answer is checked before anything is drawn, and the program would stop without a sheet if it failed. The check is proved to pass a plan only if:
 
 - Every pass belongs to exactly one flight.
-- Each load is its flight's seed, rounded up to a gram, and fits the hopper. The loads add up to the total.
+- Each load is its flight's seed, rounded up to a gram, fits the hopper, and is no less than the least load. The loads add up to the total.
 - Every flight is one unbroken path from the refill point and back, and is no longer than the range.
-- Every leg of every flight begins and ends outside each area that's off limits, and all of it is more than the radius and the clearance from that area's outline.
+- Every leg of every flight begins and ends outside each area that's off limits, and all of it is more than the radius and the clearance from that area's outline, or from every span of a line.
 - No seed is aimed over the fence or at an obstacle, apart from the outer 5 cm of a swath.
 - No ground is sown twice, apart from overlaps of under 5 cm: no point is 2.5 cm inside two swaths.
 
@@ -51,6 +51,9 @@ The last two are proved of every point in whole centimetres. They take a swath t
 **Proved.**
 
 - The inside of an outline is told from its outside, for any number of corners. What's north of all its corners is outside. A straight path in any direction changes side just if it crosses the outline an odd number of times, so long as it meets no corner and neither of its ends is on the outline.
+- A line rules out just the ground that its spans would as separate areas, for seed and for flights.
+- Dropping flights for their load keeps just those that carry the least load or more, with their order, paths and loads.
+- An area is only found to be far if its outline, with its radius, is more than 100 m from every fence and from the refill point, and it neither lies inside the field nor surrounds the field or the refill point.
 - The sheet ends with a row for each checked flight, once and in order, with its number, passes, metres and load. The total after them is the sum of those loads.
 - The map has a group under each flight's number, with exactly that flight's passes and other legs, in centimetres from the refill point.
 - The only sheet that's sent to be printed or saved is that of a checked plan, for the job that was read.
@@ -62,6 +65,9 @@ The proofs about the sheet are about its SVG source, before the last step replac
 
 - The file is read correctly, the planner finds a plan that passes the check, and the sheet is written out whole.
 - Ground is only called out of range if it's beyond half the range, or within one spreading width of that, along the drone's route home. The warning gives the size of the strips that were left out. Among obstacles, this is compared with a separate search that gives each up to 2.2 m more room, so a gap that's tighter than that isn't tested. A route around one circle, with a radius of up to 3 km, is within 20 m of the shortest, and a notch between two circles has a way out.
+- Every far area is found, to the centimetre. Just those are warned of, and counted on the sheet.
+- A line gets the very same flights as its spans would, and the map draws it open.
+- A least load doesn't change the heading or what's called out of range, and its warning gives the size of the dropped passes. Three warnings each have a line of their own on the first page.
 - The unsown total and each patch are the true size, to within 1% or 2 m², whichever is more. Slivers no wider than 2 cm may be left out.
 - The sown and unsown areas add up to the field less its obstacles, within the same margin.
 - The map is true to its printed scale, numbers every flight, and paints the field, the obstacles and the swaths where they are.
