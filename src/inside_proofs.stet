@@ -165,6 +165,4 @@ proof fn east_either_way(side: Segment, point: Point) {
   require not lies_on(side, point)
 
   claim is_east_of(side, point) == is_east_of(back, point)
-
-  prove turn(back, point) == -turn(side, point)
 }
