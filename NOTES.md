@@ -1,23 +1,26 @@
 # Notes
 
 ## Open questions about the spec
-- Does a line that runs right round the field "surround" it? Today it doesn't, since a line encloses nothing. So a ring road that's given as a line, and is everywhere more than 100 m away, is warned of as far.
+- Should moving the truck count as effort? Today it doesn't, since the ticket gives no figure. So a stop may be used for a single flight, if that saves any flying.
+- Should a list of one stop that's refused be called R1? Today it isn't, since such a list is reported just as `refill` is.
 
 ## Rules that must always hold
 1. Every pass belongs to exactly one flight.
-2. The loads add up to the printed total in grams, and each load is enough for its flight's passes.
+2. The loads add up to the printed total in grams, and each load is enough for its flight's passes. Each stop's seed is the sum of its flights' loads, and the stops add up to the total.
 3. No flight carries more than the hopper holds.
-4. Every flight leaves from the refill point and comes back to it, and no flight is longer than the range, counting the trip home.
+4. Every flight leaves from a stop, comes back to that same stop and is listed under it, and no flight is longer than the range, counting the trip home. A single refill point is the only stop.
 5. No path enters an area that's off limits.
 6. No ground is sown twice, and no seed is aimed at a pond, at trees or outside the field.
 7. Ground that gets no seed is shown as unsown, on a map that's true to its printed scale.
 8. The unsown total, and each lettered patch's size, is the true area to within 1% or 2 m², whichever is more, before it's rounded. Slivers no wider than 2 cm may be left out.
 9. The sown and unsown areas add up to the field, less its ponds, trees and areas that are off limits, within that margin and the rounding.
-10. Ground is only called out of range if its route home is longer than half the range, less one spreading width. The rest of every strip is sown, unless it's walled in or its flight is under the least load.
-11. Every flight has its number on the map, and no number or patch's letter touches another, or any other mark.
-12. Every far area is warned of, and no other. An area is far if all of it, with its radius but not its clearance, is more than 100 m from the field and from the refill point. One that lies inside the field, or surrounds it, isn't far.
+10. Ground is only called out of range if its route to every stop is longer than half the range, less one spreading width. The rest of every strip is sown, unless it's walled in from every stop or its flight is under the least load.
+11. Every flight has its number on the map, and no number or patch's letter touches another, or any other mark. Every stop that has flights is on the map, and if there are several stops, its name can be read.
+12. Every far area is warned of, and no other. An area is far if all of it, with its radius but not its clearance, is more than 100 m from the field and from every stop, used or not. One that lies inside the field, or surrounds it, isn't far. A line never surrounds anything.
 13. A line keeps seed and flights off just the ground that its spans would, given as separate areas.
 14. No flight carries less than the least load, and none that carries that much is dropped.
+15. Flights are numbered from 1, stop by stop, so the truck never goes back.
+16. The whole field has one heading and one set of strips, with no gap or overlap where one stop's ground meets another's.
 
 ## Other rules that a user would notice
 - Ponds and trees are off limits, since a drone that comes down in a pond is lost. A pond can be marked as safe to fly over, and it still gets no seed.
@@ -29,15 +32,19 @@
 - Positions are rounded to centimetres. Other lengths may have two decimals, and weights three.
 - A file is refused if it has an unknown or repeated key, an outline that crosses itself, or a number that's far beyond any drone's, such as a width under 10 cm or a range over 1,000 km.
 - A line needs a radius above 0, and two points that still differ once they're rounded. It may cross itself, double back or end where it began. It's one area, with one name on the map and at most one warning.
-- There's no plan if the refill point is in any pond, or within the clearance of what's off limits, or if a full hopper wouldn't sow a pass that's as long as it's wide.
+- There's no plan if any stop, even one that wouldn't be used, is in any pond, or within the clearance of what's off limits, or if a full hopper wouldn't sow a pass that's as long as it's wide. With several stops, the first such stop's name comes before the reason. A stop that can reach nothing is just left unused.
 - A pass stops where the first corner of its swath meets a fence or an obstacle, give or take 2 cm. A strip that's narrower than the spreading width, or shorter, is left unsown.
 - The planner tries every whole degree and the directions of the 24 longest fences. It compares them without detours or trips home, and plans the best in each 15° in full. Of those it takes the least effort for each hectare, where a refill counts as 1.5 km of flying and a turn as 40 m, and sowing 1% more is worth 4% more effort. It never shifts the passes sideways to fit between obstacles. A better plan isn't worth a slower search.
-- A flight may turn back in the middle of a strip, and the next one goes on from there. Each part counts as a pass.
+- With several stops, each of those headings is planned twice: with whole strips, and with the strips divided between the stops that have the shortest routes to them. Either way, each flight leaves from whichever stop makes for the least effort, which may not be the nearest.
+- A flight may turn back in the middle of a strip, and the next one goes on from there, unless the rest is another stop's. Each part counts as a pass.
 - The drone flies around obstacles, and never climbs over them. A detour rounds a curve in straight legs of up to 10 m, which stray up to a metre beyond the clearance. So a gap with under 2 m to spare may count as closed, and the ground behind it as walled in. Finding every such gap isn't worth a slower search. A route that begins or ends that close to a curve may double back by up to 5 m.
 - All unsown ground is striped, and all but slivers is counted. Patches that touch only at a corner are separate, and so are those with only a sliver of about a centimetre between a pass and a fence to join them. The eight largest patches get a letter, if they're at least three times the square of the width. Ponds, trees and areas that are off limits don't count as unsown, but their clearance does.
 - The sown area is all the rest of the field, so it has the slivers that were left out, and not the edge of a swath that hangs over a fence.
 - The map always fits the first page. Past 60 flights its marks shrink, and with a few hundred it has to be enlarged to be read. The list of loads runs on to more pages.
 - A number that has no room on its flight's passes stands in the nearest empty place, with a thin line to them, and shrinks further if the map is full. The marks for starting, turning back and refilling never move, so they may cover each other.
 - A flight's length is listed rounded up to a metre, so it may read as 601 m when the range is 600.5 m. Areas are rounded to the nearest, so a warning about a tiny scrap may say 0 m².
+- A stop whose flights were all dropped has no flights, like any unused one. It keeps its name and its line in the list of loads, and is left off the map.
+- A column of the list that begins among a stop's rows is headed as in "R2, continued". A stop's line is never parted from its first row.
+- A stop's name stands on the stop. Where two would touch, each stop is a dot, with a line to its name nearby.
 - The sheet is in English, and sets off thousands with spaces.
 - The field's file is never overwritten by the sheet.
