@@ -2,7 +2,7 @@
 import ./geometry { Segment }
 import ./job { Area, Job }
 
-// An area within this many centimetres of the field or the refill point is near.
+// An area within this many centimetres of the field or any stop is near.
 const near_distance = 10_000
 
 // They're in the job's order.
@@ -16,8 +16,9 @@ pub fn areas(job: Job) -> List<Area> {
 spec fn is_over_100_m_away(area: Area, job: Job) -> Bool {
   not geometry.is_inside(job.boundary, area.outline[0])
     and not area.has_inside(job.boundary[0])
-    and not area.has_inside(job.refill)
-    and area.is_apart_from(Segment { from: job.refill, to: job.refill }, 100 * 100)
+    and every stop in job.stops {
+      not area.has_inside(stop) and area.is_apart_from(Segment { from: stop, to: stop }, 100 * 100)
+    }
     and every i in 0..job.boundary.size {
       area.is_apart_from(geometry.side_at(job.boundary, i), 100 * 100)
     }
@@ -35,5 +36,5 @@ fn is_far(area: Area, job: Job) -> Bool {
     if not area.keeps_apart(fence, near_distance) { return false }
   }
 
-  not area.is_near(job.refill, near_distance)
+  job.stops.all(stop => not area.is_near(stop, near_distance))
 }

@@ -3,7 +3,7 @@ import ./samples { area, at, job_with, line, rectangle, tree }
 
 // The field is 100 m wide and 200 m long.
 fn is_found(shape: Area, refill: Point = at(0, 0)) -> Bool {
-  not areas(Job { ..job_with([shape]), refill }).is_empty()
+  not areas(Job { ..job_with([shape]), stops: [refill] }).is_empty()
 }
 
 fn a_centimetre_east(shape: Area) -> Area {
@@ -24,6 +24,12 @@ test "an area beside the refill point isn't far, but one on the way there may be
   refill = at(-1_000, 0)
   expect not is_found(tree(-890, 0, 10), refill)
   expect is_found(a_centimetre_east(tree(-890, 0, 10)), refill)
+}
+
+test "nor is one beside any other stop" {
+  stops: List<Point> = [at(0, 0), at(-9_000, 0), at(0, 200)]
+  (near, beyond) = (tree(-8_890, 0, 10), a_centimetre_east(tree(-8_890, 0, 10)))
+  expect areas(Job { ..job_with([near, beyond]), stops }) == [beyond]
 }
 
 test "an area that's deep inside the field, or surrounds it, isn't far" {
@@ -47,7 +53,7 @@ fn gap_between(shape: Area, field: Job) -> F64 {
   }
 
   gaps = bare.outline.map(p => samples.distance_to_area(land, F64(p.x), F64(p.y)))
-    + (field.boundary + [field.refill]).map(p => samples.distance_to_area(bare, F64(p.x), F64(p.y)))
+    + (field.boundary + field.stops).map(p => samples.distance_to_area(bare, F64(p.x), F64(p.y)))
   gaps.min_by(gap => gap) else panic("there are corners")
 }
 
@@ -61,6 +67,7 @@ test "an area is far just if a plain measurement says so" (
   spokes: Spokes,
   middle: (Place, Place),
   refill: (Place, Place),
+  more_stops: [(Place, Place)?; 2],
   is_line: Bool,
 ) {
   corners = samples.star(middle.0, middle.1, spokes.map(spoke => Int(spoke)))
@@ -68,7 +75,7 @@ test "an area is far just if a plain measurement says so" (
   field = Job {
     ..job_with([shape]),
     boundary: samples.star(0, 0, fence.map(spoke => Int(spoke))),
-    refill: Point { x: refill.0, y: refill.1 },
+    stops: ([refill] + more_stops.filter_map(stop => stop)).map(((x, y)) => Point { x, y }),
   }
 
   // The last term keeps a float's error from adding a centimetre to a whole distance.

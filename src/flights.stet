@@ -56,10 +56,12 @@ pub fn Proposal.carrying_at_least(self, grams: Size) -> Proposal {
   Proposal { passes, flights: kept, out_of_reach: @out_of_reach }
 }
 
-// They have the same loads and paths, in the same order, and sow on the same legs.
+// They have the same stops, loads and paths, in the same order, and sow on the same legs.
 pub spec fn are_same_trips(a: [Flight], b: [Flight]) -> Bool {
   a.size == b.size and every i in 0..a.size {
-    a[i].load_grams == b[i].load_grams and are_same_legs(a[i].legs, b[i].legs)
+    a[i].stop == b[i].stop
+      and a[i].load_grams == b[i].load_grams
+      and are_same_legs(a[i].legs, b[i].legs)
   }
 }
 
@@ -132,7 +134,7 @@ fn is_worth_halving(start: Mark, end: Mark, drone: Drone) -> Bool {
 }
 
 fn Mark.new(point: Point, job: Job, router: Router) -> Mark {
-  straight = geometry.distance(point, job.refill)
+  straight = geometry.distance(point, job.stops[0])
   if 2 * straight > job.drone.range + 1 { return Mark { point, homeward: straight } }
   Mark { point, homeward: router.route_home(point).map(route => routes.length(route)) }
 }
@@ -211,7 +213,11 @@ fn Proposal.add_flight(edit self, passes: [Segment], drone: Drone, router: Route
   }
 
   legs.append(transit(router.route_home(passes[passes.size - 1].to)))
-  @flights.push(Flight { legs, load_grams: drone.grams_for(passes.sum(path => path.length())) })
+  @flights.push(Flight {
+    stop: 0,
+    legs,
+    load_grams: drone.grams_for(passes.sum(path => path.length())),
+  })
 }
 
 fn transit(route: Route?) -> List<Leg> {

@@ -7,7 +7,7 @@ import ./tour
 // Plans passes that run north, and checks the plan.
 fn northward(field: Job) -> Proposal {
   laid = strips.lay(field, Heading { degrees: 0.0, anchor: at(0, 0) })
-  proposal = propose(tour.order(laid, field.refill), field, Router(field))
+  proposal = propose(tour.order(laid, field.stops[0]), field, Router(field))
   _ = Plan.checked(field, proposal.passes, proposal.flights) catch e {
     panic("the plan broke a rule")
   }
@@ -56,7 +56,7 @@ test "what's too far to come home from is left out" {
 
 test "a strip at the edge of the range is sown a few metres at a time" {
   var field = with_drone(100_000, 3_040)
-  field.refill = at(-1_500, 100)
+  field.stops[0] = at(-1_500, 100)
   proposal = northward(field)
   expect proposal.passes.any(path => samples.is_under(path, 1_000.0, 500.0, 10_000.0))
 }

@@ -10,6 +10,9 @@ pub type Range = Int where 100 <= it <= 100_000_000
 
 pub type Outline = List<Point> where it.size > 0
 
+// The refill points, in the order that the truck visits them. A stop is known by its index here.
+pub type Stops = List<Point> where it.size > 0
+
 pub table Kind     | is_off_limits: Bool {
   pond             | true
   pond_to_fly_over | false
@@ -34,7 +37,7 @@ pub data Job {
   name: Text,
   boundary: Outline,
   areas: List<Area>,
-  refill: Point,
+  stops: Stops,
   clearance: Margin,  // how far every path stays from what's off limits
   drone: Drone,
   least_load_grams: Size = 0,  // a flight that would carry less is dropped

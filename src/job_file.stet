@@ -59,7 +59,7 @@ pub fn parse(source: [u8]) -> Job {
     areas: read_areas(entry.ponds, :pond, "ponds")
       + read_areas(entry.trees, :trees, "trees")
       + read_areas(entry.off_limits, :no_fly_zone, "off_limits"),
-    refill: read_point(entry.refill),
+    stops: [read_point(entry.refill)],
     clearance: entry.clearance_m.units,
     drone: Drone {
       width: entry.spread_width_m.units,

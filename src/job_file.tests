@@ -18,7 +18,7 @@ fn complaint(before: Str, after: Str) -> Text {
 test "a file is read in centimetres and grams" {
   read = parse(sample)
   expect read.boundary.map(p => (p.x, p.y)) == [(0, 0), (10_000, 0), (10_000, 8_026), (0, 8_000)]
-  expect read.refill == Point { x: -500, y: 0 }
+  expect read.stops == [Point { x: -500, y: 0 }]
   expect read.clearance == 500
   expect read.drone
     == Drone { width: 700, grams_per_hectare: 22_500, hopper_grams: 40_300, range: 500_000 }

@@ -8,7 +8,8 @@ import ./swath { is_under }
 // A straight part of a flight. The spreader is open if it's a pass, and `pass` is then its index.
 pub data Leg { path: Segment, pass: Size? }
 
-pub data Flight { legs: List<Leg>, load_grams: Size }
+// `stop` is the index of the stop that it leaves from.
+pub data Flight { stop: Size, legs: List<Leg>, load_grams: Size }
 
 pub type Plan {
   pub readonly job: Job,
@@ -28,14 +29,17 @@ pub type Plan {
   // No flight carries less than the least load.
   claim every flight in @flights { flight.load_grams >= @job.least_load_grams }
 
-  // Every flight comes home, within the range.
-  claim every flight in @flights { is_round_trip(flight.legs, @job) }
+  // The truck never goes back to an earlier stop.
+  claim every i in 1..@flights.size { @flights[i - 1].stop <= @flights[i].stop }
+
+  // Every flight comes home to the stop that it left, within the range.
+  claim every flight in @flights { is_round_trip(flight, @job) }
   claim every flight in @flights {
     flight.legs.sum(leg => leg.path.length()) <= @job.drone.range
   }
 
   // Every leg begins and ends outside what's off limits, and never comes near its outline.
-  claim is_in_the_open(@job.refill, @job)
+  claim every stop in @job.stops { is_in_the_open(stop, @job) }
   claim every flight in @flights { stays_outside(flight.legs, @job) }
   claim every flight in @flights { stays_clear(flight.legs, @job) }
 
@@ -60,10 +64,12 @@ spec fn has_its_seed(flight: Flight, job: Job) -> Bool {
   (flight.load_grams - 1) * hectare < exact <= flight.load_grams * hectare
 }
 
-spec fn is_round_trip(legs: [Leg], job: Job) -> Bool {
+spec fn is_round_trip(flight: Flight, job: Job) -> Bool {
+  legs = flight.legs
   legs.size > 0
-    and legs[0].path.from == job.refill
-    and legs[legs.size - 1].path.to == job.refill
+    and flight.stop < job.stops.size
+    and legs[0].path.from == job.stops[flight.stop]
+    and legs[legs.size - 1].path.to == job.stops[flight.stop]
     and every i in 1..legs.size { legs[i].path.from == legs[i - 1].path.to }
 }
 
@@ -114,6 +120,7 @@ pub type Breach =
   | load
   | hopper
   | least_load
+  | stop_order
   | round_trip
   | range
   | off_limits
@@ -136,8 +143,14 @@ pub fn Plan.checked(take job: Job, take passes: List<Segment>, take flights: Lis
     result.job == old job and result.passes == old passes and result.flights == old flights
   }
 
-  if job.areas.any(area => area.kind.is_off_limits and area.encloses(job.refill)) {
-    fail Breach.off_limits
+  for stop in job.stops {
+    if job.areas.any(area => area.kind.is_off_limits and area.encloses(stop)) {
+      fail Breach.off_limits
+    }
+  }
+
+  for i in 1..flights.size {
+    if flights[i].stop < flights[i - 1].stop { fail Breach.stop_order }
   }
 
   check_passes(flights, passes)
@@ -148,7 +161,7 @@ pub fn Plan.checked(take job: Job, take passes: List<Segment>, take flights: Lis
 
   check_seed(passes, job)
   prove every flight in flights { stays_outside(flight.legs, job) } by {
-    never_gets_in(flight.legs, job, flight.legs.size)
+    never_gets_in(flight, job, flight.legs.size)
   }
 
   total_grams = flights.sum(flight => flight.load_grams)
@@ -207,16 +220,13 @@ fn check_load(flight: Flight, job: Job) {
 }
 
 fn check_path(flight: Flight, job: Job) {
-  claim if succeeds {
-    is_round_trip(flight.legs, job) and stays_clear(flight.legs, job)
-  }
+  claim if succeeds { is_round_trip(flight, job) and stays_clear(flight.legs, job) }
 
   claim if succeeds { flight.legs.sum(leg => leg.path.length()) <= job.drone.range }
 
   legs = flight.legs
-  if legs.is_empty()
-      or legs[0].path.from != job.refill
-      or legs[legs.size - 1].path.to != job.refill {
+  home = job.stops.get(flight.stop) else fail Breach.round_trip
+  if legs.is_empty() or legs[0].path.from != home or legs[legs.size - 1].path.to != home {
     fail Breach.round_trip
   }
 
@@ -249,16 +259,20 @@ fn check_seed(passes: [Segment], job: Job) {
   if not sowing.sows_once(passes, job.drone.width) { fail Breach.sown_twice }
 }
 
-// Only the refill point has to be tested, since each leg begins where the one before it ended.
-proof fn never_gets_in(legs: [Leg], job: Job, flown: Int) {
-  require is_in_the_open(job.refill, job), is_round_trip(legs, job), stays_clear(legs, job)
+// Only the stops have to be tested, since each leg begins where the one before it ended.
+proof fn never_gets_in(flight: Flight, job: Job, flown: Int) {
+  spec legs = flight.legs
+
+  require is_round_trip(flight, job), is_in_the_open(job.stops[flight.stop], job)
+  require stays_clear(legs, job)
   require 0 <= flown <= legs.size
+
   claim every i in 0..flown {
     is_in_the_open(legs[i].path.from, job) and is_in_the_open(legs[i].path.to, job)
   }
 
   if flown > 0 {
-    never_gets_in(legs, job, flown - 1)
+    never_gets_in(flight, job, flown - 1)
     path = legs[flown - 1].path
     prove every area in job.areas {
       if is_forbidden(area) { not area.has_inside(path.to) }

@@ -5,6 +5,7 @@ const pass = Segment { from: at(30, 0), to: at(30, 40) }
 // Flies 30 m out, sows 40 m and flies 50 m home.
 fn triangle() -> Flight {
   Flight {
+    stop: 0,
     legs: [
       Leg { path: Segment { from: at(0, 0), to: at(30, 0) }, pass: none },
       Leg { path: pass, pass: 0 },
@@ -49,6 +50,47 @@ test "a flight can't leave out its trip there or home" {
   var flight = triangle()
   _ = flight.legs.remove(each(0, 2))
   expect Plan.checked(job_with([]), [pass], [flight]) fails :round_trip
+}
+
+// The same again, 50 m to the east, from the second of two stops.
+fn second_triangle() -> Flight {
+  legs = triangle().legs.map(leg => Leg {
+    path: Segment { from: moved_east(leg.path.from), to: moved_east(leg.path.to) },
+    pass: leg.pass,
+  })
+
+  Flight { ..triangle(), stop: 1, legs }
+}
+
+fn moved_east(point: Point) -> Point { Point { ..point, x: point.x + 5_000 } }
+
+// Numbers the passes in order, and checks the flights in a field that has two stops.
+fn check_with_two_stops(take flights: List<Flight>) -> Plan {
+  for i in 0..flights.size { flights[i].legs[1].pass = i }
+  passes = flights.flat_map(flight => flight.passes())
+  Plan.checked(Job { ..job_with([]), stops: [at(0, 0), at(50, 0)] }, passes, flights)
+}
+
+test "the truck may skip a stop, but can't go back to one" {
+  expect check_with_two_stops([triangle(), second_triangle()]).total_grams == 1_600
+  expect check_with_two_stops([second_triangle()]).total_grams == 800
+  expect check_with_two_stops([second_triangle(), triangle()]) fails :stop_order
+}
+
+test "a flight can't land at another stop, or be counted under one" {
+  var astray = triangle()
+  astray.legs[2].path.to = at(50, 0)
+  expect check_with_two_stops([Flight { ..astray, stop: each(0, 1) }]) fails :round_trip
+  expect check_with_two_stops([Flight { ..triangle(), stop: each(1, 2) }]) fails :round_trip
+}
+
+test "no stop can be inside what's off limits" {
+  field = Job {
+    ..job_with([area(:no_fly_zone, rectangle(500, 500, 900, 900))]),
+    stops: [at(0, 0), at(700, 700)],
+  }
+
+  expect Plan.checked(field, [pass], [triangle()]) fails :off_limits
 }
 
 test "a flight can't jump" {

@@ -37,11 +37,11 @@ pub fn choose(job: Job, degrees: F64?) -> Choice {
   claim if succeeds { result.plan.job == job }
 
   for area in job.areas {
-    if area.kind.is_off_limits and area.is_near(job.refill, job.clearance) {
+    if area.kind.is_off_limits and area.is_near(job.stops[0], job.clearance) {
       fail Refusal.refill_off_limits(area)
     }
 
-    if area.kind is :pond_to_fly_over and area.is_near(job.refill, 0) {
+    if area.kind is :pond_to_fly_over and area.is_near(job.stops[0], 0) {
       fail Refusal.refill_in_pond
     }
   }
@@ -102,7 +102,7 @@ fn along(fence: Segment) -> Heading {
 // The heading whose first swath begins at the field's leftmost corner.
 fn flush(job: Job, bearing: F64) -> Heading {
   degrees = bearing % 180.0
-  frame = Frame(Heading { degrees, anchor: job.refill })
+  frame = Frame(Heading { degrees, anchor: job.stops[0] })
   anchor =
     job.boundary.min_by(corner => frame.spot(corner).across) else panic("a field has a corner")
   Heading { degrees, anchor }
@@ -123,7 +123,7 @@ fn shortlist(job: Job, headings: [Heading]) -> List<Heading> {
 }
 
 fn tour_along(heading: Heading, job: Job) -> List<Segment> {
-  tour.order(strips.lay(job, heading), job.refill)
+  tour.order(strips.lay(job, heading), job.stops[0])
 }
 
 // Leaves out detours and the trips to refill.

@@ -24,7 +24,7 @@ test "a field has the same plan far out on a map grid" {
   far = Job {
     ..job_with([tree(9_999_950, -9_999_900, 4)]),
     boundary: rectangle(9_999_900, -10_000_000, 10_000_000, -9_999_800),
-    refill: at(9_999_900, -10_000_000),
+    stops: [at(9_999_900, -10_000_000)],
   }
 
   expect choose(far, none).plan.total_grams
@@ -38,7 +38,7 @@ test "a job that can't be flown says why" {
     none,
   ) fails :refill_off_limits(_)
   expect choose(Job { ..job_with([]), boundary: rectangle(0, 0, 9, 200) }, none) fails :no_room
-  expect choose(Job { ..job_with([]), refill: at(-1_500, 0) }, none) fails :all_out_of_reach
+  expect choose(Job { ..job_with([]), stops: [at(-1_500, 0)] }, none) fails :all_out_of_reach
 
   var small = job_with([])
   small.drone.hopper_grams = 199
@@ -57,14 +57,14 @@ test "the refill point may be in a bay of what's off limits, but not in one of i
     (-90, -10),
   ])
   field = job_with([area(:no_fly_zone, each(arms, arms.reversed()))])
-  expect choose(Job { ..field, refill: at(-50, -40) }, 0.0).out_of_reach == 0
-  expect choose(Job { ..field, refill: at(each(-80, -20), -70) }, 0.0) fails :refill_off_limits(_)
+  expect choose(Job { ..field, stops: [at(-50, -40)] }, 0.0).out_of_reach == 0
+  expect choose(Job { ..field, stops: [at(each(-80, -20), -70)] }, 0.0) fails :refill_off_limits(_)
 }
 
 test "the drone may land beside a pond that it may fly over, but not in it" {
   beside = job_with([area(:pond_to_fly_over, rectangle(1, -20, 30, 20))])
   expect choose(beside, none).out_of_reach == 0
-  expect choose(Job { ..beside, refill: at(2, 0) }, none) fails :refill_in_pond
+  expect choose(Job { ..beside, stops: [at(2, 0)] }, none) fails :refill_in_pond
 }
 
 // `choose` panics if its plan fails the check. This also tries points all over each swath, in a
@@ -109,8 +109,8 @@ test "a line has just the plan that its spans would have, as separate areas" (
 
 test "the refill point may be inside a line's bend, but not on the line" {
   field = job_with([line(:no_fly_zone, [(-20, -20), (-20, 220), (120, 220)], 5)])
-  expect choose(Job { ..field, refill: at(0, 200) }, 0.0).plan.total_grams == 40_000
-  expect choose(Job { ..field, refill: at(100, 213) }, 0.0) fails :refill_off_limits(_)
+  expect choose(Job { ..field, stops: [at(0, 200)] }, 0.0).plan.total_grams == 40_000
+  expect choose(Job { ..field, stops: [at(100, 213)] }, 0.0) fails :refill_off_limits(_)
 }
 
 test "a line that ends where it began walls ground in, unless it may be flown over" {
@@ -213,7 +213,7 @@ test "a field on the rim of an airfield's zone is all in reach" {
   field = Job {
     ..job_with([airfield]),
     boundary: rectangle(-400, 2_900, 400, 3_300),
-    refill: at(-390, 2_990),
+    stops: [at(-390, 2_990)],
   }
 
   expect choose(field, 90.0).out_of_reach == 0
@@ -228,7 +228,7 @@ test "a gap of 27 m between two wide zones doesn't wall in what's beyond it" {
   field = Job {
     ..job_with(zones),
     boundary: rectangle(-300, -300, 300, 300),
-    refill: at(-290, -250),
+    stops: [at(-290, -250)],
   }
 
   expect choose(field, 90.0).out_of_reach == 0
@@ -277,6 +277,6 @@ test "a least load drops just the lighter flights, and changes nothing else" (
 }
 
 test "a field that's all out of reach isn't blamed on the least load" {
-  field = Job { ..job_with([]), refill: at(-1_500, 0), least_load_grams: 1_000 }
+  field = Job { ..job_with([]), stops: [at(-1_500, 0)], least_load_grams: 1_000 }
   expect choose(field, none) fails :all_out_of_reach
 }

@@ -16,7 +16,7 @@ pub type Reach { walls: List<Wall>, waypoints: List<Waypoint> }
 
 pub fn Reach.new(field: Job) -> Reach {
   var reach = Reach { walls: [], waypoints: [] }
-  var waiting: List<Waypoint> = [Waypoint { point: field.refill, homeward: 0.0 }]
+  var waiting = field.stops.map(point => Waypoint { point, homeward: 0.0 })
   for area in field.areas.filter(area => area.kind.is_off_limits) {
     needed = area.radius + field.clearance
     berth = min(F64(needed + 5) / (tau / 16.0).cos(), F64(needed + 105))
@@ -41,7 +41,7 @@ pub fn Reach.new(field: Job) -> Reach {
   reach
 }
 
-// This is infinite if the model finds no way.
+// The way to whichever stop is nearest. This is infinite if the model finds no way.
 pub fn Reach.homeward(self, point: Point) -> F64 {
   var best = Waypoint { point, homeward: F64.infinity() }
   for waypoint in @waypoints { best.homeward = @shorter(best, waypoint) }

@@ -25,11 +25,11 @@ pub fn Router.new(job: Job) -> Router {
   // A wide zone has thousands of corners, and those that are far beyond any flight only slow a
   // search.
   all_corners =
-    space.corners().filter(corner => distance(corner.point, job.refill) <= job.drone.range)
+    space.corners().filter(corner => distance(corner.point, job.stops[0]) <= job.drone.range)
   corners = all_corners.filter(corner => not space.blocks(corner))
-  var router = Router { airspace: space, all_corners, corners, home: job.refill }
-  router.corners.append(router.exits(job.refill))
-  router.from_home = router.search(job.refill, none).0
+  var router = Router { airspace: space, all_corners, corners, home: job.stops[0] }
+  router.corners.append(router.exits(job.stops[0]))
+  router.from_home = router.search(job.stops[0], none).0
   router
 }
 

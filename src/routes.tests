@@ -85,7 +85,7 @@ fn expect_near_shortest(radius: Int, degrees: Int, heights: [Height; 2], apart: 
     F64(rim) * (between + angles.sum(angle => angle.tan() - angle))
   }
 
-  router = Router(Job { ..job_with([Area { ..tree(0, 0, 0), radius }]), refill })
+  router = Router(Job { ..job_with([Area { ..tree(0, 0, 0), radius }]), stops: [refill] })
   for route in [router.route_home(far), router.route(refill, far)] {
     expect F64(length(route else panic("there should be a route"))) <= shortest + 2_000.0
   }
@@ -126,7 +126,7 @@ fn expect_short_way_out(crowns: [(Crown, Spare); 2], facing: Int, opening: Int, 
 
   open = samples.polar(20_000, F64(bearing).to_radians())
   for (from, refill) in [(notch, open), (open, notch)] {
-    router = Router(Job { ..job_with(obstacles), refill })
+    router = Router(Job { ..job_with(obstacles), stops: [refill] })
     by_mouth = 20 + metres(router.route(mouth, open))
     for route in [router.route_home(from), router.route(from, refill)] {
       expect metres(route) <= by_mouth + 15

@@ -31,7 +31,7 @@ pub fn job_with(take areas: List<Area>) -> Job {
     name: "Test",
     boundary: rectangle(0, 0, 100, 200),
     areas,
-    refill: at(0, 0),
+    stops: [at(0, 0)],
     clearance: 200,
     drone: Drone { width: 1_000, grams_per_hectare: 20_000, hopper_grams: 20_000, range: 300_000 },
   }
@@ -82,7 +82,7 @@ pub fn Sketch.job(self) -> Job {
     name: "Sketch",
     boundary: star(0, 0, @spokes.map(spoke => Int(spoke))),
     areas,
-    refill: Point { x: @refill.0, y: @refill.1 },
+    stops: [Point { x: @refill.0, y: @refill.1 }],
     clearance: @clearance,
     drone: Drone {
       width: @width,
@@ -159,7 +159,7 @@ pub fn awkward_job(seed: u64) -> Job {
     name: "Awkward",
     boundary,
     areas,
-    refill: Point { x: rng.below(20 * width) - 10 * width, y: rng.below(20 * width) - 10 * width },
+    stops: [Point { x: rng.below(20 * width) - 10 * width, y: rng.below(20 * width) - 10 * width }],
     clearance: rng.below(2) * rng.below(width),
     drone: Drone {
       width,

@@ -30,7 +30,7 @@ pub fn draw(choice: Choice) -> Text {
 
 fn pages(choice: Choice) -> Html {
   // The map has the checked paths of every flight, under its number.
-  claim map.has_flights(result.text(), choice.plan.flights, choice.plan.job.refill)
+  claim map.has_flights(result.text(), choice.plan.flights, choice.plan.job.stops[0])
 
   // The sheet ends with a row for each of the checked flights, and the sum of their loads.
   claim any list: Html {

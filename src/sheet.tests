@@ -62,8 +62,8 @@ test "the sheet shows the checked paths, and its loads add up to its total" (
   expect pass_count == rows.sum(row => row[1]) and grams == rows.sum(row => row[3])
 
   for i, flight in choice.plan.flights {
-    passes = segments_in(groups[i], "passes", field.refill)
-    transit = segments_in(groups[i], "transit", field.refill)
+    passes = segments_in(groups[i], "passes", field.stops[0])
+    transit = segments_in(groups[i], "transit", field.stops[0])
     expect passes == flight.passes()
     expect transit == flight.legs.filter(leg => leg.pass is none).map(leg => leg.path)
     metres = (passes + transit).sum(path => path.length()).ceil_div(100)
@@ -81,7 +81,7 @@ test "the map numbers every flight, and paints only its swaths over the unsown f
   over_unsown = source.cut_text(`fill="url(#unsown)"`).1 else panic("the field is painted")
   painted =
     all_between(over_unsown, "<path ", "/>").filter(path => path.starts_with(`class="swaths"`))
-  expect painted.map(path => segments_in(path, "swaths", field.refill))
+  expect painted.map(path => segments_in(path, "swaths", field.stops[0]))
     == choice.plan.flights.map(flight => flight.passes())
   expect painted.all(path => attribute(path, "stroke-width") == F64(field.drone.width))
 
@@ -142,11 +142,12 @@ test "the whole field is striped, and each obstacle is painted at its true size"
   field = sketch.job()
   source = draw(planner.choose(field, F64(degrees)) catch _ { return })
   paths = all_between(source, "<path ", "/>")
-  expect paths[0].contains("url(#unsown)") and corners_in(paths[0], field.refill) == field.boundary
+  expect paths[0].contains("url(#unsown)")
+    and corners_in(paths[0], field.stops[0]) == field.boundary
 
   filled =
     paths.filter(path => job.Kind.all.any(kind => path.contains("fill=\"{svg.fill_of(kind)}")))
-  shapes = filled.map(path => (corners_in(path, field.refill), attribute(path, "stroke-width")))
+  shapes = filled.map(path => (corners_in(path, field.stops[0]), attribute(path, "stroke-width")))
   expect shapes.size == field.areas.size
   expect paths[0].contains(`Z"`) and filled.all(path => path.contains(`Z"`))
   for area in field.areas {
@@ -335,7 +336,7 @@ test "no number is hidden among the short flights at the edge of the range" {
 }
 
 test "no number is hidden in a field that's far from the refill point" {
-  var field = Job { ..job_with([]), refill: at(0, -1_200) }
+  var field = Job { ..job_with([]), stops: [at(0, -1_200)] }
   field.drone.hopper_grams = 4_000
   expect hidden_flights(sheet_for(field)) == []
 }
@@ -385,7 +386,7 @@ test "no number or letter touches another mark, and each number points at its ow
   degrees: u8,
 ) {
   var field = sketch.job()
-  field.refill.x -= away else 0
+  field.stops[0].x -= away else 0
   field.drone.range += 2 * (away else 0)
   expect_labels_clear(planner.choose(field, F64(degrees)) catch _ { return })
 }

@@ -56,9 +56,9 @@ const padding = 7.0
 // The closest view at a round scale that shows the whole field and every path. It fills the width
 // of `room`, and takes only the height that it needs.
 pub fn View.new(shown: Plan, room: Panel) -> View {
-  claim result.origin == shown.job.refill
+  claim result.origin == shown.job.stops[0]
 
-  origin = shown.job.refill
+  origin = shown.job.stops[0]
   var west = origin.x, east = origin.x, south = origin.y, north = origin.y
   for point in shown.job.boundary
       + shown.flights.flat_map(flight => flight.legs.map(leg => leg.path.to)) {
