@@ -1,5 +1,6 @@
 // Cuts a tour of the strips into flights that fit the hopper and the range. The strips are divided
-// into short pieces, and a flight may turn for home after any piece.
+// into short pieces, and a flight may turn for home after any piece. Each flight leaves from the
+// stop that suits it best.
 import ./geometry { Point, Segment }
 import ./job { Drone, Job }
 import ./plan { Flight, Leg }
@@ -21,18 +22,24 @@ pub data Proposal { passes: List<Segment>, flights: List<Flight>, out_of_reach: 
 // How the drone gets to a piece from the one before.
 type Link = same_pass | detour(Int) | none_found
 
-// `out` and `back` are the lengths of the routes between the refill point and the piece's two ends.
-data Piece { path: Segment, link: Link, out: Int, back: Int }
+// The lengths of the routes between a stop and a piece's two ends.
+data Trip { out: Int, back: Int }
 
-// A point on a strip. `homeward` is the length of its route home, or none if it's walled in. For a
-// point that's plainly too far, it's just the straight distance.
-data Mark { point: Point, homeward: Int? }
+// `trips` has an entry for each stop, which is none if no flight from there could sow the piece.
+data Piece { path: Segment, link: Link, trips: List<Trip?> }
+
+// A point on a strip. `homeward` is the length of its route to each stop, or none if it's walled in
+// from there. For a stop that's plainly too far, it's just the straight distance.
+data Mark { point: Point, homeward: List<Int?> }
+
+// A flight from this stop, which sows the pieces `first..end`.
+data Cut { stop: Size, first: Size, end: Size }
 
 pub fn propose(tour: [Segment], job: Job, router: Router) -> Proposal {
   (pieces, out_of_reach) = divide(tour, job, router)
   var proposal = Proposal { passes: [], flights: [], out_of_reach }
-  for (first, end) in cheapest_cuts(pieces, job.drone) {
-    proposal.add_flight(joined(pieces[first..end]), job.drone, router)
+  for cut in cheapest_cuts(pieces, job.drone).sorted_by(cut => cut.stop) {
+    proposal.add_flight(cut.stop, joined(pieces[cut.first..cut.end]), job.drone, router)
   }
 
   proposal
@@ -73,7 +80,8 @@ spec fn are_same_legs(a: [Leg], b: [Leg]) -> Bool {
 
 pub fn Proposal.sown_length(self) -> Int { @passes.sum(path => path.length()) }
 
-// Returns the pieces that would each fit a flight of their own, and the length of the others.
+// Returns the pieces that would each fit a flight of their own from some stop, and the length of
+// the others.
 fn divide(tour: [Segment], job: Job, router: Router) -> (List<Piece>, Int) {
   var pieces = List<Piece>(), missed = List<Segment>()
   for strip in tour {
@@ -81,11 +89,10 @@ fn divide(tour: [Segment], job: Job, router: Router) -> (List<Piece>, Int) {
     var is_spreading = false
     for i in 1..marks.size {
       path = Segment { from: marks[i - 1].point, to: marks[i].point }
-      if marks[i - 1].homeward is some(out)
-          and marks[i].homeward is some(back)
-          and job.drone.can_fly(path.length(), out + path.length() + back) {
-        link = if is_spreading { Link.same_pass } else { link_to(path.from, pieces, router) }
-        pieces.push(Piece { path, link, out, back })
+      trips = List.filled_by(job.stops.size, stop => trip(marks[i - 1], marks[i], stop, job.drone))
+      if trips.any(found => found is not none) {
+        link = if is_spreading { Link.same_pass } else { link_to(path.from, trips, pieces, router) }
+        pieces.push(Piece { path, link, trips })
         is_spreading = true
       } else if i == 1 or is_spreading {
         missed.push(path)
@@ -98,6 +105,13 @@ fn divide(tour: [Segment], job: Job, router: Router) -> (List<Piece>, Int) {
   }
 
   (pieces, missed.sum(stretch => stretch.length()))
+}
+
+// Returns none if a flight from this stop couldn't sow from one mark to the other.
+fn trip(start: Mark, end: Mark, stop: Size, drone: Drone) -> Trip? {
+  (out, back) = (try start.homeward[stop], try end.homeward[stop])
+  length = geometry.distance(start.point, end.point)
+  if drone.can_fly(length, out + length + back) { Trip { out, back } } else { none }
 }
 
 // The ends of a strip's pieces. They're evenly spaced, but closer at the edge of the range, so that
@@ -126,59 +140,86 @@ fn marks_along(strip: Segment, job: Job, router: Router) -> List<Mark> {
 // than it's wide stays whole, since each half could take a flight of its own.
 fn is_worth_halving(start: Mark, end: Mark, drone: Drone) -> Bool {
   length = geometry.distance(start.point, end.point)
-  length > drone.width and match (start.homeward, end.homeward) {
-    (some(out), some(back)) => out + back - length <= drone.range < out + back + length
-    (none, none) => false
-    else => true
+  if length <= drone.width { return false }
+
+  var may_reach_part = false
+  for stop in 0..start.homeward.size {
+    match (start.homeward[stop], end.homeward[stop]) {
+      (some(out), some(back)) => {
+        if out + back + length <= drone.range { return false }
+        if out + back - length <= drone.range { may_reach_part = true }
+      }
+      (none, none) => {}
+      else => may_reach_part = true
+    }
   }
+
+  may_reach_part
 }
 
 fn Mark.new(point: Point, job: Job, router: Router) -> Mark {
-  straight = geometry.distance(point, job.stops[0])
-  if 2 * straight > job.drone.range + 1 { return Mark { point, homeward: straight } }
-  Mark { point, homeward: router.route_home(point).map(route => routes.length(route)) }
+  Mark {
+    point,
+    homeward: List.filled_by(job.stops.size, stop => way_home(point, stop, job, router)),
+  }
 }
 
-fn link_to(start: Point, earlier: [Piece], router: Router) -> Link {
+fn way_home(point: Point, stop: Size, job: Job, router: Router) -> Int? {
+  straight = geometry.distance(point, job.stops[stop])
+  if 2 * straight > job.drone.range + 1 { return straight }
+  router.route_home(point, stop).map(route => routes.length(route))
+}
+
+// A search for a way through a wall is very slow, so there's none unless one stop serves both
+// pieces.
+fn link_to(start: Point, trips: [Trip?], earlier: [Piece], router: Router) -> Link {
   last = earlier.last() else return :none_found
-  :detour(routes.length(router.route(last.path.to, start) else return :none_found))
+  for stop, found in trips {
+    if found is none or last.trips[stop] is none { continue }
+    return :detour(routes.length(router.route(last.path.to, start) else break))
+  }
+
+  :none_found
 }
 
-// The first and end index of each flight's pieces, for the least effort in all.
-fn cheapest_cuts(pieces: [Piece], drone: Drone) -> List<(Size, Size)> {
-  // The least effort for the first n pieces, and where the last of those flights begins.
+// The flights that sow the pieces for the least effort in all, in the order of the pieces.
+fn cheapest_cuts(pieces: [Piece], drone: Drone) -> List<Cut> {
+  // The least effort for the first n pieces, and the last of those flights.
   var efforts = List.filled(pieces.size + 1, Int.max_value())
-  var starts = List.filled(pieces.size + 1, Size(0))
+  var latest = List.filled(pieces.size + 1, Cut { stop: 0, first: 0, end: 0 })
   efforts[0] = 0
   for first, opening in pieces {
     overhead = refill_effort + if opening.link is :same_pass { interruption_effort } else { 0 }
-    var flown = opening.out, sown = 0
-    for last in first..pieces.size {
-      piece = pieces[last]
-      if last > first {
-        match piece.link {
-          :same_pass => {}
-          :detour(length) => flown += length
-          :none_found => break
+    for stop, outward in opening.trips {
+      var flown = (outward else continue).out, sown = 0
+      for last in first..pieces.size {
+        piece = pieces[last]
+        back = (piece.trips[stop] else break).back
+        if last > first {
+          match piece.link {
+            :same_pass => {}
+            :detour(length) => flown += length
+            :none_found => break
+          }
         }
-      }
 
-      flown += piece.path.length()
-      sown += piece.path.length()
-      if not drone.can_fly(sown, flown + piece.back) { break }
+        flown += piece.path.length()
+        sown += piece.path.length()
+        if not drone.can_fly(sown, flown + back) { break }
 
-      effort = efforts[first] + overhead + flown + piece.back
-      if effort < efforts[last + 1] {
-        efforts[last + 1] = effort
-        starts[last + 1] = first
+        effort = efforts[first] + overhead + flown + back
+        if effort < efforts[last + 1] {
+          efforts[last + 1] = effort
+          latest[last + 1] = Cut { stop, first, end: last + 1 }
+        }
       }
     }
   }
 
-  var cuts = List<(Size, Size)>(), end = pieces.size
+  var cuts = List<Cut>(), end = pieces.size
   while end > 0 {
-    cuts.push((starts[end], end))
-    end = starts[end]
+    cuts.push(latest[end])
+    end = latest[end].first
   }
 
   cuts.reversed()
@@ -198,11 +239,11 @@ fn joined(pieces: [Piece]) -> List<Segment> {
   passes
 }
 
-fn Proposal.add_flight(edit self, passes: [Segment], drone: Drone, router: Router) {
+fn Proposal.add_flight(edit self, stop: Size, passes: [Segment], drone: Drone, router: Router) {
   var legs = List<Leg>()
   for i, path in passes {
     approach = if i == 0 {
-      router.route_home(path.from).map(route => routes.reversed(route))
+      router.route_home(path.from, stop).map(route => routes.reversed(route))
     } else {
       router.route(passes[i - 1].to, path.from)
     }
@@ -212,9 +253,9 @@ fn Proposal.add_flight(edit self, passes: [Segment], drone: Drone, router: Route
     @passes.push(path)
   }
 
-  legs.append(transit(router.route_home(passes[passes.size - 1].to)))
+  legs.append(transit(router.route_home(passes[passes.size - 1].to, stop)))
   @flights.push(Flight {
-    stop: 0,
+    stop,
     legs,
     load_grams: drone.grams_for(passes.sum(path => path.length())),
   })

@@ -76,3 +76,39 @@ test "ground that's walled in is left out" {
   ]
   expect northward(job_with(walls)).out_of_reach == 5 * (9_000 - 2 * 203)
 }
+
+// Each flight sows two strips, so they begin and end at 5 and 15 m east, 25 and 35 m, and so on.
+test "a stop takes the flights that are shorter from there, and the truck never goes back" {
+  field = Job { ..with_drone(8_000, 3_000), stops: [at(0, 0), at(5_000, 0), at(80, 0), at(40, 0)] }
+  expect northward(field).flights.map(flight => flight.stop) == [0, 2, 2, 3, 3]
+}
+
+test "a second stop doesn't split what one flight can sow" {
+  field = Job { ..with_drone(100_000, 3_000), stops: [at(0, 0), at(100, 200)] }
+  expect northward(field).flights.size == 1
+}
+
+test "two stops share a strip that neither can sow, with little range to spare" {
+  field = Job {
+    ..with_drone(100_000, 215),
+    boundary: rectangle(0, 0, 10, 200),
+    stops: [at(5, 0), at(5, 200)],
+  }
+
+  proposal = northward(field)
+  expect proposal.out_of_reach == 0 and proposal.flights.map(flight => flight.stop) == [0, 1]
+  expect proposal.passes[0].to == proposal.passes[1].from
+}
+
+test "ground that's cut off from the nearest stop is sown from another" {
+  field = Job {
+    ..job_with([area(:no_fly_zone, rectangle(-9_000, 30, 9_000, 40))]),
+    stops: [at(0, 0), at(0, 600)],
+  }
+
+  proposal = northward(field)
+  expect proposal.out_of_reach == 0
+  for flight in proposal.flights {
+    expect flight.passes().all(path => (path.from.y < 3_000) == (flight.stop == 0))
+  }
+}

@@ -76,11 +76,11 @@ fn deliver(drawn: Text, out: Path?) {
 
 fn explain(refusal: Refusal) -> Text {
   match refusal {
-    :refill_off_limits(area) => {
+    :refill_off_limits(_, area) => {
       name = if area.name.is_empty() { "" } else { " ({area.name})" }
       "the refill point is in an area that's off limits{name}, or within clearance_m of it"
     }
-    :refill_in_pond => "the refill point is in a pond, where the drone can't land"
+    :refill_in_pond(_) => "the refill point is in a pond, where the drone can't land"
     :hopper_too_small => "a full hopper wouldn't sow a pass that's as long as it's wide"
     :no_room => "no pass of this width fits in the field"
     :no_room_at_heading => "found no room for a pass at that heading, so try without --heading"

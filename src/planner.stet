@@ -9,10 +9,10 @@ import ./routes { Router }
 import ./strips
 import ./tour
 
-// Why there's no plan at all.
+// Why there's no plan at all. The first two hold the index of the stop that's at fault.
 pub type Refusal =
-  | refill_off_limits(Area)
-  | refill_in_pond
+  | refill_off_limits(Size, Area)
+  | refill_in_pond(Size)
   | hopper_too_small
   | no_room
   | no_room_at_heading
@@ -36,13 +36,15 @@ const coverage_worth = 4
 pub fn choose(job: Job, degrees: F64?) -> Choice {
   claim if succeeds { result.plan.job == job }
 
-  for area in job.areas {
-    if area.kind.is_off_limits and area.is_near(job.stops[0], job.clearance) {
-      fail Refusal.refill_off_limits(area)
-    }
+  for stop, point in job.stops {
+    for area in job.areas {
+      if area.kind.is_off_limits and area.is_near(point, job.clearance) {
+        fail Refusal.refill_off_limits(stop, area)
+      }
 
-    if area.kind is :pond_to_fly_over and area.is_near(job.stops[0], 0) {
-      fail Refusal.refill_in_pond
+      if area.kind is :pond_to_fly_over and area.is_near(point, 0) {
+        fail Refusal.refill_in_pond(stop)
+      }
     }
   }
 

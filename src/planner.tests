@@ -1,5 +1,5 @@
 import ./reach { Reach }
-import ./samples { Sketch, Trail, area, at, job_with, line, outline, rectangle, tree }
+import ./samples { MoreStops, Sketch, Trail, area, at, job_with, line, outline, rectangle, tree }
 
 test "passes run the long way of a field" {
   expect choose(job_with([]), none).heading.degrees == 0.0
@@ -32,11 +32,11 @@ test "a field has the same plan far out on a map grid" {
 }
 
 test "a job that can't be flown says why" {
-  expect choose(job_with([tree(5, 0, 3)]), none) fails :refill_off_limits(_)
+  expect choose(job_with([tree(5, 0, 3)]), none) fails :refill_off_limits(0, _)
   expect choose(
     job_with([area(:pond, rectangle(-50, -50, 50, 50))]),
     none,
-  ) fails :refill_off_limits(_)
+  ) fails :refill_off_limits(0, _)
   expect choose(Job { ..job_with([]), boundary: rectangle(0, 0, 9, 200) }, none) fails :no_room
   expect choose(Job { ..job_with([]), stops: [at(-1_500, 0)] }, none) fails :all_out_of_reach
 
@@ -58,13 +58,26 @@ test "the refill point may be in a bay of what's off limits, but not in one of i
   ])
   field = job_with([area(:no_fly_zone, each(arms, arms.reversed()))])
   expect choose(Job { ..field, stops: [at(-50, -40)] }, 0.0).out_of_reach == 0
-  expect choose(Job { ..field, stops: [at(each(-80, -20), -70)] }, 0.0) fails :refill_off_limits(_)
+  expect choose(Job { ..field, stops: [at(each(-80, -20), -70)] }, 0.0) fails :refill_off_limits(
+    0,
+    _,
+  )
 }
 
 test "the drone may land beside a pond that it may fly over, but not in it" {
   beside = job_with([area(:pond_to_fly_over, rectangle(1, -20, 30, 20))])
   expect choose(beside, none).out_of_reach == 0
-  expect choose(Job { ..beside, stops: [at(2, 0)] }, none) fails :refill_in_pond
+  expect choose(Job { ..beside, stops: [at(2, 0)] }, none) fails :refill_in_pond(0)
+}
+
+test "the first stop that can't be a refill point is blamed, even if it wouldn't be used" {
+  field = job_with([tree(50, 50, 3), area(:pond_to_fly_over, rectangle(9_000, 0, 9_100, 100))])
+  (in_pond, by_tree) = (at(9_050, 50), at(55, 50))
+  expect choose(Job { ..field, stops: [at(0, 0), in_pond, by_tree] }, none) fails :refill_in_pond(1)
+  expect choose(
+    Job { ..field, stops: [at(0, 0), at(9, 0), by_tree, in_pond] },
+    none,
+  ) fails :refill_off_limits(2, _)
 }
 
 // `choose` panics if its plan fails the check. This also tries points all over each swath, in a
@@ -110,7 +123,7 @@ test "a line has just the plan that its spans would have, as separate areas" (
 test "the refill point may be inside a line's bend, but not on the line" {
   field = job_with([line(:no_fly_zone, [(-20, -20), (-20, 220), (120, 220)], 5)])
   expect choose(Job { ..field, stops: [at(0, 200)] }, 0.0).plan.total_grams == 40_000
-  expect choose(Job { ..field, stops: [at(100, 213)] }, 0.0) fails :refill_off_limits(_)
+  expect choose(Job { ..field, stops: [at(100, 213)] }, 0.0) fails :refill_off_limits(0, _)
 }
 
 test "a line that ends where it began walls ground in, unless it may be flown over" {
@@ -201,6 +214,37 @@ test "and beside zones of any size, or between them" (
 
 test "and among the bends of a line" (sketch: Sketch, trail: Trail, degrees: u8) {
   expect_all_in_reach_sown(Job { ..sketch.job(), areas: [trail.area()] }, F64(degrees))
+}
+
+test "with several stops, only what's too far from them all is left out" (
+  sketch: Sketch,
+  more: MoreStops,
+  range: ShortRange,
+  is_open: Bool,
+  degrees: u8,
+) {
+  var field = more.added_to(sketch.job())
+  field.drone.range = range
+  if is_open {
+    field.areas = []
+    field.drone.width /= 4
+  }
+
+  expect_all_in_reach_sown(field, F64(degrees))
+}
+
+test "so it is with up to 12 among jagged obstacles" (seed: u64, degrees: u8) {
+  expect_all_in_reach_sown(samples.awkward_job_with_stops(seed), F64(degrees))
+}
+
+test "and where a line may cut a stop off from the ground beside it" (
+  sketch: Sketch,
+  more: MoreStops,
+  trail: Trail,
+  degrees: u8,
+) {
+  field = more.added_to(Job { ..sketch.job(), areas: [trail.area()] })
+  expect_all_in_reach_sown(field, F64(degrees))
 }
 
 test "the shortest pieces don't add their rounding to what's out of reach" {

@@ -1,4 +1,5 @@
 // Short routes that stay out of what's off limits. A route is a list of straight paths.
+import parallel
 import ./airspace { Airspace, Corner }
 import ./geometry { Point, Segment, distance }
 import ./job { Job }
@@ -10,33 +11,37 @@ pub type Route = List<Segment>
 // `bound`.
 data Step { corner: Size?, previous: Size?, length: Int, bound: Int }
 
+// A stop, and the best way from there to each corner that can be reached.
+data Home { point: Point, ways: Map<Size, Step> }
+
 pub type Router {
   airspace: Airspace,
   all_corners: List<Corner>,
-  corners: List<Corner>,  // those that aren't blocked
-  home: Point,
-  from_home: Map<Size, Step> = Map(),  // the best way to each corner that can be reached
+  corners: List<Corner>,   // those that aren't blocked
+  homes: List<Home> = [],  // one for each stop
 }
 
-// The refill point has to be clear of everything that's off limits.
+// Every stop has to be clear of everything that's off limits.
 pub fn Router.new(job: Job) -> Router {
   space = Airspace(job)
 
   // A wide zone has thousands of corners, and those that are far beyond any flight only slow a
   // search.
-  all_corners =
-    space.corners().filter(corner => distance(corner.point, job.stops[0]) <= job.drone.range)
+  all_corners = space.corners()
+    .filter(corner => job.stops.any(stop => distance(corner.point, stop) <= job.drone.range))
   corners = all_corners.filter(corner => not space.blocks(corner))
-  var router = Router { airspace: space, all_corners, corners, home: job.stops[0] }
-  router.corners.append(router.exits(job.stops[0]))
-  router.from_home = router.search(job.stops[0], none).0
+  var router = Router { airspace: space, all_corners, corners }
+  for stop in job.stops { router.corners.append(router.exits(stop)) }
+  router.homes =
+    parallel.map(job.stops, point => Home { point, ways: router.search(point, none).0 })
   router
 }
 
-// Returns none if the point is walled in, or the only way goes far beyond the range.
-pub fn Router.route_home(self, from: Point) -> Route? {
-  if @airspace.is_clear(Segment { from, to: @home }) { return join([from, @home]) }
-  shortest(@doors(from).filter_map(door => join([from, door]) + try @home_by_corners(door)))
+// Returns none if the point is walled in from this stop, or the only way goes far beyond the range.
+pub fn Router.route_home(self, from: Point, stop: Size) -> Route? {
+  home = @homes[stop]
+  if @airspace.is_clear(Segment { from, to: home.point }) { return join([from, home.point]) }
+  shortest(@doors(from).filter_map(door => join([from, door]) + try @home_by_corners(door, home)))
 }
 
 // Returns none if there's no way.
@@ -70,11 +75,11 @@ fn Router.exits(self, from: Point) -> List<Corner> {
 
 fn shortest(choices: [Route]) -> Route? { copy try choices.min_by(route => length(route)) }
 
-fn Router.home_by_corners(self, from: Point) -> Route? {
-  if @airspace.is_clear(Segment { from, to: @home }) { return join([from, @home]) }
+fn Router.home_by_corners(self, from: Point, home: Home) -> Route? {
+  if @airspace.is_clear(Segment { from, to: home.point }) { return join([from, home.point]) }
 
   var choices = List<(Int, Size)>()
-  for corner, step in @from_home {
+  for corner, step in home.ways {
     if not @corners[corner].may_join(from) { continue }
     choices.push((step.length + distance(from, @corners[corner].point), corner))
   }
@@ -82,7 +87,7 @@ fn Router.home_by_corners(self, from: Point) -> Route? {
   var queue = Heap.of(choices, (a, b) => a < b)
   while queue.pop((a, b) => a < b) is some((_, corner)) {
     if @airspace.is_clear(Segment { from, to: @corners[corner].point }) {
-      return join(@trace_back(from, corner, @from_home, @home))
+      return join(@trace_back(from, corner, home.ways, home.point))
     }
   }
 

@@ -5,14 +5,14 @@ fn metres(route: Route?) -> Int { length(route else panic("there should be a rou
 
 test "a clear route is straight" {
   router = Router(job_with([tree(50, 0, 5), area(:pond_to_fly_over, rectangle(5, 5, 25, 25))]))
-  expect router.route_home(at(30, 40)) == [Segment { from: at(30, 40), to: at(0, 0) }]
+  expect router.route_home(at(30, 40), 0) == [Segment { from: at(30, 40), to: at(0, 0) }]
   expect router.route(at(7, 7), at(7, 7)) == []
 }
 
 test "a detour takes the shorter side, whichever way the outline winds" {
   shore = rectangle(30, -40, 70, 300)
   router = Router(Job { ..job_with([area(:pond, each(shore, shore.reversed()))]), clearance: 0 })
-  expect metres(router.route_home(at(100, 0))) == 140
+  expect metres(router.route_home(at(100, 0), 0)) == 140
   expect metres(router.route(at(0, 260), at(100, 260))) == 140
 }
 
@@ -28,13 +28,24 @@ test "a route backs out of a bay" {
     (20, 30),
   ])
   router = Router(Job { ..job_with([area(:no_fly_zone, bay)]), clearance: 0 })
-  expect metres(router.route_home(at(45, 0))) == 25 + 10 + 40 + 36
+  expect metres(router.route_home(at(45, 0), 0)) == 25 + 10 + 40 + 36
 }
 
 test "there's no route into a ring of trees" {
   router = Router(job_with([tree(40, 50, 8), tree(60, 50, 8), tree(50, 40, 8), tree(50, 60, 7)]))
-  expect router.route_home(Point { x: 5_000, y: 5_050 }) is none
+  expect router.route_home(Point { x: 5_000, y: 5_050 }, 0) is none
   expect router.route(at(0, 90), Point { x: 5_000, y: 5_050 }) is none
+}
+
+test "each stop has its own way home, even one that's far from the first" {
+  field = Job {
+    ..job_with([area(:pond, rectangle(9_030, -40, 9_070, 300))]),
+    stops: [at(0, 0), at(9_000, 0), at(9_100, 50)],
+    clearance: 0,
+  }
+
+  router = Router(field)
+  expect [1, 2].map(stop => metres(router.route_home(at(9_100, 0), stop))) == [140, 50]
 }
 
 type Place = Int where 10 <= it <= 60
@@ -61,7 +72,7 @@ test "there's a safe way around two trees" (
   if obstacles.any(obstacle => obstacle.is_near(at(x, y), 200)) { return }
 
   router = Router(job_with(obstacles))
-  home = router.route_home(at(x, y)) else panic("no route home")
+  home = router.route_home(at(x, y), 0) else panic("no route home")
   out = router.route(at(0, 0), at(x, y)) else panic("no route out")
   expect_safe(home, at(x, y), at(0, 0), obstacles)
   expect_safe(out, at(0, 0), at(x, y), obstacles)
@@ -86,7 +97,7 @@ fn expect_near_shortest(radius: Int, degrees: Int, heights: [Height; 2], apart: 
   }
 
   router = Router(Job { ..job_with([Area { ..tree(0, 0, 0), radius }]), stops: [refill] })
-  for route in [router.route_home(far), router.route(refill, far)] {
+  for route in [router.route_home(far, 0), router.route(refill, far)] {
     expect F64(length(route else panic("there should be a route"))) <= shortest + 2_000.0
   }
 }
@@ -105,7 +116,7 @@ test "so it is when both ends double back" { expect_near_shortest(1_000, 309, [3
 
 test "there's a way out of the notch between two trees that overlap" {
   router = Router(job_with([tree(21, 12, 12), tree(22, 29, 11)]))
-  expect metres(router.route_home(at(11, 22))) <= 26
+  expect metres(router.route_home(at(11, 22), 0)) <= 26
 }
 
 type Crown = Int where 100 <= it <= 6_000
@@ -128,7 +139,7 @@ fn expect_short_way_out(crowns: [(Crown, Spare); 2], facing: Int, opening: Int, 
   for (from, refill) in [(notch, open), (open, notch)] {
     router = Router(Job { ..job_with(obstacles), stops: [refill] })
     by_mouth = 20 + metres(router.route(mouth, open))
-    for route in [router.route_home(from), router.route(from, refill)] {
+    for route in [router.route_home(from, 0), router.route(from, refill)] {
       expect metres(route) <= by_mouth + 15
       expect_safe(route else panic("it was measured"), from, refill, obstacles)
     }

@@ -118,6 +118,37 @@ pub fn Sketch.job_with(self, trail: Trail) -> Job {
   field
 }
 
+// More stops for a test to generate. Each is in the field, or up to 360 m from its middle.
+pub data MoreStops { first: (Place, Place), others: [(Place, Place, Spread)?; 4] }
+
+pub type Spread = Int where 0 <= it <= 3
+
+// No two stops are in the same place, though they may be a centimetre apart.
+pub fn MoreStops.added_to(self, take field: Job) -> Job {
+  for (x, y, spread) in [(@first.0, @first.1, 1)] + @others.filter_map(other => other) {
+    var stop = Point { x: x * spread, y: y * spread }
+    while field.stops.has(stop) { stop.x += 1 }
+    field.stops.push(stop)
+  }
+
+  field
+}
+
+// An awkward job with up to 12 stops, and often too little range for any one of them.
+pub fn awkward_job_with_stops(seed: u64) -> Job {
+  var field = awkward_job(seed), rng = random.new(~seed)
+  width = field.drone.width
+  field.drone.range = max(100, field.drone.range / (1 + rng.below(4)))
+  for _ in 0..1 + rng.below(11) {
+    stop = Point { x: rng.below(24 * width) - 12 * width, y: rng.below(24 * width) - 12 * width }
+    if field.areas.all(area => not area.is_near(stop, field.clearance)) {
+      field.stops.push_unique(stop)
+    }
+  }
+
+  field
+}
+
 // A round zone, such as a school's or an airfield's, for a test to generate. It may be far larger
 // than a sketch's field, and its rim passes `rim` from the middle of that.
 pub data WideZone { radius: WideRadius, degrees: Compass, rim: Place }
