@@ -28,8 +28,7 @@ data Trip { out: Int, back: Int }
 // `trips` has an entry for each stop, which is none if no flight from there could sow the piece.
 data Piece { path: Segment, link: Link, trips: List<Trip?> }
 
-// A point on a strip. `homeward` is the length of its route to each stop, or none if it's walled in
-// from there. For a stop that's plainly too far, it's just the straight distance.
+// A point on a strip, and its `ways_home`.
 data Mark { point: Point, homeward: List<Int?> }
 
 // A flight from this stop, which sows the pieces `first..end`.
@@ -158,16 +157,17 @@ fn is_worth_halving(start: Mark, end: Mark, drone: Drone) -> Bool {
 }
 
 fn Mark.new(point: Point, job: Job, router: Router) -> Mark {
-  Mark {
-    point,
-    homeward: List.filled_by(job.stops.size, stop => way_home(point, stop, job, router)),
-  }
+  Mark { point, homeward: ways_home(point, job, router) }
 }
 
-fn way_home(point: Point, stop: Size, job: Job, router: Router) -> Int? {
-  straight = geometry.distance(point, job.stops[stop])
-  if 2 * straight > job.drone.range + 1 { return straight }
-  router.route_home(point, stop).map(route => routes.length(route))
+// The length of the point's route to each stop, or none if it's walled in from there. For a stop
+// that's plainly too far, it's just the straight distance.
+pub fn ways_home(point: Point, job: Job, router: Router) -> List<Int?> {
+  List.filled_by(job.stops.size, stop => {
+    straight = geometry.distance(point, job.stops[stop])
+    if 2 * straight > job.drone.range + 1 { return straight }
+    router.route_home(point, stop).map(route => routes.length(route))
+  })
 }
 
 // A search for a way through a wall is very slow, so there's none unless one stop serves both

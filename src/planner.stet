@@ -6,6 +6,7 @@ import ./ground { Frame, Heading }
 import ./job { Area, Job }
 import ./plan { Plan }
 import ./routes { Router }
+import ./shares
 import ./strips
 import ./tour
 
@@ -57,10 +58,19 @@ pub fn choose(job: Job, degrees: F64?) -> Choice {
   }
 
   router = Router(job)
-  proposals =
-    parallel.map(headings, heading => flights.propose(tour_along(heading, job), job, router))
+  proposals = parallel.map(headings, heading => propose_along(heading, job, router))
   best = proposals.find_min_by(proposal => full_cost(proposal)) else panic("there's a heading")
   settle(proposals[best], headings[best], job)
+}
+
+// Whole strips suit stops that stand close together, or in a row across the passes. Other stops do
+// better to divide the strips.
+fn propose_along(heading: Heading, job: Job, router: Router) -> Proposal {
+  whole = flights.propose(tour_along(heading, job), job, router)
+  if job.stops.size == 1 { return whole }
+
+  divided = flights.propose(divided_tour(heading, job, router), job, router)
+  if full_cost(divided) < full_cost(whole) { divided } else { whole }
 }
 
 // Drops the flights that are under the least load, and checks the rest.
@@ -126,6 +136,16 @@ fn shortlist(job: Job, headings: [Heading]) -> List<Heading> {
 
 fn tour_along(heading: Heading, job: Job) -> List<Segment> {
   tour.order(strips.lay(job, heading), job.stops[0])
+}
+
+// A tour of each stop's share of the strips, one after another.
+fn divided_tour(heading: Heading, job: Job, router: Router) -> List<Segment> {
+  var paths = List<Segment>()
+  for stop, share in shares.by_stop(strips.lay(job, heading), heading, job, router) {
+    paths.append(tour.order(share, job.stops[stop]))
+  }
+
+  paths
 }
 
 // Leaves out detours and the trips to refill.

@@ -324,3 +324,53 @@ test "a field that's all out of reach isn't blamed on the least load" {
   field = Job { ..job_with([]), stops: [at(-1_500, 0)], least_load_grams: 1_000 }
   expect choose(field, none) fails :all_out_of_reach
 }
+
+// 2,800 m along a road, and 400 m deep.
+fn roadside(stops_east: [Int]) -> Job {
+  Job {
+    ..job_with([]),
+    boundary: rectangle(0, 0, 2_800, 400),
+    stops: stops_east.map(east => at(east, -10)),
+    drone: job.Drone {
+      width: 700,
+      grams_per_hectare: 25_000,
+      hopper_grams: 50_000,
+      range: 250_000,
+    },
+  }
+}
+
+test "four stops sow a long field in at most 92 flights, even with the passes along the road" {
+  choice = choose(roadside([350, 1_050, 1_750, 2_450]), each(none, 90.0))
+  expect choice.plan.flights.size <= 92 and choice.out_of_reach == 0
+}
+
+fn effort_of(choice: Choice) -> Int {
+  choice.plan.flights.sum(flight => flight.length() + refill_effort)
+    + choice.plan.passes.size * pass_effort
+}
+
+// The cuts weigh a half-done strip as 200 m, where the effort counts its extra turn as 40 m.
+test "more stops don't make more work of a field that the first can sow" (
+  sketch: Sketch,
+  more: MoreStops,
+  degrees: u8,
+) {
+  alone = choose(sketch.job(), F64(degrees)) catch _ { return }
+  if alone.out_of_reach > 0 { return }
+  choice = choose(more.added_to(sketch.job()), F64(degrees)) catch refusal {
+    expect refusal is :refill_off_limits(_, _) | :refill_in_pond(_)
+    return
+  }
+
+  expect choice.out_of_reach == 0
+  expect effort_of(choice) <= effort_of(alone) + 16_000 * alone.plan.flights.size
+}
+
+test "seed lands once and on target from several stops" (
+  sketch: Sketch,
+  more: MoreStops,
+  degrees: u8,
+) {
+  expect_seed_on_target(more.added_to(sketch.job()), degrees)
+}
