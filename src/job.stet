@@ -43,6 +43,11 @@ pub data Job {
   least_load_grams: Size = 0,  // a flight that would carry less is dropped
 }
 
+pub fn stop_name(stop: Size) -> Text { "R{stop + 1}" }
+
+// Only then are the stops named. A single one is just "the refill point".
+pub fn Job.has_several_stops(self) -> Bool { @stops.size > 1 }
+
 pub const cm2_per_hectare = 100_000_000
 
 // The seed that passes of this total length use, rounded up so that the hopper doesn't run dry.

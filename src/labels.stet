@@ -3,7 +3,7 @@ import markup
 import ./crowd { Crowd }
 import ./geometry { Point, Segment }
 import ./ground { nearest }
-import ./job { Area, Width }
+import ./job { Area, Width, stop_name }
 import ./patches { Patch }
 import ./plan { Flight, Plan }
 import ./svg { Colour }
@@ -15,16 +15,18 @@ pub const letters = ["A", "B", "C", "D", "E", "F", "G", "H"]
 // The radius in millimetres that each mark takes up at full size, with its corners and its edge.
 const badge_radius = 2.5
 const refill_radius = 3.4
+const stop_badge_radius = 4.1
+const stop_dot_radius = 1.3
 const start_radius = 0.9
 const turn_back_radius = 1.5
 
-// How far a patch's letter stands from the patch, so that it doesn't hide it.
+// How far a patch's letter or a crowded stop's name stands from its place, so as not to hide it.
 const leader_length = 6.0
 
 pub fn draw(shown: Plan, colours: [Colour], lettered: [Patch], view: View) -> Html {
   size = svg.mark_size(shown.flights.size)
   var leaders = List<Html>(), marks = List<Html>(), taken = Crowd(view.panel)
-  taken.add(view.origin_place, refill_radius)
+  stops = draw_stops(shown, view, edit taken)
   for i, flight in shown.flights {
     passes = flight.passes()
     (start, end) = (view.place(passes[0].from), view.place(passes[passes.size - 1].to))
@@ -62,7 +64,40 @@ pub fn draw(shown: Plan, colours: [Colour], lettered: [Patch], view: View) -> Ht
     }
   }
 
-  "{leaders}{names}{marks}{svg.refill_mark(view.origin_place)}"
+  "{leaders}{names}{marks}{stops}"
+}
+
+// The stops that have flights. They get their room first, so that their names are always in sight.
+fn draw_stops(shown: Plan, view: View, edit taken: Crowd) -> Html {
+  if not shown.job.has_several_stops() {
+    taken.add(view.origin_place, refill_radius)
+    return svg.refill_mark(view.origin_place)
+  }
+
+  stops = shown.used_stops().map(stop => (stop_name(stop), view.place(shown.job.stops[stop])))
+  var marks = List<Html>(), crowded = List<(Text, Place)>()
+  for (name, place) in stops {
+    if stops.count(((_, other)) => place.distance_to(other) < 2.0 * stop_badge_radius) == 1 {
+      marks.push(svg.stop_badge(place, name, 1.0))
+      taken.add(place, stop_badge_radius)
+    } else {
+      marks.push(svg.stop_dot(place))
+      taken.add(place, stop_dot_radius)
+      crowded.push((name, place))
+    }
+  }
+
+  // The grid's numbers are just outside the frame.
+  inner = view.panel.inset(stop_badge_radius)
+  choices = crowded.map(((_, place)) => around(place).filter(choice => inner.has(choice)))
+  var leaders = List<Html>()
+  for i, badge in taken.fit_all(choices, stop_badge_radius) {
+    (name, place) = crowded[i]
+    leaders.push(svg.line(place, badge.centre, svg.ink, 0.25))
+    marks.push(svg.stop_badge(badge.centre, name, badge.radius / stop_badge_radius))
+  }
+
+  "{leaders}{marks}"
 }
 
 // Names and trees take up only points, so that no number of them can leave the flights without
@@ -148,7 +183,7 @@ fn around(centre: Place) -> List<Place> {
   })
 }
 
-// A frame, with lines at round distances east and north of the refill point.
+// A frame, with lines at round distances east and north of the view's origin.
 pub fn grid(view: View) -> Html {
   (panel, origin) = (view.panel, view.origin_place)
   metres = view.grid_metres()

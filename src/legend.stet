@@ -16,7 +16,7 @@ table Symbol | meaning: Str           | room: F64 {
 }
 
 // Two lines, of which the first is centred on `y`.
-pub fn draw(view: View, y: F64) -> Html {
+pub fn draw(view: View, origin_name: Str, y: F64) -> Html {
   var key = List<Html>(), x = margin
   for symbol in Symbol.all {
     key.push(symbol.draw(Place { x: x + 2.2, y: y + 5.5 }))
@@ -24,7 +24,7 @@ pub fn draw(view: View, y: F64) -> Html {
     x += symbol.room
   }
 
-  "{scale_bar(view, y)}{north_arrow(Place { x: page_width - margin - 2.0, y: 21.0 })}{svg.stripes("key", 0.8)}{key}"
+  "{scale_bar(view, origin_name, y)}{north_arrow(Place { x: page_width - margin - 2.0, y: 21.0 })}{svg.stripes("key", 0.8)}{key}"
 }
 
 fn Symbol.draw(self, place: Place) -> Html {
@@ -44,7 +44,7 @@ fn Symbol.draw(self, place: Place) -> Html {
   }
 }
 
-fn scale_bar(view: View, y: F64) -> Html {
+fn scale_bar(view: View, origin_name: Str, y: F64) -> Html {
   metres = view.grid_metres()
   length = view.on_paper(100 * metres)
   bar = svg.box(Place { x: margin + length / 2.0, y }, length, 1.2, "#fff", ink)
@@ -58,7 +58,7 @@ fn scale_bar(view: View, y: F64) -> Html {
   note = svg.text(
     Place { x: page_width - margin, y: y + 0.9 },
     2.6,
-    "Scale 1:{grouped(view.scale)} when printed at 100%. The grid is in metres from the refill point.",
+    "Scale 1:{grouped(view.scale)} when printed at 100%. The grid is in metres from {origin_name}.",
     :end,
     :faint,
   )

@@ -1,4 +1,4 @@
-// Draws the field and its flights. The ground is drawn in whole centimetres from the refill point,
+// Draws the field and its flights. The ground is drawn in whole centimetres from the view's origin,
 // so the paths in the file are exactly those that were checked. Labels are drawn over it in
 // millimetres.
 part map_proofs

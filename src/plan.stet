@@ -137,6 +137,16 @@ pub fn Flight.passes(self) -> List<Segment> {
   @legs.filter(leg => leg.pass is not none).map(leg => leg.path)
 }
 
+// The stops that have flights, in order.
+pub fn Plan.used_stops(self) -> List<Size> {
+  var stops = @flights.map(flight => flight.stop)
+  stops.dedup()
+  stops
+}
+
+// The first stop that has flights, which the map is measured from.
+pub fn Plan.origin(self) -> Point { @job.stops[@flights[0].stop] }
+
 // The passes have to be listed in the order that they're flown.
 pub fn Plan.checked(take job: Job, take passes: List<Segment>, take flights: List<Flight>) -> Plan {
   claim if succeeds {

@@ -67,7 +67,7 @@ pub fn choose(job: Job, degrees: F64?) -> Choice {
 // better to divide the strips.
 fn propose_along(heading: Heading, job: Job, router: Router) -> Proposal {
   whole = flights.propose(tour_along(heading, job), job, router)
-  if job.stops.size == 1 { return whole }
+  if not job.has_several_stops() { return whole }
 
   divided = flights.propose(divided_tour(heading, job, router), job, router)
   if full_cost(divided) < full_cost(whole) { divided } else { whole }

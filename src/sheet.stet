@@ -3,11 +3,13 @@ import markup
 import ./colours
 import ./far
 import ./ground { nearest }
+import ./job { stop_name }
 import ./labels
 import ./legend
 import ./load_table
 import ./map
 import ./patches { Patch }
+import ./plan { Plan }
 import ./planner { Choice }
 import ./svg { grouped, margin, page_height, page_width }
 import ./view { Panel, Place, View }
@@ -30,7 +32,7 @@ pub fn draw(choice: Choice) -> Text {
 
 fn pages(choice: Choice) -> Html {
   // The map has the checked paths of every flight, under its number.
-  claim map.has_flights(result.text(), choice.plan.flights, choice.plan.job.stops[0])
+  claim map.has_flights(result.text(), choice.plan.flights, choice.plan.origin())
 
   // The sheet ends with a row for each of the checked flights, and the sum of their loads.
   claim any list: Html {
@@ -55,10 +57,14 @@ fn pages(choice: Choice) -> Html {
     """
   after_map: Html = """
     {labels.draw(shown, palette, lettered, view)}
-    {legend.draw(view, below + 7.5)}{coverage(choice, unsown, lettered, warnings, below + 20.0)}{loads.headings}
+    {legend.draw(view, origin_name(shown), below + 7.5)}{coverage(choice, unsown, lettered, warnings, below + 20.0)}{loads.headings}
     """
   rest: Html = "{after_map}{loads.figures}</svg>\n"
   "{above_map}{field_map}{rest}"
+}
+
+fn origin_name(shown: Plan) -> Text {
+  if shown.job.has_several_stops() { stop_name(shown.flights[0].stop) } else { "the refill point" }
 }
 
 // The largest patches, but not the scraps that a slanting fence leaves at the end of each pass.

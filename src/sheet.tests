@@ -1,7 +1,7 @@
 // These read the finished SVG back, since that's what the farmer gets.
 import ./geometry { Point, Segment }
 import ./job { Job }
-import ./samples { Sketch, Trail, at, job_with }
+import ./samples { MoreStops, Sketch, Trail, at, job_with }
 import ./survey
 
 // The passes run north.
@@ -286,8 +286,15 @@ test "they also add up in a narrow bed that the swaths only just fit" (
   expect_areas_add_up(field, F64(degrees))
 }
 
-// A disc or a square that's painted over the map. `reach` is its radius or half its side.
-data Mark { centre: Place, reach: F64, is_round: Bool, label: Text? }
+// A disc or a rectangle that's painted over the map. A disc has only a radius, and a rectangle has
+// none.
+data Mark {
+  centre: Place,
+  radius: F64 = 0.0,
+  half_width: F64 = 0.0,
+  half_height: F64 = 0.0,
+  label: Text?,
+}
 
 fn over_the_map(source: Str) -> Text { all_between(source, "</svg>", `<g id="scale-bar">`)[0] }
 
@@ -296,11 +303,11 @@ fn marks_in(source: Str) -> List<Mark> {
   for line in over_the_map(source).lines() {
     if line.starts_with("<circle") {
       centre = Place { x: attribute(line, "cx"), y: attribute(line, "cy") }
-      marks.push(Mark { centre, reach: attribute(line, "r"), is_round: true, label: none })
+      marks.push(Mark { centre, radius: attribute(line, "r"), label: none })
     } else if line.starts_with("<rect") {
-      reach = attribute(line, "width") / 2.0
-      centre = Place { x: attribute(line, "x") + reach, y: attribute(line, "y") + reach }
-      marks.push(Mark { centre, reach, is_round: false, label: none })
+      (half_width, half_height) = (attribute(line, "width") / 2.0, attribute(line, "height") / 2.0)
+      centre = Place { x: attribute(line, "x") + half_width, y: attribute(line, "y") + half_height }
+      marks.push(Mark { centre, half_width, half_height, label: none })
     } else if line.starts_with("<text") {
       marks[marks.size - 1].label = texts_in(line)[0]
     }
@@ -310,10 +317,9 @@ fn marks_in(source: Str) -> List<Mark> {
 }
 
 fn Mark.overlaps(self, other: Mark) -> Bool {
-  straight = [self, other].sum(mark => if mark.is_round { 0.0 } else { mark.reach })
-  x = max((@centre.x - other.centre.x).abs() - straight, 0.0)
-  y = max((@centre.y - other.centre.y).abs() - straight, 0.0)
-  x.hypot(y) <= @reach + other.reach - straight
+  x = max((@centre.x - other.centre.x).abs() - @half_width - other.half_width, 0.0)
+  y = max((@centre.y - other.centre.y).abs() - @half_height - other.half_height, 0.0)
+  x.hypot(y) <= @radius + other.radius
 }
 
 // The flights that have no number which is clear of every other mark.
@@ -358,7 +364,9 @@ fn expect_labels_clear(choice: Choice) {
   expect hidden_flights(source) == []
   for mark in marks {
     label = mark.label else continue
-    if label == "R" { continue }  // It has to be where it is, and so do the marks under it.
+
+    // A stop has to be where it is, and so do the marks under it.
+    if label.starts_with("R") { continue }
     expect view.panel.has(mark.centre) and marks.count(other => mark.overlaps(other)) == 1
 
     number = label.to_int() else continue
@@ -396,6 +404,61 @@ test "nor does one on a map that's too low for all the numbers at full size" {
   field.drone.hopper_grams = 1_600
   field.drone.range = 400_000
   expect_labels_clear(planner.choose(field, 0.0) catch _ { panic("there should be a plan") })
+}
+
+// Each stop that has flights has its name once, on it or with a line to it, and no other stop has.
+// Nothing is drawn over a name, and it's inside the frame and large enough to read.
+fn expect_stops_named(choice: Choice) {
+  expect_labels_clear(choice)
+  source = draw(choice)
+  view = View(choice.plan, map_room)
+  marks = marks_in(source)
+  for stop, point in choice.plan.job.stops {
+    name = "R{stop + 1}"
+    is_used = choice.plan.flights.any(flight => flight.stop == stop)
+    expect marks.count(mark => mark.label == name) == if is_used { 1 } else { 0 }
+    index = marks.find_where(mark => mark.label == name) else continue
+    badge = marks[index]
+    expect badge.points_at(source).any(place => place.distance_to(view.place(point)) < 0.02)
+    expect marks[index + 1..].all(later => not badge.overlaps(later))
+    expect view.panel.inset(badge.half_width).has(badge.centre) and badge.half_height >= 1.7
+  }
+}
+
+test "each stop that has flights is named on the map, and no number or letter touches one" (
+  sketch: Sketch,
+  more: MoreStops,
+  away: Away?,
+  degrees: u8,
+) {
+  var field = more.added_to(sketch.job())
+  for edit stop in field.stops { stop.x -= away else 0 }
+  field.drone.range += 2 * (away else 0)
+  expect_stops_named(planner.choose(field, F64(degrees)) catch _ { return })
+}
+
+// Every strip takes a flight, and has a stop at its end. The field goes on far out of range, so the
+// map is low, and the stops crowd one end of it.
+test "so are twelve that stand close together on the lowest map" {
+  (pitch, length) = (each(1, 6, 12, 24, 48), each(1_000, 10_000))
+  var field = Job {
+    ..job_with([]),
+    boundary: samples.rectangle(0, 0, length, 10),
+    stops: List.filled_by(12, i => Point { x: 100 * pitch * i + 50, y: 0 }),
+  }
+
+  field.drone = job.Drone { ..field.drone, width: 100, hopper_grams: 20, range: 6_000 }
+  choice = planner.choose(field, 0.0) catch _ { panic("there should be a plan") }
+  expect choice.plan.used_stops().size == 12
+  expect_stops_named(choice)
+}
+
+test "an unused stop doesn't move the map, and the grid is from the first one that's used" {
+  alone = sheet_for(job_with([]))
+  source = sheet_for(Job { ..job_with([]), stops: [at(-9_000, 0), at(0, 0), at(0, 9_000)] })
+  expect source.cut_text("</svg>").0 == alone.cut_text("</svg>").0
+  expect source.contains("The grid is in metres from R2.")
+  expect alone.contains("The grid is in metres from the refill point.")
 }
 
 // How many millimetres from an area its name is written, or none if it isn't.

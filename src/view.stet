@@ -36,6 +36,15 @@ pub fn Panel.has(self, place: Place) -> Bool {
   @left <= place.x <= @right() and @top <= place.y <= @bottom()
 }
 
+pub fn Panel.inset(self, edge: F64) -> Panel {
+  Panel {
+    left: @left + edge,
+    top: @top + edge,
+    width: @width - 2.0 * edge,
+    height: @height - 2.0 * edge,
+  }
+}
+
 // The centres of as many squares of this size as fit in the panel, row by row.
 pub fn Panel.rows(self, side: F64) -> List<List<Place>> {
   List.filled_by(nearest((@height / side).floor()), row => {
@@ -46,8 +55,8 @@ pub fn Panel.rows(self, side: F64) -> List<List<Place>> {
   })
 }
 
-// North is up, and the scale is 1 to `scale`. The refill point, `origin`, is drawn at
-// `origin_place`.
+// North is up, and the scale is 1 to `scale`. The first stop that has flights, `origin`, is drawn
+// at `origin_place`.
 pub data View { panel: Panel, scale: Int, origin: Point, origin_place: Place }
 
 // Millimetres that are left free around the field.
@@ -56,9 +65,9 @@ const padding = 7.0
 // The closest view at a round scale that shows the whole field and every path. It fills the width
 // of `room`, and takes only the height that it needs.
 pub fn View.new(shown: Plan, room: Panel) -> View {
-  claim result.origin == shown.job.stops[0]
+  claim result.origin == shown.origin()
 
-  origin = shown.job.stops[0]
+  origin = shown.origin()
   var west = origin.x, east = origin.x, south = origin.y, north = origin.y
   for point in shown.job.boundary
       + shown.flights.flat_map(flight => flight.legs.map(leg => leg.path.to)) {
