@@ -15,6 +15,7 @@ pub type Plan {
   pub readonly job: Job,
   pub readonly passes: List<Segment>,
   pub readonly flights: List<Flight>,
+  pub readonly stop_grams: List<Int>,  // the seed to bring to each stop
   pub readonly total_grams: Int,
 }
   // Every pass belongs to exactly one flight, and nothing else is sown.
@@ -25,6 +26,10 @@ pub type Plan {
   claim @total_grams == @flights.sum(flight => flight.load_grams)
   claim every flight in @flights { has_its_seed(flight, @job) }
   claim every flight in @flights { flight.load_grams <= @job.drone.hopper_grams }
+
+  // Each stop's seed is the sum of its flights' loads, and the stops add up to the total.
+  claim @stop_grams.size == @job.stops.size and @stop_grams.sum() == @total_grams
+  claim every stop, grams in @stop_grams { grams == seed_from(stop, @flights) }
 
   // No flight carries less than the least load.
   claim every flight in @flights { flight.load_grams >= @job.least_load_grams }
@@ -46,6 +51,10 @@ pub type Plan {
   // No seed is aimed over the fence or at an obstacle, and no ground is sown twice.
   claim every pass in @passes { lands_in_field(pass, @job) }
   claim sows_nothing_twice(@passes, @job.drone.width)
+
+pub spec fn seed_from(stop: Int, flights: [Flight]) -> Int {
+  flights.sum(flight => if flight.stop == stop { flight.load_grams } else { 0 })
+}
 
 spec fn times_flown(legs: [Leg], pass: Int) -> Int {
   legs.count(leg => leg.pass is some(n) and n == pass)
@@ -175,7 +184,17 @@ pub fn Plan.checked(take job: Job, take passes: List<Segment>, take flights: Lis
   }
 
   total_grams = flights.sum(flight => flight.load_grams)
-  Plan { job, passes, flights, total_grams }
+  stop_grams = grams_by_stop(flights, job.stops.size)
+  Plan { job, passes, flights, stop_grams, total_grams }
+}
+
+fn grams_by_stop(flights: [Flight], stop_count: Size) -> List<Int> {
+  claim result.size == stop_count and result.sum() == flights.sum(flight => flight.load_grams)
+  claim every stop, grams in result { grams == seed_from(stop, flights) }
+
+  var totals = List.filled(stop_count, 0)
+  for flight in flights { totals[flight.stop] += flight.load_grams }
+  totals
 }
 
 fn check_passes(flights: [Flight], passes: [Segment]) {

@@ -77,6 +77,11 @@ test "the truck may skip a stop, but can't go back to one" {
   expect check_with_two_stops([second_triangle(), triangle()]) fails :stop_order
 }
 
+test "each stop has the seed of its own flights" {
+  expect check_with_two_stops([triangle(), second_triangle()]).stop_grams == [800, 800]
+  expect check_with_two_stops([second_triangle()]).stop_grams == [0, 800]
+}
+
 test "a flight can't land at another stop, or be counted under one" {
   var astray = triangle()
   astray.legs[2].path.to = at(50, 0)

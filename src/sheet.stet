@@ -11,7 +11,7 @@ import ./map
 import ./patches { Patch }
 import ./plan { Plan }
 import ./planner { Choice }
-import ./svg { grouped, margin, page_height, page_width }
+import ./svg { counted, grouped, margin, page_height, page_width }
 import ./view { Panel, Place, View }
 
 const map_room = Panel { left: 18.0, top: 31.0, width: 180.0, height: 172.0 }
@@ -34,10 +34,11 @@ fn pages(choice: Choice) -> Html {
   // The map has the checked paths of every flight, under its number.
   claim map.has_flights(result.text(), choice.plan.flights, choice.plan.origin())
 
-  // The sheet ends with a row for each of the checked flights, and the sum of their loads.
+  // The sheet ends with a row for each of the checked flights, under its stop, and the sum of their
+  // loads.
   claim any list: Html {
     result.text().ends_with(list.text() + "</svg>\n")
-      and load_table.lists_loads(list.text(), choice.plan.flights)
+      and load_table.lists_loads(list.text(), choice.plan)
   }
 
   shown = choice.plan
@@ -165,10 +166,6 @@ fn swath_area(length: Int, choice: Choice) -> Text {
 fn area_text(square_metres: F64) -> Text {
   if square_metres < 10_000.0 { return "{grouped(nearest(square_metres))} m²" }
   "{(square_metres / 10_000.0).to_fixed(2)} ha"
-}
-
-fn counted(count: Int, one: Str, many: Str) -> Text {
-  "{grouped(count)} {if count == 1 { one } else { many }}"
 }
 
 // Writes a number of hundredths or thousandths, without trailing zeros.

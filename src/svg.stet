@@ -49,6 +49,10 @@ pub fn grouped(value: Int) -> Text {
   value.with_commas().replace(",", " ")
 }
 
+pub fn counted(count: Int, one: Str, many: Str) -> Text {
+  "{grouped(count)} {if count == 1 { one } else { many }}"
+}
+
 // A name from the job's file, cut to fit, and without the control characters that XML forbids.
 pub fn shortened(name: Str, most: Size) -> Text {
   var shown = ""
