@@ -1,7 +1,7 @@
 // Reads a job from its JSON file, which is in metres and kilograms. README.md describes the format.
 import json { Json }
 import ./geometry { Point }
-import ./job { Area, Drone, Job, Kind, Outline }
+import ./job { Area, Drone, Job, Kind, Outline, Stops }
 
 // What's wrong with a file, in words for the person who wrote it.
 pub data Invalid { message: Text }
@@ -18,10 +18,13 @@ type Ordinate = F64 where -10_000_000.0 <= it <= 10_000_000.0, "must be within 1
 type Position = (Ordinate, Ordinate)
 type Positions = List<Position> where it.size > 0, "needs at least one point"
 
-data JobEntry is Json {
+const most_stops = 12
+
+data JobEntry {
   name: Text = "",
   boundary: Positions,
-  refill: Position,
+  refill: Position?,
+  refills: List<Position>?,
   ponds: List<AreaEntry> = [],
   trees: List<AreaEntry> = [],
   off_limits: List<AreaEntry> = [],
@@ -32,6 +35,8 @@ data JobEntry is Json {
   range_m: Range,
   least_load_kg: Kilograms = 0,
 }
+
+JobEntry is Json { null_is_none = false }
 
 data AreaEntry {
   name: Text = "",
@@ -59,7 +64,7 @@ pub fn parse(source: [u8]) -> Job {
     areas: read_areas(entry.ponds, :pond, "ponds")
       + read_areas(entry.trees, :trees, "trees")
       + read_areas(entry.off_limits, :no_fly_zone, "off_limits"),
-    stops: [read_point(entry.refill)],
+    stops: read_stops(entry),
     clearance: entry.clearance_m.units,
     drone: Drone {
       width: entry.spread_width_m.units,
@@ -69,6 +74,27 @@ pub fn parse(source: [u8]) -> Job {
     },
     least_load_grams: entry.least_load_kg.units,
   }
+}
+
+fn read_stops(entry: JobEntry) -> Stops {
+  positions = match (entry.refill, entry.refills) {
+    (some(only), none) => return [read_point(only)]
+    (none, some(several)) => several
+    else => fail Invalid { message: "give either refill or refills, and not both" }
+  }
+
+  if not (1 <= positions.size <= most_stops) {
+    fail Invalid { message: "refills needs from 1 to {most_stops} stops" }
+  }
+
+  stops = positions.map(position => read_point(position))
+  for i, stop in stops {
+    if stops[..i].has(stop) {
+      fail Invalid { message: "refills[{i}] repeats an earlier stop" }
+    }
+  }
+
+  stops
 }
 
 fn read_areas(entries: [AreaEntry], kind: Kind, list_name: Str) -> List<Area> {

@@ -92,6 +92,32 @@ test "any other least load is refused by name" {
   expect complaint("5000", `5000, "least_load_kg": ` + wrong).contains("least_load_kg")
 }
 
+const one_stop = `"refill": [-5, 0],`
+
+fn stops_in_a_row(count: Size) -> Text {
+  "\"refills\": [{List.filled_by(count, i => "[{i}, 0]").join(", ")}],"
+}
+
+test "refills gives from 1 to 12 stops, in order" {
+  count = each(1, 2, 12)
+  expect parse(sample.replace(one_stop, stops_in_a_row(count))).stops
+    == List.filled_by(count, i => Point { x: 100 * i, y: 0 })
+  expect complaint(one_stop, stops_in_a_row(each(0, 13))) == "refills needs from 1 to 12 stops"
+}
+
+test "a file has either refill or refills" {
+  keys = each("", one_stop + stops_in_a_row(each(0, 2)))
+  expect complaint(one_stop, keys) == "give either refill or refills, and not both"
+  expect complaint(one_stop, one_stop + `"refills": null,`).contains("refills")
+  expect complaint(one_stop, `"refill": null, "refills": [[0, 0]],`).contains(`"refill"`)
+}
+
+test "a stop can't repeat another once it's rounded" {
+  expect complaint(one_stop, `"refills": [[5, 0], [9, 9], [5.004, 0], [9, 9]],`)
+    == "refills[2] repeats an earlier stop"
+  expect complaint(one_stop, `"refills": [[5, 0], [5.006, 0]],`) == "accepted"
+}
+
 test "a damaged file is read or refused" (position: u16, new_byte: u8?) {
   var source = copy sample.bytes
   at = Int(position) % source.size

@@ -3,8 +3,9 @@ import cli
 import io
 import system
 import ./far
-import ./job { Area }
+import ./job { Area, Job, stop_name }
 import ./job_file
+import ./load_table
 import ./planner { Refusal }
 import ./sheet
 
@@ -21,7 +22,7 @@ Options is cli.Cli {
   field as "FIELD", out as "-o --out FILE", heading as "--heading DEGREES"
 }
 
-type Failure = no_plan(Refusal) | bad_input(Text) | write_failed(Text)
+type Failure = no_plan(Text) | bad_input(Text) | write_failed(Text)
 
 // All that's printed or saved is the sheet of a checked plan, for the job that was read.
 claim before deliver(drawn, _) {
@@ -56,9 +57,16 @@ fn run(options: Options) {
     }
   }
 
-  choice = planner.choose(job, options.heading) catch refusal { fail Failure.no_plan(refusal) }
+  choice = planner.choose(job, options.heading) catch refusal {
+    fail Failure.no_plan(explain(refusal, job))
+  }
+
   deliver(sheet.draw(choice), options.out?.path())
   io.print_error(sheet.summary(choice))
+  if job.has_several_stops() {
+    for stop in 0..job.stops.size { io.print_error(load_table.stop_line(choice.plan, stop)) }
+  }
+
   for message in sheet.unsown_warnings(choice) { io.print_error("warning: {message}") }
   for area in far.areas(job) { warn_of_far(area) }
 }
@@ -74,19 +82,24 @@ fn deliver(drawn: Text, out: Path?) {
   io.save_or_print(out, add => add(drawn)) catch e { fail Failure.write_failed("{e}") }
 }
 
-fn explain(refusal: Refusal) -> Text {
+fn explain(refusal: Refusal, job: Job) -> Text {
   match refusal {
-    :refill_off_limits(_, area) => {
+    :refill_off_limits(stop, area) => {
       name = if area.name.is_empty() { "" } else { " ({area.name})" }
-      "the refill point is in an area that's off limits{name}, or within clearance_m of it"
+      "{blame(stop, job)}the refill point is in an area that's off limits{name}, or within clearance_m of it"
     }
-    :refill_in_pond(_) => "the refill point is in a pond, where the drone can't land"
+    :refill_in_pond(stop) =>
+      "{blame(stop, job)}the refill point is in a pond, where the drone can't land"
     :hopper_too_small => "a full hopper wouldn't sow a pass that's as long as it's wide"
     :no_room => "no pass of this width fits in the field"
     :no_room_at_heading => "found no room for a pass at that heading, so try without --heading"
     :all_out_of_reach => "the drone can't get to any pass and back within its range"
     :all_under_least_load => "every flight would be under the least load"
   }
+}
+
+fn blame(stop: Size, job: Job) -> Text {
+  if job.has_several_stops() { "{stop_name(stop)}: " } else { "" }
 }
 
 // Prints the message on standard error, with any control characters escaped, and returns the code.
@@ -98,7 +111,7 @@ fn main() -> u8 {
   options = cli.read<Options>("field-sheet") catch e { return cli.report(e) }
   run(options) catch failure {
     return match failure {
-      :no_plan(refusal) => report(1, explain(refusal))
+      :no_plan(message) => report(1, message)
       :bad_input(message) => report(2, message)
       :write_failed(message) => report(3, message)
     }

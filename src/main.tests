@@ -1,5 +1,6 @@
 // These tests run the real main on a simulated machine.
 import server/scenarios { CommandResult, read_file, run_command, write_file }
+import ./svg { grouped }
 
 // Two hectares, which take two full hoppers.
 const field = `
@@ -293,5 +294,124 @@ test "far areas are warned of last, and only if there's a sheet" with scenarios 
 
     unsaved = run_command("square.json --heading 0 -o missing/sheet.svg")
     expect unsaved.exit_code == 3 and not unsaved.stderr.contains("warning")
+  })
+}
+
+test "a list of one stop is just the same as a refill point" with scenarios {
+  with_tool(() => {
+    place = each("[0, 0]", "[50, -1400]", "[50, 50]", "[-9000, 0]")
+    pond = `"ponds": [{"points": [[50, 50]], "radius_m": 5}], `
+    expect run_changed(`"refill": [0, 0]`, pond + `"refills": [` + place + "]")
+      == run_changed(`"refill": [0, 0]`, pond + `"refill": ` + place)
+  })
+}
+
+// One strip, which runs north for `metres`.
+fn run_with_stops(stops: Str, range: Int, more: Str = "", metres: Int = 1_000) -> CommandResult {
+  write_file(
+    "plot.json",
+    """
+      \{"boundary": [[0, 0], [10, 0], [10, {metres}], [0, {metres}]], "refills": [{stops}], {more}
+      "spread_width_m": 10, "seed_rate_kg_per_ha": 25, "hopper_kg": 50, "range_m": {range}}
+      """,
+  )
+  run_command("plot.json --heading 0")
+}
+
+// Standard error has just these lines, and the sheet has all that they say.
+fn expect_reported(outcome: CommandResult, lines: [Str]) {
+  expect outcome.exit_code == 0 and outcome.stderr == lines.join("\n") + "\n"
+  for line in lines {
+    expect outcome.stdout.contains(">" + line.trim_prefix("warning: "))
+  }
+}
+
+// Any cut that both stops can reach takes the same effort, and each load is rounded up.
+test "two stops share a strip" with scenarios {
+  with_tool(() => {
+    outcome = run_with_stops("[5, 0], [5, 1000]", 1_100)
+    [total, first, second] = outcome.stderr.lines().map(line => {
+      (line.cut_last(',').1 else "").trim_suffix(" g of seed").replace(" ", "").to_int()
+        else panic("{line} has no seed")
+    }) else panic("expected three lines")
+
+    expect total is 25_000 | 25_001 and first + second == total
+    expect_reported(outcome, [
+      "2 flights, 2 passes, {grouped(total)} g of seed",
+      "R1: 1 flight, {grouped(first)} g of seed",
+      "R2: 1 flight, {grouped(second)} g of seed",
+    ])
+  })
+}
+
+const railway = `"off_limits": [{"name": "Railway", "points": [[-3000, 200], [3000, 200], [3000, 220], [-3000, 220]]}],`
+
+test "each stop sows its own side of a railway" with scenarios {
+  with_tool(() => {
+    expect_reported(run_with_stops("[5, 0], [5, 1000]", 2_000, railway), [
+      "2 flights, 2 passes, 24 250 g of seed",
+      "R1: 1 flight, 4 875 g of seed",
+      "R2: 1 flight, 19 375 g of seed",
+    ])
+  })
+}
+
+test "an unused stop is off the map, and an area beside it isn't far" with scenarios {
+  with_tool(() => {
+    mast = `"off_limits": [{"name": "Mast", "points": [[55, -9000]], "radius_m": 10}],`
+    outcome = run_with_stops("[5, -9000], [5, 0]", 5_000, mast)
+    expect_reported(outcome, [
+      "1 flight, 1 pass, 25 000 g of seed",
+      "R1: no flights",
+      "R2: 1 flight, 25 000 g of seed",
+    ])
+    expect outcome.stdout.contains(">R2<") and not outcome.stdout.contains(">R1<")
+  })
+}
+
+// Each stop reaches 550 m, and may stop a width short of that.
+test "ground between two stops may be out of range of both" with scenarios {
+  with_tool(() => {
+    outcome = run_with_stops("[5, 0], [5, 2000]", 1_100, metres: 2_000)
+    [_, first, second, warning] = outcome.stderr.lines() else panic("expected four lines")
+    expect first.starts_with("R1: 1 flight, ") and second.starts_with("R2: 1 flight, ")
+    figure = warning.trim_prefix("warning: ")
+      .trim_suffix(" m² is out of range or walled in, and is left unsown")
+    expect figure.replace(" ", "").to_int() is some(area) and 9_000 <= area <= 9_200
+  })
+}
+
+test "a stop whose flight is dropped has none, and the next has flight 1" with scenarios {
+  with_tool(() => {
+    outcome = run_with_stops("[5, 0], [5, 1000]", 2_000, railway + `"least_load_kg": 5,`)
+    expect_reported(outcome, [
+      "1 flight, 1 pass, 19 375 g of seed",
+      "R1: no flights",
+      "R2: 1 flight, 19 375 g of seed",
+      "warning: 1 950 m² is under the least load, and is left unsown",
+    ])
+    expect outcome.stdout.contains(`id="flight-1"`) and not outcome.stdout.contains(">R1<")
+    expect outcome.stdout.contains("The grid is in metres from R2.")
+  })
+}
+
+test "a stop that can't be a refill point is named" with scenarios {
+  with_tool(() => {
+    pond = `"ponds": [{"points": [[5, 1050]], "radius_m": 20, "may_fly_over": true}],`
+    expect run_with_stops("[5, 0], [5, 1050]", 2_000, pond)
+      == refused(1, "R2: the refill point is in a pond, where the drone can't land")
+    expect run_with_stops("[5, 0], [5, 1000], [5, 196]", 2_000, railway) == refused(
+      1,
+      "R3: the refill point is in an area that's off limits (Railway), or within clearance_m of it",
+    )
+  })
+}
+
+test "a repeated stop, or both keys, exits with 2" with scenarios {
+  with_tool(() => {
+    expect run_with_stops("[5, 0], [5, 1000], [5.004, 0]", 2_000)
+      == refused(2, "plot.json: refills[2] repeats an earlier stop")
+    expect run_with_stops("[5, 0], [5, 1000]", 2_000, `"refill": [5, 0],`)
+      == refused(2, "plot.json: give either refill or refills, and not both")
   })
 }
