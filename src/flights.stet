@@ -5,6 +5,7 @@ import ./geometry { Point, Segment }
 import ./job { Drone, Job }
 import ./plan { Flight, Leg }
 import ./routes { Route, Router }
+import ./trips { Trip, Trips, Way }
 
 // What things cost, as the centimetres that the drone could fly in the same time.
 pub const refill_effort = 150_000
@@ -22,22 +23,18 @@ pub data Proposal { passes: List<Segment>, flights: List<Flight>, out_of_reach: 
 // How the drone gets to a piece from the one before.
 type Link = same_pass | detour(Int) | none_found
 
-// The lengths of the routes between a stop and a piece's two ends.
-data Trip { out: Int, back: Int }
-
-// `trips` has an entry for each stop, which is none if no flight from there could sow the piece.
-data Piece { path: Segment, link: Link, trips: List<Trip?> }
-
-// A point on a strip, and its `ways_home`.
-data Mark { point: Point, homeward: List<Int?> }
+// `out` and `back` are the ways between the piece's two ends and the stops that are nearest to
+// them.
+data Piece { path: Segment, link: Link, out: Way, back: Way }
 
 // A flight from this stop, which sows the pieces `first..end`.
 data Cut { stop: Size, first: Size, end: Size }
 
 pub fn propose(tour: [Segment], job: Job, router: Router) -> Proposal {
-  (pieces, out_of_reach) = divide(tour, job, router)
+  var trips = Trips(job, router)
+  (pieces, out_of_reach) = divide(tour, job, router, edit trips)
   var proposal = Proposal { passes: [], flights: [], out_of_reach }
-  for cut in cheapest_cuts(pieces, job.drone).sorted_by(cut => cut.stop) {
+  for cut in cheapest_cuts(pieces, job.drone, edit trips).sorted_by(cut => cut.stop) {
     proposal.add_flight(cut.stop, joined(pieces[cut.first..cut.end]), job.drone, router)
   }
 
@@ -81,17 +78,24 @@ pub fn Proposal.sown_length(self) -> Int { @passes.sum(path => path.length()) }
 
 // Returns the pieces that would each fit a flight of their own from some stop, and the length of
 // the others.
-fn divide(tour: [Segment], job: Job, router: Router) -> (List<Piece>, Int) {
+fn divide(tour: [Segment], job: Job, router: Router, edit trips: Trips) -> (List<Piece>, Int) {
   var pieces = List<Piece>(), missed = List<Segment>()
   for strip in tour {
-    marks = marks_along(strip, job, router)
+    marks = marks_along(strip, job, edit trips)
     var is_spreading = false
     for i in 1..marks.size {
-      path = Segment { from: marks[i - 1].point, to: marks[i].point }
-      trips = List.filled_by(job.stops.size, stop => trip(marks[i - 1], marks[i], stop, job.drone))
-      if trips.any(found => found is not none) {
-        link = if is_spreading { Link.same_pass } else { link_to(path.from, trips, pieces, router) }
-        pieces.push(Piece { path, link, trips })
+      path = Segment { from: marks[i - 1], to: marks[i] }
+      if is_in_range(path.from, path.to, job.drone, edit trips)
+          and path.length() <= job.drone.hopper_length()
+          and trips.nearest(path.from) is some(out)
+          and trips.nearest(path.to) is some(back) {
+        link = if is_spreading {
+          Link.same_pass
+        } else {
+          link_to(path.from, out.stop, pieces, job.drone, router, edit trips)
+        }
+
+        pieces.push(Piece { path, link, out, back })
         is_spreading = true
       } else if i == 1 or is_spreading {
         missed.push(path)
@@ -106,26 +110,19 @@ fn divide(tour: [Segment], job: Job, router: Router) -> (List<Piece>, Int) {
   (pieces, missed.sum(stretch => stretch.length()))
 }
 
-// Returns none if a flight from this stop couldn't sow from one mark to the other.
-fn trip(start: Mark, end: Mark, stop: Size, drone: Drone) -> Trip? {
-  (out, back) = (try start.homeward[stop], try end.homeward[stop])
-  length = geometry.distance(start.point, end.point)
-  if drone.can_fly(length, out + length + back) { Trip { out, back } } else { none }
-}
-
 // The ends of a strip's pieces. They're evenly spaced, but closer at the edge of the range, so that
 // ground in reach isn't left out along with what's beyond it.
-fn marks_along(strip: Segment, job: Job, router: Router) -> List<Mark> {
+fn marks_along(strip: Segment, job: Job, edit trips: Trips) -> List<Point> {
   drone = job.drone
   longest = max(min(drone.hopper_length(), drone.range / 2) / pieces_per_flight, drone.width / 2)
   count = strip.length().ceil_div(longest)
-  var marks: List<Mark> = [Mark(strip.from, job, router)]
+  var marks: List<Point> = [strip.from]
 
   // Each piece that's still to come ends `part / whole` of the way along, and the next one is last.
   var ahead = List.filled_by(count, i => (count - i, count))
   while ahead.pop() is some((part, whole)) {
-    end = Mark(strip.point_at(part, whole), job, router)
-    if is_worth_halving(marks[marks.size - 1], end, drone) {
+    end = strip.point_at(part, whole)
+    if is_worth_halving(marks[marks.size - 1], end, job, edit trips) {
       ahead.extend([(2 * part, 2 * whole), (2 * part - 1, 2 * whole)])
     } else {
       marks.push(end)
@@ -137,81 +134,78 @@ fn marks_along(strip: Segment, job: Job, router: Router) -> List<Mark> {
 
 // Whether a piece is out of reach as a whole, though a part of it may not be. One that's no longer
 // than it's wide stays whole, since each half could take a flight of its own.
-fn is_worth_halving(start: Mark, end: Mark, drone: Drone) -> Bool {
-  length = geometry.distance(start.point, end.point)
-  if length <= drone.width { return false }
+fn is_worth_halving(start: Point, end: Point, job: Job, edit trips: Trips) -> Bool {
+  length = geometry.distance(start, end)
+  if length <= job.drone.width or is_in_range(start, end, job.drone, edit trips) { return false }
 
-  var may_reach_part = false
-  for stop in 0..start.homeward.size {
-    match (start.homeward[stop], end.homeward[stop]) {
-      (some(out), some(back)) => {
-        if out + back + length <= drone.range { return false }
-        if out + back - length <= drone.range { may_reach_part = true }
-      }
+  for stop in 0..job.stops.size {
+    match (trips.way_home(start, stop), trips.way_home(end, stop)) {
+      (some(out), some(back)) => if out + back - length <= job.drone.range { return true }
       (none, none) => {}
-      else => may_reach_part = true
+      else => return true
     }
   }
 
-  may_reach_part
+  false
 }
 
-fn Mark.new(point: Point, job: Job, router: Router) -> Mark {
-  Mark { point, homeward: ways_home(point, job, router) }
+// Whether a flight could visit both points, if the way between them were straight.
+fn is_in_range(first: Point, last: Point, drone: Drone, edit trips: Trips) -> Bool {
+  trips.shortest(first, last) is some(trip)
+    and trip.length() + geometry.distance(first, last) <= drone.range
 }
 
-// The length of the point's route to each stop, or none if it's walled in from there. For a stop
-// that's plainly too far, it's just the straight distance.
-pub fn ways_home(point: Point, job: Job, router: Router) -> List<Int?> {
-  List.filled_by(job.stops.size, stop => {
-    straight = geometry.distance(point, job.stops[stop])
-    if 2 * straight > job.drone.range + 1 { return straight }
-    router.route_home(point, stop).map(route => routes.length(route))
-  })
-}
-
-// A search for a way through a wall is very slow, so there's none unless one stop serves both
-// pieces.
-fn link_to(start: Point, trips: [Trip?], earlier: [Piece], router: Router) -> Link {
+// Two stops' pieces may have a wall between them, and a search for a way through one is very slow.
+fn link_to(
+  start: Point,
+  stop: Size,
+  earlier: [Piece],
+  drone: Drone,
+  router: Router,
+  edit trips: Trips,
+) -> Link {
   last = earlier.last() else return :none_found
-  for stop, found in trips {
-    if found is none or last.trips[stop] is none { continue }
-    return :detour(routes.length(router.route(last.path.to, start) else break))
+  if last.back.stop != stop and not is_in_range(last.path.to, start, drone, edit trips) {
+    return :none_found
   }
 
-  :none_found
+  :detour(routes.length(router.route(last.path.to, start) else return :none_found))
 }
 
 // The flights that sow the pieces for the least effort in all, in the order of the pieces.
-fn cheapest_cuts(pieces: [Piece], drone: Drone) -> List<Cut> {
+fn cheapest_cuts(pieces: [Piece], drone: Drone, edit trips: Trips) -> List<Cut> {
   // The least effort for the first n pieces, and the last of those flights.
   var efforts = List.filled(pieces.size + 1, Int.max_value())
   var latest = List.filled(pieces.size + 1, Cut { stop: 0, first: 0, end: 0 })
   efforts[0] = 0
   for first, opening in pieces {
     overhead = refill_effort + if opening.link is :same_pass { interruption_effort } else { 0 }
-    for stop, outward in opening.trips {
-      var flown = (outward else continue).out, sown = 0
-      for last in first..pieces.size {
-        piece = pieces[last]
-        back = (piece.trips[stop] else break).back
-        if last > first {
-          match piece.link {
-            :same_pass => {}
-            :detour(length) => flown += length
-            :none_found => break
-          }
+    var flown = 0, sown = 0
+    for last in first..pieces.size {
+      piece = pieces[last]
+      if last > first {
+        match piece.link {
+          :same_pass => {}
+          :detour(length) => flown += length
+          :none_found => break
         }
+      }
 
-        flown += piece.path.length()
-        sown += piece.path.length()
-        if not drone.can_fly(sown, flown + back) { break }
+      flown += piece.path.length()
+      sown += piece.path.length()
+      var trip = Trip { stop: opening.out.stop, out: opening.out.length, back: piece.back.length }
+      if not drone.can_fly(sown, flown + trip.length()) { break }
 
-        effort = efforts[first] + overhead + flown + back
-        if effort < efforts[last + 1] {
-          efforts[last + 1] = effort
-          latest[last + 1] = Cut { stop, first, end: last + 1 }
-        }
+      // A flight that ends nearer another stop still has to come back to the one that it left.
+      if piece.back.stop != trip.stop {
+        trip = trips.shortest(opening.path.from, piece.path.to) else continue
+        if not drone.can_fly(sown, flown + trip.length()) { continue }
+      }
+
+      effort = efforts[first] + overhead + flown + trip.length()
+      if effort < efforts[last + 1] {
+        efforts[last + 1] = effort
+        latest[last + 1] = Cut { stop: trip.stop, first, end: last + 1 }
       }
     }
   }

@@ -1,11 +1,11 @@
 // Divides the strips between the stops, so that a tour can finish the ground around one stop before
 // it moves on. This only shapes the tour: a flight may still sow any ground that it can reach.
-import ./flights
 import ./geometry { Point, Segment }
 import ./ground { Frame, Heading, Span, Spot, nearest }
 import ./job { Job }
 import ./routes { Router }
 import ./strips { Strip }
+import ./trips { Trips }
 
 // A strip as a row of `count` equal cells. They're no shorter than they're wide, unless the strip
 // is, and it's only cut between them, so no part is too short to fly.
@@ -14,13 +14,13 @@ data Cells { strip: Strip, frame: Frame, across: F64, count: Int }
 // For each stop, the parts of the strips that have their shortest route to it, in the strips'
 // order.
 pub fn by_stop(all: [Strip], heading: Heading, job: Job, router: Router) -> List<List<Strip>> {
-  var shares = List.filled(job.stops.size, List<Strip>())
+  var shares = List.filled(job.stops.size, List<Strip>()), trips = Trips(job, router)
   for strip in all {
     cells = Cells(strip, Frame(heading), F64(job.drone.width))
     var first = 0
     while first < cells.count {
-      stop = nearest_stop(cells.middle(first), job, router)
-      end = end_of_run(first, cells.count, i => nearest_stop(cells.middle(i), job, router) == stop)
+      stop = nearest_stop(cells.middle(first), edit trips)
+      end = end_of_run(first, cells.count, i => nearest_stop(cells.middle(i), edit trips) == stop)
       shares[stop].push(cells.part(first, end))
       first = end
     }
@@ -30,10 +30,7 @@ pub fn by_stop(all: [Strip], heading: Heading, job: Job, router: Router) -> List
 }
 
 // Ground that's walled in from every stop goes to the first.
-fn nearest_stop(point: Point, job: Job, router: Router) -> Size {
-  flights.ways_home(point, job, router).find_min_by(way => way else Int.max_value())
-    else panic("there's a stop")
-}
+fn nearest_stop(point: Point, edit trips: Trips) -> Size { trips.nearest(point)?.stop else 0 }
 
 // Where the cells that are like `first` end. On open ground a stop has just one run of a strip, so
 // this takes all that's between two like cells to be alike too.
