@@ -45,6 +45,6 @@
 - A flight's length is listed rounded up to a metre, so it may read as 601 m when the range is 600.5 m. Areas are rounded to the nearest, so a warning about a tiny scrap may say 0 m².
 - A stop whose flights were all dropped has no flights, like any unused one. It keeps its name and its line in the list of loads, and is left off the map.
 - A column of the list that begins among a stop's rows is headed as in "R2, continued". A stop's line is never parted from its first row.
-- A stop's name stands on the stop. Where two would touch, each stop is a dot, with a line to its name nearby.
+- A stop's name stands on the stop. Where two would touch, each stop is a dot, with a line to its name in a white box nearby.
 - The sheet is in English, and sets off thousands with spaces.
 - The field's file is never overwritten by the sheet.

@@ -20,8 +20,11 @@ const stop_dot_radius = 1.3
 const start_radius = 0.9
 const turn_back_radius = 1.5
 
-// How far a patch's letter or a crowded stop's name stands from its place, so as not to hide it.
+// How far a patch's letter stands from the patch, so that it doesn't hide it.
 const leader_length = 6.0
+
+// A stop's name is larger, and has to stand farther off for its line to show.
+const stop_leader_length = 8.5
 
 pub fn draw(shown: Plan, colours: [Colour], lettered: [Patch], view: View) -> Html {
   size = svg.mark_size(shown.flights.size)
@@ -40,7 +43,10 @@ pub fn draw(shown: Plan, colours: [Colour], lettered: [Patch], view: View) -> Ht
 
   names = draw_names(shown.job.areas, view, edit taken)
   middles = lettered.map(patch => view.place(patch.middle))
-  for i, badge in taken.fit_all(middles.map(middle => around(middle)), badge_radius) {
+  for i, badge in taken.fit_all(
+    middles.map(middle => around(middle, leader_length)),
+    badge_radius,
+  ) {
     leaders.push(svg.line(middles[i], badge.centre, svg.ink, 0.25))
     marks.push(svg.patch_badge(badge.centre, letters[i], badge.radius / badge_radius))
   }
@@ -78,7 +84,7 @@ fn draw_stops(shown: Plan, view: View, edit taken: Crowd) -> Html {
   var marks = List<Html>(), crowded = List<(Text, Place)>()
   for (name, place) in stops {
     if stops.count(((_, other)) => place.distance_to(other) < 2.0 * stop_badge_radius) == 1 {
-      marks.push(svg.stop_badge(place, name, 1.0))
+      marks.push(svg.stop_badge(place, name))
       taken.add(place, stop_badge_radius)
     } else {
       marks.push(svg.stop_dot(place))
@@ -89,12 +95,19 @@ fn draw_stops(shown: Plan, view: View, edit taken: Crowd) -> Html {
 
   // The grid's numbers are just outside the frame.
   inner = view.panel.inset(stop_badge_radius)
-  choices = crowded.map(((_, place)) => around(place).filter(choice => inner.has(choice)))
+  choices = crowded.map(
+    ((_, place)) => around(place, stop_leader_length).filter(choice => inner.has(choice))
+  )
   var leaders = List<Html>()
   for i, badge in taken.fit_all(choices, stop_badge_radius) {
     (name, place) = crowded[i]
-    leaders.push(svg.line(place, badge.centre, svg.ink, 0.25))
-    marks.push(svg.stop_badge(badge.centre, name, badge.radius / stop_badge_radius))
+    leaders.push(svg.line(place, badge.centre, svg.ink, 0.4))
+    marks.push(svg.stop_tag(badge.centre, name, badge.radius / stop_badge_radius))
+
+    // The line is drawn over the flights' marks, so their numbers keep off it.
+    for millimetres in 1..nearest(place.distance_to(badge.centre)) {
+      taken.add(place.moved_toward(badge.centre, F64(millimetres)), 0.5)
+    }
   }
 
   "{leaders}{marks}"
@@ -176,10 +189,10 @@ fn places_on(run: [Segment], view: View) -> List<Place> {
   )
 }
 
-fn around(centre: Place) -> List<Place> {
+fn around(centre: Place, distance: F64) -> List<Place> {
   List.filled_by(8, i => {
     angle = F64(45 * i).to_radians()
-    Place { x: centre.x + leader_length * angle.cos(), y: centre.y - leader_length * angle.sin() }
+    Place { x: centre.x + distance * angle.cos(), y: centre.y - distance * angle.sin() }
   })
 }
 

@@ -407,7 +407,8 @@ test "nor does one on a map that's too low for all the numbers at full size" {
 }
 
 // Each stop that has flights has its name once, on it or with a line to it, and no other stop has.
-// Nothing is drawn over a name, and it's inside the frame and large enough to read.
+// The line crosses no number or letter. Nothing is drawn over a name, and it's inside the frame and
+// large enough to read.
 fn expect_stops_named(choice: Choice) {
   expect_labels_clear(choice)
   source = draw(choice)
@@ -420,6 +421,14 @@ fn expect_stops_named(choice: Choice) {
     index = marks.find_where(mark => mark.label == name) else continue
     badge = marks[index]
     expect badge.points_at(source).any(place => place.distance_to(view.place(point)) < 0.02)
+    for place in badge.points_at(source) {
+      for other in marks {
+        if other.label is none or other.label?.starts_with("R") == true { continue }
+        expect other.centre.distance_to(other.centre.nearest_between(place, badge.centre))
+          > max(other.radius, other.half_width)
+      }
+    }
+
     expect marks[index + 1..].all(later => not badge.overlaps(later))
     expect view.panel.inset(badge.half_width).has(badge.centre) and badge.half_height >= 1.7
   }

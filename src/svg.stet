@@ -169,12 +169,17 @@ pub fn refill_mark(place: Place) -> Html {
   "{box(place, 4.4, 4.4, ink, "#fff")}{centred(place, 3.2, "R", :reversed)}"
 }
 
-pub fn stop_badge(place: Place, name: Str, size: F64) -> Html {
-  "{box(place, 6.4 * size, 4.4 * size, ink, "#fff")}{centred(place, 3.0 * size, name, :reversed)}"
+pub fn stop_badge(place: Place, name: Str) -> Html {
+  "{box(place, 6.4, 4.4, ink, "#fff")}{centred(place, 3.0, name, :reversed)}"
 }
 
 // A stop whose name has to stand aside.
 pub fn stop_dot(place: Place) -> Html { disc(place, 1.1, ink, "#fff") }
+
+// That name. It's white, so that it isn't taken for the stop itself.
+pub fn stop_tag(place: Place, name: Str, size: F64) -> Html {
+  "{box(place, 6.4 * size, 4.4 * size, "#fff", ink)}{centred(place, 3.0 * size, name, :bold)}"
+}
 
 pub fn start_mark(place: Place, colour: Colour, size: F64 = 1.0) -> Html {
   disc(place, 0.7 * size, "#fff", colour.line, 0.3 * size)
