@@ -110,6 +110,14 @@ test "the unsown total has the ground of flights that were dropped" (
   expect_true_total(Job { ..sketch.job(), least_load_grams }, F64(degrees))
 }
 
+test "the unsown total is true where stops share the strips" (
+  sketch: Sketch,
+  more: samples.MoreStops,
+  degrees: u8,
+) {
+  expect_true_total(more.added_to(sketch.job()), F64(degrees))
+}
+
 test "the unsown total is true where a fence runs beside the passes" (plot: Plot) {
   expect_true_total(plot.job(), plot.degrees())
 }

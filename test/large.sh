@@ -1,5 +1,6 @@
 #!/bin/sh
 # Plans a field of about 1,000 ha, with 2,000 corners and 400 trees, and adds up its sheet's loads.
+# It does so from one refill point, and from 12 stops.
 set -eu
 
 awk 'BEGIN {
@@ -21,12 +22,27 @@ awk 'BEGIN {
   print "\"hopper_kg\": 40, \"range_m\": 6000}"
 }' > field.json
 
+stops=
+for north in -1100 0 1100; do
+  for east in -1350 -450 450 1350; do stops="$stops${stops:+, }[$east, $north]"; done
+done
+sed "s/\"refill\": \[0, 0\]/\"refills\": [$stops]/" field.json > stops.json
+
 "$PROGRAM" field.json -o sheet.svg
+"$PROGRAM" stops.json -o stops.svg
 
 # Each text is on a line of its own. A row's are its number, passes, metres and grams.
-awk '
+check='
   /class="load"/ { cells_left = 4 }
   /out of range/ { is_wrong = 1 }
+  />R[0-9]+: / {
+    if (grams_left != 0) is_wrong = 1
+    grams_left = $0
+    sub(/.*flights?/, "", grams_left)
+    gsub(/[^0-9]/, "", grams_left)
+    grams_left += 0
+    stops++
+  }
   /<text/ {
     value = $0
     gsub(/<[^>]*>/, "", value)
@@ -36,11 +52,14 @@ awk '
     if (cells_left == 2 && value > 6000) is_wrong = 1
     if (cells_left == 1 && value > 40000) is_wrong = 1
     if (cells_left == 1) sum += value
+    if (cells_left == 1 && stops) grams_left -= value
     if (/Total load/) total = value
     cells_left--
   }
   END {
     print flights " rows add up to " sum " g, and the total is " total " g"
-    exit is_wrong || sum != total || total < 1000 * 25000
+    exit is_wrong || sum != total || total < 1000 * 25000 || grams_left != 0 || stops != stop_lines
   }
-' sheet.svg
+'
+awk -v stop_lines=0 "$check" sheet.svg
+awk -v stop_lines=12 "$check" stops.svg
