@@ -1,12 +1,12 @@
 # field-sheet
 
-Plans the flights that sow a field from a drone, and draws them on an A4 sheet of SVG. It tries headings, lays parallel passes around ponds and trees, and groups them into flights from a refill point. The sheet has a map to scale, with numbered flights, the places to turn back and the unsown patches, and a list of each trip's load.
+Plans the flights that sow a field from a drone, and draws them on an A4 sheet of SVG. It tries headings, lays parallel passes around ponds and trees, and groups them into flights from a refill point, or from several stops that a truck moves between. The sheet has a map to scale, with numbered flights, the places to turn back and the unsown patches, and a list of each trip's load.
 
     stet build -o tmp/field-sheet
     tmp/field-sheet examples/la-esperanza.json -o tmp/sheet.svg
     tmp/field-sheet examples/la-esperanza.json --heading 75 > tmp/across.svg
 
-Open the sheet in a browser, and print it at 100%. `--heading` fixes the passes' direction, in degrees clockwise from north. A summary goes to standard error, with a warning if some ground is out of reach or under the least load. The exit code is 1 if nothing can be flown, 2 for a mistake in the input, and 3 if the sheet can't be saved.
+Open the sheet in a browser, and print it at 100%. `--heading` fixes the passes' direction, in degrees clockwise from north. A summary goes to standard error, then a line for each stop if there are several, and a warning if some ground is out of reach or under the least load. The exit code is 1 if nothing can be flown, 2 for a mistake in the input, and 3 if the sheet can't be saved.
 
 ## The field's file
 
@@ -27,7 +27,8 @@ Open the sheet in a browser, and print it at 100%. `--heading` fixes the passes'
 }
 ```
 
-- A position is `[east, north]` in metres, from any origin or on a map grid such as UTM. Latitude and longitude won't do. An area that's all more than 100 m from the field and the refill point still counts, but gets a warning, in case its position is a mistake. One that's misplaced nearer than that gets none, so check the map too.
+- A position is `[east, north]` in metres, from any origin or on a map grid such as UTM. Latitude and longitude won't do. An area that's all more than 100 m from the field and every refill point still counts, but gets a warning, in case its position is a mistake. One that's misplaced nearer than that gets none, so check the map too.
+- If the truck moves, give `"refills": [[350, -10], [1050, -10]]` in place of `refill`. That's from 1 to 12 different stops, in the order that the truck visits them, and they're called R1, R2 and so on. Each flight comes back to the stop that it left, and flights are numbered stop by stop. The planner chooses which stop sows what, and may leave one unused. The list of loads says how much seed to bring to each, as in `R1: 22 flights, 698 258 g of seed`. The map shows the stops that have flights, and its grid is measured from the first of them. A list of one stop is just the same as `refill`.
 - An area is all that's inside its `points`, or within `radius_m` of them. So one point makes a circle, and two make a corridor. Three or more are closed into an outline.
 - With `"line": true`, an area is all that's within `radius_m` of the path through its points, in order. The last isn't joined to the first, and nothing is enclosed. A line needs two different points and a radius above 0, and may cross itself.
 - No area gets seed. The drone also stays `clearance_m` from each one, apart from a pond that has `may_fly_over`.
@@ -41,7 +42,8 @@ Open the sheet in a browser, and print it at 100%. `--heading` fixes the passes'
 
 - Every pass belongs to exactly one flight.
 - Each load is its flight's seed, rounded up to a gram, fits the hopper, and is no less than the least load. The loads add up to the total.
-- Every flight is one unbroken path from the refill point and back, and is no longer than the range.
+- Each stop's seed is the sum of its flights' loads, and the stops add up to the total.
+- Every flight is one unbroken path from its stop and back to that same stop, and is no longer than the range. No flight leaves from an earlier stop than the one before it did.
 - Every leg of every flight begins and ends outside each area that's off limits, and all of it is more than the radius and the clearance from that area's outline, or from every span of a line.
 - No seed is aimed over the fence or at an obstacle, apart from the outer 5 cm of a swath.
 - No ground is sown twice, apart from overlaps of under 5 cm: no point is 2.5 cm inside two swaths.
@@ -52,10 +54,10 @@ The last two are proved of every point in whole centimetres. They take a swath t
 
 - The inside of an outline is told from its outside, for any number of corners. What's north of all its corners is outside. A straight path in any direction changes side just if it crosses the outline an odd number of times, so long as it meets no corner and neither of its ends is on the outline.
 - A line rules out just the ground that its spans would as separate areas, for seed and for flights.
-- Dropping flights for their load keeps just those that carry the least load or more, with their order, paths and loads.
-- An area is only found to be far if its outline, with its radius, is more than 100 m from every fence and from the refill point, and it neither lies inside the field nor surrounds the field or the refill point.
-- The sheet ends with a row for each checked flight, once and in order, with its number, passes, metres and load. The total after them is the sum of those loads.
-- The map has a group under each flight's number, with exactly that flight's passes and other legs, in centimetres from the refill point.
+- Dropping flights for their load keeps just those that carry the least load or more, with their order, stops, paths and loads.
+- An area is only found to be far if its outline, with its radius, is more than 100 m from every fence and from every stop, and it neither lies inside the field nor surrounds the field or a stop.
+- The sheet ends with a row for each checked flight, once and in order, with its number, passes, metres and load. With several stops, each row follows the line of the stop that its flight leaves from, and that line gives the number of those flights and the sum of their loads. The total after them is the sum of those loads.
+- The map has a group under each flight's number, with exactly that flight's passes and other legs, in centimetres from the first flight's stop.
 - The only sheet that's sent to be printed or saved is that of a checked plan, for the job that was read.
 - It's only saved to a path that the system has just said isn't the field's file.
 
@@ -64,7 +66,10 @@ The proofs about the sheet are about its SVG source, before the last step replac
 **Only tested,** on examples and generated fields:
 
 - The file is read correctly, the planner finds a plan that passes the check, and the sheet is written out whole.
-- Ground is only called out of range if it's beyond half the range, or within one spreading width of that, along the drone's route home. The warning gives the size of the strips that were left out. Among obstacles, this is compared with a separate search that gives each up to 2.2 m more room, so a gap that's tighter than that isn't tested. A route around one circle, with a radius of up to 3 km, is within 20 m of the shortest, and a notch between two circles has a way out.
+- Ground is only called out of range if it's beyond half the range, or within one spreading width of that, along the drone's route to every stop. The warning gives the size of the strips that were left out. Among obstacles, this is compared with a separate search that gives each up to 2.2 m more room, so a gap that's tighter than that isn't tested. A route around one circle, with a radius of up to 3 km, is within 20 m of the shortest, and a notch between two circles has a way out.
+- There's no gap where one stop's ground meets another's. More stops don't make more work of a field that the first can sow alone, at the same heading, give or take 160 m of flying for each flight.
+- The stops' lines on standard error are those of the sheet. In every column of the list, the nearest name above a row is its own stop's.
+- Each stop that has flights is named on the map, where nothing covers its name, and an unused one is left off.
 - Every far area is found, to the centimetre. Just those are warned of, and counted on the sheet.
 - A line gets the very same flights as its spans would, and the map draws it open.
 - A least load doesn't change the heading or what's called out of range, and its warning gives the size of the dropped passes. Three warnings each have a line of their own on the first page.
