@@ -205,6 +205,7 @@ fn sections(shown: Plan, colours: [Colour], layout: Layout) -> Html {
 
   var drawn: Html = ""
   for stop in 0..shown.job.stops.size {
+    // What's drawn so far reads as the sections of the stops that are done.
     invariant reads_as(drawn.text(), sections_lines(shown, stop))
 
     next = section(shown, stop, colours, layout)
