@@ -97,17 +97,29 @@ fn divide(tour: [Segment], job: Job, router: Router, edit trips: Trips) -> (List
 
         pieces.push(Piece { path, link, out, back })
         is_spreading = true
-      } else if i == 1 or is_spreading {
+      } else {
         missed.push(path)
         is_spreading = false
-      } else {
-        // Each length is rounded up, so a stretch is measured whole.
-        missed[missed.size - 1].to = path.to
       }
     }
   }
 
-  (pieces, missed.sum(stretch => stretch.length()))
+  (pieces, length_when_joined(missed))
+}
+
+// Each length is rounded up, so paths that meet end to end are measured as one stretch. They
+// needn't follow each other, since a tour may divide a strip.
+fn length_when_joined(paths: [Segment]) -> Int {
+  var other_end = Map<Point, Point>()
+  for path in paths {
+    from = other_end.swap_remove(path.from) else path.from
+    to = other_end.swap_remove(path.to) else path.to
+    other_end[from] = to
+    other_end[to] = from
+  }
+
+  // Each stretch is there from both of its ends.
+  other_end.map((from, to) => geometry.distance(from, to)).sum(length => Int(length)) / 2
 }
 
 // The ends of a strip's pieces. They're evenly spaced, but closer at the edge of the range, so that

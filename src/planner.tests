@@ -251,6 +251,10 @@ test "the shortest pieces don't add their rounding to what's out of reach" {
   expect_all_in_reach_sown(samples.awkward_job(13), 3.0)
 }
 
+test "nor do the cuts between the stops' shares" {
+  expect_all_in_reach_sown(samples.awkward_job_with_stops(13_483_632_264_741_694_511), 253.0)
+}
+
 // No part of this field is 850 m from the refill point, and the range is 3,000 m.
 test "a field on the rim of an airfield's zone is all in reach" {
   airfield = Area { ..tree(0, 0, 3_000), kind: :no_fly_zone }
