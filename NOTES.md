@@ -1,13 +1,12 @@
 # Notes
 
 ## Open questions about the spec
-- Should moving the truck count as effort? Today it doesn't, since the ticket gives no figure. So a stop may be used for a single flight, if that saves any flying.
-- Should a list of one stop that's refused be called R1? Today it isn't, since such a list is reported just as `refill` is.
+- If the hopper isn't a whole number of load steps, may it be filled to the top? Today it isn't, since rounding a full hopper up would overfill it, and stopping at the top wouldn't be a whole number of steps. Flights are planned for the whole steps that fit, so a 12 kg hopper with a 5 kg step carries at most 10 kg, which may take more flights. A step that's larger than the hopper leaves no plan, and exits 1.
 
 ## Rules that must always hold
 1. Every pass belongs to exactly one flight.
-2. The loads add up to the printed total in grams, and each load is enough for its flight's passes. Each stop's seed is the sum of its flights' loads, and the stops add up to the total.
-3. No flight carries more than the hopper holds.
+2. The loads add up to the printed total in grams, and each load is a whole number of load steps, and is enough for its flight's passes, with less than one step to spare. Each stop's seed is the sum of its flights' loads, and the stops add up to the total.
+3. No flight carries more than the hopper holds, even once its load is rounded up.
 4. Every flight leaves from a stop, comes back to that same stop and is listed under it, and no flight is longer than the range, counting the trip home. A single refill point is the only stop.
 5. No path enters an area that's off limits.
 6. No ground is sown twice, and no seed is aimed at a pond, at trees or outside the field.
@@ -18,7 +17,7 @@
 11. Every flight has its number on the map, and no number or patch's letter touches another, or any other mark. Every stop that has flights is on the map, and if there are several stops, its name can be read.
 12. Every far area is warned of, and no other. An area is far if all of it, with its radius but not its clearance, is more than 100 m from the field and from every stop, used or not. One that lies inside the field, or surrounds it, isn't far. A line never surrounds anything.
 13. A line keeps seed and flights off just the ground that its spans would, given as separate areas.
-14. No flight carries less than the least load, and none that carries that much is dropped.
+14. No flight carries less than the least load, and none that carries that much is dropped. Both go by the rounded load.
 15. Flights are numbered from 1, stop by stop, so the truck never goes back.
 16. The whole field has one heading and one set of strips, with no gap or overlap where one stop's ground meets another's.
 
@@ -27,15 +26,16 @@
 - The drone may leave the field with the spreader shut, as when it crosses a notch in the boundary or the refill point is on the road. To keep it off a neighbour's land, mark that land as off limits.
 - If part of the field is out of range or walled in, the rest is planned, and that part is shown as unsown, with a warning. Near the edge of the range, a flight may sow only a few metres. The warning's figure is the strips that were left out, so it doesn't count scraps beside a fence that no pass would cover anyway.
 - Flights are dropped for their load only after the heading is chosen and the plan is made. The rest keep their order, stops, paths and loads, and are numbered from 1, and the counts and the total cover only those. The dropped passes' ground is unsown, isn't called out of range, and has a warning of its own. The sheet lists a least load above 0 with the other settings, in grams.
+- A load step only changes the heading and the paths by what it leaves of the hopper. The planner doesn't try to save spare seed, and none is carried over to the next flight or counted as ground sown. The sheet lists a step above 1 g last among the settings, in grams.
 - Warnings come in this order, on standard error and on the first page: range, least load, far areas. Standard error has a line for each far area (ponds, then trees, then off limits), with any control characters in its name escaped. The sheet only counts them. There are no warnings without a sheet.
 - The range doesn't depend on the load. It's one distance, which should be what the drone can fly with a full hopper and its reserve left over.
 - Positions are rounded to centimetres. Other lengths may have two decimals, and weights three.
 - A file is refused if it has an unknown or repeated key, an outline that crosses itself, or a number that's far beyond any drone's, such as a width under 10 cm or a range over 1,000 km.
 - A line needs a radius above 0, and two points that still differ once they're rounded. It may cross itself, double back or end where it began. It's one area, with one name on the map and at most one warning.
-- There's no plan if any stop, even one that wouldn't be used, is in any pond, or within the clearance of what's off limits, or if a full hopper wouldn't sow a pass that's as long as it's wide. With several stops, the first such stop's name comes before the reason. A stop that can reach nothing is just left unused.
+- There's no plan if any stop, even one that wouldn't be used, is in any pond, or within the clearance of what's off limits, or if a full hopper wouldn't sow a pass that's as long as it's wide. If a full hopper would, but the whole steps that fit in it wouldn't, the message blames `load_step_kg`. With several stops, the first such stop's name comes before the reason, but a list of one isn't called R1. A stop that can reach nothing is just left unused.
 - A pass stops where the first corner of its swath meets a fence or an obstacle, give or take 2 cm. A strip that's narrower than the spreading width, or shorter, is left unsown.
 - The planner tries every whole degree and the directions of the 24 longest fences. It compares them without detours or trips home, and plans the best in each 15° in full. Of those it takes the least effort for each hectare, where a refill counts as 1.5 km of flying and a turn as 40 m, and sowing 1% more is worth 4% more effort. It never shifts the passes sideways to fit between obstacles. A better plan isn't worth a slower search.
-- With several stops, each of those headings is planned twice: with whole strips, and with the strips divided between the stops that have the shortest routes to them. Either way, each flight leaves from whichever stop makes for the least effort, which may not be the nearest.
+- With several stops, each of those headings is planned twice: with whole strips, and with the strips divided between the stops that have the shortest routes to them. Either way, each flight leaves from whichever stop makes for the least effort, which may not be the nearest. Moving the truck counts as no effort.
 - A flight may turn back in the middle of a strip, and the next one goes on from there, unless the rest is another stop's. Each part counts as a pass.
 - The drone flies around obstacles, and never climbs over them. A detour rounds a curve in straight legs of up to 10 m, which stray up to a metre beyond the clearance. So a gap with under 2 m to spare may count as closed, and the ground behind it as walled in. Finding every such gap isn't worth a slower search. A route that begins or ends that close to a curve may double back by up to 5 m.
 - All unsown ground is striped, and all but slivers is counted. Patches that touch only at a corner are separate, and so are those with only a sliver of about a centimetre between a pass and a fence to join them. The eight largest patches get a letter, if they're at least three times the square of the width. Ponds, trees and areas that are off limits don't count as unsown, but their clearance does.
