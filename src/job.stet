@@ -6,6 +6,7 @@ pub type Margin = Int where 0 <= it <= 1_000_000
 pub type Width = Int where 10 <= it <= 100_000
 pub type Rate = Int where 1 <= it <= 100_000_000
 pub type Hopper = Int where 1 <= it <= 100_000_000
+pub type LoadStep = Int where 1 <= it <= 50_000
 pub type Range = Int where 100 <= it <= 100_000_000
 
 pub type Outline = List<Point> where it.size > 0
@@ -31,7 +32,13 @@ pub data Area {
   place: Text = "",       // where it is in the field's file, such as trees[2]
 } where not is_line or outline.size >= 2
 
-pub data Drone { width: Width, grams_per_hectare: Rate, hopper_grams: Hopper, range: Range }
+pub data Drone {
+  width: Width,
+  grams_per_hectare: Rate,
+  hopper_grams: Hopper,
+  range: Range,
+  load_step_grams: LoadStep = 1,  // its loads are weighed out in whole steps
+}
 
 pub data Job {
   name: Text,
@@ -50,18 +57,26 @@ pub fn Job.has_several_stops(self) -> Bool { @stops.size > 1 }
 
 pub const cm2_per_hectare = 100_000_000
 
-// The seed that passes of this total length use, rounded up so that the hopper doesn't run dry.
+// The load for passes of this total length. It's their seed, rounded up to a whole number of steps
+// so that the hopper doesn't run dry.
 pub fn Drone.grams_for(self, sown: Size) -> Int {
   spec exact = sown * @width * @grams_per_hectare
-  claim (result - 1) * cm2_per_hectare < exact <= result * cm2_per_hectare
+  claim result % @load_step_grams == 0
+  claim (result - @load_step_grams) * cm2_per_hectare < exact <= result * cm2_per_hectare
 
-  sown.mul_div(@width * @grams_per_hectare, cm2_per_hectare, :ceiling)
+  grams = sown.mul_div(@width * @grams_per_hectare, cm2_per_hectare, :ceiling)
     else panic("no field takes that much seed")
+  grams.round_up(@load_step_grams)
 }
 
-// The greatest length that one hopper sows.
+// The greatest length that one hopper sows. Only the whole steps that fit in it count, or a load
+// could overfill it once it's rounded up.
 pub fn Drone.hopper_length(self) -> Size {
-  @hopper_grams * cm2_per_hectare / (@width * @grams_per_hectare)
+  @length_sown_by(@hopper_grams - @hopper_grams % @load_step_grams)
+}
+
+pub fn Drone.length_sown_by(self, grams: Size) -> Size {
+  grams * cm2_per_hectare / (@width * @grams_per_hectare)
 }
 
 // Whether one flight can be `flown` long, and sow for `sown` of that.
@@ -149,6 +164,20 @@ test "a hectare takes the rate, and a part of a gram counts as one" {
   drone = Drone { width: 500, grams_per_hectare: 25_000, hopper_grams: 25_000, range: 100 }
   expect drone.grams_for(200_000) == 25_000
   expect drone.grams_for(1) == 1
+  expect drone.hopper_length() == 200_000
+}
+
+test "a part of a step counts as one in a load, and as none in the hopper" {
+  drone = Drone {
+    width: 500,
+    grams_per_hectare: 25_000,
+    hopper_grams: 25_499,
+    range: 100,
+    load_step_grams: 500,
+  }
+
+  expect drone.grams_for(200_000) == 25_000
+  expect drone.grams_for(200_001) == 25_500
   expect drone.hopper_length() == 200_000
 }
 

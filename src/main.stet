@@ -91,6 +91,7 @@ fn explain(refusal: Refusal, job: Job) -> Text {
     :refill_in_pond(stop) =>
       "{blame(stop, job)}the refill point is in a pond, where the drone can't land"
     :hopper_too_small => "a full hopper wouldn't sow a pass that's as long as it's wide"
+    :step_too_large => "the hopper holds too few whole steps of load_step_kg to sow a pass that's as long as it's wide"
     :no_room => "no pass of this width fits in the field"
     :no_room_at_heading => "found no room for a pass at that heading, so try without --heading"
     :all_out_of_reach => "the drone can't get to any pass and back within its range"

@@ -22,7 +22,8 @@ pub type Plan {
   claim every n in 0..@passes.size { @flights.sum(flight => times_flown(flight.legs, n)) == 1 }
   claim every flight in @flights { sows_only(flight.legs, @passes) }
 
-  // The loads add up to the total. Each is its flight's seed to the gram, and fits the hopper.
+  // The loads add up to the total. Each is its flight's seed, rounded up to a whole number of
+  // steps, and fits the hopper.
   claim @total_grams == @flights.sum(flight => flight.load_grams)
   claim every flight in @flights { has_its_seed(flight, @job) }
   claim every flight in @flights { flight.load_grams <= @job.drone.hopper_grams }
@@ -70,7 +71,9 @@ spec fn has_its_seed(flight: Flight, job: Job) -> Bool {
   sown = flight.legs.sum(leg => if leg.pass is none { 0 } else { leg.path.length() })
   exact = sown * job.drone.width * job.drone.grams_per_hectare
   hectare = geometry.square(100 * 100)  // Its side is 100 m.
-  (flight.load_grams - 1) * hectare < exact <= flight.load_grams * hectare
+  step = job.drone.load_step_grams
+  flight.load_grams % step == 0
+    and (flight.load_grams - step) * hectare < exact <= flight.load_grams * hectare
 }
 
 spec fn is_round_trip(flight: Flight, job: Job) -> Bool {

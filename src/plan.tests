@@ -46,6 +46,18 @@ test "a load can't be a gram out" {
   expect Plan.checked(job_with([]), [pass], [flight]) fails :load
 }
 
+test "a load is the fewest whole steps that are enough, and they have to fit the hopper" {
+  var field = job_with([])
+  field.drone.load_step_grams = 300
+  wrong = Flight { ..triangle(), load_grams: each(600, 800, 899, 901, 1_200) }
+  expect Plan.checked(field, [pass], [wrong]) fails :load
+
+  rounded = Flight { ..triangle(), load_grams: 900 }
+  expect Plan.checked(field, [pass], [rounded]).total_grams == 900
+  field.drone.hopper_grams = 899
+  expect Plan.checked(field, [pass], [rounded]) fails :hopper
+}
+
 test "a flight can't leave out its trip there or home" {
   var flight = triangle()
   _ = flight.legs.remove(each(0, 2))

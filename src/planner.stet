@@ -15,6 +15,7 @@ pub type Refusal =
   | refill_off_limits(Size, Area)
   | refill_in_pond(Size)
   | hopper_too_small
+  | step_too_large
   | no_room
   | no_room_at_heading
   | all_out_of_reach
@@ -49,7 +50,9 @@ pub fn choose(job: Job, degrees: F64?) -> Choice {
     }
   }
 
-  if job.drone.hopper_length() < job.drone.width { fail Refusal.hopper_too_small }
+  drone = job.drone
+  if drone.length_sown_by(drone.hopper_grams) < drone.width { fail Refusal.hopper_too_small }
+  if drone.hopper_length() < drone.width { fail Refusal.step_too_large }
 
   headings =
     shortlist(job, if degrees is some(given) { [flush(job, given)] } else { candidates(job) })

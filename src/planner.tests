@@ -329,6 +329,44 @@ test "a field that's all out of reach isn't blamed on the least load" {
   expect choose(field, none) fails :all_out_of_reach
 }
 
+test "a load step has the flights of a hopper of whole steps, with their loads rounded up" (
+  sketch: Sketch,
+  more: MoreStops?,
+  degrees: u8?,
+  pick: Size,
+) {
+  var field = if more is some(stops) { stops.added_to(sketch.job()) } else { sketch.job() }
+  step = 1 + pick % sketch.hopper_grams
+  smaller = job.Drone { ..field.drone, hopper_grams: sketch.hopper_grams / step * step }
+  field.drone.load_step_grams = step
+  heading = degrees.map(whole => F64(whole))
+  plain = choose(Job { ..field, drone: smaller }, heading) catch _ {
+    expect choose(field, heading) fails _
+    return
+  }
+
+  choice = choose(field, heading)
+  expect choice.heading == plain.heading and choice.out_of_reach == plain.out_of_reach
+  expect choice.plan.flights == plain.plan.flights.map(flight => {
+    var load_grams = 0
+    while load_grams < flight.load_grams { load_grams += step }
+    plan.Flight { ..flight, load_grams }
+  })
+}
+
+// A pass that's as long as it's wide takes 200 g.
+test "a load step is blamed just if a full hopper would do, and its whole steps wouldn't" {
+  var field = job_with([])
+  field.drone.hopper_grams = 250
+  field.drone.load_step_grams = 200
+  expect choose(field, 0.0).out_of_reach == 0
+
+  field.drone.load_step_grams = each(199, 251, 50_000)
+  expect choose(field, none) fails :step_too_large
+  field.drone.hopper_grams = 199
+  expect choose(field, none) fails :hopper_too_small
+}
+
 // 2,800 m along a road, and 400 m deep.
 fn roadside(stops_east: [Int]) -> Job {
   Job {
