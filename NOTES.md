@@ -29,7 +29,7 @@
 - A load step only changes the heading and the paths by what it leaves of the hopper. The planner doesn't try to save spare seed, and none is carried over to the next flight or counted as ground sown. The sheet lists a step above 1 g last among the settings, in grams.
 - Warnings come in this order, on standard error and on the first page: range, least load, far areas. Standard error has a line for each far area (ponds, then trees, then off limits), with any control characters in its name escaped. The sheet only counts them. There are no warnings without a sheet.
 - The range doesn't depend on the load. It's one distance, which should be what the drone can fly with a full hopper and its reserve left over.
-- Positions are rounded to centimetres. Other lengths may have two decimals, and weights three.
+- Positions are rounded to centimetres. Other lengths may have two decimals, and weights three. A weight in quotes, such as a load step of "0.5", is read as that number.
 - A file is refused if it has an unknown or repeated key, an outline that crosses itself, or a number that's far beyond any drone's, such as a width under 10 cm or a range over 1,000 km.
 - A line needs a radius above 0, and two points that still differ once they're rounded. It may cross itself, double back or end where it began. It's one area, with one name on the map and at most one warning.
 - There's no plan if any stop, even one that wouldn't be used, is in any pond, or within the clearance of what's off limits, or if a full hopper wouldn't sow a pass that's as long as it's wide. If a full hopper would, but the whole steps that fit in it wouldn't, the message blames `load_step_kg`. With several stops, the first such stop's name comes before the reason, but a list of one isn't called R1. A stop that can reach nothing is just left unused.

@@ -12,6 +12,7 @@ type Margin = Metres where 0 <= it <= 10_000
 type Width = Metres where 0.1 <= it <= 1_000
 type Range = Metres where 1 <= it <= 1_000_000
 type Weight = Kilograms where 0.001 <= it <= 100_000
+type LoadStep = Kilograms where 0.001 <= it <= 50
 
 // A survey may give any number of decimals, so these are floats, and are rounded to centimetres.
 type Ordinate = F64 where -10_000_000.0 <= it <= 10_000_000.0, "must be within 10000000 m of zero"
@@ -34,6 +35,7 @@ data JobEntry {
   hopper_kg: Weight,
   range_m: Range,
   least_load_kg: Kilograms = 0,
+  load_step_kg: LoadStep = 0.001,
 }
 
 JobEntry is Json { null_is_none = false }
@@ -71,6 +73,7 @@ pub fn parse(source: [u8]) -> Job {
       grams_per_hectare: entry.seed_rate_kg_per_ha.units,
       hopper_grams: entry.hopper_kg.units,
       range: entry.range_m.units,
+      load_step_grams: entry.load_step_kg.units,
     },
     least_load_grams: entry.least_load_kg.units,
   }

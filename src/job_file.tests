@@ -92,6 +92,23 @@ test "any other least load is refused by name" {
   expect complaint("5000", `5000, "least_load_kg": ` + wrong).contains("least_load_kg")
 }
 
+test "a load step is from a gram to 50 kg, and a gram if it's left out" {
+  expect parse(sample).drone.load_step_grams == 1
+  (kilograms, grams) = each(("0.001", 1), ("0.5", 500), ("49.999", 49_999), ("50", 50_000))
+  read = parse(sample.replace("5000", `5000, "load_step_kg": ` + kilograms))
+  expect read.drone.load_step_grams == grams
+}
+
+test "like the other weights, it may be in quotes" {
+  drone = parse(sample.replace("40.3", `"40.3", "load_step_kg": "0.5"`)).drone
+  expect drone.hopper_grams == 40_300 and drone.load_step_grams == 500
+}
+
+test "any other load step is refused by name" {
+  wrong = each("0", "-0.5", "0.0005", "0.2505", "50.001", "1e30", "null", "true", "[1]", `"half"`)
+  expect complaint("5000", `5000, "load_step_kg": ` + wrong).contains("load_step_kg")
+}
+
 const one_stop = `"refill": [-5, 0],`
 
 fn stops_in_a_row(count: Size) -> Text {

@@ -415,3 +415,110 @@ test "a repeated stop, or both keys, exits with 2" with scenarios {
       == refused(2, "plot.json: give either refill or refills, and not both")
   })
 }
+
+test "a load step of a gram is just the same as none" with scenarios {
+  with_tool(() => {
+    outcome = run_changed("3000", `3000, "load_step_kg": 0.001`)
+    expect outcome == run_command("field.json") and not outcome.stdout.contains("Load step")
+  })
+}
+
+// The last figure in each row of the sheet's list.
+fn loads_listed(outcome: CommandResult) -> List<Text> {
+  outcome.stdout.split_text(`<g class="load">`).list()[1..].map(row => {
+    cells = row.split_text("</text>").list()
+    "{cells[3].cut_last('>').1 else panic("a tag ends")}"
+  })
+}
+
+test "a load is rounded up to the step, unless it's already whole" with scenarios {
+  with_tool(() => {
+    (rate, kilograms, step, load) = each(
+      ("24.1", "0.5", "500", "24 500"),
+      ("25", "0.5", "500", "25 000"),
+      ("25.001", "5", "5 000", "30 000"),
+    )
+    write_file(
+      "plot.json",
+      """
+        \{"boundary": [[0, 0], [10, 0], [10, 1000], [0, 1000]], "refill": [5, 0],
+        "spread_width_m": 10, "seed_rate_kg_per_ha": {rate}, "hopper_kg": 50, "range_m": 5000,
+        "load_step_kg": {kilograms}}
+        """,
+    )
+    outcome = run_command("plot.json --heading 0")
+    expect_reported(outcome, ["1 flight, 1 pass, {load} g of seed"])
+    expect loads_listed(outcome) == [load] and outcome.stdout.contains(">Total load {load} g<")
+    expect outcome.stdout.contains("Clearance 5 m · Load step {step} g<")
+  })
+}
+
+test "the stops have the rounded loads, and the extra seed sows no ground" with scenarios {
+  with_tool(() => {
+    outcome = run_with_stops("[5, 0], [5, 1000]", 2_000, railway + `"load_step_kg": 0.4,`)
+    expect_reported(outcome, [
+      "2 flights, 2 passes, 24 800 g of seed",
+      "R1: 1 flight, 5 200 g of seed",
+      "R2: 1 flight, 19 600 g of seed",
+    ])
+    expect loads_listed(outcome) == ["5 200", "19 600"]
+    expect outcome.stdout.contains(" · Load step 400 g<")
+    for shown in [outcome, run_with_stops("[5, 0], [5, 1000]", 2_000, railway)] {
+      expect shown.stdout.contains(">Sown 9 699 m², unsown 101 m²<")
+    }
+  })
+}
+
+// R1's flight spreads 4,875 g.
+test "the least load is compared with the rounded load" with scenarios {
+  with_tool(() => {
+    keys = railway + `"load_step_kg": 0.5, "least_load_kg": `
+    kept = run_with_stops("[5, 0], [5, 1000]", 2_000, keys + "5,")
+    expect_reported(kept, [
+      "2 flights, 2 passes, 24 500 g of seed",
+      "R1: 1 flight, 5 000 g of seed",
+      "R2: 1 flight, 19 500 g of seed",
+    ])
+    expect loads_listed(kept) == ["5 000", "19 500"]
+    expect kept.stdout.contains("Least load 5 000 g · Load step 500 g<")
+
+    dropped = run_with_stops("[5, 0], [5, 1000]", 2_000, keys + "5.001,")
+    expect_reported(dropped, [
+      "1 flight, 1 pass, 19 500 g of seed",
+      "R1: no flights",
+      "R2: 1 flight, 19 500 g of seed",
+      "warning: 1 950 m² is under the least load, and is left unsown",
+    ])
+    expect loads_listed(dropped) == ["19 500"]
+    expect dropped.stdout.contains("Least load 5 001 g · Load step 500 g<")
+  })
+}
+
+// Two full hoppers of 20 kg would each be rounded up to 21 kg.
+test "a load step never overfills the hopper, though that takes another flight" with scenarios {
+  with_tool(() => {
+    outcome = run_changed("3000", `3000, "load_step_kg": 3`)
+    loads = loads_listed(outcome).filter_map(load => load.replace(" ", "").to_int())
+    expect loads.size == 3 and loads.all(load => load <= 18_000 and load % 3_000 == 0)
+    expect outcome.stdout.contains(">Sown 2.00 ha, unsown 0 m²<")
+  })
+}
+
+test "a load step may be the whole hopper, but a larger one exits with 1" with scenarios {
+  with_tool(() => {
+    expect loads_listed(run_changed("3000", `3000, "load_step_kg": 20`)) == ["20 000", "20 000"]
+    expect run_changed("3000", `3000, "load_step_kg": 20.001`) == refused(
+      1,
+      "the hopper holds too few whole steps of load_step_kg to sow a pass that's as long as it's wide",
+    )
+  })
+}
+
+test "a load step of 0, or with four decimals, exits with 2 and saves no sheet" with scenarios {
+  with_tool(() => {
+    write_file("plot.json", field.replace("3000", `3000, "load_step_kg": ` + each("0", "0.2505")))
+    outcome = run_command("plot.json -o sheet.svg --heading 0")
+    expect outcome.exit_code == 2 and outcome.stderr.contains("load_step_kg")
+    expect outcome.stdout == "" and read_file("sheet.svg") is none
+  })
+}

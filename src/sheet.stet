@@ -124,6 +124,10 @@ fn header(choice: Choice) -> Html {
     settings.push("Least load {grouped(job.least_load_grams)} g")
   }
 
+  if drone.load_step_grams > 1 {
+    settings.push("Load step {grouped(drone.load_step_grams)} g")
+  }
+
   lines: List<Html> = [
     svg.text(Place { x: margin, y: 16.0 }, title_size, title, style: :bold),
     svg.text(
