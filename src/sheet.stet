@@ -19,6 +19,9 @@ const map_room = Panel { left: 18.0, top: 31.0, width: 180.0, height: 172.0 }
 // The first warning stands beside the totals, and each of the others is this much lower.
 const warning_pitch = 4.4
 
+// A longer line of settings is set smaller, or it would run under the north arrow.
+const most_settings_chars = 138.0
+
 // Without this, a browser would print inside its own margins, and spoil the scale and the pages.
 const print_setup =
   `<?xml-stylesheet type="text/css" href="data:text/css,@page{size:A4;margin:0}"?>`
@@ -128,6 +131,8 @@ fn header(choice: Choice) -> Html {
     settings.push("Load step {grouped(drone.load_step_grams)} g")
   }
 
+  settings_line = settings.join(" · ")
+  settings_size = 2.8 * min(1.0, most_settings_chars / F64(settings_line.char_count()))
   lines: List<Html> = [
     svg.text(Place { x: margin, y: 16.0 }, title_size, title, style: :bold),
     svg.text(
@@ -135,7 +140,7 @@ fn header(choice: Choice) -> Html {
       3.6,
       "{summary(choice)}. Headings {degrees.to_fixed(1)}° and {(degrees + 180.0).to_fixed(1)}°.",
     ),
-    svg.text(Place { x: margin, y: 27.5 }, 2.8, settings.join(" · "), style: :faint),
+    svg.text(Place { x: margin, y: 27.5 }, settings_size, settings_line, style: :faint),
   ]
   "{lines}"
 }

@@ -236,6 +236,27 @@ test "a long title is set smaller, to stay on the page" {
     == size
 }
 
+test "so are the longest settings, but only if they list a load step" {
+  (load_step_grams, size) = each((1, 2.8), (50_000, 2.54))
+  field = Job {
+    ..job_with([]),
+    boundary: samples.rectangle(0, 0, 101, 200),
+    clearance: 999_999,
+    least_load_grams: 10_000_000,
+    drone: job.Drone {
+      width: 10_025,
+      grams_per_hectare: 10_999_999,
+      hopper_grams: 100_000_000,
+      range: 99_999_999,
+      load_step_grams,
+    },
+  }
+
+  source = sheet_for(field)
+  line = source.lines().first_where(line => line.contains(">Width ")) else panic("no settings")
+  expect attribute(line, "font-size") == size
+}
+
 // The square metres that a figure stands for, and how much its rounding may have changed them.
 fn area_in(figure: Str) -> (F64, F64) {
   hectares = figure.strip_suffix(" ha") else return (F64(whole(figure.trim_suffix(" m²"))), 0.5)
