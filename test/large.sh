@@ -1,6 +1,6 @@
 #!/bin/sh
 # Plans a field of about 1,000 ha, with 2,000 corners and 400 trees, and adds up its sheet's loads.
-# It does so from one refill point, and from 12 stops.
+# It does so from one refill point, from 12 stops, and with a load step that doesn't fill the hopper.
 set -eu
 
 awk 'BEGIN {
@@ -27,9 +27,11 @@ for north in -1100 0 1100; do
   for east in -1350 -450 450 1350; do stops="$stops${stops:+, }[$east, $north]"; done
 done
 sed "s/\"refill\": \[0, 0\]/\"refills\": [$stops]/" field.json > stops.json
+sed 's/"hopper_kg": 40/&, "load_step_kg": 1.5/' field.json > steps.json
 
 "$PROGRAM" field.json -o sheet.svg
 "$PROGRAM" stops.json -o stops.svg
+"$PROGRAM" steps.json -o steps.svg
 
 # Each text is on a line of its own. A row's are its number, passes, metres and grams.
 check='
@@ -50,7 +52,7 @@ check='
     value += 0
     if (cells_left == 4 && value != ++flights) is_wrong = 1
     if (cells_left == 2 && value > 6000) is_wrong = 1
-    if (cells_left == 1 && value > 40000) is_wrong = 1
+    if (cells_left == 1 && (value > 40000 || value % step != 0)) is_wrong = 1
     if (cells_left == 1) sum += value
     if (cells_left == 1 && stops) grams_left -= value
     if (/Total load/) total = value
@@ -61,5 +63,6 @@ check='
     exit is_wrong || sum != total || total < 1000 * 25000 || grams_left != 0 || stops != stop_lines
   }
 '
-awk -v stop_lines=0 "$check" sheet.svg
-awk -v stop_lines=12 "$check" stops.svg
+awk -v stop_lines=0 -v step=1 "$check" sheet.svg
+awk -v stop_lines=12 -v step=1 "$check" stops.svg
+awk -v stop_lines=0 -v step=1500 "$check" steps.svg
