@@ -26,7 +26,7 @@
 - The drone may leave the field with the spreader shut, as when it crosses a notch in the boundary or the refill point is on the road. To keep it off a neighbour's land, mark that land as off limits.
 - If part of the field is out of range or walled in, the rest is planned, and that part is shown as unsown, with a warning. Near the edge of the range, a flight may sow only a few metres. The warning's figure is the strips that were left out, so it doesn't count scraps beside a fence that no pass would cover anyway.
 - Flights are dropped for their load only after the heading is chosen and the plan is made. The rest keep their order, stops, paths and loads, and are numbered from 1, and the counts and the total cover only those. The dropped passes' ground is unsown, isn't called out of range, and has a warning of its own. The sheet lists a least load above 0 with the other settings, in grams.
-- A load step only changes the heading and the paths by what it leaves of the hopper. The planner doesn't try to save spare seed, and none is carried over to the next flight or counted as ground sown. The sheet lists a step above 1 g last among the settings, in grams.
+- A load step only changes the heading and the paths by what it leaves of the hopper. The planner doesn't try to save spare seed, and none is carried over to the next flight or counted as ground sown. The sheet lists a step above 1 g last among the settings, in grams, and sets that line smaller if it wouldn't fit.
 - Warnings come in this order, on standard error and on the first page: range, least load, far areas. Standard error has a line for each far area (ponds, then trees, then off limits), with any control characters in its name escaped. The sheet only counts them. There are no warnings without a sheet.
 - The range doesn't depend on the load. It's one distance, which should be what the drone can fly with a full hopper and its reserve left over.
 - Positions are rounded to centimetres. Other lengths may have two decimals, and weights three. A weight in quotes, such as a load step of "0.5", is read as that number.

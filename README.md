@@ -23,25 +23,28 @@ Open the sheet in a browser, and print it at 100%. `--heading` fixes the passes'
   "seed_rate_kg_per_ha": 25,
   "hopper_kg": 30,
   "least_load_kg": 2,
+  "load_step_kg": 0.5,
   "range_m": 3000
 }
 ```
 
 - A position is `[east, north]` in metres, from any origin or on a map grid such as UTM. Latitude and longitude won't do. An area that's all more than 100 m from the field and every refill point still counts, but gets a warning, in case its position is a mistake. One that's misplaced nearer than that gets none, so check the map too.
-- If the truck moves, give `"refills": [[350, -10], [1050, -10]]` in place of `refill`. That's from 1 to 12 different stops, in the order that the truck visits them, and they're called R1, R2 and so on. Each flight comes back to the stop that it left, and flights are numbered stop by stop. The planner chooses which stop sows what, and may leave one unused. The list of loads says how much seed to bring to each, as in `R1: 22 flights, 698 258 g of seed`. The map shows the stops that have flights, and its grid is measured from the first of them. A list of one stop is just the same as `refill`.
+- If the truck moves, give `"refills": [[350, -10], [1050, -10]]` in place of `refill`. That's from 1 to 12 different stops, in the order that the truck visits them, and they're called R1, R2 and so on. Each flight comes back to the stop that it left, and flights are numbered stop by stop. The planner chooses which stop sows what, and may leave one unused. It counts moving the truck as no effort, and may use a stop for a single flight, so leave out a stop that isn't worth the drive. The list of loads says how much seed to bring to each, as in `R1: 22 flights, 698 258 g of seed`. The map shows the stops that have flights, and its grid is measured from the first of them. A list of one stop is just the same as `refill`.
 - An area is all that's inside its `points`, or within `radius_m` of them. So one point makes a circle, and two make a corridor. Three or more are closed into an outline.
 - With `"line": true`, an area is all that's within `radius_m` of the path through its points, in order. The last isn't joined to the first, and nothing is enclosed. A line needs two different points and a radius above 0, and may cross itself.
 - No area gets seed. The drone also stays `clearance_m` from each one, apart from a pond that has `may_fly_over`.
 - `range_m` is how far the drone can fly on one charge, with a full hopper and its reserve left over.
-- A flight that would carry less than `least_load_kg` is dropped, and its ground is left unsown. That may be from 0 up to `hopper_kg`.
-- The names and the three lists of areas may be left out. So may `clearance_m`, which is then 5, and `least_load_kg`, which is then 0.
+- `load_step_kg` is the step that your scale reads in, from 0.001 to 50, with up to three decimals. Each load is its flight's seed, rounded up to a whole number of steps. The rows, the stops' lines, the summary and the total all give the rounded loads, in grams. The extra seed isn't spread, so it sows no ground.
+- A flight carries only as many whole steps as fit in the hopper. So a 12 kg hopper with a 5 kg step takes at most 10 kg, which may mean more flights. With a step that's larger than the hopper, nothing can be flown.
+- A flight whose rounded load is less than `least_load_kg` is dropped, and its ground is left unsown. That may be from 0 up to `hopper_kg`.
+- The names and the three lists of areas may be left out. So may `clearance_m`, which is then 5, `least_load_kg`, which is then 0, and `load_step_kg`, which is then 0.001.
 
 ## What's proved, checked and tested
 
 **Checked on every run.** The planner isn't proved. Its answer is checked before anything is drawn, and the program would stop without a sheet if it failed. The check is proved to pass a plan only if:
 
 - Every pass belongs to exactly one flight.
-- Each load is its flight's seed, rounded up to a gram, fits the hopper, and is no less than the least load. The loads add up to the total.
+- Each load is a whole number of load steps, and is enough for its flight's passes, with less than one step to spare. For that, each pass is measured up to a whole centimetre. The load fits the hopper, and is no less than the least load. The loads add up to the total.
 - Each stop's seed is the sum of its flights' loads, and the stops add up to the total.
 - Every flight is one unbroken path from its stop and back to that same stop, and is no longer than the range. No flight leaves from an earlier stop than the one before it did.
 - Every leg of every flight begins and ends outside each area that's off limits, and all of it is more than the radius and the clearance from that area's outline, or from every span of a line.
@@ -73,6 +76,7 @@ The proofs about the sheet are about its SVG source, before the last step replac
 - Every far area is found, to the centimetre. Just those are warned of, and counted on the sheet.
 - A line gets the very same flights as its spans would, and the map draws it open.
 - A least load doesn't change the heading or what's called out of range, and its warning gives the size of the dropped passes. Three warnings each have a line of their own on the first page.
+- A load step gives the same heading and paths as a hopper that holds just its whole steps would, so it changes neither if the hopper is a whole number of steps. The extra seed adds nothing to the area sown, and the sheet lists a step above 1 g.
 - The unsown total and each patch are the true size, to within 1% or 2 m², whichever is more. Slivers no wider than 2 cm may be left out.
 - The sown and unsown areas add up to the field less its obstacles, within the same margin.
 - The map is true to its printed scale, numbers every flight, and paints the field, the obstacles and the swaths where they are.
