@@ -41,30 +41,33 @@ Open the sheet in a browser, and print it at 100%. `--heading` fixes the passes'
 
 ## What's proved, checked and tested
 
-**Checked on every run.** The planner isn't proved. Its answer is checked before anything is drawn, and the program would stop without a sheet if it failed. The check is proved to pass a plan only if:
+**Checked on every run.** The planner isn't proved. Its plan is checked before anything is drawn, and if it failed, the program would stop without a sheet. The check is proved to pass a plan only if:
 
 - Every pass belongs to exactly one flight.
-- Each load is a whole number of load steps, and is enough for its flight's passes, with less than one step to spare. For that, each pass is measured up to a whole centimetre. The load fits the hopper, and is no less than the least load. The loads add up to the total.
-- Each stop's seed is the sum of its flights' loads, and the stops add up to the total.
-- Every flight is one unbroken path from its stop and back to that same stop, and is no longer than the range. No flight leaves from an earlier stop than the one before it did.
-- Every leg of every flight begins and ends outside each area that's off limits, and all of it is more than the radius and the clearance from that area's outline, or from every span of a line.
-- No seed is aimed over the fence or at an obstacle, apart from the outer 5 cm of a swath.
-- No ground is sown twice, apart from overlaps of under 5 cm: no point is 2.5 cm inside two swaths.
+- Each load is a whole number of load steps, and is enough for its flight's passes, with less than one step to spare. Each pass's length is first rounded up to a centimetre.
+- Each load fits the hopper, and is no less than the least load.
+- The loads add up to the total. Each stop's seed is the sum of its flights' loads, and the stops add up to the total too.
+- Every flight is one unbroken path from its stop and back to that same stop, and is no longer than the range.
+- The flights go stop by stop, so the truck never goes back.
+- Every flight stays outside the ponds, the trees and the areas that are off limits, by more than the clearance. A pond with `may_fly_over` is the only exception.
+- No seed is aimed over the fence or at any of those areas, apart from the outer 5 cm of a swath. A swath is the rectangle that a pass sows, as long as the pass and as wide as the spread.
+- No ground is sown twice, apart from overlaps of under 5 cm.
 
-The last two are proved of every point in whole centimetres. They take a swath to be a rectangle, as long as its pass and as wide as the spread.
+The two rules about where seed lands are proved of every point in whole centimetres. The check doesn't ask how much of the field is sown, so a plan that missed some would pass.
 
 **Proved.**
 
-- The inside of an outline is told from its outside, for any number of corners. What's north of all its corners is outside. A straight path in any direction changes side just if it crosses the outline an odd number of times, so long as it meets no corner and neither of its ends is on the outline.
-- A line rules out just the ground that its spans would as separate areas, for seed and for flights.
-- Dropping flights for their load keeps just those that carry the least load or more, with their order, stops, paths and loads.
-- An area is only found to be far if its outline, with its radius, is more than 100 m from every fence and from every stop, and it neither lies inside the field nor surrounds the field or a stop.
-- The sheet ends with a row for each checked flight, once and in order, with its number, passes, metres and load. With several stops, each row follows the line of the stop that its flight leaves from, and that line gives the number of those flights and the sum of their loads. The total after them is the sum of those loads.
-- The map has a group under each flight's number, with exactly that flight's passes and other legs, in centimetres from the first flight's stop.
-- The only sheet that's sent to be printed or saved is that of a checked plan, for the job that was read.
-- It's only saved to a path that the system has just said isn't the field's file.
+- The check tells the inside of an outline from the outside, whatever its shape.
+- The check treats a line just as it would treat its spans, given as separate areas. That the planner does too is only tested.
+- The least load drops just the flights that carry less. The rest keep their order, stops, paths and loads.
+- An area is only called far if all of it is more than 100 m from the field and from every stop.
+- The list of loads has one row for each checked flight, in order, with its number, passes, metres and load. The total after the rows is the sum of their loads.
+- With several stops, each row comes after its own stop's line, which gives the number of that stop's flights and the sum of their loads.
+- The map has every flight's checked path, with its passes told apart from the rest. That the number printed on a flight is the right one is only tested.
+- A sheet is only printed or saved if its plan passed the check, for the field and the drone as they were read.
+- With `-o`, the sheet is only saved if that path wasn't the field's file when it was looked at. That's done once, before planning, so a link that's made during the run isn't noticed.
 
-The proofs about the sheet are about its SVG source, before the last step replaces any characters that XML forbids. They don't say where things fall on the paper, or what else is drawn.
+The proofs about the sheet cover those figures and paths in the SVG's text, before any characters that XML forbids are replaced. They don't cover where things fall on the paper, or the rest of the sheet, such as the scale, the obstacles and the warnings. The heading that's printed at the top is neither proved nor tested.
 
 **Only tested,** on examples and generated fields:
 
@@ -80,7 +83,8 @@ The proofs about the sheet are about its SVG source, before the last step replac
 - The unsown total and each patch are the true size, to within 1% or 2 m², whichever is more. Slivers no wider than 2 cm may be left out.
 - The sown and unsown areas add up to the field less its obstacles, within the same margin.
 - The map is true to its printed scale, numbers every flight, and paints the field, the obstacles and the swaths where they are.
-- No flight's number or patch's letter touches another mark, and each number is on its flight or has a line to it. An area's name is within 3 mm of it, and is only left out if the area is off the map or just clips its edge.
+- No flight's number or patch's letter touches another mark, and each number is on its flight or has a line to it.
+- An area's name is within 3 mm of it, and is only left out if the area is off the map or just clips its edge. No test keeps a number from covering part of a name.
 - Every row has its own place on a page, and the summary at the top agrees with the rows.
 
 The heading and the flights are the best of those tried, and may not be the best there are.
