@@ -1,4 +1,6 @@
 // These tests run the real main on a simulated machine.
+import file_details
+import sim
 import server/scenarios { CommandResult, read_file, run_command, write_file }
 import ./svg { grouped }
 
@@ -76,6 +78,33 @@ test "bad input exits with 2, and a sheet that can't be saved with 3" with scena
 test "the field's file is never overwritten" with scenarios {
   with_tool(() => {
     expect run_command("field.json -o ./field.json")
+      == refused(2, "--out would overwrite the field's file")
+    expect read_file("field.json") == field
+  })
+}
+
+// Runs `meanwhile` just before the command's nth file operation. Returns none if it has fewer.
+fn run_interrupted(command: Str, n: Int, meanwhile: concurrent fn()) -> CommandResult? {
+  (outcome, interruption) =
+    sim.pause_at_file_operation(n, 1m, () => run_command(command), _ => meanwhile())
+  if interruption is none { none } else { outcome }
+}
+
+// Planning comes just after the last file operation of a job that has no plan.
+fn save_sheet_but_while_planning(meanwhile: concurrent fn()) -> CommandResult? {
+  write_file("short.json", field.replace("3000", "12"))
+  var n = 1
+  while run_interrupted("short.json -o sheet.svg", n, () => {}) is not none { n += 1 }
+  run_interrupted("field.json -o sheet.svg", n, meanwhile)
+}
+
+fn link_sheet_to_field() {
+  file_details.make_symlink("field.json", "sheet.svg") catch e { panic("{e}") }
+}
+
+test "nor is it overwritten through a link that's made during planning" with scenarios {
+  with_tool(() => {
+    expect save_sheet_but_while_planning(() => link_sheet_to_field())
       == refused(2, "--out would overwrite the field's file")
     expect read_file("field.json") == field
   })
