@@ -37,9 +37,11 @@ claim never uses Stdout except [deliver, cli.read, cli.report]  // cli prints th
 fn run(options: Options) {
   claim if succeeds { deliver returned _ }
 
-  // The sheet is never saved over the field's file.
+  // The sheet is only saved to a path that wasn't the field's file once the sheet was drawn.
   claim before deliver(_, out) {
-    if out is some(path) { io.is_same_file(path, options.field.path()) returned false }
+    if out is some(path) {
+      after sheet.draw(_) returned _ { io.is_same_file(path, options.field.path()) returned false }
+    }
   }
 
   source = io.read(options.field.path()) catch e { fail Failure.bad_input("{e}") }

@@ -98,15 +98,56 @@ fn save_sheet_but_while_planning(meanwhile: concurrent fn()) -> CommandResult? {
   run_interrupted("field.json -o sheet.svg", n, meanwhile)
 }
 
-fn link_sheet_to_field() {
-  file_details.make_symlink("field.json", "sheet.svg") catch e { panic("{e}") }
-}
-
 test "nor is it overwritten through a link that's made during planning" with scenarios {
   with_tool(() => {
-    expect save_sheet_but_while_planning(() => link_sheet_to_field())
+    expect save_sheet_but_while_planning(() => Mishap.link.happen())
       == refused(2, "--out would overwrite the field's file")
     expect read_file("field.json") == field
+  })
+}
+
+// The ways that sheet.svg can come to be the field's file.
+type Mishap = link | hard_link | link_to_link | move | move_and_link_back
+
+fn Mishap.happen(self) {
+  {
+    io.remove("sheet.svg")
+    match self {
+      :link => file_details.make_symlink("field.json", "sheet.svg")
+      :hard_link => file_details.make_hard_link("field.json", "sheet.svg")
+      :link_to_link => {
+        file_details.make_symlink("field.json", "latest")
+        file_details.make_symlink("latest", "sheet.svg")
+      }
+      :move => io.rename("field.json", "sheet.svg")
+      :move_and_link_back => {
+        io.rename("field.json", "sheet.svg")
+        file_details.make_symlink("sheet.svg", "field.json")
+      }
+    }
+  } catch e {
+    panic("{e}")
+  }
+}
+
+test "an output that becomes the field's file in any way during planning is refused"
+    with scenarios {
+  with_tool(() => {
+    mishap = each(Mishap.all)
+    if each(false, true) { write_file("sheet.svg", "an earlier sheet") }
+    expect save_sheet_but_while_planning(() => mishap.happen())
+      == refused(2, "--out would overwrite the field's file")
+    expect (io.read_text("sheet.svg") catch e { "{e}" }) == field
+  })
+}
+
+test "a link never costs the field's file, at whatever moment it's made" with scenarios {
+  with_tool(() => {
+    (mishap, n) = (each(Mishap.link, :hard_link, :link_to_link), each(1..=30))
+    if each(false, true) { write_file("sheet.svg", "an earlier sheet") }
+    outcome = run_interrupted("field.json -o sheet.svg", n, () => mishap.happen())
+    if n == 30 { expect outcome is none }  // So no moment was left out.
+    expect (io.read_text("field.json") catch e { "{e}" }) == field
   })
 }
 
