@@ -20,6 +20,7 @@
 14. No flight carries less than the least load, and none that carries that much is dropped. Both go by the rounded load.
 15. Flights are numbered from 1, stop by stop, so the truck never goes back.
 16. The whole field has one heading and one set of strips, with no gap or overlap where one stop's ground meets another's.
+17. The sheet is never saved over the field's file, even through a link that's made during planning.
 
 ## Other rules that a user would notice
 - Ponds and trees are off limits, since a drone that comes down in a pond is lost. A pond can be marked as safe to fly over, and it still gets no seed.
@@ -47,4 +48,3 @@
 - A column of the list that begins among a stop's rows is headed as in "R2, continued". A stop's line is never parted from its first row.
 - A stop's name stands on the stop. Where two would touch, each stop is a dot, with a line to its name in a white box nearby.
 - The sheet is in English, and sets off thousands with spaces.
-- The field's file is never overwritten by the sheet.

@@ -8,6 +8,8 @@ Plans the flights that sow a field from a drone, and draws them on an A4 sheet o
 
 Open the sheet in a browser, and print it at 100%. `--heading` fixes the passes' direction, in degrees clockwise from north. A summary goes to standard error, then a line for each stop if there are several, and a warning if some ground is out of reach or under the least load. The exit code is 1 if nothing can be flown, 2 for a mistake in the input, and 3 if the sheet can't be saved.
 
+If the output is the field's file, or becomes it during planning by a link or a move, the program exits with 2 and writes nothing. It looks for the last time once the save has begun. A link that's made in the instant after that is replaced by the sheet, and the field's file is safe. But if the file itself is moved to the output's name in that instant, it's lost.
+
 ## The field's file
 
 ```json
@@ -65,13 +67,14 @@ The two rules about where seed lands are proved of every point in whole centimet
 - With several stops, each row comes after its own stop's line, which gives the number of that stop's flights and the sum of their loads.
 - The map has every flight's checked path, with its passes told apart from the rest. That the number printed on a flight is the right one is only tested.
 - A sheet is only printed or saved if its plan passed the check, for the field and the drone as they were read.
-- With `-o`, the sheet is only saved if that path wasn't the field's file when it was looked at. That's done once, before planning, so a link that's made during the run isn't noticed.
+- With `-o`, the sheet is only saved if that path was looked at after the sheet was drawn, and didn't lead to the same file as the field's path.
 
 The proofs about the sheet cover those figures and paths in the SVG's text, before any characters that XML forbids are replaced. They don't cover where things fall on the paper, or the rest of the sheet, such as the scale, the obstacles and the warnings. The heading that's printed at the top is neither proved nor tested.
 
 **Only tested,** on examples and generated fields:
 
 - The file is read correctly, the planner finds a plan that passes the check, and the sheet is written out whole.
+- An output that becomes the field's file during planning is refused, and a link that's made at any moment of the save leaves that file as it was.
 - Ground is only called out of range if it's beyond half the range, or within one spreading width of that, along the drone's route to every stop. The warning gives the size of the strips that were left out. Among obstacles, this is compared with a separate search that gives each up to 2.2 m more room, so a gap that's tighter than that isn't tested. A route around one circle, with a radius of up to 3 km, is within 20 m of the shortest, and a notch between two circles has a way out.
 - There's no gap where one stop's ground meets another's. More stops don't make more work of a field that the first can sow alone, at the same heading, give or take 160 m of flying for each flight.
 - The stops' lines on standard error are those of the sheet. In every column of the list, the nearest name above a row is its own stop's.

@@ -25,7 +25,7 @@ Options is cli.Cli {
 type Failure = no_plan(Text) | bad_input(Text) | write_failed(Text)
 
 // All that's printed or saved is the sheet of a checked plan, for the job that was read.
-claim before deliver(drawn, _) {
+claim before deliver(drawn, _, _) {
   any sheet.draw(choice) returned text {
     text == drawn and any job_file.parse(_) returned job { choice.plan.job == job }
   }
@@ -38,32 +38,24 @@ fn run(options: Options) {
   claim if succeeds { deliver returned _ }
 
   // The sheet is only saved to a path that wasn't the field's file once the sheet was drawn.
-  claim before deliver(_, out) {
+  claim before io.save_or_print(out, _) {
     if out is some(path) {
       after sheet.draw(_) returned _ { io.is_same_file(path, options.field.path()) returned false }
     }
   }
 
+  as_read = io.stat(options.field.path()) catch e { fail Failure.bad_input("{e}") }
   source = io.read(options.field.path()) catch e { fail Failure.bad_input("{e}") }
   job = job_file.parse(source) catch e {
     fail Failure.bad_input("{options.field.text()}: {e.message}")
   }
 
-  if options.out is some(out) {
-    is_field = io.is_same_file(out.path(), options.field.path()) catch e {
-      fail Failure.write_failed("{e}")
-    }
-
-    if is_field {
-      fail Failure.bad_input("--out would overwrite the field's file")
-    }
-  }
-
+  refuse_overwrite(options, as_read)
   choice = planner.choose(job, options.heading) catch refusal {
     fail Failure.no_plan(explain(refusal, job))
   }
 
-  deliver(sheet.draw(choice), options.out?.path())
+  deliver(sheet.draw(choice), options, as_read)
   io.print_error(sheet.summary(choice))
   if job.has_several_stops() {
     for stop in 0..job.stops.size { io.print_error(load_table.stop_line(choice.plan, stop)) }
@@ -80,8 +72,34 @@ fn warn_of_far(area: Area) {
   io.print_error("{system.unquoted_line(line)}")
 }
 
-fn deliver(drawn: Text, out: Path?) {
-  io.save_or_print(out, add => add(drawn)) catch e { fail Failure.write_failed("{e}") }
+// The output may have become the field's file during planning. A save follows a link only as it
+// begins, so a last look from inside it leaves no moment for one to slip in.
+fn deliver(drawn: Text, options: Options, as_read: io.Stat?) {
+  refuse_overwrite(options, as_read)
+  io.save_or_print(options.out?.path(), add => {
+    refuse_overwrite(options, as_read)
+    add(drawn)
+  }) catch io.Error(e) {
+    fail Failure.write_failed("{e}")
+  }
+}
+
+// `as_read` tells the field's file even if it has been moved since.
+fn refuse_overwrite(options: Options, as_read: io.Stat?) {
+  claim if succeeds and options.out is some(file) {
+    io.is_same_file(file.path(), options.field.path()) returned false
+  }
+
+  out = options.out?.path() else return
+  is_field = {
+    io.is_same_file(out, options.field.path()) or (as_read is not none and io.stat(out) == as_read)
+  } catch e {
+    fail Failure.write_failed("{e}")
+  }
+
+  if is_field {
+    fail Failure.bad_input("--out would overwrite the field's file")
+  }
 }
 
 fn explain(refusal: Refusal, job: Job) -> Text {
