@@ -32,3 +32,28 @@ plan() {
 plan "A creek" "$two_stops, \"ponds\": [{\"points\": [$creek], \"line\": true, \"radius_m\": 10}]" \
   "82 flights, 283 passes, 2 398 258 g"
 plan "An orchard" "$one_stop, \"trees\": [$trees]" "58 flights, 4 948 passes, 1 492 620 g"
+
+# Any ground that's surveyed as closely has to be as quick. Each of these is drawn from a seed.
+survey() {
+  awk -v kind="$1" -v seed="$2" '
+    function draw(most) { seed = seed * 16807 % 2147483647; return most * seed / 2147483647 }
+    BEGIN {
+      for (i = 0; i < 2500; i++) {
+        printf "%s", (i ? "," : "")
+        if (kind == "wood") {
+          printf "{\"points\": [[%.2f, %.2f]], \"radius_m\": %.2f}", draw(1000), draw(1000), 1 + draw(2)
+        } else if (kind == "track") {
+          printf "[%.2f, %.2f]", 100 + i / 3 + draw(0.3), 500 + 150 * sin(i / 130) + draw(1)
+        } else {
+          angle = i * 6.283185 / 2500
+          radius = 300 + 80 * sin(7 * angle) + draw(2)
+          printf "[%.2f, %.2f]", 500 + radius * cos(angle), 500 + radius * sin(angle)
+        }
+      }
+    }'
+}
+
+plan "A wood" "$two_stops, \"trees\": [$(survey wood 1)]" ".*"
+plan "A wobbly track that flights go round" \
+  "$one_stop, \"off_limits\": [{\"points\": [$(survey track 2)], \"line\": true, \"radius_m\": 5}]" ".*"
+plan "A ragged shore" "$one_stop, \"ponds\": [{\"points\": [$(survey shore 3)]}]" ".*"
