@@ -1,3 +1,4 @@
+import random
 import ./job { Area }
 import ./samples { area, at, job_with, outline, rectangle, tree }
 
@@ -157,4 +158,79 @@ test "the way out of a notch is little longer than straight out of its mouth" (
 
 test "so it is if the notch's own corners are in the open, but out of its sight" {
   expect_short_way_out([(623, 2), (792, 2)], 0, 152, 80)
+}
+
+// Trees on a lattice, a wandering line and a jagged pond, which often wall each other in. They're
+// all well away from the refill point.
+fn thicket(edit rng: random.Rng) -> List<Area> {
+  var obstacles = List.filled_by(
+    rng.below(30),
+    _ => tree(60 + 10 * rng.below(12), 60 + 10 * rng.below(12), 1 + rng.below(6)),
+  )
+  var points: List<Point> = [at(120, 120)], angle = 0.0
+  for _ in 0..1 + rng.below(25) {
+    angle += rng.float() - 0.5
+    (last, step) = (points[points.size - 1], samples.polar(100 + rng.below(400), angle))
+    points.push(Point { x: last.x + step.x, y: last.y + step.y })
+  }
+
+  shore =
+    samples.star(9_000, 14_000, List.filled_by(3 + rng.below(15), _ => 500 + rng.below(2_500)))
+  obstacles.push(area(:pond, shore))
+  obstacles.push(Area { ..area(:no_fly_zone, points), radius: 1 + rng.below(800), is_line: true })
+  obstacles
+}
+
+fn is_open(from: Point, to: Point, obstacles: [Area]) -> Bool {
+  obstacles.all(obstacle => obstacle.keeps_apart(Segment { from, to }, 200))
+}
+
+// A slow, plain search, which tries every pair of corners against every obstacle. It gives each
+// corner that can be reached, with the length of its way home.
+fn ways_by_every_corner(field: Job) -> List<(Corner, Int)> {
+  home = field.stops[0]
+  var settled = List<(Corner, Int)>()
+  var waiting = Airspace(field)
+    .corners()
+    .filter(corner => field.areas.all(obstacle => not obstacle.is_near(corner.point, 200)))
+    .map(corner => {
+      is_direct = corner.may_join(home) and is_open(home, corner.point, field.areas)
+      (corner, if is_direct { Int(distance(home, corner.point)) } else { Int.max_value() })
+    })
+
+  while waiting.find_min_by(way => way.1) is some(nearest) {
+    (last, flown) = waiting.swap_remove(nearest)
+    if flown == Int.max_value() { break }
+    settled.push((last, flown))
+    for edit way in waiting {
+      to = way.0.point
+      total = flown + distance(last.point, to)
+      if total >= way.1 or not last.may_join(to) or not way.0.may_join(last.point) { continue }
+      if is_open(last.point, to, field.areas) { way.1 = total }
+    }
+  }
+
+  settled
+}
+
+test "passing over groups of corners and walls never changes a route's length" (seed: u64) {
+  var rng = random.new(seed)
+  field = job_with(thicket(edit rng))
+  (router, ways, home) = (Router(field), ways_by_every_corner(field), field.stops[0])
+  for _ in 0..20 {
+    from = Point { x: 4_000 + rng.below(16_000), y: 4_000 + rng.below(16_000) }
+    if field.areas.any(obstacle => obstacle.is_near(from, 200)) { continue }
+
+    var lengths = ways
+      .filter(((corner, _)) => corner.may_join(from) and is_open(from, corner.point, field.areas))
+      .map(((corner, flown)) => flown + distance(from, corner.point))
+    if is_open(from, home, field.areas) { lengths.push(distance(from, home)) }
+    for route in [
+      router.home_by_corners(from, router.homes[0]),
+      router.route_by_corners(from, home),
+    ] {
+      expect route.map(found => length(found)) == lengths.min()
+      if route is some(found) { expect_safe(found, from, home, field.areas) }
+    }
+  }
 }
