@@ -1,13 +1,21 @@
 // Where the drone may fly, and the corners at which a detour may turn.
 import math { pi, tau }
-import ./geometry { Point, Segment }
+import ./boxes { Bounds, BoxTree }
+import ./geometry { Gap, Point, Segment }
 import ./ground { nearest, rounding_slack }
 import ./job { Area, Job, Margin }
 
-// An area that's off limits. It and its clearance lie within `reach` of `centre`.
-type Hazard { area: Area, centre: Point, reach: F64 }
+// A side of a hazard, which every path stays more than `gap` from.
+type Wall { side: Segment, gap: Gap }
 
-pub type Airspace { hazards: List<Hazard>, clearance: Margin }
+// A hazard is an area that's off limits, or a span of such a line.
+pub type Airspace {
+  hazards: List<Area>,
+  hazard_tree: BoxTree,
+  walls: List<Wall>,
+  wall_tree: BoxTree,
+  clearance: Margin,
+}
 
 // A vertex of a polygon that's drawn around a hazard and its clearance. The polygon turns by twice
 // an angle there, whose sine is `bend`, and (`east`, `north`) is a unit step away from the hazard's
@@ -24,42 +32,75 @@ pub type Corner {
 // A detour goes around a small circle as an octagon would, and around a larger one by sides of at
 // most this many centimetres. So it strays no more than a metre from either.
 const sharpest_turn = tau / 8.0
-const longest_side = 1_000.0
+pub const longest_side = 1_000.0
 
 pub fn Airspace.new(job: Job) -> Airspace {
-  hazards = job.obstacles().filter(area => area.kind.is_off_limits).map(area => {
-    count = area.outline.size
-    centre = Point { x: area.outline.sum(p => p.x) / count, y: area.outline.sum(p => p.y) / count }
-    farthest =
-      area.outline.map(p => geometry.distance(centre, p)).max() else panic("an outline has a point")
-    Hazard { area, centre, reach: F64(farthest + area.radius + job.clearance) + rounding_slack }
+  hazards = job.obstacles().filter(area => area.kind.is_off_limits)
+  walls = hazards.flat_map(area => {
+    geometry.sides_of(area.outline).map(side => Wall { side, gap: area.radius + job.clearance })
   })
 
-  Airspace { hazards, clearance: job.clearance }
+  Airspace {
+    hazard_tree: BoxTree(hazards.map(area => Bounds.of(area.outline))),
+    wall_tree: BoxTree(walls.map(wall => wall.bounds())),
+    hazards,
+    walls,
+    clearance: job.clearance,
+  }
+}
+
+fn Wall.bounds(self) -> Bounds {
+  Bounds.around(@side.from, @gap).joined(Bounds.around(@side.to, @gap))
+}
+
+fn Wall.blocks(self, path: Segment) -> Bool {
+  @bounds().meets(path) and not geometry.keeps_apart(path, @side, @gap)
 }
 
 // Whether a drone that's outside every hazard can fly this path.
-pub fn Airspace.is_clear(self, path: Segment) -> Bool {
-  @hazards.all(hazard => not hazard.may_touch(path) or hazard.area.keeps_apart(path, @clearance))
+pub fn Airspace.is_clear(self, path: Segment) -> Bool { @wall_across(path) is none }
+
+fn Airspace.wall_across(self, path: Segment) -> Size? {
+  @wall_tree.find_along(path, i => @walls[i].blocks(path))
 }
 
-// A quick test, which spares most hazards the exact one.
-fn Hazard.may_touch(self, path: Segment) -> Bool {
-  (east, north) = (F64(path.to.x - path.from.x), F64(path.to.y - path.from.y))
-  (x, y) = (F64(@centre.x - path.from.x), F64(@centre.y - path.from.y))
-  closest = ((x * east + y * north) / max(east * east + north * north, 1.0)).clamp(0.0, 1.0)
-  (x - closest * east).powi(2) + (y - closest * north).powi(2) <= @reach * @reach
+// A point that many paths are tried from. It keeps the last wall that was met in each direction,
+// since that's likely to block the next path too.
+pub type Lookout { pub readonly point: Point, last_walls: [Size?; 32] }
+
+pub fn Lookout.new(point: Point) -> Lookout { Lookout { point, last_walls: [none; 32] } }
+
+// Each quarter of the compass has eight sectors.
+fn Lookout.sector_of(self, to: Point) -> Size {
+  step = geometry.direction(@point, to)
+  quarter = (if step.x < 0 { 2 } else { 0 }) + (if step.y < 0 { 1 } else { 0 })
+  8 * quarter + 8 * step.x.abs() / (step.x.abs() + step.y.abs() + 1)
+}
+
+// Whether the path to the point is clear.
+pub fn Lookout.sees(edit self, to: Point, space: Airspace) -> Bool {
+  if @knows_hidden([to], space) { return false }
+  @last_walls[@sector_of(to)] = space.wall_across(Segment { from: @point, to }) else return true
+  false
+}
+
+// Whether one wall that's been met hides all these points. Its shadow is convex, so it then hides
+// all that's between them too.
+pub fn Lookout.knows_hidden(self, points: [Point], space: Airspace) -> Bool {
+  wall = @last_walls[@sector_of(points[0])] else return false
+  points.all(to => space.walls[wall].blocks(Segment { from: @point, to }))
 }
 
 // The corners of all the hazards, including those that are blocked.
 pub fn Airspace.corners(self) -> List<Corner> {
-  @hazards.flat_map(hazard => corners_around(hazard.area, @clearance))
+  @hazards.flat_map(area => corners_around(area, @clearance))
 }
 
 // Whether the corner is inside a hazard or its clearance.
 pub fn Airspace.blocks(self, corner: Corner) -> Bool {
   spot = Segment { from: corner.point, to: corner.point }
-  @hazards.any(hazard => hazard.may_touch(spot) and hazard.area.is_near(corner.point, @clearance))
+  not @is_clear(spot)
+    or @hazard_tree.find_along(spot, i => @hazards[i].encloses(corner.point)) is not none
 }
 
 // Rounds the outside of each bend in the outline. Where that's the inside of the area, the corners
@@ -111,11 +152,22 @@ pub fn Corner.may_join(self, other: Point) -> Bool {
     or (east * @east + north * @north).abs() <= length * @bend + 2.0 * rounding_slack
 }
 
+// If this is false, the corner may join no point in the box. The ground that's too far outward to
+// join is convex, and so is the ground that's too far inward.
+pub fn Corner.may_join_any(self, bounds: Bounds) -> Bool {
+  others = bounds.corners()
+  others.any(other => @may_join(other) or @is_outward(other) != @is_outward(others[0]))
+    or F64(bounds.distance_to(@point)) <= 2.0 * longest_side
+}
+
+fn Corner.is_outward(self, other: Point) -> Bool {
+  F64(other.x - @point.x) * @east + F64(other.y - @point.y) * @north > 0.0
+}
+
 // A point between a corner and its hazard can see no other corner of that curve. Its other ways out
 // are along the tangent, to either side, and a route may go on from those in any direction. Returns
 // none for a point that's elsewhere.
 pub fn Corner.exits(self, from: Point) -> List<Corner>? {
-  // This quick test rules out nearly every corner.
   if F64(geometry.direction(from, @point).squared_length()) > longest_side.powi(2) { return none }
 
   out = geometry.distance(@vertex, @point)
