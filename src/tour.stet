@@ -1,5 +1,6 @@
 // Puts the strips in the order that they're flown. Obstacles split the field into blocks, and each
 // block is flown back and forth before the drone moves on to the nearest other one.
+import ./boxes { Bounds, BoxTree }
 import ./geometry { Point, Segment, distance }
 import ./strips { Strip }
 
@@ -7,13 +8,22 @@ import ./strips { Strip }
 type Block = List<Segment>
 
 // The corner that a block is begun at.
-data Entry { block: Size, is_from_right: Bool, is_backward: Bool }
+data Entry { block: Size, is_from_right: Bool, is_backward: Bool, point: Point }
+
+// Finds the block to fly next. `queue` has those that are left, in the order that settles a tie,
+// and `ranks` gives each block's place in it.
+type Waiting { entries: List<Entry>, tree: BoxTree, queue: List<Size>, ranks: List<Size?> }
+
+// The search for the next block begins within this many centimetres, and widens from there.
+const first_reach = 1_000
 
 // Every strip's path once, pointing the way that it's flown.
 pub fn order(all: [Strip], start: Point) -> List<Segment> {
-  var blocks = blocks_of(all), tour = List<Segment>(), position = start
-  while nearest_entry(blocks, position) is some(entry) {
-    var block = blocks.swap_remove(entry.block)
+  var blocks = blocks_of(all), waiting = Waiting(blocks), tour = List<Segment>(), position = start
+  while not waiting.queue.is_empty() {
+    entry = waiting.nearest(position)
+    waiting.remove(entry.block)
+    edit block = blocks[entry.block]
     if entry.is_from_right { block.reverse() }
     for i, path in block {
       flown = if entry.is_backward == (i % 2 == 0) { path.reversed() } else { path }
@@ -51,19 +61,42 @@ fn is_beside(left: Strip, right: Strip) -> Bool {
   left.swath + 1 == right.swath and left.span.overlaps(right.span)
 }
 
-fn nearest_entry(blocks: [Block], position: Point) -> Entry? {
-  var best: Entry? = none, least = Int.max_value()
+fn Waiting.new(blocks: [Block]) -> Waiting {
+  var entries = List<Entry>()
   for i, block in blocks {
     for is_from_right in [false, true] {
       path = block[if is_from_right { block.size - 1 } else { 0 }]
       for is_backward in [false, true] {
-        gap = distance(position, if is_backward { path.to } else { path.from })
-        if gap >= least { continue }
-        best = Entry { block: i, is_from_right, is_backward }
-        least = gap
+        point = if is_backward { path.to } else { path.from }
+        entries.push(Entry { block: i, is_from_right, is_backward, point })
       }
     }
   }
 
-  best
+  Waiting {
+    tree: BoxTree(entries.map(entry => Bounds.around(entry.point))),
+    entries,
+    queue: List.filled_by(blocks.size, i => Size(i)),
+    ranks: List.filled_by(blocks.size, i => Size.of(i)),
+  }
+}
+
+fn Waiting.nearest(self, position: Point) -> Entry {
+  require not @queue.is_empty()
+
+  var reach = first_reach
+  loop {
+    choices = @tree.near(position, reach).filter_map(i => {
+      (distance(position, @entries[i].point), try @ranks[@entries[i].block], i)
+    })
+
+    if choices.min() is some((gap, _, i)) and gap <= reach { return @entries[i] }
+    reach *= 2
+  }
+}
+
+fn Waiting.remove(edit self, block: Size) {
+  rank = @ranks[block].take() else panic("a block is flown once")
+  _ = @queue.swap_remove(rank)
+  if @queue.get(rank) is some(moved) { @ranks[moved] = rank }
 }
