@@ -611,3 +611,122 @@ test "a line's name is written once" {
   expect_named(bend)
   expect sheet_for(job_with([job.Area { ..bend, name: "Arroyo" }])).count("Arroyo") == 1
 }
+
+// Some names, and how many millimetres wide a browser sets them.
+const measured_names: List<(Text, F64)> = [
+  ("Antena", 7.92),
+  ("Arroyo", 7.36),
+  ("Casa", 5.84),
+  ("Galpón", 8.06),
+  ("Isla", 3.89),
+  ("Laguna", 8.34),
+  ("Línea de alta tensión", 23.21),
+]
+
+// A name as it's printed. `baseline` is under its middle.
+data Name { text: Text, baseline: Place, width: F64 }
+
+fn names_in(source: Str) -> List<Name> {
+  all_between(over_the_map(source), `<g font-style="italic"`, "</g>").map(group => {
+    text = texts_in(group)[0]
+    (_, width) =
+      measured_names.first_where(known => known.0 == text) else panic("{text} isn't whole")
+    Name { text, baseline: Place { x: attribute(group, "x"), y: attribute(group, "y") }, width }
+  })
+}
+
+// All that it may cover, with its accents, tails and white border.
+fn Name.cover(self) -> Mark {
+  Mark {
+    centre: Place { ..@baseline, y: @baseline.y - 0.84 },
+    half_width: @width / 2.0 + 0.3,
+    half_height: 1.66,
+    label: @text,
+  }
+}
+
+// Places all over a rectangle and its sides, no more than `pitch` apart.
+fn Mark.places(self, pitch: F64) -> List<Place> {
+  spread(@centre.x, @half_width, pitch)
+    .flat_map(x => spread(@centre.y, @half_height, pitch).map(y => Place { x, y }))
+}
+
+fn spread(middle: F64, half: F64, pitch: F64) -> List<F64> {
+  steps = nearest((2.0 * half / pitch).ceil())
+  List.filled_by(steps + 1, i => middle + half * (2.0 * F64(i) / F64(steps) - 1.0))
+}
+
+// A red edge is the quarter of a millimetre around an area.
+fn Mark.covers_red_edge(self, area: job.Area, view: View) -> Bool {
+  area.kind is not :pond_to_fly_over
+    and gap_to(area, @centre, view) < @half_width + @half_height
+    and @places(0.2).any(place => 0.0 < gap_to(area, place, view) <= 0.25)
+}
+
+// Each name is whole and inside the map, and touches no red edge, no mark and no other name.
+fn expect_names_clear(source: Str, field: Job, view: View) {
+  (names, marks) = (names_in(source), marks_in(source))
+  for name in names {
+    cover = name.cover()
+    expect not field.areas.any(area => cover.covers_red_edge(area, view))
+    expect not marks.any(mark => cover.overlaps(Mark { ..mark, radius: mark.radius + 0.15 }))
+    expect names.count(other => cover.overlaps(other.cover())) == 1
+    expect cover.places(50.0).all(place => view.panel.has(place))
+  }
+}
+
+fn building(name: Str, west: Int, south: Int, east: Int, north: Int) -> job.Area {
+  job.Area { ..samples.area(:no_fly_zone, samples.rectangle(west, south, east, north)), name }
+}
+
+// It's 56 ha, so a metre is a fifth of a millimetre on the map.
+fn farm_with(take areas: List<job.Area>) -> Job {
+  Job {
+    ..job_with(areas),
+    boundary: samples.rectangle(0, 0, 800, 700),
+    stops: [at(400, -10)],
+    clearance: 500,
+    drone: job.Drone {
+      width: 1_000,
+      grams_per_hectare: 25_000,
+      hopper_grams: 30_000,
+      range: 400_000,
+    },
+  }
+}
+
+fn expect_farm_named(areas: [job.Area], planned: Str) {
+  choice = planner.choose(farm_with(copy areas), none) catch _ { panic("there should be a plan") }
+  source = draw(choice)
+  expect summary(choice) == "{planned} of seed" and names_in(source).size == areas.size
+  expect_names_clear(source, choice.plan.job, View(choice.plan, map_room))
+}
+
+test "a mast's name doesn't hide it" {
+  expect_farm_named([building("Antena", 200, 300, 204, 304)], "49 flights, 121 passes, 1 399 527 g")
+}
+
+test "a power line's name isn't cut by the flights' numbers" {
+  wires = samples.area(:no_fly_zone, [at(400, 100), at(400, 600)])
+  expect_farm_named(
+    [job.Area { ..wires, name: "Línea de alta tensión", radius: 500 }],
+    "48 flights, 116 passes, 1 374 132 g",
+  )
+}
+
+test "the names of a house and its shed stand apart" {
+  expect_farm_named(
+    [building("Casa", 600, 300, 615, 312), building("Galpón", 625, 300, 645, 312)],
+    "49 flights, 120 passes, 1 396 916 g",
+  )
+}
+
+test "so do the names of a pond and its island" {
+  pond = job.Area { ..building("Laguna", 300, 250, 500, 450), kind: :pond }
+  island = job.Area { ..building("Isla", 380, 330, 420, 370), kind: :trees }
+  expect_farm_named([pond, island], "45 flights, 133 passes, 1 284 920 g")
+}
+
+test "a shed's name isn't cut by the refill point's mark" {
+  expect_farm_named([building("Galpón", 410, -16, 422, -6)], "49 flights, 116 passes, 1 400 000 g")
+}
