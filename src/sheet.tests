@@ -1,4 +1,5 @@
 // These read the finished SVG back, since that's what the farmer gets.
+import random
 import ./geometry { Point, Segment }
 import ./job { Job }
 import ./samples { MoreStops, Sketch, Trail, at, job_with }
@@ -614,13 +615,17 @@ test "a line's name is written once" {
 
 // Some names, and how many millimetres wide a browser sets them.
 const measured_names: List<(Text, F64)> = [
+  ("7", 1.39),
   ("Antena", 7.92),
   ("Arroyo", 7.36),
   ("Casa", 5.84),
+  ("Cortina de eucaliptos del puesto viejo", 41.55),
   ("Galpón", 8.06),
   ("Isla", 3.89),
   ("Laguna", 8.34),
   ("Línea de alta tensión", 23.21),
+  ("MOLINO WILLIAMS", 22.50),
+  ("Ñandubay (jagüel Nº 2)", 25.93),
 ]
 
 // A name as it's printed. `baseline` is under its middle.
@@ -675,6 +680,70 @@ fn expect_names_clear(source: Str, field: Job, view: View) {
   }
 }
 
+// The millimetres from its small letters to the area.
+fn Name.gap_to(self, area: job.Area, view: View) -> F64 {
+  letters = Mark {
+    centre: Place { ..@baseline, y: @baseline.y - 0.65 },
+    half_width: @width / 2.0,
+    half_height: 0.65,
+    label: none,
+  }
+
+  letters.places(0.2).map(place => gap_to(area, place, view)).min_by(gap => gap)
+    else panic("it has a corner")
+}
+
+// The start and the end of each line that leads to it.
+fn Name.lines_in(self, source: Str) -> List<(Place, Place)> {
+  all_between(over_the_map(source), "<line", ">")
+    .map(
+      line => (
+        Place { x: attribute(line, "x1"), y: attribute(line, "y1") },
+        Place { x: attribute(line, "x2"), y: attribute(line, "y2") },
+      )
+    )
+    .filter(((_, end)) => @cover().overlaps(Mark { centre: end, radius: 0.2, label: none }))
+}
+
+// Whether a name this wide could stand at any of the places, with 2 mm to spare on every side.
+fn has_room(width: F64, places: [Place], source: Str, field: Job, view: View) -> Bool {
+  taken = marks_in(source) + names_in(source).map(name => name.cover())
+  places.any(centre => {
+    room = Mark { centre, half_width: width / 2.0 + 2.3, half_height: 3.7, label: none }
+    not taken.any(mark => room.overlaps(mark))
+      and room.places(50.0).all(place => view.panel.has(place))
+      and not field.areas.any(area => room.covers_red_edge(area, view))
+  })
+}
+
+// Each name is clear, and within 3 mm of its own area, or else as near as there's room for and with
+// a line to it. It's only left out for want of room. No two areas may have the same name.
+fn expect_names_right(choice: Choice) {
+  (source, field, view) = (draw(choice), choice.plan.job, View(choice.plan, map_room))
+  expect_names_clear(source, field, view)
+  expect_labels_clear(choice)
+
+  (names, grid) = (names_in(source), view.panel.rows(4.0).join([]))
+  for (text, width) in measured_names {
+    area = field.areas.first_where(area => area.name == text) else continue
+    expect names.count(name => name.text == text) <= 1
+    name = names.first_where(name => name.text == text) else {
+      is_shown = grid.any(place => gap_to(area, place, view) == 0.0)
+        or area.outline.any(point => view.panel.has(view.place(point)))
+      expect not is_shown or not has_room(width, grid, source, field, view)
+      continue
+    }
+
+    lines = name.lines_in(source)
+    expect name.gap_to(area, view) <= 3.0 or lines.size == 1
+    for (start, end) in lines {
+      expect view.panel.has(start) and gap_to(area, start, view) <= 0.3
+      nearer = grid.filter(place => place.distance_to(start) < end.distance_to(start))
+      expect not has_room(width, nearer, source, field, view)
+    }
+  }
+}
+
 fn building(name: Str, west: Int, south: Int, east: Int, north: Int) -> job.Area {
   job.Area { ..samples.area(:no_fly_zone, samples.rectangle(west, south, east, north)), name }
 }
@@ -697,9 +766,8 @@ fn farm_with(take areas: List<job.Area>) -> Job {
 
 fn expect_farm_named(areas: [job.Area], planned: Str) {
   choice = planner.choose(farm_with(copy areas), none) catch _ { panic("there should be a plan") }
-  source = draw(choice)
-  expect summary(choice) == "{planned} of seed" and names_in(source).size == areas.size
-  expect_names_clear(source, choice.plan.job, View(choice.plan, map_room))
+  expect summary(choice) == "{planned} of seed" and names_in(draw(choice)).size == areas.size
+  expect_names_right(choice)
 }
 
 test "a mast's name doesn't hide it" {
@@ -729,4 +797,54 @@ test "so do the names of a pond and its island" {
 
 test "a shed's name isn't cut by the refill point's mark" {
   expect_farm_named([building("Galpón", 410, -16, 422, -6)], "49 flights, 116 passes, 1 400 000 g")
+}
+
+// An area for each name, of any kind, shape and size. They're often crowded together.
+fn farmyard(seed: u64) -> List<job.Area> {
+  var rng = random.new(seed)
+  side = [1_000, 5_000, 30_000][rng.below(3)]
+  (west, south) = (rng.below(30_001 - side) - 15_000, rng.below(30_001 - side) - 15_000)
+  measured_names.map(((name, _)) => {
+    (x, y, size) = (west + rng.below(side), south + rng.below(side), [50, 500, 3_000][rng.below(3)])
+    outline = samples.star(x, y, List.filled_by(1 + rng.below(6), _ => size + rng.below(size)))
+    is_line = outline.size > 2 and rng.below(3) == 0
+    radius = if is_line or outline.size < 3 or rng.below(3) == 0 { 1 + rng.below(size) } else { 0 }
+    job.Area { name, kind: job.Kind.all[rng.below(job.Kind.all.size)], outline, radius, is_line }
+  })
+}
+
+test "every name can be read whole, points to its own area and hides no red edge" (
+  sketch: Sketch,
+  seed: u64,
+  more: MoreStops?,
+  away: Away?,
+  degrees: u8,
+) {
+  var field = if more is some(stops) { stops.added_to(sketch.job()) } else { sketch.job() }
+  field.areas.append(farmyard(seed))
+  for edit stop in field.stops { stop.x -= away else 0 }
+  field.drone.range += 2 * (away else 0)
+  expect_names_right(planner.choose(field, F64(degrees)) catch _ { return })
+}
+
+// The map is low, and has room for only a few of the 40 names.
+test "names that are off limits get their places first, and every flight keeps its number" {
+  hazards =
+    List.filled_by(4, i => building("Línea de alta tensión", 400 * i + 90, 10, 400 * i + 94, 14))
+  others = List.filled_by(36, i => job.Area {
+    ..samples.tree(40 * i + 30, 20, 1),
+    kind: if i % 2 == 0 { :pond } else { :trees },
+  })
+
+  [crowded, alone] = ["MOLINO WILLIAMS", ""].map(name => {
+    var field = farm_with(others.map(area => job.Area { ..area, name }) + hazards)
+    field.boundary = samples.rectangle(0, 0, 1_600, 30)
+    choice = planner.choose(field, 90.0) catch _ { panic("there should be a plan") }
+    expect_labels_clear(choice)
+    expect_names_clear(draw(choice), field, View(choice.plan, map_room))
+    names_in(draw(choice))
+  }) else panic("two sheets")
+
+  expect alone.size == 4 and 4 < crowded.size < 40
+  expect crowded.filter(name => name.text == hazards[0].name) == alone
 }
