@@ -4,7 +4,7 @@ import ./view { Panel, Place }
 // A disc that a mark or a label fits in.
 pub data Footprint { centre: Place, radius: F64 }
 
-pub type Crowd { panel: Panel, taken: List<Footprint> }
+pub type Crowd { panel: Panel, pub readonly taken: List<Footprint> }
 
 // A label looks best with nothing else within this many times its radius.
 const elbow_room = 2.0

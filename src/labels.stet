@@ -4,6 +4,7 @@ import ./crowd { Crowd }
 import ./geometry { Point, Segment }
 import ./ground { nearest }
 import ./job { Area, Width, stop_name }
+import ./names
 import ./patches { Patch }
 import ./plan { Flight, Plan }
 import ./svg { Colour }
@@ -41,7 +42,7 @@ pub fn draw(shown: Plan, colours: [Colour], lettered: [Patch], view: View) -> Ht
     taken.add(end, turn_back_radius * size)
   }
 
-  names = draw_names(shown.job.areas, view, edit taken)
+  keep_off_small(shown.job.areas, view, edit taken)
   middles = lettered.map(patch => view.place(patch.middle))
   for i, badge in taken.fit_all(
     middles.map(middle => around(middle, leader_length)),
@@ -62,15 +63,24 @@ pub fn draw(shown: Plan, colours: [Colour], lettered: [Patch], view: View) -> Ht
     marks.push(svg.flight_badge(badge.centre, i, colours[i], badge.radius / badge_radius))
   }
 
-  // One that sows in several places gets it again in each that has room.
+  // Names take what room is left, so they never cost a flight its number.
+  tags = names.place(shown.job.areas, taken.taken, view)
+  for tag in tags {
+    if tag.leader is some(line) { leaders.push(svg.line(line.from, line.to, svg.ink, 0.15)) }
+  }
+
+  // A flight that sows in several places gets its number again in each that still has room.
   for i, own in runs {
     for run in own[1..] {
-      badge = taken.fit(places_on(run, view), badge_radius * size) else continue
+      free = places_on(run, view)
+        .filter(place => tags.all(tag => tag.distance_to(place) > badge_radius * size))
+      if free.is_empty() { continue }
+      badge = taken.fit(free, badge_radius * size) else continue
       marks.push(svg.flight_badge(badge.centre, i, colours[i], size))
     }
   }
 
-  "{leaders}{names}{marks}{stops}"
+  "{leaders}{tags.map(tag => svg.name_tag(tag.box.centre(), tag.name))}{marks}{stops}"
 }
 
 // The stops that have flights. They get their room first, so that their names are always in sight.
@@ -113,59 +123,16 @@ fn draw_stops(shown: Plan, view: View, edit taken: Crowd) -> Html {
   "{leaders}{marks}"
 }
 
-// Names and trees take up only points, so that no number of them can leave the flights without
-// room.
-fn draw_names(areas: [Area], view: View, edit taken: Crowd) -> List<Html> {
-  var names = List<Html>()
+// A number or a letter could hide a tree or a mast. Each takes up only a point, so that no number
+// of them can leave the flights without room.
+fn keep_off_small(areas: [Area], view: View, edit taken: Crowd) {
   for area in areas {
-    if not area.name.is_empty() {
-      choices = name_places(area, view)
-      if not choices.is_empty() {
-        place = taken.roomiest(choices, badge_radius)
-        names.push(svg.name_tag(place, area.name))
-        for right in [-3.0, 0.0, 3.0] { taken.add(Place { ..place, x: place.x + right }, 0.0) }
-      }
+    count = area.outline.size
+    mean = Point { x: area.outline.sum(p => p.x) / count, y: area.outline.sum(p => p.y) / count }
+    if area.outline.all(point => view.on_paper(geometry.distance(point, mean)) < badge_radius) {
+      taken.add(view.place(mean), 0.0)
     }
-
-    if area.outline.size == 1 { taken.add(view.place(area.outline[0]), 0.0) }
   }
-
-  names
-}
-
-// Where a name's baseline may go. There's nowhere if the area is off the map.
-fn name_places(area: Area, view: View) -> List<Place> {
-  central = central_places(area, view).filter(place => view.panel.has(place))
-  if central.is_empty() { edge_places(area, view) } else { central }
-}
-
-// The middle of an outline, unless that's outside it, or just above and just below a circle.
-fn central_places(area: Area, view: View) -> List<Place> {
-  count = area.outline.size
-  mean = Point { x: area.outline.sum(p => p.x) / count, y: area.outline.sum(p => p.y) / count }
-  if not area.is_near(mean, 0) { return [] }
-
-  middle = view.place(mean)
-  if count > 1 { return [Place { ..middle, y: middle.y + 0.9 }] }
-  radius = view.on_paper(area.radius)
-  [-radius - 1.0, radius + 2.8].map(down => Place { ..middle, y: middle.y + down })
-}
-
-// The parts of an area that are nearest to places all over the map, from the map's centre outward.
-fn edge_places(area: Area, view: View) -> List<Place> {
-  sides = area.parts()
-    .flat_map(part => geometry.sides_of(part.outline))
-    .map(side => (view.place(side.from), view.place(side.to)))
-  view.panel.rows(10.0)
-    .flat_map(row => row.map(from => {
-      on_outline = sides
-          .map(((a, b)) => from.nearest_between(a, b))
-          .min_by(place => place.distance_to(from))
-        else panic("an outline has a side")
-      on_outline.moved_toward(from, view.on_paper(area.radius))
-    }))
-    .filter(place => view.panel.has(place))
-    .sorted_by(place => place.distance_to(view.panel.centre()))
 }
 
 // The flight's passes in groups that lie side by side, with the largest group first.

@@ -17,13 +17,16 @@ test "a flight is numbered once in each place that it sows" {
   expect count_numbers([area(:pond, rectangle(-5, 80, 105, 120))]) == 2
 }
 
-test "a tree's name goes below it if there's a mark above" {
-  (north, is_below) = each((-10, true), (100, false))
-  named = Area { ..tree(0, north, 3), name: "Ombú" }
+test "a tree's name stands beside it, on whichever side has no mark" {
+  (north, is_mark_above) = each((-4, true), (100, false))
+  named = Area { ..tree(0, north, 1), name: "Ombú" }
   field = Job { ..job_with([named]), boundary: rectangle(0, -50, 100, 200) }
   choice = planner.choose(field, 0.0) catch _ { panic("there should be a plan") }
   view = View(choice.plan, Panel { left: 0.0, top: 0.0, width: 180.0, height: 180.0 })
-  drawn = draw(choice.plan, choice.plan.flights.map(_ => Colour.green), [], view)
-  place = name_places(named, view)[if is_below { 1 } else { 0 }]
-  expect drawn.text().contains(svg.name_tag(place, "Ombú").text())
+  refill = crowd.Footprint { centre: view.origin_place, radius: refill_radius }
+  [tag] = names.place([named], [refill], view) else panic("it has a name")
+  trunk = view.place(named.outline[0])
+  expect tag.leader is none and tag.box.distance_to(trunk) < 2.0
+  expect tag.box.distance_to(refill.centre) > refill.radius - 0.01
+  if is_mark_above { expect tag.box.centre().y > trunk.y + 1.0 }
 }

@@ -164,7 +164,7 @@ fn obstacle(area: Area, view: View) -> Html {
   fill = if area.is_line { "none" } else { paint }
   """
     <g stroke-linecap="round">
-    <path d="{shape}" stroke="{svg.edge_of(area.kind)}" stroke-width="{number(F64(2 * area.radius) + view.on_ground(0.5))}"/>
+    <path d="{shape}" stroke="{svg.edge_of(area.kind)}" stroke-width="{number(F64(2 * area.radius) + view.on_ground(2.0 * svg.edge_width))}"/>
     <path d="{shape}" fill="{fill}" stroke="{paint}" stroke-width="{2 * area.radius}"/>
     </g>
 

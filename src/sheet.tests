@@ -544,18 +544,6 @@ test "an unused stop doesn't move the map, and the grid is from the first one th
   expect alone.contains("The grid is in metres from the refill point.")
 }
 
-// How many millimetres from an area its name is written, or none if it isn't.
-fn name_gap(named: job.Area, choice: Choice) -> F64? {
-  line = try over_the_map(draw(choice))
-    .lines()
-    .map(line => "{line}")
-    .first_where(line => line.contains(">{named.name}<"))
-  view = View(choice.plan, map_room)
-  place = Place { x: attribute(line, "x"), y: attribute(line, "y") }
-  expect view.panel.has(place)
-  gap_to(named, place, view)
-}
-
 fn gap_to(area: job.Area, place: Place, view: View) -> F64 {
   (x, y) = ground_at(place, view)
   samples.distance_to_area(area, x, y) / view.on_ground(1.0)
@@ -564,7 +552,8 @@ fn gap_to(area: job.Area, place: Place, view: View) -> F64 {
 fn expect_named(shape: job.Area) {
   named = job.Area { ..shape, name: "Arroyo" }
   choice = planner.choose(job_with([named]), 0.0) catch _ { panic("there should be a plan") }
-  expect name_gap(named, choice) is some(gap) and gap <= 3.0
+  expect names_in(draw(choice)) is [name] and name.gap_to(named, View(choice.plan, map_room)) <= 3.0
+  expect_names_right(choice)
 }
 
 test "a bent pond's name is on the pond, and not on the ground inside its bend" {
@@ -579,14 +568,7 @@ test "a power line that runs far off the map still has its name" {
 
 fn expect_named_if_shown(shape: job.Area) {
   named = job.Area { ..shape, name: "Arroyo" }
-  choice = planner.choose(job_with([named]), 0.0) catch _ { return }
-  if name_gap(named, choice) is some(gap) {
-    expect gap <= 3.0
-  } else {
-    // It may only clip the edge of the map.
-    view = View(choice.plan, map_room)
-    expect view.panel.rows(10.0).all(row => row.all(place => gap_to(named, place, view) > 0.0))
-  }
+  expect_names_right(planner.choose(job_with([named]), 0.0) catch _ { return })
 }
 
 type Spoke = Int where 200 <= it <= 60_000
@@ -636,6 +618,7 @@ fn names_in(source: Str) -> List<Name> {
     text = texts_in(group)[0]
     (_, width) =
       measured_names.first_where(known => known.0 == text) else panic("{text} isn't whole")
+    expect attribute(group, "textLength").is_near(width, 0.05)
     Name { text, baseline: Place { x: attribute(group, "x"), y: attribute(group, "y") }, width }
   })
 }
@@ -847,4 +830,19 @@ test "names that are off limits get their places first, and every flight keeps i
 
   expect alone.size == 4 and 4 < crowded.size < 40
   expect crowded.filter(name => name.text == hazards[0].name) == alone
+}
+
+test "a name that's wider than the map is left out, and so is a blank one" {
+  mast = building(each("W".repeat(80), " \n "), 50, 50, 54, 54)
+  expect sheet_for(job_with([mast])) == sheet_for(job_with([job.Area { ..mast, name: "" }]))
+}
+
+test "no flight's number stands on a small hazard, whether or not it has a name" {
+  mast = building(each("Antena", ""), 200, 348, 204, 352)
+  choice = planner.choose(farm_with([mast]), each(0.0, 30.0, 90.0)) catch _ {
+    panic("there should be a plan")
+  }
+
+  spot = Mark { centre: View(choice.plan, map_room).place(at(202, 350)), label: none }
+  expect marks_in(draw(choice)).all(mark => mark.label is none or not mark.overlaps(spot))
 }

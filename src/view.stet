@@ -1,5 +1,5 @@
 // Which part of the ground the map shows, at what scale, and where on the paper.
-import ./geometry { Point }
+import ./geometry { Coordinate, Point }
 import ./ground { nearest }
 import ./plan { Plan }
 
@@ -23,6 +23,23 @@ pub fn Place.nearest_between(self, a: Place, b: Place) -> Place {
   if ahead <= 0.0 { a } else { a.moved_toward(b, ahead / a.distance_to(b)) }
 }
 
+// A straight line on the paper.
+pub data Line { from: Place, to: Place }
+
+pub fn Line.distance_to(self, place: Place) -> F64 {
+  place.distance_to(place.nearest_between(@from, @to))
+}
+
+pub fn Line.meets(self, panel: Panel) -> Bool {
+  (right, down, centre) = (@to.x - @from.x, @to.y - @from.y, panel.centre())
+
+  // Every length here is doubled.
+  (x, y) = (@from.x + @to.x - 2.0 * centre.x, @from.y + @to.y - 2.0 * centre.y)
+  x.abs() <= panel.width + right.abs()
+    and y.abs() <= panel.height + down.abs()
+    and (x * down - y * right).abs() <= panel.width * down.abs() + panel.height * right.abs()
+}
+
 // A rectangle of the paper.
 pub data Panel { left: F64, top: F64, width: F64, height: F64 }
 
@@ -34,6 +51,17 @@ pub fn Panel.centre(self) -> Place { Place { x: @left + @width / 2.0, y: @top + 
 
 pub fn Panel.has(self, place: Place) -> Bool {
   @left <= place.x <= @right() and @top <= place.y <= @bottom()
+}
+
+pub fn Panel.nearest_to(self, place: Place) -> Place {
+  Place { x: place.x.clamp(@left, @right()), y: place.y.clamp(@top, @bottom()) }
+}
+
+pub fn Panel.distance_to(self, place: Place) -> F64 { place.distance_to(@nearest_to(place)) }
+
+// The part of this width, and of the panel's full height, whose centre is nearest to the place.
+pub fn Panel.part_nearest(self, place: Place, width: F64) -> Panel {
+  Panel { ..self, left: max(@left, min(place.x - width / 2.0, @right() - width)), width }
 }
 
 pub fn Panel.inset(self, edge: F64) -> Panel {
@@ -113,6 +141,14 @@ pub fn View.place(self, point: Point) -> Place {
   Place {
     x: @origin_place.x + @on_paper(point.x - @origin.x),
     y: @origin_place.y - @on_paper(point.y - @origin.y),
+  }
+}
+
+// Returns none for a place that's beyond any ground, as the margin of a vast field may be.
+pub fn View.point(self, place: Place) -> Point? {
+  Point {
+    x: try Coordinate.of(@origin.x + nearest(@on_ground(place.x - @origin_place.x))),
+    y: try Coordinate.of(@origin.y - nearest(@on_ground(place.y - @origin_place.y))),
   }
 }
 

@@ -1,0 +1,29 @@
+import ./samples { at, tree }
+
+// A metre is a millimetre, and the origin is in the middle.
+fn square_view() -> View {
+  panel = Panel { left: 0.0, top: 0.0, width: 100.0, height: 100.0 }
+  View { panel, scale: 1_000, origin: at(0, 0), origin_place: panel.centre() }
+}
+
+test "a name that's beside two areas has a line to its own" {
+  (view, named) = (square_view(), Area { ..tree(0, 0, 1), name: "Ombú" })
+  expect place([named], [], view) is [alone] and alone.leader is none
+
+  hedges = [-3, 3].map(north => Area {
+    ..samples.area(:trees, [at(-30, north), at(30, north)]),
+    radius: 30,
+  })
+
+  [tag] = place([named, hedges[0], hedges[1]], [], view) else panic("there's one name")
+  expect tag.leader is some(line) and line.from.distance_to(view.origin_place) <= 1.25
+}
+
+test "a name steps aside, so that its line doesn't run under a mark" {
+  (view, named) = (square_view(), Area { ..tree(0, 0, 1), name: "Ombú" })
+  wood = List.filled_by(49, i => tree(3 * (i % 7) - 9, 3 * (i / 7) - 9, 1))
+  first = place(wood + [named], [], view)[0].leader else panic("it's outside the wood")
+  mark = Footprint { centre: first.from.moved_toward(first.to, 5.0), radius: 2.5 }
+  second = place(wood + [named], [mark], view)[0].leader else panic("it still is")
+  expect second.distance_to(mark.centre) >= mark.radius
+}
