@@ -48,8 +48,11 @@ pub fn place(areas: [Area], marks: [Footprint], view: View) -> List<Tag> {
     all = choices(areas[i], edges[i], room, view)
     best = all.first() else continue
     farthest = if best.away <= near { beside } else { best.away + leeway }
-    chosen =
-      all.first_where(choice => choice.away <= farthest and choice.is_tidy(tags, marks)) else best
+    chosen = all.first_where(choice => {
+      choice.away <= farthest
+        and choice.is_tidy(tags, marks)
+        and not choice.is_on_island(i, areas, edges, view)
+    }) else best
 
     // A name that's beside two areas needs its line too.
     neighbours = edges.count(dots => dots.any(dot => chosen.box.distance_to(dot) <= beside))
@@ -102,6 +105,16 @@ fn Choice.is_tidy(self, tags: [Tag], marks: [Footprint]) -> Bool {
   own = @leader else return true
   tags.all(tag => not own.meets(tag.box))
     and marks.all(mark => own.distance_to(mark.centre) >= mark.radius)
+}
+
+// Whether it's on its own area, but also on a smaller one, whose name it would be taken for.
+fn Choice.is_on_island(self, own: Size, areas: [Area], edges: [List<Place>], view: View) -> Bool {
+  if @leader is not none { return false }
+  for i, other in areas {
+    if edges[i].size < edges[own].size and is_on(other, @box.centre(), view) { return true }
+  }
+
+  false
 }
 
 // The middle of what shows of the area, unless that's outside it.

@@ -27,3 +27,14 @@ test "a name steps aside, so that its line doesn't run under a mark" {
   second = place(wood + [named], [mark], view)[0].leader else panic("it still is")
   expect second.distance_to(mark.centre) >= mark.radius
 }
+
+test "a pond's name stands on the water, even if there's room on its island" {
+  view = square_view()
+  areas = [
+    Area { ..tree(0, 0, 40), kind: :pond, name: "Laguna" },
+    Area { ..tree(0, 0, 15), name: "Isla" },
+  ]
+  [pond, island] = place(areas, [], view) else panic("there are two names")
+  expect 15.0 < pond.box.distance_to(view.origin_place) < 25.0
+  expect island.box.has(view.origin_place)
+}
