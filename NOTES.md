@@ -1,7 +1,7 @@
 # Notes
 
 ## Open questions about the spec
-- If the hopper isn't a whole number of load steps, may it be filled to the top? Today it isn't, since rounding a full hopper up would overfill it, and stopping at the top wouldn't be a whole number of steps. Flights are planned for the whole steps that fit, so a 12 kg hopper with a 5 kg step carries at most 10 kg, which may take more flights. A step that's larger than the hopper leaves no plan, and exits 1.
+None.
 
 ## Rules that must always hold
 1. Every pass belongs to exactly one flight.
@@ -21,12 +21,14 @@
 15. Flights are numbered from 1, stop by stop, so the truck never goes back.
 16. The whole field has one heading and one set of strips, with no gap or overlap where one stop's ground meets another's.
 17. The sheet is never saved over the field's file, even through a link that's made during planning.
+18. Every area's name that's printed can be read whole, points to its own area, and hides no red edge. It touches no other name or mark.
+19. Names never change the plan, and every path keeps its clearance from every area, exactly as it was given. No point or area is thinned, merged, limited or refused for speed.
 
 ## Other rules that a user would notice
 - Ponds and trees are off limits, since a drone that comes down in a pond is lost. A pond can be marked as safe to fly over, and it still gets no seed.
 - The drone may leave the field with the spreader shut, as when it crosses a notch in the boundary or the refill point is on the road. To keep it off a neighbour's land, mark that land as off limits.
 - If part of the field is out of range or walled in, the rest is planned, and that part is shown as unsown, with a warning. Near the edge of the range, a flight may sow only a few metres. The warning's figure is the strips that were left out, so it doesn't count scraps beside a fence that no pass would cover anyway.
-- Flights are dropped for their load only after the heading is chosen and the plan is made. The rest keep their order, stops, paths and loads, and are numbered from 1, and the counts and the total cover only those. The dropped passes' ground is unsown, isn't called out of range, and has a warning of its own. The sheet lists a least load above 0 with the other settings, in grams.
+- Flights are dropped for their load only after the heading is chosen and the plan is made. Nothing is split anew to save them. The rest keep their order, stops, paths and loads, and are numbered from 1, and the counts and the total cover only those. The dropped passes' ground is unsown, isn't called out of range, and has a warning of its own. The sheet lists a least load above 0 with the other settings, in grams.
 - A load step only changes the heading and the paths by what it leaves of the hopper. The planner doesn't try to save spare seed, and none is carried over to the next flight or counted as ground sown. The sheet lists a step above 1 g last among the settings, in grams, and sets that line smaller if it wouldn't fit.
 - Warnings come in this order, on standard error and on the first page: range, least load, far areas. Standard error has a line for each far area (ponds, then trees, then off limits), with any control characters in its name escaped. The sheet only counts them. There are no warnings without a sheet.
 - The range doesn't depend on the load. It's one distance, which should be what the drone can fly with a full hopper and its reserve left over.
@@ -35,14 +37,18 @@
 - A line needs a radius above 0, and two points that still differ once they're rounded. It may cross itself, double back or end where it began. It's one area, with one name on the map and at most one warning.
 - There's no plan if any stop, even one that wouldn't be used, is in any pond, or within the clearance of what's off limits, or if a full hopper wouldn't sow a pass that's as long as it's wide. If a full hopper would, but the whole steps that fit in it wouldn't, the message blames `load_step_kg`. With several stops, the first such stop's name comes before the reason, but a list of one isn't called R1. A stop that can reach nothing is just left unused.
 - A pass stops where the first corner of its swath meets a fence or an obstacle, give or take 2 cm. A strip that's narrower than the spreading width, or shorter, is left unsown.
-- The planner tries every whole degree and the directions of the 24 longest fences. It compares them without detours or trips home, and plans the best in each 15° in full. Of those it takes the least effort for each hectare, where a refill counts as 1.5 km of flying and a turn as 40 m, and sowing 1% more is worth 4% more effort. It never shifts the passes sideways to fit between obstacles. A better plan isn't worth a slower search.
+- The planner tries every whole degree and the directions of the 24 longest fences. It compares them without detours or trips home, and plans the best in each 15° in full. Of those it takes the least effort for each hectare, where a refill counts as 1.5 km of flying and a turn as 40 m, and sowing 1% more is worth 4% more effort. It never shifts the passes sideways to fit between obstacles, or past a kink in a fence. A better plan isn't worth a slower search.
 - With several stops, each of those headings is planned twice: with whole strips, and with the strips divided between the stops that have the shortest routes to them. Either way, each flight leaves from whichever stop makes for the least effort, which may not be the nearest. Moving the truck counts as no effort.
 - A flight may turn back in the middle of a strip, and the next one goes on from there, unless the rest is another stop's. Each part counts as a pass.
-- The drone flies around obstacles, and never climbs over them. A detour rounds a curve in straight legs of up to 10 m, which stray up to a metre beyond the clearance. So a gap with under 2 m to spare may count as closed, and the ground behind it as walled in. Finding every such gap isn't worth a slower search. A route that begins or ends that close to a curve may double back by up to 5 m.
+- The drone flies around obstacles, and never climbs over them. A detour rounds a curve in straight legs of up to 10 m, which stray up to a metre beyond the clearance. So a gap with under 2 m to spare may count as closed, and the ground behind it as walled in. Finding every such gap isn't worth a slower search. A route that begins or ends that close to a curve may double back by up to 5 m. A tie between equally short routes may fall either way.
+- On four cores, 100 ha with a line of 3,000 points, or with 2,500 named trees, is planned in under 30 s.
 - All unsown ground is striped, and all but slivers is counted. Patches that touch only at a corner are separate, and so are those with only a sliver of about a centimetre between a pass and a fence to join them. The eight largest patches get a letter, if they're at least three times the square of the width. Ponds, trees and areas that are off limits don't count as unsown, but their clearance does.
 - The sown area is all the rest of the field, so it has the slivers that were left out, and not the edge of a swath that hangs over a fence.
 - The map always fits the first page. Past 60 flights its marks shrink, and with a few hundred it has to be enlarged to be read. The list of loads runs on to more pages.
 - A number that has no room on its flight's passes stands in the nearest empty place, with a thin line to them, and shrinks further if the map is full. The marks for starting, turning back and refilling never move, so they may cover each other.
+- Areas' names are placed after the stops, the patches' letters and one number for each flight, and before any repeats of those numbers. They go in the file's order: off limits, then ponds, then trees. They're never cut short or shrunk, and a blank one isn't printed.
+- A name also has a line if it's more than about 2 mm from its area, or is beside another area too. One with no room within 3 mm may stand up to 3 mm beyond the nearest place, to keep a line from running under a name or a mark. A pond's name keeps off its island, if there's room.
+- A number or a patch's letter keeps off the middle of a circle, and of any area that's under about 5 mm across on paper. It may cover part of a red edge, and so may a mark that never moves.
 - A flight's length is listed rounded up to a metre, so it may read as 601 m when the range is 600.5 m. Areas are rounded to the nearest, so a warning about a tiny scrap may say 0 m².
 - A stop whose flights were all dropped has no flights, like any unused one. It keeps its name and its line in the list of loads, and is left off the map.
 - A column of the list that begins among a stop's rows is headed as in "R2, continued". A stop's line is never parted from its first row.

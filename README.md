@@ -10,6 +10,13 @@ Open the sheet in a browser, and print it at 100%. `--heading` fixes the passes'
 
 If the output is the field's file, or becomes it during planning by a link or a move, the program exits with 2 and writes nothing. It looks for the last time once the save has begun. A link that's made in the instant after that is replaced by the sheet, and the field's file is safe. But if the file itself is moved to the output's name in that instant, it's lost.
 
+## Before you fly
+
+- A line ends where the file ends it, and flights may go round that end, outside the field. Give a power line for as far as the drone could fly, never just from fence to fence.
+- A hazard just beyond the fence is avoided, but may be off the map.
+- A load is all that the hopper should hold at take-off, so empty it between flights.
+- Among rows of trees, or with `--heading`, much may go unsown without a warning, so check the unsown total.
+
 ## The field's file
 
 ```json
@@ -34,6 +41,8 @@ If the output is the field's file, or becomes it during planning by a link or a 
 - If the truck moves, give `"refills": [[350, -10], [1050, -10]]` in place of `refill`. That's from 1 to 12 different stops, in the order that the truck visits them, and they're called R1, R2 and so on. Each flight comes back to the stop that it left, and flights are numbered stop by stop. The planner chooses which stop sows what, and may leave one unused. It counts moving the truck as no effort, and may use a stop for a single flight, so leave out a stop that isn't worth the drive. The list of loads says how much seed to bring to each, as in `R1: 22 flights, 698 258 g of seed`. The map shows the stops that have flights, and its grid is measured from the first of them. A list of one stop is just the same as `refill`.
 - An area is all that's inside its `points`, or within `radius_m` of them. So one point makes a circle, and two make a corridor. Three or more are closed into an outline.
 - With `"line": true`, an area is all that's within `radius_m` of the path through its points, in order. The last isn't joined to the first, and nothing is enclosed. A line needs two different points and a radius above 0, and may cross itself.
+- There's no limit on points or areas. On four cores, 100 ha takes about 10 s with a creek of 3,000 points, or with 2,500 trees. It can still take minutes with both, where flights have a long way round through the trees.
+- An area's `name` is printed whole, on the area or within 3 mm of it. If there's no room there, it stands in the nearest empty place, with a thin line to its area. **If the map has no place for it at all, it's left out,** with no warning, and the area is still drawn and avoided. Names in `off_limits` get their places before those of ponds and trees, and every flight keeps its number. On a crowded map the lines are long, and may run under other names, so name only what the pilot has to find.
 - No area gets seed. The drone also stays `clearance_m` from each one, apart from a pond that has `may_fly_over`.
 - `range_m` is how far the drone can fly on one charge, with a full hopper and its reserve left over.
 - `load_step_kg` is the step that your scale reads in, from 0.001 to 50, with up to three decimals. Each load is its flight's seed, rounded up to a whole number of steps. The rows, the stops' lines, the summary and the total all give the rounded loads, in grams. The extra seed isn't spread, so it sows no ground.
@@ -87,7 +96,9 @@ The proofs about the sheet cover those figures and paths in the SVG's text, befo
 - The sown and unsown areas add up to the field less its obstacles, within the same margin.
 - The map is true to its printed scale, numbers every flight, and paints the field, the obstacles and the swaths where they are.
 - No flight's number or patch's letter touches another mark, and each number is on its flight or has a line to it.
-- An area's name is within 3 mm of it, and is only left out if the area is off the map or just clips its edge. No test keeps a number from covering part of a name.
+- An area's name is whole and inside the map, and touches no red edge, mark or other name. It's within 3 mm of its area, or has a line to it. It only stands farther off, or is left out, if no nearer place has 2 mm to spare all round it. An area that's off the map has no name on it. Names don't change the plan.
+- Routes are as short as a plain search of every corner finds, and the tour is in the same order as a plain one.
+- A creek, an orchard, a wood, a track and a shore, each of 2,500 points or more, take under two minutes of processor time each, which is 30 s of four cores.
 - Every row has its own place on a page, and the summary at the top agrees with the rows.
 
 The heading and the flights are the best of those tried, and may not be the best there are.
