@@ -837,12 +837,18 @@ test "a name that's wider than the map is left out, and so is a blank one" {
   expect sheet_for(job_with([mast])) == sheet_for(job_with([job.Area { ..mast, name: "" }]))
 }
 
-test "no flight's number stands on a small hazard, whether or not it has a name" {
-  mast = building(each("Antena", ""), 200, 348, 204, 352)
-  choice = planner.choose(farm_with([mast]), each(0.0, 30.0, 90.0)) catch _ {
+// The posts stand between the swaths, beside the middles of the passes, where numbers like to go.
+test "no flight's number stands on a small hazard" {
+  posts = List.filled_by(79, i => at(10 * i + 10, 350))
+  hazards =
+    posts.map(post => samples.area(:no_fly_zone, samples.star(post.x, post.y, [1, 1, 1, 1])))
+  choice = planner.choose(Job { ..farm_with(hazards), clearance: 0 }, 0.0) catch _ {
     panic("there should be a plan")
   }
 
-  spot = Mark { centre: View(choice.plan, map_room).place(at(202, 350)), label: none }
-  expect marks_in(draw(choice)).all(mark => mark.label is none or not mark.overlaps(spot))
+  (marks, view) = (marks_in(draw(choice)), View(choice.plan, map_room))
+  for post in posts {
+    spot = Mark { centre: view.place(post), label: none }
+    expect marks.all(mark => mark.label is none or not mark.overlaps(spot))
+  }
 }
