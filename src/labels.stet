@@ -1,4 +1,4 @@
-// What's written over the map: the grid, the flights' numbers and marks, and the names of things.
+// What's written over the map: the stops, the flights' numbers and marks, and the names of things.
 import markup
 import ./crowd { Crowd }
 import ./geometry { Point, Segment }
@@ -161,43 +161,4 @@ fn around(centre: Place, distance: F64) -> List<Place> {
     angle = F64(45 * i).to_radians()
     Place { x: centre.x + distance * angle.cos(), y: centre.y - distance * angle.sin() }
   })
-}
-
-// A frame, with lines at round distances east and north of the view's origin.
-pub fn grid(view: View) -> Html {
-  (panel, origin) = (view.panel, view.origin_place)
-  metres = view.grid_metres()
-  step = view.on_paper(100 * metres)
-  var lines = List<Html>()
-  for n in nearest(((panel.left - origin.x) / step).ceil())..=nearest(
-    ((panel.right() - origin.x) / step).floor()
-  ) {
-    x = origin.x + F64(n) * step
-    lines.push(
-      svg.line(Place { x, y: panel.top }, Place { x, y: panel.bottom() }, svg.rule_ink, 0.15)
-    )
-    lines.push(
-      svg.text(Place { x, y: panel.bottom() + 2.6 }, 2.0, svg.grouped(n * metres), :middle, :faint)
-    )
-  }
-
-  for n in nearest(((origin.y - panel.bottom()) / step).ceil())..=nearest(
-    ((origin.y - panel.top) / step).floor()
-  ) {
-    y = origin.y - F64(n) * step
-    lines.push(
-      svg.line(Place { x: panel.left, y }, Place { x: panel.right(), y }, svg.rule_ink, 0.15)
-    )
-    lines.push(
-      svg.text(
-        Place { x: panel.left - 0.8, y: y + 0.7 },
-        2.0,
-        svg.grouped(n * metres),
-        :end,
-        :faint,
-      )
-    )
-  }
-
-  "{lines}{svg.box(panel.centre(), panel.width, panel.height, "none", svg.faint_ink)}"
 }

@@ -2,6 +2,7 @@
 import markup
 import ./colours
 import ./far
+import ./grid
 import ./ground { nearest }
 import ./job { stop_name }
 import ./labels
@@ -57,7 +58,7 @@ fn pages(choice: Choice) -> Html {
   above_map: Html = """
     <svg xmlns="http://www.w3.org/2000/svg" width="{svg.number(page_width)}mm" height="{svg.number(height)}mm" viewBox="0 0 {svg.number(page_width)} {svg.number(height)}" font-family="Helvetica, Arial, sans-serif">
     <rect width="100%" height="100%" fill="#fff"/>
-    {header(choice)}{labels.grid(view)}
+    {header(choice)}{grid.draw(view)}
     """
   after_map: Html = """
     {labels.draw(shown, palette, lettered, view)}
