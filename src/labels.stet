@@ -7,19 +7,11 @@ import ./job { Area, Width, stop_name }
 import ./names
 import ./patches { Patch }
 import ./plan { Flight, Plan }
-import ./svg { Colour }
+import ./svg { Colour, badge_radius, stop_badge_radius }
 import ./view { Place, View }
 
 // The largest patches are named by these, in order.
 pub const letters = ["A", "B", "C", "D", "E", "F", "G", "H"]
-
-// The radius in millimetres that each mark takes up at full size, with its corners and its edge.
-const badge_radius = 2.5
-const refill_radius = 3.4
-const stop_badge_radius = 4.1
-const stop_dot_radius = 1.3
-const start_radius = 0.9
-const turn_back_radius = 1.5
 
 // How far a patch's letter stands from the patch, so that it doesn't hide it.
 const leader_length = 6.0
@@ -38,8 +30,8 @@ pub fn draw(shown: Plan, colours: [Colour], lettered: [Patch], view: View) -> Ht
       svg.start_mark(start, colours[i], size),
       svg.turn_back_mark(end, colours[i], size),
     ])
-    taken.add(start, start_radius * size)
-    taken.add(end, turn_back_radius * size)
+    taken.add(start, svg.start_radius * size)
+    taken.add(end, svg.turn_back_radius * size)
   }
 
   keep_off_small(shown.job.areas, view, edit taken)
@@ -86,7 +78,7 @@ pub fn draw(shown: Plan, colours: [Colour], lettered: [Patch], view: View) -> Ht
 // The stops that have flights. They get their room first, so that their names are always in sight.
 fn draw_stops(shown: Plan, view: View, edit taken: Crowd) -> Html {
   if not shown.job.has_several_stops() {
-    taken.add(view.origin_place, refill_radius)
+    taken.add(view.origin_place, svg.refill_radius)
     return svg.refill_mark(view.origin_place)
   }
 
@@ -98,7 +90,7 @@ fn draw_stops(shown: Plan, view: View, edit taken: Crowd) -> Html {
       taken.add(place, stop_badge_radius)
     } else {
       marks.push(svg.stop_dot(place))
-      taken.add(place, stop_dot_radius)
+      taken.add(place, svg.stop_dot_radius)
       crowded.push((name, place))
     }
   }

@@ -200,39 +200,69 @@ pub fn stripes(id: Str, pitch: F64) -> Html {
 // so that the sheet can still be read when it's enlarged.
 pub fn mark_size(flight_count: Size) -> F64 { min(1.0, (60.0 / F64(flight_count)).sqrt()) }
 
+// The marks' shapes at full size. Each has an edge, which is drawn with `mark_pen`.
+const flight_ring = 2.2
+const patch_side = 3.2
+const refill_side = 4.4
+const stop_width = 6.4
+const stop_height = 4.4
+const stop_ring = 1.1
+const start_ring = 0.7
+const turn_back_side = 1.7
+const mark_pen = 0.3
+
+// The radius that each mark takes up at full size, with its corners and its edge.
+pub const badge_radius = max(around_ring(flight_ring), around_box(patch_side, patch_side))
+pub const refill_radius = around_box(refill_side, refill_side)
+pub const stop_badge_radius = around_box(stop_width, stop_height)
+pub const stop_dot_radius = around_ring(stop_ring)
+pub const start_radius = around_ring(start_ring)
+pub const turn_back_radius = around_box(turn_back_side, turn_back_side)
+
+fn around_ring(radius: F64) -> F64 { up_to_a_tenth(radius + mark_pen / 2.0) }
+
+fn around_box(width: F64, height: F64) -> F64 {
+  up_to_a_tenth((width + mark_pen).hypot(height + mark_pen) / 2.0)
+}
+
+fn up_to_a_tenth(length: F64) -> F64 { (10.0 * length).ceil() / 10.0 }
+
 pub fn flight_badge(place: Place, flight: Size, colour: Colour, size: F64) -> Html {
   label = "{flight + 1}"
-  ring = disc(place, 2.2 * size, "#fff", colour.line, 0.3 * size)
+  ring = disc(place, flight_ring * size, "#fff", colour.line, mark_pen * size)
   "{ring}{centred(place, size * min(2.6, 6.3 / F64(label.size)), label, :bold)}"
 }
 
 pub fn patch_badge(place: Place, letter: Str, size: F64 = 1.0) -> Html {
-  frame = box(place, 3.2 * size, 3.2 * size, "#ffe2ad", "#b35c00", 0.3 * size)
+  frame = box(place, patch_side * size, patch_side * size, "#ffe2ad", "#b35c00", mark_pen * size)
   "{frame}{centred(place, 2.4 * size, letter, :bold)}"
 }
 
 pub fn refill_mark(place: Place) -> Html {
-  "{box(place, 4.4, 4.4, ink, "#fff")}{centred(place, 3.2, "R", :reversed)}"
+  frame = box(place, refill_side, refill_side, ink, "#fff", mark_pen)
+  "{frame}{centred(place, 3.2, "R", :reversed)}"
 }
 
 pub fn stop_badge(place: Place, name: Str) -> Html {
-  "{box(place, 6.4, 4.4, ink, "#fff")}{centred(place, 3.0, name, :reversed)}"
+  frame = box(place, stop_width, stop_height, ink, "#fff", mark_pen)
+  "{frame}{centred(place, 3.0, name, :reversed)}"
 }
 
 // A stop whose name has to stand aside.
-pub fn stop_dot(place: Place) -> Html { disc(place, 1.1, ink, "#fff") }
+pub fn stop_dot(place: Place) -> Html { disc(place, stop_ring, ink, "#fff", mark_pen) }
 
 // That name. It's white, so that it isn't taken for the stop itself.
 pub fn stop_tag(place: Place, name: Str, size: F64) -> Html {
-  "{box(place, 6.4 * size, 4.4 * size, "#fff", ink)}{centred(place, 3.0 * size, name, :bold)}"
+  frame = box(place, stop_width * size, stop_height * size, "#fff", ink, mark_pen)
+  "{frame}{centred(place, 3.0 * size, name, :bold)}"
 }
 
 pub fn start_mark(place: Place, colour: Colour, size: F64 = 1.0) -> Html {
-  disc(place, 0.7 * size, "#fff", colour.line, 0.3 * size)
+  disc(place, start_ring * size, "#fff", colour.line, mark_pen * size)
 }
 
 pub fn turn_back_mark(place: Place, colour: Colour, size: F64 = 1.0) -> Html {
-  box(place, 1.7 * size, 1.7 * size, colour.line, ink, 0.3 * size)
+  box(place, turn_back_side * size, turn_back_side * size, colour.line, ink, mark_pen * size)
 }
 
 fn centred(place: Place, size: F64, content: Str, style: Style) -> Html {
@@ -242,3 +272,4 @@ fn centred(place: Place, size: F64, content: Str, style: Style) -> Html {
 expect grouped(1_234_567) == "1 234 567"
 expect shortened("Ombú\ngrande", 6) == "Ombú g…"
 expect mark_size(60) == 1.0 and mark_size(240) == 0.5
+expect badge_radius == 2.5 and refill_radius == 3.4 and start_radius == 0.9
