@@ -1,31 +1,113 @@
 // Finds room on the map for labels, so that none hides another or a mark. Sizes are in millimetres.
-import ./view { Panel, Place }
+import ./ground { Span, nearest }
+import ./svg { name_height }
+import ./view { Line, Panel, Place }
 
 // A disc that a mark or a label fits in.
 pub data Footprint { centre: Place, radius: F64 }
 
-pub type Crowd { panel: Panel, pub readonly taken: List<Footprint> }
+// All the room that's taken. A name stands in one of the bands that run across the map, which
+// overlap, and `free` has the stretches of each band that are left for one.
+pub type Crowd {
+  panel: Panel,
+  marks: List<Footprint> = [],
+  names: List<Panel> = [],
+  leaders: List<Line> = [],  // the lines that lead to names
+  free: List<List<Span>>,
+}
 
 // A label looks best with nothing else within this many times its radius.
 const elbow_room = 2.0
 
-pub fn Crowd.new(panel: Panel) -> Crowd { Crowd { panel, taken: [] } }
+// The bands begin this far apart, and keep this far inside the map's frame.
+const band_pitch = 0.5
+const band_inset = 0.5
+
+pub fn Crowd.new(panel: Panel) -> Crowd {
+  inner = panel.inset(band_inset)
+  band_count = nearest(((inner.height - name_height) / band_pitch).floor()) + 1
+  whole: List<Span> = [Span { from: inner.left, to: inner.right() }]
+  Crowd { panel, free: List.filled(band_count, whole) }
+}
 
 pub fn Crowd.add(edit self, centre: Place, radius: F64) {
-  @taken.push(Footprint { centre, radius })
+  @marks.push(Footprint { centre, radius })
+  @keep_names_off(centre, radius)
+}
+
+pub fn Crowd.add_name(edit self, box: Panel, leader: Line?) {
+  @names.push(box)
+  if leader is some(line) { @leaders.push(line) }
+  for i in 0..@free.size {
+    if (@band(i).top - box.top).abs() <= name_height { @fill_band(i, box.left, box.right()) }
+  }
+}
+
+// A round label may still stand on this disc.
+pub fn Crowd.keep_names_off(edit self, centre: Place, radius: F64) {
+  first = nearest(((centre.y - radius - name_height - @band(0).top) / band_pitch).ceil())
+  for i in max(first, 0)..@free.size {
+    band = @band(i)
+    if band.top > centre.y + radius { break }
+    away = centre.y - band.nearest_to(centre).y
+    if away.abs() >= radius { continue }
+    half_chord = (radius.powi(2) - away.powi(2)).sqrt()
+    @fill_band(i, centre.x - half_chord, centre.x + half_chord)
+  }
+}
+
+fn Crowd.band(self, index: Int) -> Panel {
+  inner = @panel.inset(band_inset)
+  Panel { ..inner, top: inner.top + F64(index) * band_pitch, height: name_height }
+}
+
+// A wood's edges fill a band thousands of times, so this touches only the stretches that change.
+fn Crowd.fill_band(edit self, index: Int, from: F64, to: F64) {
+  edit spans = @free[index]
+  first = spans.partition_point(span => span.to <= from)
+  end = spans.partition_point(span => span.from < to)
+  if first == end { return }
+
+  left = ground.subtract(spans[first..end], [Span { from, to }])
+  spans.remove_range(first, end)
+  for i, span in left { spans.insert(first + i, span) }
+}
+
+// The stretches that are free for a name this wide.
+pub fn Crowd.gaps(self, width: F64) -> List<Panel> {
+  var gaps = List<Panel>()
+  for i, spans in @free {
+    for span in spans {
+      if span.length() >= width {
+        gaps.push(Panel { ..@band(i), left: span.from, width: span.length() })
+      }
+    }
+  }
+
+  gaps
+}
+
+// Whether a name would keep off the other names' lines, and its own line would run under nothing.
+pub fn Crowd.is_tidy(self, box: Panel, leader: Line?) -> Bool {
+  if @leaders.any(other => other.meets(box)) { return false }
+  own = leader else return true
+  @names.all(name => not own.meets(name))
+    and @marks.all(mark => own.distance_to(mark.centre) >= mark.radius)
 }
 
 // The first choice that has elbow room, or else the least crowded one.
 pub fn Crowd.roomiest(self, choices: [Place], radius: F64) -> Place {
-  choices.first_where(place => room_at(place, @taken) > elbow_room * radius)
-    else choices.min_by(place => -room_at(place, @taken))
+  choices.first_where(place => room_at(place, @marks) > elbow_room * radius)
+    else choices.min_by(place => -room_at(place, @marks))
     else panic("there's a place to choose")
 }
 
 // Takes the roomiest choice, unless a label would touch something even there.
 pub fn Crowd.fit(edit self, choices: [Place], radius: F64) -> Footprint? {
-  centre = @roomiest(choices, radius)
-  if room_at(centre, @taken) < radius { return none }
+  open = choices.filter(place => @is_clear_of_names(place, radius))
+  if open.is_empty() { return none }
+  centre = @roomiest(open, radius)
+  if room_at(centre, @marks) < radius { return none }
   @add(centre, radius)
   Footprint { centre, radius }
 }
@@ -54,14 +136,19 @@ pub fn Crowd.fit_all(edit self, labels: [List<Place>], radius: F64) -> List<Foot
 // Places where labels would touch neither each other nor anything that's there already.
 fn Crowd.vacancies(self, radius: F64) -> List<Place> {
   @panel.rows(2.0 * radius).flat_map(row => {
-    near = @taken.filter(other => (other.centre.y - row[0].y).abs() < radius + other.radius)
-    row.filter(place => room_at(place, near) >= radius)
+    near = @marks.filter(other => (other.centre.y - row[0].y).abs() < radius + other.radius)
+    row.filter(place => room_at(place, near) >= radius and @is_clear_of_names(place, radius))
   })
 }
 
-fn room_at(place: Place, taken: [Footprint]) -> F64 {
+fn Crowd.is_clear_of_names(self, centre: Place, radius: F64) -> Bool {
+  @names.all(name => name.distance_to(centre) > radius)
+    and @leaders.all(leader => leader.distance_to(centre) > radius)
+}
+
+fn room_at(place: Place, marks: [Footprint]) -> F64 {
   var room = F64.infinity()
-  for other in taken {
+  for other in marks {
     room = min(room, place.distance_to(other.centre) - other.radius)
   }
 

@@ -20,3 +20,14 @@ test "any number of labels that want one place each get their own" (count: u8) {
     }
   }
 }
+
+test "a label keeps off a name and its line, but not off what's only barred to names" {
+  [on_name, on_line, on_edge] = [5.0, 15.0, 25.0].map(x => Place { x, y: 7.0 }) else panic("three")
+  var crowd = Crowd(panel)
+  box = Panel { left: 1.0, top: 5.0, width: 8.0, height: name_height }
+  crowd.add_name(box, Line { from: on_line, to: box.nearest_to(on_line) })
+  crowd.keep_names_off(on_edge, 1.0)
+  expect crowd.gaps(1.0).all(gap => not gap.has(on_name) and not gap.has(on_edge))
+  expect crowd.fit([on_name, on_line], 2.5) is none
+  expect crowd.fit([on_name, on_line, on_edge], 2.5)?.centre == on_edge
+}

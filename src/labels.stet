@@ -56,7 +56,7 @@ pub fn draw(shown: Plan, colours: [Colour], lettered: [Patch], view: View) -> Ht
   }
 
   // Names take what room is left, so they never cost a flight its number.
-  tags = names.place(shown.job.areas, taken.taken, view)
+  tags = names.place(shown.job.areas, view, edit taken)
   for tag in tags {
     if tag.leader is some(line) { leaders.push(svg.line(line.from, line.to, svg.ink, 0.15)) }
   }
@@ -64,10 +64,7 @@ pub fn draw(shown: Plan, colours: [Colour], lettered: [Patch], view: View) -> Ht
   // A flight that sows in several places gets its number again in each that still has room.
   for i, own in runs {
     for run in own[1..] {
-      free = places_on(run, view)
-        .filter(place => tags.all(tag => tag.distance_to(place) > badge_radius * size))
-      if free.is_empty() { continue }
-      badge = taken.fit(free, badge_radius * size) else continue
+      badge = taken.fit(places_on(run, view), badge_radius * size) else continue
       marks.push(svg.flight_badge(badge.centre, i, colours[i], size))
     }
   }

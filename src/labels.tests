@@ -24,7 +24,9 @@ test "a tree's name stands beside it, on whichever side has no mark" {
   choice = planner.choose(field, 0.0) catch _ { panic("there should be a plan") }
   view = View(choice.plan, Panel { left: 0.0, top: 0.0, width: 180.0, height: 180.0 })
   refill = crowd.Footprint { centre: view.origin_place, radius: svg.refill_radius }
-  [tag] = names.place([named], [refill], view) else panic("it has a name")
+  var taken = Crowd(view.panel)
+  taken.add(refill.centre, refill.radius)
+  [tag] = names.place([named], view, edit taken) else panic("it has a name")
   trunk = view.place(named.outline[0])
   expect tag.leader is none and tag.box.distance_to(trunk) < 2.0
   expect tag.box.distance_to(refill.centre) > refill.radius - 0.01
