@@ -19,60 +19,32 @@ const leader_length = 6.0
 // A stop's name is larger, and has to stand farther off for its line to show.
 const stop_leader_length = 8.5
 
+// Passes of one flight that lie side by side.
+type Run = List<Segment>
+
+// Labels of one kind, and the lines that lead to them.
+data Layer { leaders: List<Html> = [], labels: List<Html> = [] }
+
 pub fn draw(shown: Plan, colours: [Colour], lettered: [Patch], view: View) -> Html {
   size = svg.mark_size(shown.flights.size)
-  var leaders = List<Html>(), marks = List<Html>(), taken = Crowd(view.panel)
-  stops = draw_stops(shown, view, edit taken)
-  for i, flight in shown.flights {
-    passes = flight.passes()
-    (start, end) = (view.place(passes[0].from), view.place(passes[passes.size - 1].to))
-    marks.extend([
-      svg.start_mark(start, colours[i], size),
-      svg.turn_back_mark(end, colours[i], size),
-    ])
-    taken.add(start, svg.start_radius * size)
-    taken.add(end, svg.turn_back_radius * size)
-  }
-
-  keep_off_small(shown.job.areas, view, edit taken)
-  middles = lettered.map(patch => view.place(patch.middle))
-  for i, badge in taken.fit_all(
-    middles.map(middle => around(middle, leader_length)),
-    badge_radius,
-  ) {
-    leaders.push(svg.line(middles[i], badge.centre, svg.ink, 0.25))
-    marks.push(svg.patch_badge(badge.centre, letters[i], badge.radius / badge_radius))
-  }
-
-  // Every flight gets its number, with a line to its passes if there's no room on them.
   runs = shown.flights.map(flight => runs_of(flight, shown.job.drone.width))
-  choices = runs.map(own => places_on(own[0], view))
-  for i, badge in taken.fit_all(choices, badge_radius * size) {
-    if not choices[i].has(badge.centre) {
-      leaders.push(svg.line(choices[i][0], badge.centre, svg.ink, 0.12 * size))
-    }
 
-    marks.push(svg.flight_badge(badge.centre, i, colours[i], badge.radius / badge_radius))
-  }
+  // This is the order of priority, since each gets only the room that those before it have left.
+  var taken = Crowd(view.panel)
+  stops = draw_stops(shown, view, edit taken)
+  ends = draw_ends(shown.flights, colours, size, view, edit taken)
+  keep_off_small(shown.job.areas, view, edit taken)
+  unsown = draw_letters(lettered, view, edit taken)
+  numbers = draw_numbers(runs, colours, size, view, edit taken)
+  named = draw_names(shown.job.areas, view, edit taken)
+  repeats = draw_repeats(runs, colours, size, view, edit taken)
 
-  // Names take what room is left, so they never cost a flight its number.
-  tags = names.place(shown.job.areas, view, edit taken)
-  for tag in tags {
-    if tag.leader is some(line) { leaders.push(svg.line(line.from, line.to, svg.ink, 0.15)) }
-  }
-
-  // A flight that sows in several places gets its number again in each that still has room.
-  for i, own in runs {
-    for run in own[1..] {
-      badge = taken.fit(places_on(run, view), badge_radius * size) else continue
-      marks.push(svg.flight_badge(badge.centre, i, colours[i], size))
-    }
-  }
-
-  "{leaders}{tags.map(tag => svg.name_tag(tag.box.centre(), tag.name))}{marks}{stops}"
+  // They're painted in another order, with the thin lines underneath and the stops on top.
+  leaders = unsown.leaders + numbers.leaders + named.leaders
+  "{leaders}{named.labels}{ends}{unsown.labels}{numbers.labels}{repeats}{stops}"
 }
 
-// The stops that have flights. They get their room first, so that their names are always in sight.
+// The stops that have flights.
 fn draw_stops(shown: Plan, view: View, edit taken: Crowd) -> Html {
   if not shown.job.has_several_stops() {
     taken.add(view.origin_place, svg.refill_radius)
@@ -112,6 +84,27 @@ fn draw_stops(shown: Plan, view: View, edit taken: Crowd) -> Html {
   "{leaders}{marks}"
 }
 
+// The marks where each flight starts sowing, and where it turns back.
+fn draw_ends(
+  flights: [Flight],
+  colours: [Colour],
+  size: F64,
+  view: View,
+  edit taken: Crowd,
+) -> Html {
+  var marks = List<Html>()
+  for i, flight in flights {
+    passes = flight.passes()
+    (start, end) = (view.place(passes[0].from), view.place(passes[passes.size - 1].to))
+    marks.push(svg.start_mark(start, colours[i], size))
+    marks.push(svg.turn_back_mark(end, colours[i], size))
+    taken.add(start, svg.start_radius * size)
+    taken.add(end, svg.turn_back_radius * size)
+  }
+
+  "{marks}"
+}
+
 // A number or a letter could hide a tree or a mast. Each takes up only a point, so that no number
 // of them can leave the flights without room.
 fn keep_off_small(areas: [Area], view: View, edit taken: Crowd) {
@@ -124,9 +117,71 @@ fn keep_off_small(areas: [Area], view: View, edit taken: Crowd) {
   }
 }
 
-// The flight's passes in groups that lie side by side, with the largest group first.
-fn runs_of(flight: Flight, width: Width) -> List<List<Segment>> {
-  var runs = List<List<Segment>>(), previous: Segment? = none
+fn draw_letters(lettered: [Patch], view: View, edit taken: Crowd) -> Layer {
+  middles = lettered.map(patch => view.place(patch.middle))
+  choices = middles.map(middle => around(middle, leader_length))
+  var layer = Layer {}
+  for i, badge in taken.fit_all(choices, badge_radius) {
+    layer.leaders.push(svg.line(middles[i], badge.centre, svg.ink, 0.25))
+    layer.labels.push(svg.patch_badge(badge.centre, letters[i], badge.radius / badge_radius))
+  }
+
+  layer
+}
+
+// Every flight gets its number on its largest run, or with a line to that if there's no room on it.
+fn draw_numbers(
+  runs: [List<Run>],
+  colours: [Colour],
+  size: F64,
+  view: View,
+  edit taken: Crowd,
+) -> Layer {
+  choices = runs.map(own => places_on(own[0], view))
+  var layer = Layer {}
+  for i, badge in taken.fit_all(choices, badge_radius * size) {
+    if not choices[i].has(badge.centre) {
+      layer.leaders.push(svg.line(choices[i][0], badge.centre, svg.ink, 0.12 * size))
+    }
+
+    layer.labels.push(svg.flight_badge(badge.centre, i, colours[i], badge.radius / badge_radius))
+  }
+
+  layer
+}
+
+fn draw_names(areas: [Area], view: View, edit taken: Crowd) -> Layer {
+  tags = names.place(areas, view, edit taken)
+  Layer {
+    leaders: tags
+      .filter_map(tag => tag.leader)
+      .map(line => svg.line(line.from, line.to, svg.ink, 0.15)),
+    labels: tags.map(tag => svg.name_tag(tag.box.centre(), tag.name)),
+  }
+}
+
+// A flight that sows in several places gets its number again in each that still has room.
+fn draw_repeats(
+  runs: [List<Run>],
+  colours: [Colour],
+  size: F64,
+  view: View,
+  edit taken: Crowd,
+) -> Html {
+  var badges = List<Html>()
+  for i, own in runs {
+    for run in own[1..] {
+      badge = taken.fit(places_on(run, view), badge_radius * size) else continue
+      badges.push(svg.flight_badge(badge.centre, i, colours[i], size))
+    }
+  }
+
+  "{badges}"
+}
+
+// The largest comes first.
+fn runs_of(flight: Flight, width: Width) -> List<Run> {
+  var runs = List<Run>(), previous: Segment? = none
   for pass in flight.passes() {
     is_beside = previous is some(last) and not geometry.keeps_apart(last, pass, width * 3 / 2)
     if not is_beside { runs.push([]) }
