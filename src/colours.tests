@@ -1,11 +1,10 @@
 import ./geometry
-import ./planner
-import ./samples { job_with }
+import ./samples { job_with, planned }
 
 test "flights that lie side by side have different colours" {
   var field = job_with([])
   field.drone.hopper_grams = each(1_400, 2_000, 4_000)
-  choice = planner.choose(field, 0.0) catch _ { panic("there should be a plan") }
+  choice = planned(field)
   flights = choice.plan.flights
   colours = assign(choice.plan, choice.heading)
   for i, flight in flights {

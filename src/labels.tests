@@ -1,13 +1,12 @@
 import ./job { Job }
-import ./planner
-import ./samples { area, job_with, rectangle, tree }
+import ./samples { area, job_with, planned, rectangle, tree }
 import ./view { Panel }
 
 // The numbers that are written on the map of a field that one flight sows.
 fn count_numbers(obstacles: [Area]) -> Int {
   var field = job_with(copy obstacles)
   field.drone.hopper_grams = 100_000
-  choice = planner.choose(field, 0.0) catch _ { panic("there should be a plan") }
+  choice = planned(field)
   view = View(choice.plan, Panel { left: 0.0, top: 0.0, width: 180.0, height: 180.0 })
   draw(choice.plan, [:green], [], view).text().count(">1</text>")
 }
@@ -21,7 +20,7 @@ test "a tree's name stands beside it, on whichever side has no mark" {
   (north, is_mark_above) = each((-4, true), (100, false))
   named = Area { ..tree(0, north, 1), name: "Ombú" }
   field = Job { ..job_with([named]), boundary: rectangle(0, -50, 100, 200) }
-  choice = planner.choose(field, 0.0) catch _ { panic("there should be a plan") }
+  choice = planned(field)
   view = View(choice.plan, Panel { left: 0.0, top: 0.0, width: 180.0, height: 180.0 })
   refill = crowd.Footprint { centre: view.origin_place, radius: svg.refill_radius }
   var taken = Crowd(view.panel)

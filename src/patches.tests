@@ -1,10 +1,10 @@
 import ./ground { nearest }
 import ./planner
-import ./samples { Plot, Sketch, Trail, area, at, job_with, outline, rectangle, tree }
+import ./samples { Plot, Sketch, Trail, area, at, job_with, outline, planned, rectangle, tree }
 import ./survey { margin }
 
 fn patches_of(field: Job) -> List<Patch> {
-  choice = planner.choose(field, 0.0) catch _ { panic("there should be a plan") }
+  choice = planned(field)
   unsown(field, choice.heading, choice.plan.passes)
 }
 
@@ -50,7 +50,7 @@ test "slivers between swaths that were rounded to centimetres don't add up" {
   }
 
   field.drone.range = 900_000
-  choice = planner.choose(field, none) catch _ { panic("there should be a plan") }
+  choice = planned(field, none)
   expect choice.plan.total_grams >= 676_000
   expect unsown(field, choice.heading, choice.plan.passes).sum(patch => patch.square_metres) < 2.0
 }
@@ -124,7 +124,7 @@ test "the unsown total is true where a fence runs beside the passes" (plot: Plot
 
 test "each part of a strip beside a fence is a patch of its true size" (plot: Plot) {
   field = plot.job()
-  choice = planner.choose(field, plot.degrees()) catch _ { panic("there should be a plan") }
+  choice = planned(field, plot.degrees())
   width = F64(plot.width)
   (near, far) = plot.strip_percents
   taper = (width * F64(far - near) / 100.0).atan2(F64(plot.length))

@@ -3,6 +3,7 @@ import math { tau }
 import random { Rng }
 import ./geometry { Point, Segment }
 import ./job { Area, Drone, Job, Kind }
+import ./planner { Choice }
 
 pub fn at(x: Int, y: Int) -> Point { Point { x: x * 100, y: y * 100 } }
 
@@ -35,6 +36,11 @@ pub fn job_with(take areas: List<Area>) -> Job {
     clearance: 200,
     drone: Drone { width: 1_000, grams_per_hectare: 20_000, hopper_grams: 20_000, range: 300_000 },
   }
+}
+
+// The plan for a job that has to have one. The passes run north, unless `degrees` says otherwise.
+pub fn planned(field: Job, degrees: F64? = 0.0) -> Choice {
+  planner.choose(field, degrees) catch _ { panic("there should be a plan") }
 }
 
 // A job for a test to generate. Its field is a star, which can't cross itself, and its obstacles

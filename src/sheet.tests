@@ -2,13 +2,11 @@
 import random
 import ./geometry { Point, Segment }
 import ./job { Job }
-import ./samples { MoreStops, Sketch, Trail, at, job_with }
+import ./samples { MoreStops, Sketch, Trail, at, job_with, planned }
 import ./survey
 
 // The passes run north.
-fn sheet_for(field: Job) -> Text {
-  draw(planner.choose(field, 0.0) catch _ { panic("there should be a plan") })
-}
+fn sheet_for(field: Job) -> Text { draw(planned(field)) }
 
 // Each piece of the text that's between `open` and the next `close`.
 fn all_between(source: Str, open: Str, close: Str) -> List<Text> {
@@ -425,7 +423,7 @@ test "nor does one on a map that's too low for all the numbers at full size" {
   var field = Job { ..job_with([]), boundary: samples.rectangle(0, 0, 1_600, 30) }
   field.drone.hopper_grams = 1_600
   field.drone.range = 400_000
-  expect_labels_clear(planner.choose(field, 0.0) catch _ { panic("there should be a plan") })
+  expect_labels_clear(planned(field))
 }
 
 // Each stop that has flights has its name once, on it or with a line to it, and no other stop has.
@@ -479,7 +477,7 @@ test "so are twelve that stand close together on the lowest map" {
   }
 
   field.drone = job.Drone { ..field.drone, width: 100, hopper_grams: 20, range: 6_000 }
-  choice = planner.choose(field, 0.0) catch _ { panic("there should be a plan") }
+  choice = planned(field)
   expect choice.plan.used_stops().size == 12
   expect_stops_named(choice)
 }
@@ -551,7 +549,7 @@ fn gap_to(area: job.Area, place: Place, view: View) -> F64 {
 
 fn expect_named(shape: job.Area) {
   named = job.Area { ..shape, name: "Arroyo" }
-  choice = planner.choose(job_with([named]), 0.0) catch _ { panic("there should be a plan") }
+  choice = planned(job_with([named]))
   expect names_in(draw(choice)) is [name] and name.gap_to(named, View(choice.plan, map_room)) <= 3.0
   expect_names_right(choice)
 }
@@ -747,9 +745,9 @@ fn farm_with(take areas: List<job.Area>) -> Job {
   }
 }
 
-fn expect_farm_named(areas: [job.Area], planned: Str) {
-  choice = planner.choose(farm_with(copy areas), none) catch _ { panic("there should be a plan") }
-  expect summary(choice) == "{planned} of seed" and names_in(draw(choice)).size == areas.size
+fn expect_farm_named(areas: [job.Area], totals: Str) {
+  choice = planned(farm_with(copy areas), none)
+  expect summary(choice) == "{totals} of seed" and names_in(draw(choice)).size == areas.size
   expect_names_right(choice)
 }
 
@@ -822,7 +820,7 @@ test "names that are off limits get their places first, and every flight keeps i
   [crowded, alone] = ["MOLINO WILLIAMS", ""].map(name => {
     var field = farm_with(others.map(area => job.Area { ..area, name }) + hazards)
     field.boundary = samples.rectangle(0, 0, 1_600, 30)
-    choice = planner.choose(field, 90.0) catch _ { panic("there should be a plan") }
+    choice = planned(field, 90.0)
     expect_labels_clear(choice)
     expect_names_clear(draw(choice), field, View(choice.plan, map_room))
     names_in(draw(choice))
@@ -842,9 +840,7 @@ test "no flight's number stands on a small hazard" {
   posts = List.filled_by(79, i => at(10 * i + 10, 350))
   hazards =
     posts.map(post => samples.area(:no_fly_zone, samples.star(post.x, post.y, [1, 1, 1, 1])))
-  choice = planner.choose(Job { ..farm_with(hazards), clearance: 0 }, 0.0) catch _ {
-    panic("there should be a plan")
-  }
+  choice = planned(Job { ..farm_with(hazards), clearance: 0 })
 
   (marks, view) = (marks_in(draw(choice)), View(choice.plan, map_room))
   for post in posts {

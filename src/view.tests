@@ -1,10 +1,10 @@
 import ./planner
-import ./samples { Sketch, at, job_with }
+import ./samples { Sketch, at, job_with, planned }
 
 const room = Panel { left: 10.0, top: 30.0, width: 180.0, height: 170.0 }
 
 test "a field is centred at the closest round scale" {
-  choice = planner.choose(job_with([]), none) catch _ { panic("there should be a plan") }
+  choice = planned(job_with([]), none)
   view = View(choice.plan, room)
   expect view.scale == 1_500
   expect view.grid_metres() == 50
