@@ -2,6 +2,7 @@
 import file_details
 import sim
 import server/scenarios { CommandResult, read_file, run_command, write_file }
+import ./printout { coverage_in, loads_in, rows_in }
 import ./svg { grouped }
 
 // Two hectares, which take two full hoppers.
@@ -189,11 +190,7 @@ fn areas_shown(boundary: Str, ponds: Str = "", options: Str = " --heading 0") ->
   )
   outcome = run_command("plot.json{options}")
   expect outcome.exit_code == 0
-  texts = outcome.stdout.split_text("</text>").map(piece => "{piece.cut_last('>').1 else ""}")
-  first = texts.find_where(text => text.starts_with("Sown ")) else panic("there are totals")
-  var end = first + 1
-  while texts[end].size == 1 { end += 2 }
-  copy texts[first..end]
+  coverage_in(outcome.stdout)
 }
 
 test "a strip that's too narrow for a pass is shown at its true size" with scenarios {
@@ -493,14 +490,6 @@ test "a load step of a gram is just the same as none" with scenarios {
   })
 }
 
-// The last figure in each row of the sheet's list.
-fn loads_listed(outcome: CommandResult) -> List<Text> {
-  outcome.stdout.split_text(`<g class="load">`).list()[1..].map(row => {
-    cells = row.split_text("</text>").list()
-    "{cells[3].cut_last('>').1 else panic("a tag ends")}"
-  })
-}
-
 test "a load is rounded up to the step, unless it's already whole" with scenarios {
   with_tool(() => {
     (rate, kilograms, step, load) = each(
@@ -518,7 +507,7 @@ test "a load is rounded up to the step, unless it's already whole" with scenario
     )
     outcome = run_command("plot.json --heading 0")
     expect_reported(outcome, ["1 flight, 1 pass, {load} g of seed"])
-    expect loads_listed(outcome) == [load] and outcome.stdout.contains(">Total load {load} g<")
+    expect loads_in(outcome.stdout) == [load] and outcome.stdout.contains(">Total load {load} g<")
     expect outcome.stdout.contains("Clearance 5 m · Load step {step} g<")
   })
 }
@@ -531,7 +520,7 @@ test "the stops have the rounded loads, and the extra seed sows no ground" with 
       "R1: 1 flight, 5 200 g of seed",
       "R2: 1 flight, 19 600 g of seed",
     ])
-    expect loads_listed(outcome) == ["5 200", "19 600"]
+    expect loads_in(outcome.stdout) == ["5 200", "19 600"]
     expect outcome.stdout.contains(" · Load step 400 g<")
     for shown in [outcome, run_with_stops("[5, 0], [5, 1000]", 2_000, railway)] {
       expect shown.stdout.contains(">Sown 9 699 m², unsown 101 m²<")
@@ -549,7 +538,7 @@ test "the least load is compared with the rounded load" with scenarios {
       "R1: 1 flight, 5 000 g of seed",
       "R2: 1 flight, 19 500 g of seed",
     ])
-    expect loads_listed(kept) == ["5 000", "19 500"]
+    expect loads_in(kept.stdout) == ["5 000", "19 500"]
     expect kept.stdout.contains("Least load 5 000 g · Load step 500 g<")
 
     dropped = run_with_stops("[5, 0], [5, 1000]", 2_000, keys + "5.001,")
@@ -559,7 +548,7 @@ test "the least load is compared with the rounded load" with scenarios {
       "R2: 1 flight, 19 500 g of seed",
       "warning: 1 950 m² is under the least load, and is left unsown",
     ])
-    expect loads_listed(dropped) == ["19 500"]
+    expect loads_in(dropped.stdout) == ["19 500"]
     expect dropped.stdout.contains("Least load 5 001 g · Load step 500 g<")
   })
 }
@@ -568,7 +557,7 @@ test "the least load is compared with the rounded load" with scenarios {
 test "a load step never overfills the hopper, though that takes another flight" with scenarios {
   with_tool(() => {
     outcome = run_changed("3000", `3000, "load_step_kg": 3`)
-    loads = loads_listed(outcome).filter_map(load => load.replace(" ", "").to_int())
+    loads = rows_in(outcome.stdout).map(row => row[3])
     expect loads.size == 3 and loads.all(load => load <= 18_000 and load % 3_000 == 0)
     expect outcome.stdout.contains(">Sown 2.00 ha, unsown 0 m²<")
   })
@@ -576,7 +565,7 @@ test "a load step never overfills the hopper, though that takes another flight" 
 
 test "a load step may be the whole hopper, but a larger one exits with 1" with scenarios {
   with_tool(() => {
-    expect loads_listed(run_changed("3000", `3000, "load_step_kg": 20`)) == ["20 000", "20 000"]
+    expect loads_in(run_changed("3000", `3000, "load_step_kg": 20`).stdout) == ["20 000", "20 000"]
     expect run_changed("3000", `3000, "load_step_kg": 20.001`) == refused(
       1,
       "the hopper holds too few whole steps of load_step_kg to sow a pass that's as long as it's wide",

@@ -1,46 +1,12 @@
-// These read the finished SVG back, since that's what the farmer gets.
 import random
-import ./geometry { Point, Segment }
+import ./geometry { Point }
 import ./job { Job }
+import ./printout {
+  Mark, all_between, area_in, attribute, corners_in, leaders_in, marks_in, over_the_map, rows_in,
+  segments_in, sheet_for, texts_in, whole,
+}
 import ./samples { MoreStops, Sketch, Trail, at, job_with, planned }
 import ./survey
-
-// The passes run north.
-fn sheet_for(field: Job) -> Text { draw(planned(field)) }
-
-// Each piece of the text that's between `open` and the next `close`.
-fn all_between(source: Str, open: Str, close: Str) -> List<Text> {
-  source.split_text(open).list()[1..].map(rest => "{rest.cut_text(close).0}")
-}
-
-fn texts_in(source: Str) -> List<Text> {
-  all_between(source, "<text ", "</text>")
-    .map(element => "{element.cut('>').1 else panic("a tag ends")}")
-}
-
-fn whole(text: Str) -> Int {
-  text.replace(" ", "").to_int() else panic("{text} isn't whole")
-}
-
-fn attribute(source: Str, name: Str) -> F64 {
-  all_between(source, " {name}=\"", "\"")[0].trim_suffix("mm").to_float()
-    else panic("{name} is a number")
-}
-
-// The flight's number, passes, metres and grams.
-fn rows_in(source: Str) -> List<List<Int>> {
-  all_between(source, `<g class="load">`, "</g>").map(row => texts_in(row).map(cell => whole(cell)))
-}
-
-fn segments_in(group: Str, class: Str, origin: Point) -> List<Segment> {
-  all_between(all_between(group, "class=\"{class}\" d=\"", "\"")[0], "M", "M").map(piece => {
-    n = piece.replace("L", " ").words().map(word => whole(word))
-    Segment {
-      from: Point { x: origin.x + n[0], y: origin.y - n[1] },
-      to: Point { x: origin.x + n[2], y: origin.y - n[3] },
-    }
-  })
-}
 
 test "the sheet shows the checked paths, and its loads add up to its total" (
   sketch: Sketch,
@@ -84,7 +50,7 @@ test "the map numbers every flight, and paints only its swaths over the unsown f
     == choice.plan.flights.map(flight => flight.passes())
   expect painted.all(path => attribute(path, "stroke-width") == F64(field.drone.width))
 
-  written = Set.of(texts_in(all_between(source, "</svg>", `<g id="scale-bar">`)[0]))
+  written = Set.of(texts_in(over_the_map(source)))
   for number in 1..=choice.plan.flights.size { expect written.has("{number}") }
 }
 
@@ -125,13 +91,6 @@ test "so they are for any field, and the map lines up with its refill mark" (
     all_between(source.cut_text(">R</text>").0, "<rect", ">").last() else panic("there's a mark")
   expect (attribute(mark, "x") + 2.2).is_near(attribute(inner, "x") - left, 0.01)
   expect (attribute(mark, "y") + 2.2).is_near(attribute(inner, "y") - top, 0.01)
-}
-
-fn corners_in(path: Str, origin: Point) -> List<Point> {
-  all_between(all_between(path, `d="`, `"`)[0].trim_suffix("Z"), "L", "L").map(piece => {
-    n = piece.words().map(word => whole(word))
-    Point { x: origin.x + n[0], y: origin.y - n[1] }
-  })
 }
 
 test "the whole field is striped, and each obstacle is painted at its true size" (
@@ -256,12 +215,6 @@ test "so are the longest settings, but only if they list a load step" {
   expect attribute(line, "font-size") == size
 }
 
-// The square metres that a figure stands for, and how much its rounding may have changed them.
-fn area_in(figure: Str) -> (F64, F64) {
-  hectares = figure.strip_suffix(" ha") else return (F64(whole(figure.trim_suffix(" m²"))), 0.5)
-  (10_000.0 * (hectares.to_float() else panic("{figure} is a number")), 50.0)
-}
-
 fn expect_areas_add_up(field: Job, degrees: F64) {
   choice = planner.choose(field, degrees) catch _ { return }
   [(sown, sown_rounding), (unsown, unsown_rounding)] = all_between(draw(choice), ">Sown ", "<")[0]
@@ -306,42 +259,6 @@ test "they also add up in a narrow bed that the swaths only just fit" (
   expect_areas_add_up(field, F64(degrees))
 }
 
-// A disc or a rectangle that's painted over the map. A disc has only a radius, and a rectangle has
-// none.
-data Mark {
-  centre: Place,
-  radius: F64 = 0.0,
-  half_width: F64 = 0.0,
-  half_height: F64 = 0.0,
-  label: Text?,
-}
-
-fn over_the_map(source: Str) -> Text { all_between(source, "</svg>", `<g id="scale-bar">`)[0] }
-
-fn marks_in(source: Str) -> List<Mark> {
-  var marks = List<Mark>()
-  for line in over_the_map(source).lines() {
-    if line.starts_with("<circle") {
-      centre = Place { x: attribute(line, "cx"), y: attribute(line, "cy") }
-      marks.push(Mark { centre, radius: attribute(line, "r"), label: none })
-    } else if line.starts_with("<rect") {
-      (half_width, half_height) = (attribute(line, "width") / 2.0, attribute(line, "height") / 2.0)
-      centre = Place { x: attribute(line, "x") + half_width, y: attribute(line, "y") + half_height }
-      marks.push(Mark { centre, half_width, half_height, label: none })
-    } else if line.starts_with("<text") {
-      marks[marks.size - 1].label = texts_in(line)[0]
-    }
-  }
-
-  marks
-}
-
-fn Mark.overlaps(self, other: Mark) -> Bool {
-  x = max((@centre.x - other.centre.x).abs() - @half_width - other.half_width, 0.0)
-  y = max((@centre.y - other.centre.y).abs() - @half_height - other.half_height, 0.0)
-  x.hypot(y) <= @radius + other.radius
-}
-
 // The flights that have no number which is clear of every other mark.
 fn hidden_flights(source: Str) -> List<Int> {
   marks = marks_in(source)
@@ -365,16 +282,6 @@ test "no number is hidden in a field that's far from the refill point" {
   var field = Job { ..job_with([]), stops: [at(0, -1_200)] }
   field.drone.hopper_grams = 4_000
   expect hidden_flights(sheet_for(field)) == []
-}
-
-// Where a label stands, and the other end of each line that leads to it.
-fn Mark.points_at(self, source: Str) -> List<Place> {
-  all_between(over_the_map(source), "<line", ">")
-      .filter(line => {
-        @centre.distance_to(Place { x: attribute(line, "x2"), y: attribute(line, "y2") }) < 0.02
-      })
-      .map(line => Place { x: attribute(line, "x1"), y: attribute(line, "y1") })
-    + [@centre]
 }
 
 fn expect_labels_clear(choice: Choice) {
@@ -631,6 +538,10 @@ fn Name.cover(self) -> Mark {
   }
 }
 
+fn Name.touches(self, place: Place) -> Bool {
+  @cover().overlaps(Mark { centre: place, radius: 0.2, label: none })
+}
+
 // Places all over a rectangle and its sides, no more than `pitch` apart.
 fn Mark.places(self, pitch: F64) -> List<Place> {
   spread(@centre.x, @half_width, pitch)
@@ -674,18 +585,6 @@ fn Name.gap_to(self, area: job.Area, view: View) -> F64 {
     else panic("it has a corner")
 }
 
-// The start and the end of each line that leads to it.
-fn Name.lines_in(self, source: Str) -> List<(Place, Place)> {
-  all_between(over_the_map(source), "<line", ">")
-    .map(
-      line => (
-        Place { x: attribute(line, "x1"), y: attribute(line, "y1") },
-        Place { x: attribute(line, "x2"), y: attribute(line, "y2") },
-      )
-    )
-    .filter(((_, end)) => @cover().overlaps(Mark { centre: end, radius: 0.2, label: none }))
-}
-
 // Whether a name this wide could stand at any of the places, with 2 mm to spare on every side.
 fn has_room(width: F64, places: [Place], source: Str, field: Job, view: View) -> Bool {
   taken = marks_in(source) + names_in(source).map(name => name.cover())
@@ -715,11 +614,11 @@ fn expect_names_right(choice: Choice) {
       continue
     }
 
-    lines = name.lines_in(source)
+    lines = leaders_in(source).filter(line => name.touches(line.to))
     expect name.gap_to(area, view) <= 3.0 or lines.size == 1
-    for (start, end) in lines {
-      expect view.panel.has(start) and gap_to(area, start, view) <= 0.3
-      nearer = grid.filter(place => place.distance_to(start) < end.distance_to(start))
+    for line in lines {
+      expect view.panel.has(line.from) and gap_to(area, line.from, view) <= 0.3
+      nearer = grid.filter(place => place.distance_to(line.from) < line.to.distance_to(line.from))
       expect not has_room(width, nearer, source, field, view)
     }
   }
