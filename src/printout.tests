@@ -1,12 +1,22 @@
 // Reads a finished sheet's SVG back, since that's what the farmer gets.
 import ./geometry { Point, Segment }
 import ./job { Job }
+import ./planner { Choice }
 import ./samples { planned }
 import ./sheet
-import ./view { Line, Place }
+import ./view { Line, Place, View }
 
 // The passes run north.
 pub fn sheet_for(field: Job) -> Text { sheet.draw(planned(field)) }
+
+pub fn view_of(choice: Choice) -> View { View(choice.plan, sheet.map_room) }
+
+pub fn ground_at(place: Place, view: View) -> (F64, F64) {
+  (
+    F64(view.origin.x) + view.on_ground(place.x - view.origin_place.x),
+    F64(view.origin.y) - view.on_ground(place.y - view.origin_place.y),
+  )
+}
 
 // Each piece of the text that's between `open` and the next `close`.
 pub fn all_between(source: Str, open: Str, close: Str) -> List<Text> {

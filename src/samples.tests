@@ -38,6 +38,17 @@ pub fn job_with(take areas: List<Area>) -> Job {
   }
 }
 
+// It's 56 ha, so a metre is a fifth of a millimetre on the map.
+pub fn farm_with(take areas: List<Area>) -> Job {
+  Job {
+    ..job_with(areas),
+    boundary: rectangle(0, 0, 800, 700),
+    stops: [at(400, -10)],
+    clearance: 500,
+    drone: Drone { width: 1_000, grams_per_hectare: 25_000, hopper_grams: 30_000, range: 400_000 },
+  }
+}
+
 // The plan for a job that has to have one. The passes run north, unless `degrees` says otherwise.
 pub fn planned(field: Job, degrees: F64? = 0.0) -> Choice {
   planner.choose(field, degrees) catch _ { panic("there should be a plan") }
@@ -139,6 +150,9 @@ pub fn MoreStops.added_to(self, take field: Job) -> Job {
 
   field
 }
+
+// How far a test moves the stops from the field.
+pub type Away = Int where 0 <= it <= 500_000
 
 // An awkward job with up to 12 stops, and often too little range for any one of them.
 pub fn awkward_job_with_stops(seed: u64) -> Job {

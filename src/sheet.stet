@@ -15,7 +15,7 @@ import ./planner { Choice }
 import ./svg { counted, grouped, margin, page_height, page_width }
 import ./view { Panel, Place, View }
 
-const map_room = Panel { left: 18.0, top: 31.0, width: 180.0, height: 172.0 }
+pub const map_room = Panel { left: 18.0, top: 31.0, width: 180.0, height: 172.0 }
 
 // The first warning stands beside the totals, and each of the others is this much lower.
 const warning_pitch = 4.4

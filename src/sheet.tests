@@ -1,11 +1,12 @@
 import random
 import ./geometry { Point }
 import ./job { Job }
+import ./legibility { expect_labels_clear }
 import ./printout {
-  Mark, all_between, area_in, attribute, corners_in, leaders_in, marks_in, over_the_map, rows_in,
-  segments_in, sheet_for, texts_in, whole,
+  Mark, all_between, area_in, attribute, corners_in, ground_at, leaders_in, marks_in, over_the_map,
+  rows_in, segments_in, sheet_for, texts_in, view_of, whole,
 }
-import ./samples { MoreStops, Sketch, Trail, at, job_with, planned }
+import ./samples { Away, MoreStops, Sketch, Trail, at, farm_with, job_with, planned }
 import ./survey
 
 test "the sheet shows the checked paths, and its loads add up to its total" (
@@ -259,136 +260,6 @@ test "they also add up in a narrow bed that the swaths only just fit" (
   expect_areas_add_up(field, F64(degrees))
 }
 
-// The flights that have no number which is clear of every other mark.
-fn hidden_flights(source: Str) -> List<Int> {
-  marks = marks_in(source)
-  rows_in(source)
-    .map(row => row[0])
-    .filter(
-      number => not marks.any(
-        mark => mark.label == "{number}" and marks.count(other => mark.overlaps(other)) == 1
-      )
-    )
-}
-
-test "no number is hidden among the short flights at the edge of the range" {
-  var field = job_with([])
-  field.drone.range = 20_000
-  field.drone.width = 500
-  expect hidden_flights(sheet_for(field)) == []
-}
-
-test "no number is hidden in a field that's far from the refill point" {
-  var field = Job { ..job_with([]), stops: [at(0, -1_200)] }
-  field.drone.hopper_grams = 4_000
-  expect hidden_flights(sheet_for(field)) == []
-}
-
-fn expect_labels_clear(choice: Choice) {
-  source = draw(choice)
-  view = View(choice.plan, map_room)
-  marks = marks_in(source)
-  expect hidden_flights(source) == []
-  for mark in marks {
-    label = mark.label else continue
-
-    // A stop has to be where it is, and so do the marks under it.
-    if label.starts_with("R") { continue }
-    expect view.panel.has(mark.centre) and marks.count(other => mark.overlaps(other)) == 1
-
-    number = label.to_int() else continue
-    expect mark.points_at(source)
-      .any(place => choice.plan.flights[number - 1].passes().any(pass => {
-        (x, y) = ground_at(place, view)
-        samples.distance_to([pass.from, pass.to], x, y) <= view.on_ground(0.01) + 1.0
-      }))
-  }
-}
-
-fn ground_at(place: Place, view: View) -> (F64, F64) {
-  (
-    F64(view.origin.x) + view.on_ground(place.x - view.origin_place.x),
-    F64(view.origin.y) - view.on_ground(place.y - view.origin_place.y),
-  )
-}
-
-type Away = Int where 0 <= it <= 500_000
-
-// Moving the refill point away makes the field small on paper, and the map low.
-test "no number or letter touches another mark, and each number points at its own flight" (
-  sketch: Sketch,
-  away: Away?,
-  degrees: u8,
-) {
-  var field = sketch.job()
-  field.stops[0].x -= away else 0
-  field.drone.range += 2 * (away else 0)
-  expect_labels_clear(planner.choose(field, F64(degrees)) catch _ { return })
-}
-
-test "nor does one on a map that's too low for all the numbers at full size" {
-  var field = Job { ..job_with([]), boundary: samples.rectangle(0, 0, 1_600, 30) }
-  field.drone.hopper_grams = 1_600
-  field.drone.range = 400_000
-  expect_labels_clear(planned(field))
-}
-
-// Each stop that has flights has its name once, on it or with a line to it, and no other stop has.
-// The line crosses no number or letter. Nothing is drawn over a name, and it's inside the frame and
-// large enough to read.
-fn expect_stops_named(choice: Choice) {
-  expect_labels_clear(choice)
-  source = draw(choice)
-  view = View(choice.plan, map_room)
-  marks = marks_in(source)
-  for stop, point in choice.plan.job.stops {
-    name = "R{stop + 1}"
-    is_used = choice.plan.flights.any(flight => flight.stop == stop)
-    expect marks.count(mark => mark.label == name) == if is_used { 1 } else { 0 }
-    index = marks.find_where(mark => mark.label == name) else continue
-    badge = marks[index]
-    expect badge.points_at(source).any(place => place.distance_to(view.place(point)) < 0.02)
-    for place in badge.points_at(source) {
-      for other in marks {
-        if other.label is none or other.label?.starts_with("R") == true { continue }
-        expect other.centre.distance_to(other.centre.nearest_between(place, badge.centre))
-          > max(other.radius, other.half_width)
-      }
-    }
-
-    expect marks[index + 1..].all(later => not badge.overlaps(later))
-    expect view.panel.inset(badge.half_width).has(badge.centre) and badge.half_height >= 1.7
-  }
-}
-
-test "each stop that has flights is named on the map, and no number or letter touches one" (
-  sketch: Sketch,
-  more: MoreStops,
-  away: Away?,
-  degrees: u8,
-) {
-  var field = more.added_to(sketch.job())
-  for edit stop in field.stops { stop.x -= away else 0 }
-  field.drone.range += 2 * (away else 0)
-  expect_stops_named(planner.choose(field, F64(degrees)) catch _ { return })
-}
-
-// Every strip takes a flight, and has a stop at its end. The field goes on far out of range, so the
-// map is low, and the stops crowd one end of it.
-test "so are twelve that stand close together on the lowest map" {
-  (pitch, length) = (each(1, 6, 12, 24, 48), each(1_000, 10_000))
-  var field = Job {
-    ..job_with([]),
-    boundary: samples.rectangle(0, 0, length, 10),
-    stops: List.filled_by(12, i => Point { x: 100 * pitch * i + 50, y: 0 }),
-  }
-
-  field.drone = job.Drone { ..field.drone, width: 100, hopper_grams: 20, range: 6_000 }
-  choice = planned(field)
-  expect choice.plan.used_stops().size == 12
-  expect_stops_named(choice)
-}
-
 // Reads the list as the crew would, and follows each row's flight on the map.
 test "each flight is listed under the stop that it's flown from, and the stops' seed adds up" (
   sketch: Sketch,
@@ -457,7 +328,7 @@ fn gap_to(area: job.Area, place: Place, view: View) -> F64 {
 fn expect_named(shape: job.Area) {
   named = job.Area { ..shape, name: "Arroyo" }
   choice = planned(job_with([named]))
-  expect names_in(draw(choice)) is [name] and name.gap_to(named, View(choice.plan, map_room)) <= 3.0
+  expect names_in(draw(choice)) is [name] and name.gap_to(named, view_of(choice)) <= 3.0
   expect_names_right(choice)
 }
 
@@ -599,7 +470,7 @@ fn has_room(width: F64, places: [Place], source: Str, field: Job, view: View) ->
 // Each name is clear, and within 3 mm of its own area, or else as near as there's room for and with
 // a line to it. It's only left out for want of room. No two areas may have the same name.
 fn expect_names_right(choice: Choice) {
-  (source, field, view) = (draw(choice), choice.plan.job, View(choice.plan, map_room))
+  (source, field, view) = (draw(choice), choice.plan.job, view_of(choice))
   expect_names_clear(source, field, view)
   expect_labels_clear(choice)
 
@@ -626,22 +497,6 @@ fn expect_names_right(choice: Choice) {
 
 fn building(name: Str, west: Int, south: Int, east: Int, north: Int) -> job.Area {
   job.Area { ..samples.area(:no_fly_zone, samples.rectangle(west, south, east, north)), name }
-}
-
-// It's 56 ha, so a metre is a fifth of a millimetre on the map.
-fn farm_with(take areas: List<job.Area>) -> Job {
-  Job {
-    ..job_with(areas),
-    boundary: samples.rectangle(0, 0, 800, 700),
-    stops: [at(400, -10)],
-    clearance: 500,
-    drone: job.Drone {
-      width: 1_000,
-      grams_per_hectare: 25_000,
-      hopper_grams: 30_000,
-      range: 400_000,
-    },
-  }
 }
 
 fn expect_farm_named(areas: [job.Area], totals: Str) {
@@ -721,7 +576,7 @@ test "names that are off limits get their places first, and every flight keeps i
     field.boundary = samples.rectangle(0, 0, 1_600, 30)
     choice = planned(field, 90.0)
     expect_labels_clear(choice)
-    expect_names_clear(draw(choice), field, View(choice.plan, map_room))
+    expect_names_clear(draw(choice), field, view_of(choice))
     names_in(draw(choice))
   }) else panic("two sheets")
 
@@ -732,18 +587,4 @@ test "names that are off limits get their places first, and every flight keeps i
 test "a name that's wider than the map is left out, and so is a blank one" {
   mast = building(each("W".repeat(80), " \n "), 50, 50, 54, 54)
   expect sheet_for(job_with([mast])) == sheet_for(job_with([job.Area { ..mast, name: "" }]))
-}
-
-// The posts stand between the swaths, beside the middles of the passes, where numbers like to go.
-test "no flight's number stands on a small hazard" {
-  posts = List.filled_by(79, i => at(10 * i + 10, 350))
-  hazards =
-    posts.map(post => samples.area(:no_fly_zone, samples.star(post.x, post.y, [1, 1, 1, 1])))
-  choice = planned(Job { ..farm_with(hazards), clearance: 0 })
-
-  (marks, view) = (marks_in(draw(choice)), View(choice.plan, map_room))
-  for post in posts {
-    spot = Mark { centre: view.place(post), label: none }
-    expect marks.all(mark => mark.label is none or not mark.overlaps(spot))
-  }
 }
