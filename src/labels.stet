@@ -151,7 +151,7 @@ fn draw_numbers(
 }
 
 fn draw_names(areas: [Area], view: View, edit taken: Crowd) -> Layer {
-  tags = names.place(areas, view, edit taken)
+  tags = names.fit_all(areas, view, edit taken)
   Layer {
     leaders: tags
       .filter_map(tag => tag.leader)

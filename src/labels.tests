@@ -31,7 +31,7 @@ test "a tree's name stands beside it, on whichever side has no mark" {
   refill = crowd.Footprint { centre: view.origin_place, radius: svg.refill_radius }
   var taken = Crowd(view.panel)
   taken.add(refill.centre, refill.radius)
-  [tag] = names.place([named], view, edit taken) else panic("it has a name")
+  [tag] = names.fit_all([named], view, edit taken) else panic("it has a name")
   trunk = view.place(named.outline[0])
   expect tag.leader is none and tag.box.distance_to(trunk) < 2.0
   expect tag.box.distance_to(refill.centre) > refill.radius - 0.01

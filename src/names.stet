@@ -19,10 +19,10 @@ const beside = 1.1
 const leeway = 3.0
 
 // A place for a name. It's `away` from its area, and `leader` would join them if it's not on it.
-data Choice { box: Panel, away: F64, leader: Line? }
+data Candidate { box: Panel, away: F64, leader: Line? }
 
 // Leaves out a name if its area is off the map, or there's no place for it.
-pub fn place(areas: [Area], view: View, edit taken: Crowd) -> List<Tag> {
+pub fn fit_all(areas: [Area], view: View, edit taken: Crowd) -> List<Tag> {
   named = List.filled_by(areas.size, i => i).filter(i => svg.name_width(areas[i].name) > 0.0)
   if named.is_empty() { return [] }
 
@@ -34,13 +34,13 @@ pub fn place(areas: [Area], view: View, edit taken: Crowd) -> List<Tag> {
 
   var tags = List<Tag>()
   for i in named.sorted_by(i => areas[i].kind is not :no_fly_zone) {
-    all = choices(areas[i], edges[i], taken, view)
+    all = candidates(areas[i], edges[i], taken, view)
     best = all.first() else continue
     farthest = if best.away <= near { beside } else { best.away + leeway }
-    chosen = all.first_where(choice => {
-      choice.away <= farthest
-        and taken.is_tidy(choice.box, choice.leader)
-        and not choice.is_on_island(i, areas, edges, view)
+    chosen = all.first_where(candidate => {
+      candidate.away <= farthest
+        and taken.is_tidy(candidate.box, candidate.leader)
+        and not candidate.is_on_island(i, areas, edges, view)
     }) else best
 
     // A name that's beside two areas needs its line too.
@@ -54,7 +54,7 @@ pub fn place(areas: [Area], view: View, edit taken: Crowd) -> List<Tag> {
 }
 
 // The nearest to the area come first. Of those on it or beside it, the nearest to its middle do.
-fn choices(area: Area, dots: [Place], taken: Crowd, view: View) -> List<Choice> {
+fn candidates(area: Area, dots: [Place], taken: Crowd, view: View) -> List<Candidate> {
   if dots.is_empty() { return [] }
 
   (width, middle) = (svg.name_width(area.name), middle_of(area, dots, view))
@@ -65,10 +65,10 @@ fn choices(area: Area, dots: [Place], taken: Crowd, view: View) -> List<Choice> 
   ranked = boxes.map(box => {
     from = nearest_dot(dots, box)
     to_edge = box.distance_to(from)
-    choice = if to_edge == 0.0 or is_on(area, box.centre(), view) {
-      Choice { box, away: 0.0, leader: none }
+    candidate = if to_edge == 0.0 or is_on(area, box.centre(), view) {
+      Candidate { box, away: 0.0, leader: none }
     } else {
-      Choice {
+      Candidate {
         box,
         away: to_edge,
         leader: Line { from, to: box.inset(svg.name_margin).nearest_to(from) },
@@ -77,19 +77,25 @@ fn choices(area: Area, dots: [Place], taken: Crowd, view: View) -> List<Choice> 
 
     // Only a blue edge can be covered, and it's better not to.
     rank = (
-      max(choice.away, beside),
+      max(candidate.away, beside),
       to_edge == 0.0,
       box.distance_to(middle),
       box.centre().distance_to(middle),
     )
-    (rank, choice)
+    (rank, candidate)
   })
 
-  ranked.sorted_by(((rank, _)) => rank).map(((_, choice)) => choice)
+  ranked.sorted_by(((rank, _)) => rank).map(((_, candidate)) => candidate)
 }
 
 // Whether it's on its own area, but also on a smaller one, whose name it would be taken for.
-fn Choice.is_on_island(self, own: Size, areas: [Area], edges: [List<Place>], view: View) -> Bool {
+fn Candidate.is_on_island(
+  self,
+  own: Size,
+  areas: [Area],
+  edges: [List<Place>],
+  view: View,
+) -> Bool {
   if @leader is not none { return false }
   for i, other in areas {
     if edges[i].size < edges[own].size and is_on(other, @box.centre(), view) { return true }
@@ -110,6 +116,6 @@ fn nearest_dot(dots: [Place], box: Panel) -> Place {
   dots.min_by(dot => box.distance_to(dot)) else panic("the area shows")
 }
 
-fn is_on(area: Area, place: Place, view: View) -> Bool {
-  view.point(place) is some(point) and area.is_near(point, 0)
+fn is_on(area: Area, position: Place, view: View) -> Bool {
+  view.point(position) is some(point) and area.is_near(point, 0)
 }

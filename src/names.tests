@@ -10,7 +10,7 @@ fn square_view() -> View {
 fn tags_among(areas: [Area], marks: [Footprint], view: View) -> List<Tag> {
   var taken = Crowd(view.panel)
   for mark in marks { taken.add(mark.centre, mark.radius) }
-  place(areas, view, edit taken)
+  fit_all(areas, view, edit taken)
 }
 
 test "a name that's beside two areas has a line to its own" {
