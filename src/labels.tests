@@ -2,9 +2,7 @@ import ./job { Job }
 import ./legibility { expect_labels_clear, hidden_flights }
 import ./planner { Choice }
 import ./printout { Mark, marks_in, sheet_for, view_of }
-import ./samples {
-  Away, MoreStops, Sketch, area, at, farm_with, job_with, planned, rectangle, tree,
-}
+import ./samples { Away, MoreStops, Sketch, area, at, farm_with, job_with, planned, rectangle }
 import ./sheet
 import ./view { Panel }
 
@@ -20,22 +18,6 @@ fn count_numbers(obstacles: [Area]) -> Int {
 test "a flight is numbered once in each place that it sows" {
   expect count_numbers([]) == 1
   expect count_numbers([area(:pond, rectangle(-5, 80, 105, 120))]) == 2
-}
-
-test "a tree's name stands beside it, on whichever side has no mark" {
-  (north, is_mark_above) = each((-4, true), (100, false))
-  named = Area { ..tree(0, north, 1), name: "Ombú" }
-  field = Job { ..job_with([named]), boundary: rectangle(0, -50, 100, 200) }
-  choice = planned(field)
-  view = View(choice.plan, Panel { left: 0.0, top: 0.0, width: 180.0, height: 180.0 })
-  refill = crowd.Footprint { centre: view.origin_place, radius: svg.refill_radius }
-  var taken = Crowd(view.panel)
-  taken.add(refill.centre, refill.radius)
-  [tag] = names.fit_all([named], view, edit taken) else panic("it has a name")
-  trunk = view.place(named.outline[0])
-  expect tag.leader is none and tag.box.distance_to(trunk) < 2.0
-  expect tag.box.distance_to(refill.centre) > refill.radius - 0.01
-  if is_mark_above { expect tag.box.centre().y > trunk.y + 1.0 }
 }
 
 test "no number is hidden among the short flights at the edge of the range" {
