@@ -5,22 +5,69 @@ import server/scenarios { CommandResult, read_file, run_command, write_file }
 import ./printout { coverage_in, loads_in, rows_in }
 import ./svg { grouped }
 
-// Two hectares, which take two full hoppers.
-const field = `
-  {
-    "boundary": [[0, 0], [100, 0], [100, 200], [0, 200]], "refill": [0, 0], "trees": [],
-    "spread_width_m": 10, "seed_rate_kg_per_ha": 20, "hopper_kg": 20, "range_m": 3000
-  }
-  `
+// A field's file, key by key. A list is given without its outer brackets, and a key that's none is
+// left out. The defaults are two hectares, which take two full hoppers.
+data FieldFile {
+  boundary: Text = rectangle(100, 200),
+  refill: Text? = "[0, 0]",
+  refills: Text? = none,
+  ponds: Text? = none,
+  trees: Text? = none,
+  off_limits: Text? = none,
+  spread_width_m: Int = 10,
+  seed_rate_kg_per_ha: F64 = 20.0,
+  hopper_kg: F64 = 20.0,
+  range_m: Int = 3_000,
+  least_load_kg: F64? = none,
+  load_step_kg: F64? = none,
+}
+
+// The lists of areas are written in reverse, so that the warnings can't owe their order to the
+// file.
+fn FieldFile.json(self) -> Text {
+  entries: List<Text?> = [
+    "\"boundary\": [{@boundary}]",
+    @refill.map(position => "\"refill\": {position}"),
+    @refills.map(stops => "\"refills\": [{stops}]"),
+    @off_limits.map(areas => "\"off_limits\": [{areas}]"),
+    @trees.map(areas => "\"trees\": [{areas}]"),
+    @ponds.map(areas => "\"ponds\": [{areas}]"),
+    "\"spread_width_m\": {@spread_width_m}",
+    "\"seed_rate_kg_per_ha\": {@seed_rate_kg_per_ha}",
+    "\"hopper_kg\": {@hopper_kg}",
+    "\"range_m\": {@range_m}",
+    @least_load_kg.map(load => "\"least_load_kg\": {load}"),
+    @load_step_kg.map(step => "\"load_step_kg\": {step}"),
+  ]
+  "\{{entries.filter_map(entry => entry).join(", ")}}"
+}
+
+fn rectangle(east: Int, north: Int) -> Text {
+  "[0, 0], [{east}, 0], [{east}, {north}], [0, {north}]"
+}
+
+const field = FieldFile {}.json()
+
+const ten_hectares = FieldFile {
+  boundary: rectangle(100, 1_000),
+  seed_rate_kg_per_ha: 25.0,
+  hopper_kg: 50.0,
+  range_m: 5_000,
+}
+
+// One strip of that, which takes 25 kg.
+const strip = FieldFile { ..ten_hectares, boundary: rectangle(10, 1_000), refill: "[5, 0]" }
 
 fn with_tool(scene: fn()) {
   scenarios.run(main, autostart: false, files: [("field.json", field)], scene)
 }
 
-fn run_changed(before: Str, after: Str) -> CommandResult {
-  write_file("changed.json", field.replace(before, after))
-  run_command("changed.json")
+fn run_on(file: FieldFile, options: Str = "") -> CommandResult {
+  write_file("plot.json", file.json())
+  run_command("plot.json {options}".trim())
 }
+
+fn run_northward(file: FieldFile) -> CommandResult { run_on(file, "--heading 0") }
 
 fn refused(exit_code: u8, message: Str) -> CommandResult {
   CommandResult { exit_code, stderr: "field-sheet: {message}\n" }
@@ -47,23 +94,25 @@ test "a heading can be given" with scenarios {
 
 test "a job that can't be flown exits with 1" with scenarios {
   with_tool(() => {
-    expect run_changed("[]", `[{"name": "Ombú", "points": [[6, 0]], "radius_m": 2}]`) == refused(
+    tree = `{"name": "Ombú", "points": [[6, 0]], "radius_m": 2}`
+    expect run_on(FieldFile { trees: tree }) == refused(
       1,
       "the refill point is in an area that's off limits (Ombú), or within clearance_m of it",
     )
-    expect run_changed(`"hopper_kg": 20`, `"hopper_kg": 0.1`)
+    expect run_on(FieldFile { hopper_kg: 0.1 })
       == refused(1, "a full hopper wouldn't sow a pass that's as long as it's wide")
-    expect run_changed("[100, 0], [100, 200]", "[9, 0], [9, 200]")
+    expect run_on(FieldFile { boundary: rectangle(9, 200) })
       == refused(1, "no pass of this width fits in the field")
-    expect run_changed("3000", "12")
+    expect run_on(FieldFile { range_m: 12 })
       == refused(1, "the drone can't get to any pass and back within its range")
   })
 }
 
 test "a heading with no room for a pass is blamed, and not the field" with scenarios {
   with_tool(() => {
-    expect run_changed("[100, 0], [100, 200]", "[12, 0], [12, 200]").exit_code == 0
-    expect run_command("changed.json --heading 45")
+    bed = FieldFile { boundary: rectangle(12, 200) }
+    expect run_on(bed).exit_code == 0
+    expect run_on(bed, "--heading 45")
       == refused(1, "found no room for a pass at that heading, so try without --heading")
   })
 }
@@ -71,7 +120,8 @@ test "a heading with no room for a pass is blamed, and not the field" with scena
 test "bad input exits with 2, and a sheet that can't be saved with 3" with scenarios {
   with_tool(() => {
     expect run_command("x") == refused(2, `"x": no such file or folder`)
-    expect run_changed("3000", "0") == refused(2, `changed.json: "range_m": must be 1 to 1000000`)
+    expect run_on(FieldFile { range_m: 0 })
+      == refused(2, `plot.json: "range_m": must be 1 to 1000000`)
     expect run_command("field.json -o missing/sheet.svg").exit_code == 3
   })
 }
@@ -93,7 +143,7 @@ fn run_interrupted(command: Str, n: Int, meanwhile: concurrent fn()) -> CommandR
 
 // Planning comes just after the last file operation of a job that has no plan.
 fn save_sheet_but_while_planning(meanwhile: concurrent fn()) -> CommandResult? {
-  write_file("short.json", field.replace("3000", "12"))
+  write_file("short.json", FieldFile { range_m: 12 }.json())
   var n = 1
   while run_interrupted("short.json -o sheet.svg", n, () => {}) is not none { n += 1 }
   run_interrupted("field.json -o sheet.svg", n, meanwhile)
@@ -154,7 +204,7 @@ test "a link never costs the field's file, at whatever moment it's made" with sc
 
 test "ground that's out of range gets a warning, on the sheet too" with scenarios {
   with_tool(() => {
-    outcome = run_changed("3000", "400")
+    outcome = run_on(FieldFile { range_m: 400 })
     [_, warning] = outcome.stderr.lines() else panic("expected a summary and a warning")
     expect outcome.exit_code == 0
     expect warning.ends_with(" m² is out of range or walled in, and is left unsown")
@@ -162,33 +212,25 @@ test "ground that's out of range gets a warning, on the sheet too" with scenario
   })
 }
 
-const square = `
-  {
-    "boundary": [[0, 0], [1000, 0], [1000, 1000], [0, 1000]], "refill": [0, -10],
-    "spread_width_m": 7, "seed_rate_kg_per_ha": 25, "hopper_kg": 50, "range_m": 2500
-  }
-  `
+const square = FieldFile {
+  ..ten_hectares,
+  boundary: rectangle(1_000, 1_000),
+  refill: "[0, -10]",
+  spread_width_m: 7,
+  range_m: 2_500,
+}
 
 // 3.09 ha of this square is more than 1,250 m from the refill point. The warning leaves out the
 // scraps beside the fences there, and takes in a few metres at the edge of the range.
 test "the warning gives the area that's really out of range" with scenarios {
   with_tool(() => {
-    write_file("square.json", square)
-    expect run_command("square.json").stderr.lines()[1]
+    expect run_on(square).stderr.lines()[1]
       == "warning: 3.05 ha is out of range or walled in, and is left unsown"
   })
 }
 
-// What the sheet says of a field's areas: its line of totals, and then each letter and its size.
-fn areas_shown(boundary: Str, ponds: Str = "", options: Str = " --heading 0") -> List<Text> {
-  write_file(
-    "plot.json",
-    """
-      \{"boundary": [{boundary}], "ponds": [{ponds}], "refill": [0, 0], "spread_width_m": 10,
-      "seed_rate_kg_per_ha": 25, "hopper_kg": 50, "range_m": 5000}
-      """,
-  )
-  outcome = run_command("plot.json{options}")
+fn areas_shown(boundary: Str, ponds: Str = "", options: Str = "--heading 0") -> List<Text> {
+  outcome = run_on(FieldFile { ..ten_hectares, boundary, ponds }, options)
   expect outcome.exit_code == 0
   coverage_in(outcome.stdout)
 }
@@ -224,56 +266,46 @@ test "so are a thin wedge, and a strip in a field that doesn't run north" with s
 
 test "a patch gets a letter from exactly three times the square of the width" with scenarios {
   with_tool(() => {
-    expect areas_shown("[0, 0], [1000, 0], [1000, -100.3], [0, -100.3]", options: " --heading 90")
+    expect areas_shown("[0, 0], [1000, 0], [1000, -100.3], [0, -100.3]", options: "--heading 90")
       == ["Sown 10.00 ha, unsown 300 m²", "A", "300 m²"]
-    expect areas_shown("[0, 0], [1000, 0], [1000, -100.29], [0, -100.29]", options: " --heading 90")
+    expect areas_shown("[0, 0], [1000, 0], [1000, -100.29], [0, -100.29]", options: "--heading 90")
       == ["Sown 10.00 ha, unsown 290 m²"]
   })
 }
 
-// The passes run north, 10 m apart.
-fn run_northward(keys: Str) -> CommandResult {
-  drone = `"spread_width_m": 10, "seed_rate_kg_per_ha": 25, "range_m": 5000`
-  write_file("plot.json", "\{{keys}, {drone}}")
-  run_command("plot.json --heading 0")
-}
-
 test "a power line round two sides of a field takes none of it" with scenarios {
   with_tool(() => {
-    keys = `"boundary": [[0, 0], [400, 0], [400, 400], [0, 400]], "refill": [400, 0], `
-      + `"hopper_kg": 50, "off_limits": [{"name": "Power line", `
-      + `"points": [[-20, 0], [-20, 420], [400, 420]], "line": true, "radius_m": 10}]`
-    outcome = run_northward(keys)
+    wires = `{"name": "Power line", "points": [[-20, 0], [-20, 420], [400, 420]], `
+      + `"line": true, "radius_m": 10}`
+    file = FieldFile { ..ten_hectares, boundary: rectangle(400, 400), refill: "[400, 0]" }
+    outcome = run_northward(FieldFile { ..file, off_limits: wires })
     expect outcome.exit_code == 0 and outcome.stderr == "8 flights, 40 passes, 400 000 g of seed\n"
     expect outcome.stdout.contains(">Sown 16.00 ha, unsown 0 m²<")
-    expect run_northward(keys.replace(`, "radius_m": 10`, "")) == refused(
+    no_radius = wires.replace(`, "radius_m": 10`, "")
+    expect run_northward(FieldFile { ..file, off_limits: no_radius }) == refused(
       2,
       "plot.json: off_limits[0] is a line, so it needs two different points and a radius_m above 0",
     )
   })
 }
 
-// One strip of 1,000 m, which takes two flights of 11,765 g and one of 1,471 g.
-fn run_strip(least_load: Str) -> CommandResult {
-  run_northward(
-    `"boundary": [[0, 0], [10, 0], [10, 1000], [0, 1000]], "refill": [5, 0], "hopper_kg": 12, `
-      + `"least_load_kg": `
-      + least_load
-  )
+// With this hopper, the strip takes two flights of 11,765 g and one of 1,471 g.
+fn run_with_least_load(least_load_kg: F64) -> CommandResult {
+  run_northward(FieldFile { ..strip, hopper_kg: 12.0, least_load_kg })
 }
 
 test "a flight that carries just the least load is kept" with scenarios {
   with_tool(() => {
-    outcome = run_strip("1.471")
+    outcome = run_with_least_load(1.471)
     expect outcome.exit_code == 0 and outcome.stderr == "3 flights, 3 passes, 25 001 g of seed\n"
     expect outcome.stdout.contains("Clearance 5 m · Least load 1 471 g<")
-    expect outcome.stdout.replace(" · Least load 1 471 g", "") == run_strip("0").stdout
+    expect outcome.stdout.replace(" · Least load 1 471 g", "") == run_with_least_load(0.0).stdout
   })
 }
 
 test "one that's a gram under it is dropped, and its ground is unsown" with scenarios {
   with_tool(() => {
-    outcome = run_strip("1.472")
+    outcome = run_with_least_load(1.472)
     warning = "588 m² is under the least load, and is left unsown"
     expect outcome.exit_code == 0
     expect outcome.stderr == "2 flights, 2 passes, 23 530 g of seed\nwarning: {warning}\n"
@@ -284,16 +316,15 @@ test "one that's a gram under it is dropped, and its ground is unsown" with scen
 
 test "a least load that no flight has exits with 1, and one over the hopper with 2" with scenarios {
   with_tool(() => {
-    expect run_strip("12") == refused(1, "every flight would be under the least load")
-    expect run_strip("12.001")
+    expect run_with_least_load(12.0) == refused(1, "every flight would be under the least load")
+    expect run_with_least_load(12.001)
       == refused(2, "plot.json: least_load_kg must be from 0 up to hopper_kg")
   })
 }
 
 test "what's under the least load is warned of after what's out of range" with scenarios {
   with_tool(() => {
-    write_file("square.json", square.replace("2500", `2500, "least_load_kg": 2`))
-    expect run_command("square.json").stderr.lines() == [
+    expect run_on(FieldFile { ..square, least_load_kg: 2.0 }).stderr.lines() == [
       "164 flights, 255 passes, 2 367 143 g of seed",
       "warning: 3.05 ha is out of range or walled in, and is left unsown",
       "warning: 1.31 ha is under the least load, and is left unsown",
@@ -301,16 +332,8 @@ test "what's under the least load is warned of after what's out of range" with s
   })
 }
 
-// Ten hectares, among these areas.
-fn run_among(areas: Str) -> CommandResult {
-  run_northward(
-    `"boundary": [[0, 0], [100, 0], [100, 1000], [0, 1000]], "refill": [0, 0], "hopper_kg": 50, `
-      + areas
-  )
-}
-
-fn expect_warned_of(areas: Str, far_ones: [Str], on_sheet: Str) {
-  outcome = run_among(areas)
+fn expect_warned_of(file: FieldFile, far_ones: [Str], on_sheet: Str) {
+  outcome = run_northward(file)
   warnings = far_ones.map(one => "warning: {one} is far from the field, so check its position\n")
   expect outcome.exit_code == 0
   expect outcome.stderr == "5 flights, 10 passes, 250 000 g of seed\n" + warnings.join("")
@@ -319,47 +342,53 @@ fn expect_warned_of(areas: Str, far_ones: [Str], on_sheet: Str) {
 
 test "a mast with east and north swapped is warned of" with scenarios {
   with_tool(() => {
-    mast = `"off_limits": [{"name": "Mast", "points": [[800, 50]], "radius_m": 10}]`
-    expect_warned_of(mast, [`off_limits[0] "Mast"`], "1 area is")
-    mended = run_among(mast.replace("800, 50", "50, 800"))
+    mast = `{"name": "Mast", "points": [[800, 50]], "radius_m": 10}`
+    file = FieldFile { ..ten_hectares, off_limits: mast }
+    expect_warned_of(file, [`off_limits[0] "Mast"`], "1 area is")
+    mended = run_northward(FieldFile { ..file, off_limits: mast.replace("800, 50", "50, 800") })
     expect mended.stderr.lines().size == 1 and not mended.stdout.contains("far from")
   })
 }
 
 test "a tree that's just 100 m away isn't" with scenarios {
   with_tool(() => {
-    trees = `"trees": [{"points": [[210, 500]], "radius_m": 10}, `
-      + `{"points": [[210.01, 600]], "radius_m": 10}]`
-    expect_warned_of(trees, ["trees[1]"], "1 area is")
+    trees = `{"points": [[210, 500]], "radius_m": 10}, {"points": [[210.01, 600]], "radius_m": 10}`
+    expect_warned_of(FieldFile { ..ten_hectares, trees }, ["trees[1]"], "1 area is")
   })
 }
 
 test "each far area has one line: ponds, then trees, then off limits" with scenarios {
   with_tool(() => {
-    areas = `
-      "off_limits": [{"points": [[900, 0], [900, 90], [990, 90]], "line": true, "radius_m": 1}],
-      "trees": [{"name": "Ombú\ngrande", "points": [[700, 0]], "radius_m": 1}],
-      "ponds": [
+    file = FieldFile {
+      ..ten_hectares,
+      off_limits: `{"points": [[900, 0], [900, 90], [990, 90]], "line": true, "radius_m": 1}`,
+      trees: `{"name": "Ombú\ngrande", "points": [[700, 0]], "radius_m": 1}`,
+      ponds: `
         {"points": [[150, 0]], "radius_m": 1},
         {"points": [[500, 0]], "radius_m": 1, "may_fly_over": true},
         {"points": [[600, 0]], "radius_m": 1}
-      ]
-      `
+        `,
+    }
+
     far_ones = ["ponds[1]", "ponds[2]", `trees[0] "Ombú\x0agrande"`, "off_limits[0]"]
-    expect_warned_of(areas, far_ones, "4 areas are")
+    expect_warned_of(file, far_ones, "4 areas are")
   })
 }
 
 test "far areas are warned of last, and only if there's a sheet" with scenarios {
   with_tool(() => {
-    more = `2500, "least_load_kg": 2, "trees": [{"points": [[2000, 0]], "radius_m": 1}]`
-    write_file("square.json", square.replace("2500", more))
-    [_, range, load, tree] = run_command("square.json --heading 0").stderr.lines()
-      else panic("expected a summary and three warnings")
+    file = FieldFile {
+      ..square,
+      least_load_kg: 2.0,
+      trees: `{"points": [[2000, 0]], "radius_m": 1}`,
+    }
+
+    [_, range, load, tree] =
+      run_northward(file).stderr.lines() else panic("expected a summary and three warnings")
     expect range.contains("out of range") and load.contains("least load")
     expect tree.starts_with("warning: trees[0] is far")
 
-    unsaved = run_command("square.json --heading 0 -o missing/sheet.svg")
+    unsaved = run_on(file, "--heading 0 -o missing/sheet.svg")
     expect unsaved.exit_code == 3 and not unsaved.stderr.contains("warning")
   })
 }
@@ -367,23 +396,14 @@ test "far areas are warned of last, and only if there's a sheet" with scenarios 
 test "a list of one stop is just the same as a refill point" with scenarios {
   with_tool(() => {
     place = each("[0, 0]", "[50, -1400]", "[50, 50]", "[-9000, 0]")
-    pond = `"ponds": [{"points": [[50, 50]], "radius_m": 5}], `
-    expect run_changed(`"refill": [0, 0]`, pond + `"refills": [` + place + "]")
-      == run_changed(`"refill": [0, 0]`, pond + `"refill": ` + place)
+    ponds = `{"points": [[50, 50]], "radius_m": 5}`
+    expect run_on(FieldFile { ponds, refill: none, refills: place })
+      == run_on(FieldFile { ponds, refill: place })
   })
 }
 
-// One strip, which runs north for `metres`.
-fn run_with_stops(stops: Str, range: Int, more: Str = "", metres: Int = 1_000) -> CommandResult {
-  write_file(
-    "plot.json",
-    """
-      \{"boundary": [[0, 0], [10, 0], [10, {metres}], [0, {metres}]], "refills": [{stops}], {more}
-      "spread_width_m": 10, "seed_rate_kg_per_ha": 25, "hopper_kg": 50, "range_m": {range}}
-      """,
-  )
-  run_command("plot.json --heading 0")
-}
+// The strip, with a stop at each end.
+const two_stops = FieldFile { ..strip, refill: none, refills: "[5, 0], [5, 1000]", range_m: 2_000 }
 
 // Standard error has just these lines, and the sheet has all that they say.
 fn expect_reported(outcome: CommandResult, lines: [Str]) {
@@ -396,7 +416,7 @@ fn expect_reported(outcome: CommandResult, lines: [Str]) {
 // Any cut that both stops can reach takes the same effort, and each load is rounded up.
 test "two stops share a strip" with scenarios {
   with_tool(() => {
-    outcome = run_with_stops("[5, 0], [5, 1000]", 1_100)
+    outcome = run_northward(FieldFile { ..two_stops, range_m: 1_100 })
     [total, first, second] = outcome.stderr.lines().map(line => {
       (line.cut_last(',').1 else "").trim_suffix(" g of seed").replace(" ", "").to_int()
         else panic("{line} has no seed")
@@ -411,11 +431,14 @@ test "two stops share a strip" with scenarios {
   })
 }
 
-const railway = `"off_limits": [{"name": "Railway", "points": [[-3000, 200], [3000, 200], [3000, 220], [-3000, 220]]}],`
+const cut_by_railway = FieldFile {
+  ..two_stops,
+  off_limits: `{"name": "Railway", "points": [[-3000, 200], [3000, 200], [3000, 220], [-3000, 220]]}`,
+}
 
 test "each stop sows its own side of a railway" with scenarios {
   with_tool(() => {
-    expect_reported(run_with_stops("[5, 0], [5, 1000]", 2_000, railway), [
+    expect_reported(run_northward(cut_by_railway), [
       "2 flights, 2 passes, 24 250 g of seed",
       "R1: 1 flight, 4 875 g of seed",
       "R2: 1 flight, 19 375 g of seed",
@@ -425,8 +448,9 @@ test "each stop sows its own side of a railway" with scenarios {
 
 test "an unused stop is off the map, and an area beside it isn't far" with scenarios {
   with_tool(() => {
-    mast = `"off_limits": [{"name": "Mast", "points": [[55, -9000]], "radius_m": 10}],`
-    outcome = run_with_stops("[5, -9000], [5, 0]", 5_000, mast)
+    mast = `{"name": "Mast", "points": [[55, -9000]], "radius_m": 10}`
+    file = FieldFile { ..strip, refill: none, refills: "[5, -9000], [5, 0]", off_limits: mast }
+    outcome = run_northward(file)
     expect_reported(outcome, [
       "1 flight, 1 pass, 25 000 g of seed",
       "R1: no flights",
@@ -439,7 +463,13 @@ test "an unused stop is off the map, and an area beside it isn't far" with scena
 // Each stop reaches 550 m, and may stop a width short of that.
 test "ground between two stops may be out of range of both" with scenarios {
   with_tool(() => {
-    outcome = run_with_stops("[5, 0], [5, 2000]", 1_100, metres: 2_000)
+    outcome = run_northward(FieldFile {
+      ..two_stops,
+      boundary: rectangle(10, 2_000),
+      refills: "[5, 0], [5, 2000]",
+      range_m: 1_100,
+    })
+
     [_, first, second, warning] = outcome.stderr.lines() else panic("expected four lines")
     expect first.starts_with("R1: 1 flight, ") and second.starts_with("R2: 1 flight, ")
     figure = warning.trim_prefix("warning: ")
@@ -450,7 +480,7 @@ test "ground between two stops may be out of range of both" with scenarios {
 
 test "a stop whose flight is dropped has none, and the next has flight 1" with scenarios {
   with_tool(() => {
-    outcome = run_with_stops("[5, 0], [5, 1000]", 2_000, railway + `"least_load_kg": 5,`)
+    outcome = run_northward(FieldFile { ..cut_by_railway, least_load_kg: 5.0 })
     expect_reported(outcome, [
       "1 flight, 1 pass, 19 375 g of seed",
       "R1: no flights",
@@ -464,10 +494,11 @@ test "a stop whose flight is dropped has none, and the next has flight 1" with s
 
 test "a stop that can't be a refill point is named" with scenarios {
   with_tool(() => {
-    pond = `"ponds": [{"points": [[5, 1050]], "radius_m": 20, "may_fly_over": true}],`
-    expect run_with_stops("[5, 0], [5, 1050]", 2_000, pond)
+    pond = `{"points": [[5, 1050]], "radius_m": 20, "may_fly_over": true}`
+    expect run_northward(FieldFile { ..two_stops, refills: "[5, 0], [5, 1050]", ponds: pond })
       == refused(1, "R2: the refill point is in a pond, where the drone can't land")
-    expect run_with_stops("[5, 0], [5, 1000], [5, 196]", 2_000, railway) == refused(
+    by_the_rails = FieldFile { ..cut_by_railway, refills: "[5, 0], [5, 1000], [5, 196]" }
+    expect run_northward(by_the_rails) == refused(
       1,
       "R3: the refill point is in an area that's off limits (Railway), or within clearance_m of it",
     )
@@ -476,36 +507,28 @@ test "a stop that can't be a refill point is named" with scenarios {
 
 test "a repeated stop, or both keys, exits with 2" with scenarios {
   with_tool(() => {
-    expect run_with_stops("[5, 0], [5, 1000], [5.004, 0]", 2_000)
+    expect run_northward(FieldFile { ..two_stops, refills: "[5, 0], [5, 1000], [5.004, 0]" })
       == refused(2, "plot.json: refills[2] repeats an earlier stop")
-    expect run_with_stops("[5, 0], [5, 1000]", 2_000, `"refill": [5, 0],`)
+    expect run_northward(FieldFile { ..two_stops, refill: "[5, 0]" })
       == refused(2, "plot.json: give either refill or refills, and not both")
   })
 }
 
 test "a load step of a gram is just the same as none" with scenarios {
   with_tool(() => {
-    outcome = run_changed("3000", `3000, "load_step_kg": 0.001`)
+    outcome = run_on(FieldFile { load_step_kg: 0.001 })
     expect outcome == run_command("field.json") and not outcome.stdout.contains("Load step")
   })
 }
 
 test "a load is rounded up to the step, unless it's already whole" with scenarios {
   with_tool(() => {
-    (rate, kilograms, step, load) = each(
-      ("24.1", "0.5", "500", "24 500"),
-      ("25", "0.5", "500", "25 000"),
-      ("25.001", "5", "5 000", "30 000"),
+    (seed_rate_kg_per_ha, load_step_kg, step, load) = each(
+      (24.1, 0.5, "500", "24 500"),
+      (25.0, 0.5, "500", "25 000"),
+      (25.001, 5.0, "5 000", "30 000"),
     )
-    write_file(
-      "plot.json",
-      """
-        \{"boundary": [[0, 0], [10, 0], [10, 1000], [0, 1000]], "refill": [5, 0],
-        "spread_width_m": 10, "seed_rate_kg_per_ha": {rate}, "hopper_kg": 50, "range_m": 5000,
-        "load_step_kg": {kilograms}}
-        """,
-    )
-    outcome = run_command("plot.json --heading 0")
+    outcome = run_northward(FieldFile { ..strip, seed_rate_kg_per_ha, load_step_kg })
     expect_reported(outcome, ["1 flight, 1 pass, {load} g of seed"])
     expect loads_in(outcome.stdout) == [load] and outcome.stdout.contains(">Total load {load} g<")
     expect outcome.stdout.contains("Clearance 5 m · Load step {step} g<")
@@ -514,7 +537,7 @@ test "a load is rounded up to the step, unless it's already whole" with scenario
 
 test "the stops have the rounded loads, and the extra seed sows no ground" with scenarios {
   with_tool(() => {
-    outcome = run_with_stops("[5, 0], [5, 1000]", 2_000, railway + `"load_step_kg": 0.4,`)
+    outcome = run_northward(FieldFile { ..cut_by_railway, load_step_kg: 0.4 })
     expect_reported(outcome, [
       "2 flights, 2 passes, 24 800 g of seed",
       "R1: 1 flight, 5 200 g of seed",
@@ -522,7 +545,7 @@ test "the stops have the rounded loads, and the extra seed sows no ground" with 
     ])
     expect loads_in(outcome.stdout) == ["5 200", "19 600"]
     expect outcome.stdout.contains(" · Load step 400 g<")
-    for shown in [outcome, run_with_stops("[5, 0], [5, 1000]", 2_000, railway)] {
+    for shown in [outcome, run_northward(cut_by_railway)] {
       expect shown.stdout.contains(">Sown 9 699 m², unsown 101 m²<")
     }
   })
@@ -531,8 +554,8 @@ test "the stops have the rounded loads, and the extra seed sows no ground" with 
 // R1's flight spreads 4,875 g.
 test "the least load is compared with the rounded load" with scenarios {
   with_tool(() => {
-    keys = railway + `"load_step_kg": 0.5, "least_load_kg": `
-    kept = run_with_stops("[5, 0], [5, 1000]", 2_000, keys + "5,")
+    stepped = FieldFile { ..cut_by_railway, load_step_kg: 0.5 }
+    kept = run_northward(FieldFile { ..stepped, least_load_kg: 5.0 })
     expect_reported(kept, [
       "2 flights, 2 passes, 24 500 g of seed",
       "R1: 1 flight, 5 000 g of seed",
@@ -541,7 +564,7 @@ test "the least load is compared with the rounded load" with scenarios {
     expect loads_in(kept.stdout) == ["5 000", "19 500"]
     expect kept.stdout.contains("Least load 5 000 g · Load step 500 g<")
 
-    dropped = run_with_stops("[5, 0], [5, 1000]", 2_000, keys + "5.001,")
+    dropped = run_northward(FieldFile { ..stepped, least_load_kg: 5.001 })
     expect_reported(dropped, [
       "1 flight, 1 pass, 19 500 g of seed",
       "R1: no flights",
@@ -556,7 +579,7 @@ test "the least load is compared with the rounded load" with scenarios {
 // Two full hoppers of 20 kg would each be rounded up to 21 kg.
 test "a load step never overfills the hopper, though that takes another flight" with scenarios {
   with_tool(() => {
-    outcome = run_changed("3000", `3000, "load_step_kg": 3`)
+    outcome = run_on(FieldFile { load_step_kg: 3.0 })
     loads = rows_in(outcome.stdout).map(row => row[3])
     expect loads.size == 3 and loads.all(load => load <= 18_000 and load % 3_000 == 0)
     expect outcome.stdout.contains(">Sown 2.00 ha, unsown 0 m²<")
@@ -565,8 +588,8 @@ test "a load step never overfills the hopper, though that takes another flight" 
 
 test "a load step may be the whole hopper, but a larger one exits with 1" with scenarios {
   with_tool(() => {
-    expect loads_in(run_changed("3000", `3000, "load_step_kg": 20`).stdout) == ["20 000", "20 000"]
-    expect run_changed("3000", `3000, "load_step_kg": 20.001`) == refused(
+    expect loads_in(run_on(FieldFile { load_step_kg: 20.0 }).stdout) == ["20 000", "20 000"]
+    expect run_on(FieldFile { load_step_kg: 20.001 }) == refused(
       1,
       "the hopper holds too few whole steps of load_step_kg to sow a pass that's as long as it's wide",
     )
@@ -575,8 +598,7 @@ test "a load step may be the whole hopper, but a larger one exits with 1" with s
 
 test "a load step of 0, or with four decimals, exits with 2 and saves no sheet" with scenarios {
   with_tool(() => {
-    write_file("plot.json", field.replace("3000", `3000, "load_step_kg": ` + each("0", "0.2505")))
-    outcome = run_command("plot.json -o sheet.svg --heading 0")
+    outcome = run_on(FieldFile { load_step_kg: each(0.0, 0.2505) }, "-o sheet.svg --heading 0")
     expect outcome.exit_code == 2 and outcome.stderr.contains("load_step_kg")
     expect outcome.stdout == "" and read_file("sheet.svg") is none
   })
