@@ -73,6 +73,18 @@ fn refused(exit_code: u8, message: Str) -> CommandResult {
   CommandResult { exit_code, stderr: "field-sheet: {message}\n" }
 }
 
+fn expect_no_sheet(file: FieldFile, refusal: CommandResult, options: Str = "") {
+  expect run_on(file, "-o sheet.svg {options}") == refusal and read_file("sheet.svg") is none
+}
+
+// Standard error has just these lines, and the sheet has all that they say.
+fn expect_reported(outcome: CommandResult, lines: [Str]) {
+  expect outcome.exit_code == 0 and outcome.stderr == lines.join("\n") + "\n"
+  for line in lines {
+    expect outcome.stdout.contains(">" + line.trim_prefix("warning: "))
+  }
+}
+
 test "the sheet is printed or saved" with scenarios {
   with_tool(() => {
     printed = run_command("field.json")
@@ -89,6 +101,57 @@ test "a heading can be given" with scenarios {
     expect run_command("field.json --heading 90").stderr
       == "2 flights, 20 passes, 40 000 g of seed\n"
     expect run_command("field.json --heading {each("361", "-1", "nan", "north")}").exit_code == 2
+  })
+}
+
+test "the top of the sheet gives the heading both ways, with the smaller first" with scenarios {
+  with_tool(() => {
+    outcome = run_command("field.json --heading 270")
+    expect_reported(outcome, ["2 flights, 20 passes, 40 000 g of seed"])
+    expect outcome.stdout.contains(" of seed. Headings 90.0° and 270.0°.<")
+  })
+}
+
+test "a misspelled off_limits is refused, and not flown over" with scenarios {
+  with_tool(() => {
+    file = FieldFile { off_limits: `{"points": [[50, 100]], "radius_m": 10}` }
+    write_file("plot.json", file.json().replace("off_limits", "offlimits"))
+    expect run_command("plot.json -o sheet.svg")
+      == refused(2, "plot.json: line 1: offlimits isn't allowed here. Did you mean off_limits?")
+    expect read_file("sheet.svg") is none
+  })
+}
+
+test "a boundary that crosses itself is refused" with scenarios {
+  with_tool(() => {
+    expect_no_sheet(
+      FieldFile { boundary: "[0, 0], [100, 0], [0, 200], [100, 200]" },
+      refused(
+        2,
+        "plot.json: boundary crosses or touches itself, so check the order of its corners",
+      ),
+    )
+  })
+}
+
+test "a refill point that's exactly at a tree's clearance is too near it" with scenarios {
+  with_tool(() => {
+    expect_no_sheet(
+      FieldFile { trees: `{"name": "Tala", "points": [[-7, 0]], "radius_m": 2}` },
+      refused(
+        1,
+        "the refill point is in an area that's off limits (Tala), or within clearance_m of it",
+      ),
+    )
+  })
+}
+
+test "a field that's all out of range has no plan" with scenarios {
+  with_tool(() => {
+    expect_no_sheet(
+      FieldFile { refill: "[-1500, 0]" },
+      refused(1, "the drone can't get to any pass and back within its range"),
+    )
   })
 }
 
@@ -112,8 +175,9 @@ test "a heading with no room for a pass is blamed, and not the field" with scena
   with_tool(() => {
     bed = FieldFile { boundary: rectangle(12, 200) }
     expect run_on(bed).exit_code == 0
-    expect run_on(bed, "--heading 45")
-      == refused(1, "found no room for a pass at that heading, so try without --heading")
+    refusal = refused(1, "found no room for a pass at that heading, so try without --heading")
+    expect run_on(bed, "--heading 45") == refusal
+    expect_no_sheet(bed, refusal, "--heading 45")
   })
 }
 
@@ -122,7 +186,9 @@ test "bad input exits with 2, and a sheet that can't be saved with 3" with scena
     expect run_command("x") == refused(2, `"x": no such file or folder`)
     expect run_on(FieldFile { range_m: 0 })
       == refused(2, `plot.json: "range_m": must be 1 to 1000000`)
-    expect run_command("field.json -o missing/sheet.svg").exit_code == 3
+    unsaved = run_command("field.json -o missing/sheet.svg")
+    expect unsaved.exit_code == 3 and unsaved.stderr.contains("missing")
+    expect unsaved.stdout == "" and read_file("missing/sheet.svg") is none
   })
 }
 
@@ -404,14 +470,6 @@ test "a list of one stop is just the same as a refill point" with scenarios {
 
 // The strip, with a stop at each end.
 const two_stops = FieldFile { ..strip, refill: none, refills: "[5, 0], [5, 1000]", range_m: 2_000 }
-
-// Standard error has just these lines, and the sheet has all that they say.
-fn expect_reported(outcome: CommandResult, lines: [Str]) {
-  expect outcome.exit_code == 0 and outcome.stderr == lines.join("\n") + "\n"
-  for line in lines {
-    expect outcome.stdout.contains(">" + line.trim_prefix("warning: "))
-  }
-}
 
 // Any cut that both stops can reach takes the same effort, and each load is rounded up.
 test "two stops share a strip" with scenarios {
