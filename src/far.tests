@@ -1,5 +1,6 @@
 import ./geometry { Point }
 import ./samples { area, at, job_with, line, rectangle, tree }
+import ./seed_model
 
 // The field is 100 m wide and 200 m long.
 fn is_found(shape: Area, refill: Point = at(0, 0)) -> Bool {
@@ -48,12 +49,13 @@ test "a line is only as near as its spans, and encloses nothing" {
 // Two shapes either cross, or are nearest at a corner of one of them. This leaves out the radius.
 fn gap_between(shape: Area, field: Job) -> F64 {
   (bare, land) = (Area { ..shape, radius: 0 }, area(:trees, field.boundary))
-  if samples.edges_of(bare).any(a => samples.edges_of(land).any(b => samples.cross(a, b))) {
+  if seed_model.edges_of(bare)
+      .any(a => seed_model.edges_of(land).any(b => seed_model.cross(a, b))) {
     return 0.0
   }
 
-  gaps = bare.outline.map(p => samples.distance_to_area(land, F64(p.x), F64(p.y)))
-    + (field.boundary + field.stops).map(p => samples.distance_to_area(bare, F64(p.x), F64(p.y)))
+  gaps = bare.outline.map(p => seed_model.distance_to_area(land, F64(p.x), F64(p.y)))
+    + (field.boundary + field.stops).map(p => seed_model.distance_to_area(bare, F64(p.x), F64(p.y)))
   gaps.min_by(gap => gap) else panic("there are corners")
 }
 

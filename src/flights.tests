@@ -1,6 +1,7 @@
 import ./ground { Heading }
 import ./plan { Plan }
 import ./samples { area, at, job_with, outline, rectangle }
+import ./seed_model
 import ./strips
 import ./tour
 
@@ -58,7 +59,7 @@ test "a strip at the edge of the range is sown a few metres at a time" {
   var field = with_drone(100_000, 3_040)
   field.stops[0] = at(-1_500, 100)
   proposal = northward(field)
-  expect proposal.passes.any(path => samples.is_under(path, 1_000.0, 500.0, 10_000.0))
+  expect proposal.passes.any(path => seed_model.is_under(path, 1_000.0, 500.0, 10_000.0))
 }
 
 test "the trip home is measured around obstacles" {

@@ -1,4 +1,4 @@
-import ./samples
+import ./seed_model
 
 type Small = Int where -12 <= it <= 12
 data SmallSegment { x1: Small, y1: Small, x2: Small, y2: Small }
@@ -65,7 +65,7 @@ fn expect_agrees_with_angles(outline: [Point]) {
     for y in -13..=13 {
       if sides.any(side => not keeps_apart(side, segment(x, y, x, y), 0)) { continue }
       expect encloses(outline, Point { x, y })
-        == (samples.windings(outline, F64(x), F64(y)) % 2 != 0)
+        == (seed_model.windings(outline, F64(x), F64(y)) % 2 != 0)
     }
   }
 }

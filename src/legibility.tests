@@ -1,7 +1,7 @@
 // What the numbers and letters have to be like on any map, whatever else is written on it.
 import ./planner { Choice }
 import ./printout { ground_at, marks_in, rows_in, view_of }
-import ./samples
+import ./seed_model
 import ./sheet
 
 // The flights that have no number which is clear of every other mark.
@@ -32,7 +32,7 @@ pub fn expect_labels_clear(choice: Choice) {
     expect mark.points_at(source)
       .any(place => choice.plan.flights[number - 1].passes().any(pass => {
         (x, y) = ground_at(place, view)
-        samples.distance_to([pass.from, pass.to], x, y) <= view.on_ground(0.01) + 1.0
+        seed_model.distance_to([pass.from, pass.to], x, y) <= view.on_ground(0.01) + 1.0
       }))
   }
 }

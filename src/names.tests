@@ -11,6 +11,7 @@ import ./printout {
 import ./samples {
   Away, MoreStops, Sketch, Trail, at, farm_with, job_with, planned, rectangle, tree,
 }
+import ./seed_model
 import ./sheet
 
 // A metre is a millimetre, and the origin is in the middle.
@@ -131,7 +132,7 @@ fn Name.gap_to(self, area: Area, view: View) -> F64 {
 
 fn gap_to(area: Area, place: Place, view: View) -> F64 {
   (x, y) = ground_at(place, view)
-  samples.distance_to_area(area, x, y) / view.on_ground(1.0)
+  seed_model.distance_to_area(area, x, y) / view.on_ground(1.0)
 }
 
 // Places all over a rectangle and its sides, no more than `pitch` apart.

@@ -1,6 +1,7 @@
 import ./ground { nearest }
 import ./planner
 import ./samples { Plot, Sketch, Trail, area, at, job_with, outline, planned, rectangle, tree }
+import ./seed_model
 import ./survey { margin }
 
 fn patches_of(field: Job) -> List<Patch> {
@@ -76,8 +77,8 @@ test "the patches are as large as the unsown ground that's found by sampling" (
     for row in -62..62 {
       x = 200.0 * (F64(column) + (F64(row) * 0.618) % 1.0)
       y = 200.0 * (F64(row) + (F64(column) * 0.414) % 1.0)
-      if choice.plan.passes.any(pass => samples.is_under(pass, width, x, y)) { continue }
-      if samples.is_sowable(field, x, y) { sampled += 4.0 }
+      if choice.plan.passes.any(pass => seed_model.is_under(pass, width, x, y)) { continue }
+      if seed_model.is_sowable(field, x, y) { sampled += 4.0 }
     }
   }
 
@@ -132,7 +133,7 @@ test "each part of a strip beside a fence is a patch of its true size" (plot: Pl
   // There's a trapezium between the fence and each pass of the last swath.
   sizes = choice.plan.passes.filter_map(pass => {
     (x, y) = (F64(pass.from.x + pass.to.x) / 2.0, F64(pass.from.y + pass.to.y) / 2.0)
-    gap = samples.distance_to(field.boundary[2..], x, y) / taper.cos() - width / 2.0
+    gap = seed_model.distance_to(field.boundary[2..], x, y) / taper.cos() - width / 2.0
     if gap < width { gap * F64(pass.length()) / 10_000.0 } else { none }
   })
 

@@ -1,5 +1,6 @@
 import ./reach { Reach }
 import ./samples { MoreStops, Sketch, Trail, area, at, job_with, line, outline, rectangle, tree }
+import ./seed_model
 
 test "passes run the long way of a field" {
   expect choose(job_with([]), none).heading.degrees == 0.0
@@ -86,9 +87,9 @@ fn expect_seed_on_target(field: Job, degrees: u8?) {
   choice = choose(field, degrees.map(whole => F64(whole))) catch _ { return }
   width = F64(field.drone.width)
   for i, pass in choice.plan.passes {
-    for (x, y) in samples.swath_points(pass, width) {
-      expect samples.is_sowable(field, x, y)
-      expect choice.plan.passes.find_where(other => samples.is_under(other, width, x, y)) == i
+    for (x, y) in seed_model.swath_points(pass, width) {
+      expect seed_model.is_sowable(field, x, y)
+      expect choice.plan.passes.find_where(other => seed_model.is_under(other, width, x, y)) == i
     }
   }
 }
@@ -107,7 +108,7 @@ test "a line has just the plan that its spans would have, as separate areas" (
   degrees: u8,
 ) {
   var apart = sketch.job()
-  for [from, to] in samples.edges_of(trail.area()) {
+  for [from, to] in seed_model.edges_of(trail.area()) {
     apart.areas.push(Area { ..area(trail.kind, [from, to]), radius: trail.radius })
   }
 
@@ -131,7 +132,7 @@ test "a line that ends where it began walls ground in, unless it may be flown ov
   expect choose(job_with([line(:trees, ring, 1)]), 0.0).out_of_reach == 6 * (10_000 - 2 * 303)
   ditch = choose(job_with([line(:pond_to_fly_over, ring, 1)]), 0.0)
   expect ditch.out_of_reach == 0
-  expect ditch.plan.passes.any(pass => samples.is_under(pass, 1_000.0, 4_500.0, 10_000.0))
+  expect ditch.plan.passes.any(pass => seed_model.is_under(pass, 1_000.0, 4_500.0, 10_000.0))
 }
 
 test "rounding never makes a plan fail its check" (seed: u64, tenths_of_degree: samples.Bearing) {

@@ -5,6 +5,7 @@ import math { tau }
 import ./geometry { Point }
 import ./job { Job }
 import ./samples
+import ./seed_model
 
 // Paths stay more than `berth` from the line between the two ends.
 data Wall { ends: [Point; 2], berth: F64 }
@@ -23,7 +24,7 @@ pub fn Reach.new(field: Job) -> Reach {
     spoke = min((needed + 10) * 6 / 5, needed + 220)
     var spokes = List.filled(8, spoke)
     while F64(spoke) * (tau / F64(2 * spokes.size)).cos() < berth + 1.0 { spokes.push(spoke) }
-    for ends in samples.edges_of(area) { reach.walls.push(Wall { ends, berth }) }
+    for ends in seed_model.edges_of(area) { reach.walls.push(Wall { ends, berth }) }
     for corner in area.outline {
       for point in samples.star(corner.x, corner.y, spokes) {
         waiting.push(Waypoint { point, homeward: F64.infinity() })
@@ -56,11 +57,11 @@ fn Reach.shorter(self, start: Waypoint, next: Waypoint) -> F64 {
 }
 
 fn Wall.blocks(self, path: [Point; 2]) -> Bool {
-  samples.cross(path, @ends)
+  seed_model.cross(path, @ends)
     or path.any(end => gap(@ends, end) <= @berth)
     or @ends.any(end => gap(path, end) <= @berth)
 }
 
 pub fn gap(line: [Point], point: Point) -> F64 {
-  samples.distance_to(line, F64(point.x), F64(point.y))
+  seed_model.distance_to(line, F64(point.x), F64(point.y))
 }

@@ -1,7 +1,8 @@
-import ./ground { Frame, Heading, nearest }
 import ./geometry { Point }
+import ./ground { Frame, Heading, nearest }
 import ./job { Area, Job }
 import ./samples { at, job_with, outline, rectangle, tree }
+import ./seed_model
 import ./survey
 
 fn regions_of(field: Job, degrees: u8) -> List<Region> {
@@ -50,7 +51,7 @@ test "a gap that's wider than a sliver doesn't" (degrees: u8) {
 test "a region's middle is in it, and not in a pond that it surrounds" (degrees: u8) {
   [region] = regions_of(job_with([tree(50, 100, 45)]), degrees) else panic("one region")
   middle = Frame(Heading { degrees: F64(degrees), anchor: at(0, 0) }).point(region.middle)
-  expect samples.is_sowable(job_with([tree(50, 100, 45)]), F64(middle.x), F64(middle.y))
+  expect seed_model.is_sowable(job_with([tree(50, 100, 45)]), F64(middle.x), F64(middle.y))
 }
 
 type Spoke = Int where 100 <= it <= 6_000

@@ -2,7 +2,7 @@
 // walks over the field on lines 5 cm apart, and adds up the stretches of each kind of ground.
 import ./geometry { Point, Segment }
 import ./job { Job }
-import ./samples
+import ./seed_model
 
 // In square metres. `slivers` is the part of `unsown` that's no wider than 2 cm.
 pub data Survey { sowable: F64, unsown: F64, slivers: F64 }
@@ -31,7 +31,7 @@ pub fn of(field: Job, degrees: F64, passes: [Segment]) -> Survey {
     corners = area.outline.map(corner => turned(corner, angle))
     if not area.is_line { add_polygon(edit lines, corners, :obstacle) }
     for corner in corners { add_disc(edit lines, corner, F64(area.radius)) }
-    for [a, b] in samples.edges_of(area) {
+    for [a, b] in seed_model.edges_of(area) {
       add_band(edit lines, turned(a, angle), turned(b, angle), F64(area.radius), :obstacle)
     }
   }

@@ -1,4 +1,4 @@
-import ./samples
+import ./seed_model
 
 type Small = Int where -20 <= it <= 20
 type SmallWidth = Int where 10 <= it <= 30
@@ -58,8 +58,8 @@ test "keeps_apart agrees with sampling" (
   if pass.length() <= trim + 2 or width <= trim + 2 { return }
 
   // The samples are less than 1 cm apart.
-  least = samples.swath_points(pass, F64(width), F64(trim) / 2.0, 60, 40)
-      .map(((x, y)) => samples.distance_to(side, x, y))
+  least = seed_model.swath_points(pass, F64(width), F64(trim) / 2.0, 60, 40)
+      .map(((x, y)) => seed_model.distance_to(side, x, y))
       .min_by(distance => distance)
     else panic("there are samples")
   if Swath(pass, width, trim).keeps_apart(side, gap) {
