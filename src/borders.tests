@@ -21,7 +21,7 @@ test "a circle and a corridor have their true areas" {
   expect area_in(around(spots([(0, 0), far_end]), 10.0)).is_near(1_000.0 + 100.0 * pi, 1e-6)
 }
 
-test "so has an outline, whichever way round it's given" {
+test "an outline has its true area, whichever way round it's given" {
   corners = spots([(0, 0), (40, 0), (0, 30)])
   outline = if each(false, true) { corners.reversed() } else { copy corners }
   expect area_in(around(outline, 0.0)).is_near(600.0, 1e-6)
@@ -36,7 +36,7 @@ test "lines and circles meet where they cross" {
   expect meetings_of(box, around(spots([(0, 0), (60, 60), (-20, 60)]), 0.0)) == Set.of([-10, 30])
 }
 
-test "circles also meet where they touch, or nearly do" {
+test "circles meet where they touch, or nearly do" {
   other = around(spots([(60, 80)]), each(50.0, 49.5))
   expect meetings_of(around(spots([(0, 0)]), 50.0), other) == Set.of([30])
 }

@@ -27,7 +27,7 @@ test "an area beside the refill point isn't far, but one on the way there may be
   expect is_found(a_centimetre_east(tree(-890, 0, 10)), refill)
 }
 
-test "nor is one beside any other stop" {
+test "an area beside any of several stops isn't far" {
   stops: List<Point> = [at(0, 0), at(-9_000, 0), at(0, 200)]
   (near, beyond) = (tree(-8_890, 0, 10), a_centimetre_east(tree(-8_890, 0, 10)))
   expect areas(Job { ..job_with([near, beyond]), stops }) == [beyond]

@@ -28,7 +28,11 @@ test "segments that cross, touch or are exactly the gap apart aren't apart" {
 }
 
 // The proof says that a yes is right. This also shows that a no is.
-test "keeps_apart agrees with sampling" (p: SmallSegment, q: SmallSegment, gap: Small) {
+test "two segments keep apart just when sampling says so" (
+  p: SmallSegment,
+  q: SmallSegment,
+  gap: Small,
+) {
   var least = F64.infinity()
   for i in 0..=100 {
     for j in 0..=100 {
@@ -76,7 +80,7 @@ test "encloses agrees with adding up angles" (corners: [(Small, Small); 4], more
   for count in [1, 2, 3, 4, outline.size] { expect_agrees_with_angles(outline[..count]) }
 }
 
-test "it does in a comb too, where a ray crosses many sides" {
+test "encloses agrees with adding up angles in a comb, where a ray crosses many sides" {
   teeth = List.filled_by(13, i => Point { x: 2 * i - 12, y: if i % 2 == 0 { 12 } else { -6 } })
   expect_agrees_with_angles(teeth + [Point { x: 12, y: -12 }, Point { x: -12, y: -12 }])
 }

@@ -87,7 +87,7 @@ test "a least load is from 0 up to the hopper, and 0 if it's left out" {
     == grams
 }
 
-test "any other least load is refused by name" {
+test "a least load that's out of range or malformed is refused by name" {
   wrong = each("40.301", "-0.001", "0.0001", "1e30", "null", `"two"`)
   expect complaint("5000", `5000, "least_load_kg": ` + wrong).contains("least_load_kg")
 }
@@ -99,12 +99,12 @@ test "a load step is from a gram to 50 kg, and a gram if it's left out" {
   expect read.drone.load_step_grams == grams
 }
 
-test "like the other weights, it may be in quotes" {
+test "a load step may be in quotes, like the other weights" {
   drone = parse(sample.replace("40.3", `"40.3", "load_step_kg": "0.5"`)).drone
   expect drone.hopper_grams == 40_300 and drone.load_step_grams == 500
 }
 
-test "any other load step is refused by name" {
+test "a load step that's out of range or malformed is refused by name" {
   wrong = each("0", "-0.5", "0.0005", "0.2505", "50.001", "1e30", "null", "true", "[1]", `"half"`)
   expect complaint("5000", `5000, "load_step_kg": ` + wrong).contains("load_step_kg")
 }

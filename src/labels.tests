@@ -45,7 +45,7 @@ test "no number or letter touches another mark, and each number points at its ow
   expect_labels_clear(planner.choose(field, F64(degrees)) catch _ { return })
 }
 
-test "nor does one on a map that's too low for all the numbers at full size" {
+test "no number touches a mark on a map that's too low for them all at full size" {
   var field = Job { ..job_with([]), boundary: rectangle(0, 0, 1_600, 30) }
   field.drone.hopper_grams = 1_600
   field.drone.range = 400_000
@@ -107,7 +107,7 @@ test "each stop that has flights is named on the map, and no number or letter to
 
 // Every strip takes a flight, and has a stop at its end. The field goes on far out of range, so the
 // map is low, and the stops crowd one end of it.
-test "so are twelve that stand close together on the lowest map" {
+test "twelve stops that stand close together are all named on the lowest map" {
   (pitch, length) = (each(1, 6, 12, 24, 48), each(1_000, 10_000))
   var field = Job {
     ..job_with([]),

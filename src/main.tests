@@ -215,7 +215,7 @@ fn save_sheet_but_while_planning(meanwhile: concurrent fn()) -> CommandResult? {
   run_interrupted("field.json -o sheet.svg", n, meanwhile)
 }
 
-test "nor is it overwritten through a link that's made during planning" with scenarios {
+test "the field's file isn't overwritten through a link made during planning" with scenarios {
   with_tool(() => {
     expect save_sheet_but_while_planning(() => Mishap.link.happen())
       == refused(2, "--out would overwrite the field's file")
@@ -288,7 +288,7 @@ const square = FieldFile {
 
 // 3.09 ha of this square is more than 1,250 m from the refill point. The warning leaves out the
 // scraps beside the fences there, and takes in a few metres at the edge of the range.
-test "the warning gives the area that's really out of range" with scenarios {
+test "the range warning gives the area that's really out of range" with scenarios {
   with_tool(() => {
     expect run_on(square).stderr.lines()[1]
       == "warning: 3.05 ha is out of range or walled in, and is left unsown"
@@ -313,7 +313,7 @@ test "a strip that's too narrow for a pass is shown at its true size" with scena
   })
 }
 
-test "so are the strips beside a pond" with scenarios {
+test "the unsown strips beside a pond are shown at their true size" with scenarios {
   with_tool(() => {
     pond = `{"points": [[21, 100], [49, 100], [49, 900], [21, 900]], "may_fly_over": true}`
     expect areas_shown("[0, 0], [100, 0], [100, 1000], [0, 1000]", pond)
@@ -321,7 +321,8 @@ test "so are the strips beside a pond" with scenarios {
   })
 }
 
-test "so are a thin wedge, and a strip in a field that doesn't run north" with scenarios {
+test "an unsown wedge, and a strip in a slanting field, are shown at their true size"
+    with scenarios {
   with_tool(() => {
     expect areas_shown("[0, 0], [100, 0], [100.4, 1000], [0, 1000]")
       == ["Sown 10.00 ha, unsown 200 m²"]
@@ -369,7 +370,7 @@ test "a flight that carries just the least load is kept" with scenarios {
   })
 }
 
-test "one that's a gram under it is dropped, and its ground is unsown" with scenarios {
+test "a flight a gram under the least load is dropped, and its ground is unsown" with scenarios {
   with_tool(() => {
     outcome = run_with_least_load(1.472)
     warning = "588 m² is under the least load, and is left unsown"
@@ -416,7 +417,7 @@ test "a mast with east and north swapped is warned of" with scenarios {
   })
 }
 
-test "a tree that's just 100 m away isn't" with scenarios {
+test "a tree that's just 100 m away isn't warned of" with scenarios {
   with_tool(() => {
     trees = `{"points": [[210, 500]], "radius_m": 10}, {"points": [[210.01, 600]], "radius_m": 10}`
     expect_warned_of(FieldFile { ..ten_hectares, trees }, ["trees[1]"], "1 area is")
@@ -593,7 +594,7 @@ test "a load is rounded up to the step, unless it's already whole" with scenario
   })
 }
 
-test "the stops have the rounded loads, and the extra seed sows no ground" with scenarios {
+test "the stops have the rounded loads, and a step's extra seed sows no ground" with scenarios {
   with_tool(() => {
     outcome = run_northward(FieldFile { ..cut_by_railway, load_step_kg: 0.4 })
     expect_reported(outcome, [

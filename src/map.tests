@@ -72,7 +72,7 @@ test "the map and the scale bar are true to the printed scale" {
   expect attribute(bar, "width") == 33.33 and texts_in(bar) == ["50 m"]
 }
 
-test "so they are for any field, and the map lines up with its refill mark" (
+test "any field's map and scale bar are true to scale, and the map lines up with its refill mark" (
   sketch: Sketch,
   degrees: u8,
 ) {

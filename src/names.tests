@@ -240,7 +240,7 @@ test "an area that shows on the map has its name on it or beside it" (
   expect_named_if_shown(zone.area())
 }
 
-test "so has a line, and not where its ends would be joined" (trail: Trail) {
+test "a line has its name beside it, and not where its ends would be joined" (trail: Trail) {
   expect_named_if_shown(trail.area())
 }
 
@@ -280,7 +280,7 @@ test "the names of a house and its shed stand apart" {
   )
 }
 
-test "so do the names of a pond and its island" {
+test "the names of a pond and its island stand apart" {
   pond = Area { ..building("Laguna", 300, 250, 500, 450), kind: :pond }
   island = Area { ..building("Isla", 380, 330, 420, 370), kind: :trees }
   expect_farm_named([pond, island], "45 flights, 133 passes, 1 284 920 g")

@@ -98,7 +98,7 @@ test "seed lands once, in the field and off every obstacle" (sketch: Sketch, deg
   expect_seed_on_target(sketch.job(), degrees)
 }
 
-test "it stays off a line too" (sketch: Sketch, trail: Trail, degrees: u8) {
+test "seed lands once, in the field and off a line" (sketch: Sketch, trail: Trail, degrees: u8) {
   expect_seed_on_target(sketch.job_with(trail), degrees)
 }
 
@@ -198,11 +198,14 @@ test "among obstacles, only what a plain search can't reach is left out" (
   expect_all_in_reach_sown(field, F64(degrees))
 }
 
-test "so it is among jagged obstacles, at any width" (seed: u64, degrees: u8) {
+test "among jagged obstacles at any width, only what's out of reach is left out" (
+  seed: u64,
+  degrees: u8,
+) {
   expect_all_in_reach_sown(samples.awkward_job(seed), F64(degrees))
 }
 
-test "and beside zones of any size, or between them" (
+test "beside or between zones of any size, only what's out of reach is left out" (
   sketch: Sketch,
   zones: [samples.WideZone; 2],
   range: ShortRange,
@@ -213,7 +216,11 @@ test "and beside zones of any size, or between them" (
   expect_all_in_reach_sown(field, F64(degrees))
 }
 
-test "and among the bends of a line" (sketch: Sketch, trail: Trail, degrees: u8) {
+test "among the bends of a line, only what's out of reach is left out" (
+  sketch: Sketch,
+  trail: Trail,
+  degrees: u8,
+) {
   expect_all_in_reach_sown(Job { ..sketch.job(), areas: [trail.area()] }, F64(degrees))
 }
 
@@ -234,11 +241,14 @@ test "with several stops, only what's too far from them all is left out" (
   expect_all_in_reach_sown(field, F64(degrees))
 }
 
-test "so it is with up to 12 among jagged obstacles" (seed: u64, degrees: u8) {
+test "with up to 12 stops among jagged obstacles, only what's out of reach is left out" (
+  seed: u64,
+  degrees: u8,
+) {
   expect_all_in_reach_sown(samples.awkward_job_with_stops(seed), F64(degrees))
 }
 
-test "and where a line may cut a stop off from the ground beside it" (
+test "where a line may cut a stop off, only what no stop can reach is left out" (
   sketch: Sketch,
   more: MoreStops,
   trail: Trail,
@@ -252,7 +262,7 @@ test "the shortest pieces don't add their rounding to what's out of reach" {
   expect_all_in_reach_sown(samples.awkward_job(13), 3.0)
 }
 
-test "nor do the cuts between the stops' shares" {
+test "the cuts between the stops' shares don't add their rounding to what's out of reach" {
   expect_all_in_reach_sown(samples.awkward_job_with_stops(13_483_632_264_741_694_511), 253.0)
 }
 

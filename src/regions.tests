@@ -38,13 +38,13 @@ test "the thinnest obstacle divides a region" (degrees: u8) {
   expect sizes_among([pond(outline([(30, -5), (30, 205)]), 1)], degrees) == [5_998, 13_998]
 }
 
-test "so do obstacles that only touch each other and the fence" (degrees: u8) {
+test "obstacles that only touch each other and the fence divide a region" (degrees: u8) {
   expect sizes_among([pond(rectangle(0, 50, 100, 60))], degrees) == [5_000, 14_000]
   trees = [tree(10, 80, 10), tree(60, 80, 40)]  // Each region loses 850 π m² to them.
   expect sizes_among(trees, degrees) == [5_330, 9_330]
 }
 
-test "a gap that's wider than a sliver doesn't" (degrees: u8) {
+test "a gap that's wider than a sliver keeps a region whole" (degrees: u8) {
   expect sizes_among([Area { ..tree(50, 80, 0), radius: 4_997 }], degrees) == [12_155]
 }
 

@@ -113,7 +113,9 @@ test "a way around a circle of any size is within 20 m of the shortest" (
   expect_near_shortest(radius, degrees, heights, apart)
 }
 
-test "so it is when both ends double back" { expect_near_shortest(1_000, 309, [3, 3], 1_160) }
+test "a way around a circle is within 20 m of the shortest when both ends double back" {
+  expect_near_shortest(1_000, 309, [3, 3], 1_160)
+}
 
 test "there's a way out of the notch between two trees that overlap" {
   router = Router(job_with([tree(21, 12, 12), tree(22, 29, 11)]))
@@ -156,7 +158,7 @@ test "the way out of a notch is little longer than straight out of its mouth" (
   expect_short_way_out(crowns, facing, opening, bearing)
 }
 
-test "so it is if the notch's own corners are in the open, but out of its sight" {
+test "the way out of a notch is short even if its corners are in the open, but out of its sight" {
   expect_short_way_out([(623, 2), (792, 2)], 0, 152, 80)
 }
 

@@ -57,7 +57,7 @@ test "three warnings have a line each on the first page, under the tallest map" 
   }
 }
 
-test "a name can't break the file" {
+test "a field's name can't break the SVG" {
   source = sheet_for(Job { ..job_with([]), name: "<b>A & B\u{0}" })
   expect texts_in(source)[0] == "&lt;b&gt;A &amp; B "
 }
@@ -68,7 +68,7 @@ test "a long title is set smaller, to stay on the page" {
     == size
 }
 
-test "so are the longest settings, but only if they list a load step" {
+test "the longest settings are set smaller, but only if they list a load step" {
   (load_step_grams, size) = each((1, 2.8), (50_000, 2.54))
   field = Job {
     ..job_with([]),
@@ -120,7 +120,7 @@ test "the sown and unsown areas add up to the field less its obstacles" (
   expect_areas_add_up(sketch.job(), F64(degrees))
 }
 
-test "they add up around a line, which encloses nothing" (
+test "the sown and unsown areas add up around a line, which encloses nothing" (
   sketch: Sketch,
   trail: Trail,
   degrees: u8,
@@ -131,7 +131,7 @@ test "they add up around a line, which encloses nothing" (
 type NarrowWidth = Int where 10 <= it <= 400
 type Spare = Int where -4 <= it <= 4
 
-test "they also add up in a narrow bed that the swaths only just fit" (
+test "the sown and unsown areas add up in a narrow bed that the swaths only just fit" (
   width: NarrowWidth,
   swaths: samples.SwathCount,
   spare: Spare,

@@ -47,7 +47,7 @@ test "the longest and widest swath doesn't overflow at the edge of a map grid" {
 }
 
 // The proof says that a yes is right. This also shows that a no is.
-test "keeps_apart agrees with sampling" (
+test "a swath keeps apart from a side just when sampling says so" (
   ends: [SmallPoint; 4],
   width: SmallWidth,
   trim: Trim,
