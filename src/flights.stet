@@ -5,7 +5,7 @@ import ./geometry { Point, Segment }
 import ./job { Drone, Job }
 import ./plan { Flight, Leg }
 import ./routes { Route, Router }
-import ./trips { Trip, Trips, Way }
+import ./trips { NearestStop, Trip, Trips }
 
 // What things cost, as the centimetres that the drone could fly in the same time.
 pub const refill_effort = 150_000
@@ -23,9 +23,8 @@ pub data Proposal { passes: List<Segment>, flights: List<Flight>, out_of_reach: 
 // How the drone gets to a piece from the one before.
 type Link = same_pass | detour(Int) | none_found
 
-// `out` and `back` are the ways between the piece's two ends and the stops that are nearest to
-// them.
-data Piece { path: Segment, link: Link, out: Way, back: Way }
+// `out` and `back` are for the piece's start and its end.
+data Piece { path: Segment, link: Link, out: NearestStop, back: NearestStop }
 
 // A flight from this stop, which sows the pieces `first..end`.
 data Cut { stop: Size, first: Size, end: Size }
@@ -44,7 +43,7 @@ pub fn propose(tour: [Segment], job: Job, router: Router) -> Proposal {
 // Drops the flights that carry less, with their passes. Only the passes' indexes change in the
 // rest.
 pub fn Proposal.carrying_at_least(self, grams: Size) -> Proposal {
-  claim are_same_trips(result.flights, @flights.filter(flight => flight.load_grams >= grams))
+  claim are_same_flights(result.flights, @flights.filter(flight => flight.load_grams >= grams))
 
   var passes = List<Segment>()
   var kept = @flights.filter(flight => flight.load_grams >= grams)
@@ -60,7 +59,7 @@ pub fn Proposal.carrying_at_least(self, grams: Size) -> Proposal {
 }
 
 // They have the same stops, loads and paths, in the same order, and sow on the same legs.
-pub spec fn are_same_trips(a: [Flight], b: [Flight]) -> Bool {
+pub spec fn are_same_flights(a: [Flight], b: [Flight]) -> Bool {
   a.size == b.size and every i in 0..a.size {
     a[i].stop == b[i].stop
       and a[i].load_grams == b[i].load_grams
@@ -205,14 +204,11 @@ fn cheapest_cuts(pieces: [Piece], drone: Drone, edit trips: Trips) -> List<Cut> 
 
       flown += piece.path.length()
       sown += piece.path.length()
-      var trip = Trip { stop: opening.out.stop, out: opening.out.length, back: piece.back.length }
-      if not drone.can_fly(sown, flown + trip.length()) { break }
 
-      // A flight that ends nearer another stop still has to come back to the one that it left.
-      if piece.back.stop != trip.stop {
-        trip = trips.shortest(opening.path.from, piece.path.to) else continue
-        if not drone.can_fly(sown, flown + trip.length()) { continue }
-      }
+      // No trip is shorter than the ways to both ends from their own nearest stops.
+      if not drone.can_fly(sown, flown + opening.out.length + piece.back.length) { break }
+      trip = trip_for(opening, piece, edit trips) else continue
+      if flown + trip.length() > drone.range { continue }
 
       effort = efforts[first] + overhead + flown + trip.length()
       if effort < efforts[last + 1] {
@@ -229,6 +225,12 @@ fn cheapest_cuts(pieces: [Piece], drone: Drone, edit trips: Trips) -> List<Cut> 
   }
 
   cuts.reversed()
+}
+
+// A flight that ends nearer another stop still has to come back to the one that it left.
+fn trip_for(first: Piece, last: Piece, edit trips: Trips) -> Trip? {
+  if first.out.stop != last.back.stop { return trips.shortest(first.path.from, last.path.to) }
+  Trip { stop: first.out.stop, out: first.out.length, back: last.back.length }
 }
 
 // Joins the pieces of each strip into one pass, which is no longer than they are together.

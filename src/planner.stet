@@ -80,7 +80,7 @@ fn propose_along(heading: Heading, job: Job, router: Router) -> Proposal {
 fn settle(planned: Proposal, heading: Heading, job: Job) -> Choice {
   spec heavy = planned.flights.filter(flight => flight.load_grams >= job.least_load_grams)
   claim if succeeds {
-    result.plan.job == job and flights.are_same_trips(result.plan.flights, heavy)
+    result.plan.job == job and flights.are_same_flights(result.plan.flights, heavy)
   }
 
   claim fails == (planned.passes.is_empty() or heavy.is_empty())

@@ -12,6 +12,10 @@ data Entry { block: Size, is_from_right: Bool, is_backward: Bool, point: Point }
 
 // Finds the block to fly next. `queue` has those that are left, in the order that settles a tie,
 // and `ranks` gives each block's place in it.
+//
+// That order is whatever `swap_remove` leaves, which is no better than another, but takes a block
+// out in one step. Rows of trees make many ties, so another order would change their plans. The
+// plain tour in tour.tests settles ties in the same way.
 type Waiting { entries: List<Entry>, tree: BoxTree, queue: List<Size>, ranks: List<Size?> }
 
 // The search for the next block begins within this many centimetres, and widens from there.

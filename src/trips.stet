@@ -9,8 +9,8 @@ pub data Trip { stop: Size, out: Int, back: Int }
 
 pub fn Trip.length(self) -> Int { @out + @back }
 
-// A stop, and the length of a point's route to it.
-pub data Way { stop: Size, length: Int }
+// The stop that a point has the shortest route to, and the length of that route.
+pub data NearestStop { stop: Size, length: Int }
 
 pub type Trips { job: read Job, router: read Router, measured: Map<(Point, Size), Int?> }
 
@@ -32,14 +32,17 @@ pub fn Trips.shortest(edit self, first: Point, last: Point) -> Trip? {
 }
 
 // Returns none if the point is walled in from every stop.
-pub fn Trips.nearest(edit self, point: Point) -> Way? {
-  @shortest(point, point).map(trip => Way { stop: trip.stop, length: trip.out })
+pub fn Trips.nearest(edit self, point: Point) -> NearestStop? {
+  @shortest(point, point).map(trip => NearestStop { stop: trip.stop, length: trip.out })
 }
 
 // The length of the point's route to the stop, or none if it's walled in from there. For a point
 // that's plainly too far for any flight, it's just the straight distance.
 pub fn Trips.way_home(edit self, point: Point, stop: Size) -> Int? {
   straight = distance(point, @job.stops[stop])
+
+  // `straight` is rounded up, so twice it may be nearly 2 cm more than the true way out and back.
+  // The 1 allows for that, and passes over only a point that's truly out of range.
   if 2 * straight > @job.drone.range + 1 { return straight }
   if @measured.get((point, stop)) is some(known) { return known }
 
