@@ -14,8 +14,8 @@ data Home { point: Point, ways: Ways }
 pub type Router {
   airspace: Airspace,
   all_corners: Corners,
-  corners: Corners,        // those that aren't blocked
-  homes: List<Home> = [],  // one for each stop
+  corners: Corners,   // those that aren't blocked
+  homes: List<Home>,  // one for each stop
 }
 
 // Every stop has to be clear of everything that's off limits.
@@ -24,19 +24,16 @@ pub fn Router.new(job: Job) -> Router {
 
   // A wide zone has thousands of corners, and those that are far beyond any flight only slow a
   // search.
-  all_corners = space.corners()
+  in_range = space.corners()
     .filter(corner => job.stops.any(stop => distance(corner.point, stop) <= job.drone.range))
-  var router = Router { airspace: space, all_corners: Corners(all_corners), corners: Corners([]) }
-  router.corners = Corners(
-    all_corners.filter(corner => not space.blocks(corner))
-      + job.stops.flat_map(stop => router.exits(stop))
+  all_corners = Corners(in_range)
+  corners = Corners(
+    in_range.filter(corner => not space.blocks(corner))
+      + job.stops.flat_map(stop => exits_from(stop, all_corners, space))
   )
-  router.homes = parallel.map(job.stops, point => Home {
-    point,
-    ways: search.run(space, router.corners, point, none).0,
-  })
-
-  router
+  homes =
+    parallel.map(job.stops, point => Home { point, ways: search.ways_from(space, corners, point) })
+  Router { airspace: space, all_corners, corners, homes }
 }
 
 // Returns none if the point is walled in from this stop, or the only way goes far beyond the range.
@@ -59,16 +56,16 @@ pub fn Router.route(self, from: Point, to: Point) -> Route? {
 // Where a route by the corners may begin or end, to serve this point.
 fn Router.doors(self, point: Point) -> List<Point> {
   var doors: List<Point> = [point]
-  for exit in @exits(point) { doors.push(exit.point) }
+  for exit in exits_from(point, @all_corners, @airspace) { doors.push(exit.point) }
   doors
 }
 
 // The ways out for a point that can't see its own corner, as in the notch between two trees.
-fn Router.exits(self, from: Point) -> List<Corner> {
-  for corner in @all_corners.near(from, ground.nearest(airspace.longest_side)) {
+fn exits_from(from: Point, all_corners: Corners, space: Airspace) -> List<Corner> {
+  for corner in all_corners.near(from, ground.nearest(airspace.longest_side)) {
     exits = corner.exits(from) else continue
-    if @airspace.is_clear(Segment { from, to: corner.point }) { continue }
-    clear = exits.filter(exit => @airspace.is_clear(Segment { from, to: exit.point }))
+    if space.is_clear(Segment { from, to: corner.point }) { continue }
+    clear = exits.filter(exit => space.is_clear(Segment { from, to: exit.point }))
     if not clear.is_empty() { return clear }
   }
 
@@ -79,31 +76,17 @@ fn shortest(choices: [Route]) -> Route? { copy try choices.min_by(route => lengt
 
 fn Router.home_by_corners(self, from: Point, home: Home) -> Route? {
   if @airspace.is_clear(Segment { from, to: home.point }) { return join([from, home.point]) }
-
-  first = try search.first_corner(@airspace, @corners, from, home.point, home.ways)
-  join(@trace_back(from, first, home.ways, home.point))
+  join(try search.way_back(@airspace, @corners, from, home.point, home.ways))
 }
 
 fn Router.route_by_corners(self, from: Point, to: Point) -> Route? {
   if @airspace.is_clear(Segment { from, to }) { return join([from, to]) }
-  (reached, arrival) = search.run(@airspace, @corners, to, from)
-  join(@trace_back(from, (try arrival).previous, reached, to))
+  join(try search.way_between(@airspace, @corners, from, to))
 }
 
 pub fn length(route: Route) -> Int { route.sum(path => path.length()) }
 
 pub fn reversed(route: Route) -> Route { route.reversed().map(path => path.reversed()) }
-
-// The points from `end`, by way of the corner `last`, back to where a search started.
-fn Router.trace_back(self, end: Point, last: Size?, reached: Ways, start: Point) -> List<Point> {
-  var points: List<Point> = [end], next = last
-  while next is some(corner) {
-    points.push(@corners.list[corner].point)
-    next = reached[corner].previous
-  }
-
-  points + [start]
-}
 
 fn join(points: [Point]) -> Route {
   List

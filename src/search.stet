@@ -33,10 +33,12 @@ type Task = finish(Step) | reach(corner: Size, Step) | try_group(group: Size, or
 // No route that the task leads to is shorter than `bound`.
 data Lead { task: Task, bound: Int }
 
+// The next place that a search has found its best way to.
+type Arrival = corner(Origin) | goal(Step)
+
 type Search {
   space: read Airspace,
   corners: read Corners,
-  goal: Point?,
   origins: List<Origin> = [],
   leads: Heap<Lead> = Heap(),
   reached: Ways = Map(),
@@ -44,24 +46,59 @@ type Search {
   shortest: Map<Size, Int> = Map(),   // the best way so far to each corner that has been seen
 }
 
-// An A* search, which returns the steps to the corners that it reached, and to the goal. With no
-// goal it reaches all that it can.
-pub fn run(space: Airspace, corners: Corners, start: Point, goal: Point?) -> (Ways, Step?) {
-  var search = Search { space, corners, goal }
-  search.go_on_from(Origin { lookout: Lookout(start), corner: none, flown: 0 })
-  while search.leads.pop((a, b) => a.bound < b.bound) is some(lead) {
+// The best way from `start` to every corner that can be reached.
+pub fn ways_from(space: Airspace, corners: Corners, start: Point) -> Ways {
+  var search = Search { space, corners }
+  search.go_on_from(Origin.at(start))
+  while search.advance(_ => 0) is some(:corner(origin)) { search.go_on_from(origin) }
+  search.reached
+}
+
+// The points of the best way, or none if there's no way. This is an A* search, which starts at `to`
+// so that its steps are traced back in the order that they're flown.
+pub fn way_between(space: Airspace, corners: Corners, from: Point, to: Point) -> List<Point>? {
+  var search = Search { space, corners }, origin = Origin.at(to)
+  loop {
+    if origin.may_head_for(from, corners) and origin.lookout.sees(from, space) {
+      step = origin.step_to(from)
+      search.add(:finish(step), step.length)
+    }
+
+    search.go_on_from(origin)
+    match try search.advance(bounds => bounds.distance_to(from)) {
+      :corner(next) => origin = next
+      :goal(step) => return corners.trace_back(from, step.previous, search.reached, to)
+    }
+  }
+}
+
+// The points of the best way to `home`, which is where `ways` start, or none if there's no way.
+pub fn way_back(
+  space: Airspace,
+  corners: Corners,
+  from: Point,
+  home: Point,
+  ways: Ways,
+) -> List<Point>? {
+  corners.trace_back(from, try first_corner(space, corners, from, home, ways), ways, home)
+}
+
+// Follows the best leads until one arrives, or returns none if they run out. `least_left` gives the
+// least that would still have to be flown from anywhere in a box.
+fn Search.advance(edit self, least_left: fn(Bounds) -> Int) -> Arrival? {
+  while @leads.pop((a, b) => a.bound < b.bound) is some(lead) {
     match lead.task {
-      :finish(step) => return (search.reached, step)
-      :reach(corner, step) => if not search.reached.has(corner) {
-        search.reached[corner] = step
-        lookout = Lookout(corners.list[corner].point)
-        search.go_on_from(Origin { lookout, corner, flown: step.length })
+      :finish(step) => return :goal(step)
+      :reach(corner, step) => if not @reached.has(corner) {
+        @reached[corner] = step
+        lookout = Lookout(@corners.list[corner].point)
+        return :corner(Origin { lookout, corner, flown: step.length })
       }
-      :try_group(group, origin) => search.try_group(group, origin)
+      :try_group(group, origin) => @try_group(group, origin, least_left)
     }
   }
 
-  (search.reached, none)
+  none
 }
 
 fn Search.add(edit self, task: Task, bound: Int) {
@@ -69,18 +106,11 @@ fn Search.add(edit self, task: Task, bound: Int) {
 }
 
 fn Search.go_on_from(edit self, take origin: Origin) {
-  if @goal is some(goal)
-      and origin.may_head_for(goal, @corners)
-      and origin.lookout.sees(goal, @space) {
-    step = origin.step_to(goal)
-    @add(:finish(step), step.length)
-  }
-
   if @corners.tree.top() is some(top) { @add(:try_group(top, @origins.size), origin.flown) }
   @origins.push(origin)
 }
 
-fn Search.try_group(edit self, index: Size, origin: Size) {
+fn Search.try_group(edit self, index: Size, origin: Size, least_left: fn(Bounds) -> Int) {
   group = @corners.tree.groups[index]
   if @reached_groups.has(index) { return }
   if @origins[origin].lookout.knows_hidden(group.bounds.corners(), @space) { return }
@@ -93,19 +123,20 @@ fn Search.try_group(edit self, index: Size, origin: Size) {
           continue
         }
 
-        ahead = @corners.least_by_way_of(half, @origins[origin].lookout.point, @goal)
+        bounds = @corners.tree.groups[half].bounds
+        ahead = bounds.distance_to(@origins[origin].lookout.point) + least_left(bounds)
         @add(:try_group(half, origin), @origins[origin].flown + ahead)
       }
     }
     :things(corners) => {
       if corners.all(corner => @reached.has(corner)) { @reached_groups.add(index) }
-      for corner in corners { @try_corner(corner, origin) }
+      for corner in corners { @try_corner(corner, origin, least_left) }
     }
   }
 }
 
 // Testing the path is the slow part, so that comes last.
-fn Search.try_corner(edit self, index: Size, origin: Size) {
+fn Search.try_corner(edit self, index: Size, origin: Size, least_left: fn(Bounds) -> Int) {
   corner = @corners.list[index]
   edit from = @origins[origin]
   if not corner.may_join(from.lookout.point) or not from.may_head_for(corner.point, @corners) {
@@ -117,9 +148,10 @@ fn Search.try_corner(edit self, index: Size, origin: Size) {
   if not from.lookout.sees(corner.point, @space) { return }
 
   @shortest[index] = step.length
-  left = if @goal is some(goal) { distance(corner.point, goal) } else { 0 }
-  @add(:reach(index, step), step.length + left)
+  @add(:reach(index, step), step.length + least_left(Bounds.around(corner.point)))
 }
+
+fn Origin.at(start: Point) -> Origin { Origin { lookout: Lookout(start), corner: none, flown: 0 } }
 
 fn Origin.may_head_for(self, to: Point, corners: Corners) -> Bool {
   corners.list[@corner else return true].may_join(to)
@@ -133,25 +165,24 @@ fn Origin.step_to(self, to: Point) -> Step {
   Step { previous: @corner, length: @flown + distance(@lookout.point, to) }
 }
 
-// No way from the point to a corner in the group, and on to any goal, is shorter than this.
-fn Corners.least_by_way_of(self, group: Size, from: Point, goal: Point?) -> Int {
-  bounds = @tree.groups[group].bounds
-  bounds.distance_to(from) + if goal is some(to) { bounds.distance_to(to) } else { 0 }
+// The points from `end`, by way of the corner `last`, back to where a search started.
+fn Corners.trace_back(self, end: Point, last: Size?, reached: Ways, start: Point) -> List<Point> {
+  var points: List<Point> = [end], next = last
+  while next is some(corner) {
+    points.push(@list[corner].point)
+    next = reached[corner].previous
+  }
+
+  points + [start]
 }
 
 // The best corner to head for, in order to follow `ways` back to `home`, where they start.
-pub fn first_corner(
-  space: Airspace,
-  corners: Corners,
-  from: Point,
-  home: Point,
-  ways: Ways,
-) -> Size? {
+fn first_corner(space: Airspace, corners: Corners, from: Point, home: Point, ways: Ways) -> Size? {
   var lookout = Lookout(from), best: Size? = none, least = Int.max_value()
   var waiting: List<Size> = [try corners.tree.top()]
   while waiting.pop() is some(index) {
     group = corners.tree.groups[index]
-    if corners.least_by_way_of(index, from, home) >= least { continue }
+    if group.bounds.distance_to(from) + group.bounds.distance_to(home) >= least { continue }
     if lookout.knows_hidden(group.bounds.corners(), space) { continue }
 
     match group.contents {
