@@ -1,7 +1,7 @@
 // Gives each flight a colour that tells it from the flights beside it.
 import ./ground { Frame, Heading, Span }
+import ./palette { Colour }
 import ./plan { Plan }
-import ./svg { Colour }
 
 // One colour for each flight. A flight that touches every colour takes the one that it touches
 // least.

@@ -1,6 +1,8 @@
 // The map's frame, and its lines at round distances east and north of the view's origin.
 import markup
+import ./formats
 import ./ground { nearest }
+import ./palette
 import ./svg
 import ./view { Place, View }
 
@@ -20,7 +22,7 @@ pub fn draw(view: View) -> Html {
     ruling.draw(left, Place { ..left, x: panel.right() }, beside, :end)
   })
 
-  frame = svg.box(panel.centre(), panel.width, panel.height, "none", svg.faint_ink)
+  frame = svg.box(panel.centre(), panel.width, panel.height, "none", palette.faint_ink)
   "{eastward}{northward}{frame}"
 }
 
@@ -37,6 +39,6 @@ fn rulings(least: F64, most: F64, view: View) -> List<Ruling> {
 }
 
 fn Ruling.draw(self, from: Place, to: Place, figure_place: Place, align: svg.Align) -> Html {
-  figure = svg.text(figure_place, 2.0, svg.grouped(@metres), align, :faint)
-  "{svg.line(from, to, svg.rule_ink, 0.15)}{figure}"
+  figure = svg.text(figure_place, 2.0, formats.grouped(@metres), align, :faint)
+  "{svg.line(from, to, palette.rule_ink, 0.15)}{figure}"
 }

@@ -5,9 +5,10 @@ import ./geometry { Point, Segment }
 import ./ground { nearest }
 import ./job { Area, Width, stop_name }
 import ./names
+import ./palette { Colour }
 import ./patches { Patch }
 import ./plan { Flight, Plan }
-import ./svg { Colour, badge_radius, stop_badge_radius }
+import ./svg { badge_radius, stop_badge_radius }
 import ./view { Place, View }
 
 // The largest patches are named by these, in order.
@@ -72,7 +73,7 @@ fn draw_stops(shown: Plan, view: View, edit taken: Crowd) -> Html {
   var leaders = List<Html>()
   for i, badge in taken.fit_all(choices, stop_badge_radius) {
     (name, place) = crowded[i]
-    leaders.push(svg.line(place, badge.centre, svg.ink, 0.4))
+    leaders.push(svg.line(place, badge.centre, palette.ink, 0.4))
     marks.push(svg.stop_tag(badge.centre, name, badge.radius / stop_badge_radius))
 
     // The line is drawn over the flights' marks, so their numbers keep off it.
@@ -122,7 +123,7 @@ fn draw_letters(lettered: [Patch], view: View, edit taken: Crowd) -> Layer {
   choices = middles.map(middle => around(middle, leader_length))
   var layer = Layer {}
   for i, badge in taken.fit_all(choices, badge_radius) {
-    layer.leaders.push(svg.line(middles[i], badge.centre, svg.ink, 0.25))
+    layer.leaders.push(svg.line(middles[i], badge.centre, palette.ink, 0.25))
     layer.labels.push(svg.patch_badge(badge.centre, letters[i], badge.radius / badge_radius))
   }
 
@@ -141,7 +142,7 @@ fn draw_numbers(
   var layer = Layer {}
   for i, badge in taken.fit_all(choices, badge_radius * size) {
     if not choices[i].has(badge.centre) {
-      layer.leaders.push(svg.line(choices[i][0], badge.centre, svg.ink, 0.12 * size))
+      layer.leaders.push(svg.line(choices[i][0], badge.centre, palette.ink, 0.12 * size))
     }
 
     layer.labels.push(svg.flight_badge(badge.centre, i, colours[i], badge.radius / badge_radius))
@@ -155,7 +156,7 @@ fn draw_names(areas: [Area], view: View, edit taken: Crowd) -> Layer {
   Layer {
     leaders: tags
       .filter_map(tag => tag.leader)
-      .map(line => svg.line(line.from, line.to, svg.ink, 0.15)),
+      .map(line => svg.line(line.from, line.to, palette.ink, 0.15)),
     labels: tags.map(tag => svg.name_tag(tag.box.centre(), tag.name)),
   }
 }

@@ -1,6 +1,9 @@
 // The scale bar, the north arrow and the key to the map's symbols.
 import markup
-import ./svg { grouped, ink, margin, page_width }
+import ./formats { grouped }
+import ./page { margin, page_width }
+import ./palette { ink }
+import ./svg
 import ./view { Place, View }
 
 table Symbol | meaning: Str           | room: F64 {
@@ -28,7 +31,7 @@ pub fn draw(view: View, origin_name: Str, y: F64) -> Html {
 }
 
 fn Symbol.draw(self, place: Place) -> Html {
-  colour = svg.Colour.green
+  colour = palette.Colour.green
   (left, right) = (Place { ..place, x: place.x - 2.0 }, Place { ..place, x: place.x + 2.0 })
   match self {
     :refill => svg.refill_mark(place)
@@ -38,9 +41,9 @@ fn Symbol.draw(self, place: Place) -> Html {
     :start => svg.start_mark(place, colour)
     :turn_back => svg.turn_back_mark(place, colour)
     :unsown => svg.box(place, 4.0, 2.6, "url(#key)", "none")
-    :trees => svg.disc(place, 1.5, svg.fill_of(:trees), "none")
-    :pond => svg.box(place, 4.0, 2.6, svg.fill_of(:pond), "none")
-    :no_entry => svg.box(place, 4.0, 2.6, "#fff", svg.danger)
+    :trees => svg.disc(place, 1.5, palette.fill_of(:trees), "none")
+    :pond => svg.box(place, 4.0, 2.6, palette.fill_of(:pond), "none")
+    :no_entry => svg.box(place, 4.0, 2.6, "#fff", palette.danger)
   }
 }
 

@@ -1,10 +1,13 @@
 // The list of flights and their loads, in columns, which runs on to more pages if it has to.
 import markup
+import ./formats { counted, grouped, in_thousands }
 import ./ground { nearest }
 import ./job { stop_name }
+import ./page { margin, page_height, page_width }
+import ./palette { Colour }
 import ./plan { Flight, Plan }
 import ./reading { is_plain, one_after_another, reads_as }
-import ./svg { Colour, counted, grouped, in_thousands, margin, page_height, page_width }
+import ./svg
 import ./view { Place }
 
 // `figures` is every stop's line, every row, and the total.
@@ -303,7 +306,7 @@ fn cells(
   }
 
   under = Place { ..place, y: place.y + 1.2 }
-  rule = svg.line(under, Place { ..under, x: place.x + column_width }, svg.rule_ink, 0.15)
+  rule = svg.line(under, Place { ..under, x: place.x + column_width }, palette.rule_ink, 0.15)
   proof {
     if are_plain {
       one_after_another(drawn.text(), lines_of(texts), rule.text(), [])

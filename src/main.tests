@@ -2,8 +2,8 @@
 import file_details
 import sim
 import server/scenarios { CommandResult, read_file, run_command, write_file }
+import ./formats { grouped }
 import ./printout { coverage_in, loads_in, rows_in }
-import ./svg { grouped }
 
 // A field's file, key by key. A list is given without its outer brackets, and a key that's none is
 // left out. The defaults are two hectares, which take two full hoppers.

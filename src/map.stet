@@ -6,8 +6,9 @@ part map_proofs
 import markup
 import ./geometry { Point, Segment }
 import ./job { Area }
+import ./palette { Colour }
 import ./plan { Flight, Plan }
-import ./svg { Colour, number }
+import ./svg { number }
 import ./view { View }
 
 // Each flight has a group in the source, measured from `origin`.
@@ -66,7 +67,7 @@ pub fn draw(shown: Plan, colours: [Colour], view: View) -> Html {
     {svg.stripes("unsown", view.on_ground(0.8))}<path d="{field}" fill="url(#unsown)"/>
     {List.filled_by(shown.flights.size, i => swaths(shown.flights[i], colours[i], width, view))}
     {shown.job.areas.sorted_by(area => area.kind.is_off_limits).map(area => obstacle(area, view))}
-    <path d="{field}" stroke="{svg.ink}" stroke-width="{pen(0.35, view)}"/>
+    <path d="{field}" stroke="{palette.ink}" stroke-width="{pen(0.35, view)}"/>
 
     """
   flown = all_paths(shown, colours, view)
@@ -154,7 +155,7 @@ fn arrows(passes: [Segment], colour: Str, width: Int, view: View) -> Html {
 // A pen that's twice the radius wide draws all that's within the radius. A wider one under it
 // leaves an edge.
 fn obstacle(area: Area, view: View) -> Html {
-  paint = svg.fill_of(area.kind)
+  paint = palette.fill_of(area.kind)
   shape = if area.is_line {
     line_data(area.outline, view)
   } else {
@@ -164,7 +165,7 @@ fn obstacle(area: Area, view: View) -> Html {
   fill = if area.is_line { "none" } else { paint }
   """
     <g stroke-linecap="round">
-    <path d="{shape}" stroke="{svg.edge_of(area.kind)}" stroke-width="{number(F64(2 * area.radius) + view.on_ground(2.0 * svg.edge_width))}"/>
+    <path d="{shape}" stroke="{palette.edge_of(area.kind)}" stroke-width="{number(F64(2 * area.radius) + view.on_ground(2.0 * svg.edge_width))}"/>
     <path d="{shape}" fill="{fill}" stroke="{paint}" stroke-width="{2 * area.radius}"/>
     </g>
 

@@ -1,4 +1,5 @@
 import ./job { Job }
+import ./palette
 import ./planner
 import ./printout {
   all_between, attribute, corners_in, over_the_map, segments_in, sheet_for, texts_in, whole,
@@ -35,7 +36,7 @@ test "the whole field is striped, and each obstacle is painted at its true size"
     and corners_in(paths[0], field.stops[0]) == field.boundary
 
   filled =
-    paths.filter(path => job.Kind.all.any(kind => path.contains("fill=\"{svg.fill_of(kind)}")))
+    paths.filter(path => job.Kind.all.any(kind => path.contains("fill=\"{palette.fill_of(kind)}")))
   shapes = filled.map(path => (corners_in(path, field.stops[0]), attribute(path, "stroke-width")))
   expect shapes.size == field.areas.size
   expect paths[0].contains(`Z"`) and filled.all(path => path.contains(`Z"`))
@@ -54,7 +55,7 @@ test "a line is painted through its points, and is neither closed nor filled" (t
   }
 
   expect body.contains(`fill="none"`) and not edge.contains("fill=")
-  expect body.contains("stroke=\"{svg.fill_of(line.kind)}\"")
+  expect body.contains("stroke=\"{palette.fill_of(line.kind)}\"")
   expect attribute(body, "stroke-width") == F64(2 * line.radius)
 }
 

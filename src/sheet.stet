@@ -2,6 +2,7 @@
 import markup
 import ./colours
 import ./far
+import ./formats { counted, grouped, printable, shortened }
 import ./grid
 import ./ground { nearest }
 import ./job { stop_name }
@@ -9,10 +10,11 @@ import ./labels
 import ./legend
 import ./load_table
 import ./map
+import ./page { margin, page_height, page_width }
 import ./patches { Patch }
 import ./plan { Plan }
 import ./planner { Choice }
-import ./svg { counted, grouped, margin, page_height, page_width }
+import ./svg
 import ./view { Panel, Place, View }
 
 pub const map_room = Panel { left: 18.0, top: 31.0, width: 180.0, height: 172.0 }
@@ -49,11 +51,11 @@ fn pages(choice: Choice) -> Html {
   view = View(shown, map_room)
   unsown = patches.unsown(shown.job, choice.heading, shown.passes)
   lettered = worth_a_letter(unsown, choice)
-  palette = colours.assign(shown, choice.heading)
-  field_map = map.draw(shown, palette, view)
+  flight_colours = colours.assign(shown, choice.heading)
+  field_map = map.draw(shown, flight_colours, view)
   below = view.panel.bottom()
   warnings = all_warnings(choice)
-  loads = load_table.draw(shown, palette, below + 33.0 + room_for(warnings))
+  loads = load_table.draw(shown, flight_colours, below + 33.0 + room_for(warnings))
   height = page_height * F64(loads.page_count)
   above_map: Html = """
     <svg xmlns="http://www.w3.org/2000/svg" width="{svg.number(page_width)}mm" height="{svg.number(height)}mm" viewBox="0 0 {svg.number(page_width)} {svg.number(height)}" font-family="Helvetica, Arial, sans-serif">
@@ -61,7 +63,7 @@ fn pages(choice: Choice) -> Html {
     {header(choice)}{grid.draw(view)}
     """
   after_map: Html = """
-    {labels.draw(shown, palette, lettered, view)}
+    {labels.draw(shown, flight_colours, lettered, view)}
     {legend.draw(view, origin_name(shown), below + 7.5)}{coverage(choice, unsown, lettered, warnings, below + 20.0)}{loads.headings}
     """
   rest: Html = "{after_map}{loads.figures}</svg>\n"
@@ -112,7 +114,7 @@ fn room_for(warnings: [Text]) -> F64 { warning_pitch * F64(max(warnings.size - 1
 fn header(choice: Choice) -> Html {
   job = choice.plan.job
   drone = job.drone
-  title = if job.name.is_blank() { "Seeding plan" } else { svg.shortened(job.name, 50) }
+  title = if job.name.is_blank() { "Seeding plan" } else { shortened(printable(job.name), 50) }
 
   // No letter is much wider than the type's size.
   title_size = min(6.0, (page_width - 2.0 * margin) / F64(title.char_count()))

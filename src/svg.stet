@@ -1,72 +1,14 @@
-// The colours, symbols and numbers that the map and the rest of the sheet share. Sizes are in
-// millimetres.
+// The elements and symbols that the sheet is drawn with. Sizes are in millimetres.
 import markup
-import ./job { Kind }
+import ./formats { printable }
+import ./palette { Colour, danger, faint_ink, ink }
 import ./reading { is_plain, reads_as }
 import ./view { Place }
-
-pub const page_width = 210.0
-pub const page_height = 297.0
-pub const margin = 12.0
-
-pub const ink = "#1d232a"
-pub const faint_ink = "#66707a"
-pub const rule_ink = "#dde1e5"
-pub const danger = "#c1121f"
-
-// A flight's swaths are in the tint, and its paths and marks in the line's colour.
-pub table Colour | tint: Str | line: Str {
-  green          | "#cfe8bd" | "#3b7a2a"
-  purple         | "#ded3f0" | "#6644a3"
-  teal           | "#bfe6e0" | "#13736b"
-  pink           | "#f6d3e2" | "#a83470"
-  olive          | "#ebebb4" | "#6f6f12"
-  slate          | "#d2dcec" | "#3b5688"
-}
-
-pub table fill_of(kind: Kind) -> Str {
-  :pond or :pond_to_fly_over => "#7fbbe8"
-  :trees                     => "#3f7d4a"
-  :no_fly_zone               => "#e9a0a0"
-}
 
 // How far an area's edge shows beyond it.
 pub const edge_width = 0.25
 
-pub fn edge_of(kind: Kind) -> Str {
-  if kind.is_off_limits { danger } else { "#2a6fa8" }
-}
-
 pub fn number(value: F64) -> Text { value.to_fixed(2) }
-
-// Thousands are set off by spaces, since a comma is the decimal mark in Argentina.
-pub spec fn in_thousands(value: Int) -> [u8] {
-  claim is_plain(result)
-
-  decimal_with_commas(value).map(byte => if byte == ',' { ' ' } else { byte })
-}
-
-pub fn grouped(value: Int) -> Text {
-  claim result == in_thousands(value)
-
-  value.with_commas().replace(",", " ")
-}
-
-pub fn counted(count: Int, one: Str, many: Str) -> Text {
-  "{grouped(count)} {if count == 1 { one } else { many }}"
-}
-
-// A name from the job's file, cut to fit, and without the control characters that XML forbids.
-pub fn shortened(name: Str, most: Size) -> Text {
-  var shown = ""
-  for char in name.char_list().first_items(most) {
-    shown.push_char(
-      if char.is_unsafe_to_print() or Int(char) is 0..=31 | 0xfffe | 0xffff { ' ' } else { char }
-    )
-  }
-
-  if name.char_count() > most { shown + "…" } else { shown }
-}
 
 pub table Align {
   start
@@ -119,7 +61,7 @@ pub fn name_width(name: Str) -> F64 {
 
 // SVG sets any run of spaces as one, and none at either end.
 fn name_length(name: Str) -> F64 {
-  shown = shortened(name, name.size).words().list().join(" ")
+  shown = printable(name).words().list().join(" ")
   name_size * shown.char_list().sum(char => letter_width(char))
 }
 
@@ -148,7 +90,7 @@ fn letter_width(char: Char) -> F64 {
 // so that it fits its box in whatever font there is.
 pub fn name_tag(centre: Place, name: Str) -> Html {
   """
-    <g font-style="italic" stroke="#fff" stroke-width="0.6" stroke-linejoin="round" paint-order="stroke"><text x="{number(centre.x)}" y="{number(centre.y + 0.85)}" font-size="{number(name_size)}" text-anchor="middle" fill="{ink}" textLength="{number(name_length(name))}" lengthAdjust="spacingAndGlyphs">{shortened(name, name.size)}</text>
+    <g font-style="italic" stroke="#fff" stroke-width="0.6" stroke-linejoin="round" paint-order="stroke"><text x="{number(centre.x)}" y="{number(centre.y + 0.85)}" font-size="{number(name_size)}" text-anchor="middle" fill="{ink}" textLength="{number(name_length(name))}" lengthAdjust="spacingAndGlyphs">{printable(name)}</text>
     </g>
 
     """
@@ -269,7 +211,5 @@ fn centred(place: Place, size: F64, content: Str, style: Style) -> Html {
   text(Place { x: place.x, y: place.y + 0.35 * size }, size, content, :middle, style)
 }
 
-expect grouped(1_234_567) == "1 234 567"
-expect shortened("Ombú\ngrande", 6) == "Ombú g…"
 expect mark_size(60) == 1.0 and mark_size(240) == 0.5
 expect badge_radius == 2.5 and refill_radius == 3.4 and start_radius == 0.9
