@@ -1,6 +1,6 @@
 // Finds room on the map for labels, so that none hides another or a mark. Sizes are in millimetres.
 import ./ground { Span, nearest }
-import ./svg { name_height }
+import ./lettering { name_height }
 import ./view { Line, Panel, Place }
 
 // A disc that a mark or a label fits in.

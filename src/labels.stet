@@ -4,11 +4,13 @@ import ./crowd { Crowd }
 import ./geometry { Point, Segment }
 import ./ground { nearest }
 import ./job { Area, Width, stop_name }
+import ./lettering
 import ./names
 import ./palette { Colour }
 import ./patches { Patch }
 import ./plan { Flight, Plan }
-import ./svg { badge_radius, stop_badge_radius }
+import ./svg
+import ./symbols { badge_radius, stop_badge_radius }
 import ./view { Place, View }
 
 // The largest patches are named by these, in order.
@@ -27,7 +29,7 @@ type Run = List<Segment>
 data Layer { leaders: List<Html> = [], labels: List<Html> = [] }
 
 pub fn draw(shown: Plan, colours: [Colour], lettered: [Patch], view: View) -> Html {
-  size = svg.mark_size(shown.flights.size)
+  size = symbols.mark_size(shown.flights.size)
   runs = shown.flights.map(flight => runs_of(flight, shown.job.drone.width))
 
   // This is the order of priority, since each gets only the room that those before it have left.
@@ -48,19 +50,19 @@ pub fn draw(shown: Plan, colours: [Colour], lettered: [Patch], view: View) -> Ht
 // The stops that have flights.
 fn draw_stops(shown: Plan, view: View, edit taken: Crowd) -> Html {
   if not shown.job.has_several_stops() {
-    taken.add(view.origin_place, svg.refill_radius)
-    return svg.refill_mark(view.origin_place)
+    taken.add(view.origin_place, symbols.refill_radius)
+    return symbols.refill_mark(view.origin_place)
   }
 
   stops = shown.used_stops().map(stop => (stop_name(stop), view.place(shown.job.stops[stop])))
   var marks = List<Html>(), crowded = List<(Text, Place)>()
   for (name, place) in stops {
     if stops.count(((_, other)) => place.distance_to(other) < 2.0 * stop_badge_radius) == 1 {
-      marks.push(svg.stop_badge(place, name))
+      marks.push(symbols.stop_badge(place, name))
       taken.add(place, stop_badge_radius)
     } else {
-      marks.push(svg.stop_dot(place))
-      taken.add(place, svg.stop_dot_radius)
+      marks.push(symbols.stop_dot(place))
+      taken.add(place, symbols.stop_dot_radius)
       crowded.push((name, place))
     }
   }
@@ -74,7 +76,7 @@ fn draw_stops(shown: Plan, view: View, edit taken: Crowd) -> Html {
   for i, badge in taken.fit_all(choices, stop_badge_radius) {
     (name, place) = crowded[i]
     leaders.push(svg.line(place, badge.centre, palette.ink, 0.4))
-    marks.push(svg.stop_tag(badge.centre, name, badge.radius / stop_badge_radius))
+    marks.push(symbols.stop_tag(badge.centre, name, badge.radius / stop_badge_radius))
 
     // The line is drawn over the flights' marks, so their numbers keep off it.
     for millimetres in 1..nearest(place.distance_to(badge.centre)) {
@@ -97,10 +99,10 @@ fn draw_ends(
   for i, flight in flights {
     passes = flight.passes()
     (start, end) = (view.place(passes[0].from), view.place(passes[passes.size - 1].to))
-    marks.push(svg.start_mark(start, colours[i], size))
-    marks.push(svg.turn_back_mark(end, colours[i], size))
-    taken.add(start, svg.start_radius * size)
-    taken.add(end, svg.turn_back_radius * size)
+    marks.push(symbols.start_mark(start, colours[i], size))
+    marks.push(symbols.turn_back_mark(end, colours[i], size))
+    taken.add(start, symbols.start_radius * size)
+    taken.add(end, symbols.turn_back_radius * size)
   }
 
   "{marks}"
@@ -124,7 +126,7 @@ fn draw_letters(lettered: [Patch], view: View, edit taken: Crowd) -> Layer {
   var layer = Layer {}
   for i, badge in taken.fit_all(choices, badge_radius) {
     layer.leaders.push(svg.line(middles[i], badge.centre, palette.ink, 0.25))
-    layer.labels.push(svg.patch_badge(badge.centre, letters[i], badge.radius / badge_radius))
+    layer.labels.push(symbols.patch_badge(badge.centre, letters[i], badge.radius / badge_radius))
   }
 
   layer
@@ -145,7 +147,9 @@ fn draw_numbers(
       layer.leaders.push(svg.line(choices[i][0], badge.centre, palette.ink, 0.12 * size))
     }
 
-    layer.labels.push(svg.flight_badge(badge.centre, i, colours[i], badge.radius / badge_radius))
+    layer.labels.push(
+      symbols.flight_badge(badge.centre, i, colours[i], badge.radius / badge_radius)
+    )
   }
 
   layer
@@ -157,7 +161,7 @@ fn draw_names(areas: [Area], view: View, edit taken: Crowd) -> Layer {
     leaders: tags
       .filter_map(tag => tag.leader)
       .map(line => svg.line(line.from, line.to, palette.ink, 0.15)),
-    labels: tags.map(tag => svg.name_tag(tag.box.centre(), tag.name)),
+    labels: tags.map(tag => lettering.name_tag(tag.box.centre(), tag.name)),
   }
 }
 
@@ -173,7 +177,7 @@ fn draw_repeats(
   for i, own in runs {
     for run in own[1..] {
       badge = taken.fit(places_on(run, view), badge_radius * size) else continue
-      badges.push(svg.flight_badge(badge.centre, i, colours[i], size))
+      badges.push(symbols.flight_badge(badge.centre, i, colours[i], size))
     }
   }
 

@@ -4,6 +4,7 @@ import ./formats { grouped }
 import ./page { margin, page_width }
 import ./palette { ink }
 import ./svg
+import ./symbols
 import ./view { Place, View }
 
 table Symbol | meaning: Str           | room: F64 {
@@ -27,19 +28,19 @@ pub fn draw(view: View, origin_name: Str, y: F64) -> Html {
     x += symbol.room
   }
 
-  "{scale_bar(view, origin_name, y)}{north_arrow(Place { x: page_width - margin - 2.0, y: 21.0 })}{svg.stripes("key", 0.8)}{key}"
+  "{scale_bar(view, origin_name, y)}{north_arrow(Place { x: page_width - margin - 2.0, y: 21.0 })}{symbols.stripes("key", 0.8)}{key}"
 }
 
 fn Symbol.draw(self, place: Place) -> Html {
   colour = palette.Colour.green
   (left, right) = (Place { ..place, x: place.x - 2.0 }, Place { ..place, x: place.x + 2.0 })
   match self {
-    :refill => svg.refill_mark(place)
+    :refill => symbols.refill_mark(place)
     :pass =>
       "{svg.box(place, 4.0, 2.0, colour.tint, "none")}{svg.line(left, right, colour.line, 0.2)}"
     :transit => "<g stroke-dasharray=\"0.8 0.5\">{svg.line(left, right, colour.line, 0.2)}</g>"
-    :start => svg.start_mark(place, colour)
-    :turn_back => svg.turn_back_mark(place, colour)
+    :start => symbols.start_mark(place, colour)
+    :turn_back => symbols.turn_back_mark(place, colour)
     :unsown => svg.box(place, 4.0, 2.6, "url(#key)", "none")
     :trees => svg.disc(place, 1.5, palette.fill_of(:trees), "none")
     :pond => svg.box(place, 4.0, 2.6, palette.fill_of(:pond), "none")

@@ -9,6 +9,7 @@ import ./job { Area }
 import ./palette { Colour }
 import ./plan { Flight, Plan }
 import ./svg { number }
+import ./symbols
 import ./view { View }
 
 // Each flight has a group in the source, measured from `origin`.
@@ -64,7 +65,7 @@ pub fn draw(shown: Plan, colours: [Colour], view: View) -> Html {
   // The whole field is painted as unsown first, so whatever nothing covers is shown as unsown.
   land: Html = """
     <svg x="{number(panel.left)}" y="{number(panel.top)}" width="{number(panel.width)}" height="{number(panel.height)}" viewBox="{window}" fill="none" stroke-linejoin="round">
-    {svg.stripes("unsown", view.on_ground(0.8))}<path d="{field}" fill="url(#unsown)"/>
+    {symbols.stripes("unsown", view.on_ground(0.8))}<path d="{field}" fill="url(#unsown)"/>
     {List.filled_by(shown.flights.size, i => swaths(shown.flights[i], colours[i], width, view))}
     {shown.job.areas.sorted_by(area => area.kind.is_off_limits).map(area => obstacle(area, view))}
     <path d="{field}" stroke="{palette.ink}" stroke-width="{pen(0.35, view)}"/>
@@ -100,7 +101,7 @@ fn paths(flight: Flight, index: Size, colour: Str, shown: Plan, view: View) -> H
   width = shown.job.drone.width
   passes = flight.passes()
   transit = flight.legs.filter(leg => leg.pass is none).map(leg => leg.path)
-  dashed = transit_lines(transit, svg.mark_size(shown.flights.size), view)
+  dashed = transit_lines(transit, symbols.mark_size(shown.flights.size), view)
   solid = pass_lines(passes, width, view)
   drawn = numbered_group(index, colour, dashed, solid, arrows(passes, colour, width, view))
   proof start_of_a_piece(drawn.text(), dashed.text(), path_start("transit", transit, view.origin))
@@ -165,7 +166,7 @@ fn obstacle(area: Area, view: View) -> Html {
   fill = if area.is_line { "none" } else { paint }
   """
     <g stroke-linecap="round">
-    <path d="{shape}" stroke="{palette.edge_of(area.kind)}" stroke-width="{number(F64(2 * area.radius) + view.on_ground(2.0 * svg.edge_width))}"/>
+    <path d="{shape}" stroke="{palette.edge_of(area.kind)}" stroke-width="{number(F64(2 * area.radius) + view.on_ground(2.0 * symbols.edge_width))}"/>
     <path d="{shape}" fill="{fill}" stroke="{paint}" stroke-width="{2 * area.radius}"/>
     </g>
 

@@ -2,8 +2,8 @@
 // edge. Sizes are in millimetres.
 import ./crowd { Crowd }
 import ./job { Area }
+import ./lettering
 import ./rim
-import ./svg
 import ./view { Line, Panel, Place, View }
 
 // A name, the box that all of it fits in, and any line to it from its area.
@@ -23,7 +23,7 @@ data Candidate { box: Panel, away: F64, leader: Line? }
 
 // Leaves out a name if its area is off the map, or there's no place for it.
 pub fn fit_all(areas: [Area], view: View, edit taken: Crowd) -> List<Tag> {
-  named = List.filled_by(areas.size, i => i).filter(i => svg.name_width(areas[i].name) > 0.0)
+  named = List.filled_by(areas.size, i => i).filter(i => lettering.name_width(areas[i].name) > 0.0)
   if named.is_empty() { return [] }
 
   edges = areas.map(area => rim.dots(area, view))
@@ -57,7 +57,7 @@ pub fn fit_all(areas: [Area], view: View, edit taken: Crowd) -> List<Tag> {
 fn candidates(area: Area, dots: [Place], taken: Crowd, view: View) -> List<Candidate> {
   if dots.is_empty() { return [] }
 
-  (width, middle) = (svg.name_width(area.name), middle_of(area, dots, view))
+  (width, middle) = (lettering.name_width(area.name), middle_of(area, dots, view))
   boxes = taken.gaps(width).flat_map(gap => {
     [middle, nearest_dot(dots, gap)].map(target => gap.part_nearest(target, width))
   })
@@ -71,7 +71,7 @@ fn candidates(area: Area, dots: [Place], taken: Crowd, view: View) -> List<Candi
       Candidate {
         box,
         away: to_edge,
-        leader: Line { from, to: box.inset(svg.name_margin).nearest_to(from) },
+        leader: Line { from, to: box.inset(lettering.name_margin).nearest_to(from) },
       }
     }
 

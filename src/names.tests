@@ -13,6 +13,7 @@ import ./samples {
 }
 import ./seed_model
 import ./sheet
+import ./symbols
 
 // A metre is a millimetre, and the origin is in the middle.
 fn square_view() -> View {
@@ -65,7 +66,7 @@ test "a tree's name stands beside it, on whichever side has no mark" {
   field = Job { ..job_with([named]), boundary: rectangle(0, -50, 100, 200) }
   choice = planned(field)
   view = View(choice.plan, Panel { left: 0.0, top: 0.0, width: 180.0, height: 180.0 })
-  refill = Footprint { centre: view.origin_place, radius: svg.refill_radius }
+  refill = Footprint { centre: view.origin_place, radius: symbols.refill_radius }
   [tag] = tags_among([named], [refill], view) else panic("it has a name")
   trunk = view.place(named.outline[0])
   expect tag.leader is none and tag.box.distance_to(trunk) < 2.0

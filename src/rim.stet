@@ -1,7 +1,7 @@
 // Finds the edge that the map paints around an area, as dots on the paper.
 import ./geometry
 import ./job { Area }
-import ./svg
+import ./symbols
 import ./view { Line, Place, View }
 
 // The dots are the centres of squares this many millimetres wide, whose diagonal fits in an edge.
@@ -27,7 +27,7 @@ pub fn dots(area: Area, view: View) -> List<Place> {
 
 // Looks in each quarter of a square, unless it's off the map, or all inside or outside the edge.
 fn Shape.add_dots(self, edit found: List<Place>, centre: Place, width: F64, sides: [Line]) {
-  (reach, outer) = (width.hypot(width) / 2.0, @radius + svg.edge_width)
+  (reach, outer) = (width.hypot(width) / 2.0, @radius + symbols.edge_width)
   near = sides.filter(side => side.distance_to(centre) <= outer + reach)
   gap = near.map(side => side.distance_to(centre)).min_by(gap => gap) else return
   if gap < @radius - reach or @view.panel.distance_to(centre) > reach { return }

@@ -15,6 +15,7 @@ import ./patches { Patch }
 import ./plan { Plan }
 import ./planner { Choice }
 import ./svg
+import ./symbols
 import ./view { Panel, Place, View }
 
 pub const map_room = Panel { left: 18.0, top: 31.0, width: 180.0, height: 172.0 }
@@ -164,7 +165,7 @@ fn coverage(choice: Choice, unsown: [Patch], lettered: [Patch], warnings: [Text]
   top = y + room_for(warnings)
   for i, patch in lettered {
     x = margin + 23.5 * F64(i)
-    lines.push(svg.patch_badge(Place { x: x + 1.6, y: top + 4.5 }, labels.letters[i]))
+    lines.push(symbols.patch_badge(Place { x: x + 1.6, y: top + 4.5 }, labels.letters[i]))
     lines.push(svg.text(Place { x: x + 4.4, y: top + 5.5 }, 2.8, area_text(patch.square_metres)))
   }
 
