@@ -1,8 +1,9 @@
 // Where the drone may fly, and the corners at which a detour may turn.
 import math { pi, tau }
 import ./boxes { Bounds, BoxTree }
+import ./floats { rounded, rounded_up }
 import ./geometry { Gap, Point, Segment }
-import ./ground { nearest, rounding_slack }
+import ./ground { rounding_slack }
 import ./job { Area, Job, Margin }
 
 // A side of a hazard, which every path stays more than `gap` from.
@@ -117,13 +118,13 @@ fn corners_around(area: Area, clearance: Margin) -> List<Corner> {
       outside_of_bend(area.outline[(i + count - 1) % count], vertex, area.outline[(i + 1) % count])
     }
 
-    turns = nearest((arc.sweep / most_turn).ceil())
+    turns = rounded_up(arc.sweep / most_turn)
     for turn in 0..turns {
       half_turn = arc.sweep / F64(2 * turns)
       angle = arc.start + half_turn * F64(2 * turn + 1)
       (east, north) = (angle.cos(), angle.sin())
       out = margin / half_turn.cos()
-      point = Point { x: vertex.x + nearest(east * out), y: vertex.y + nearest(north * out) }
+      point = Point { x: vertex.x + rounded(east * out), y: vertex.y + rounded(north * out) }
       corners.push(Corner { point, vertex, east, north, bend: half_turn.sin(), margin })
     }
   }
@@ -180,8 +181,8 @@ pub fn Corner.exits(self, from: Point) -> List<Corner>? {
   (east, north) = (F64(from.x - @vertex.x) / F64(height), F64(from.y - @vertex.y) / F64(height))
   [half_side, -half_side].map(aside => {
     point = Point {
-      x: from.x + nearest(east * rounding_slack - north * aside),
-      y: from.y + nearest(north * rounding_slack + east * aside),
+      x: from.x + rounded(east * rounding_slack - north * aside),
+      y: from.y + rounded(north * rounding_slack + east * aside),
     }
 
     Corner { ..self, point, east, north, bend: 1.0 }

@@ -2,7 +2,8 @@
 // heading is in a shape wherever the steps of the borders that it has crossed add up to more
 // than 0.
 import math { pi, tau }
-import ./ground { Span, Spot, nearest }
+import ./floats { rounded_down, rounded_up }
+import ./ground { Span, Spot }
 
 // A border never turns back on either axis, so it stays in the box between its two ends. `left` is
 // the end that's less far across. `step` is 1 where a line goes into the shape, and -1 where it
@@ -100,7 +101,7 @@ fn Border.reach(self, extra: F64) -> Span {
 fn arcs(centre: Spot, radius: F64, from: F64, to: F64) -> List<Border> {
   (low, high) = (min(from, to), max(from, to))
   var parts = List<Border>()
-  for quarter in nearest((low / quarter_turn).floor())..nearest((high / quarter_turn).ceil()) {
+  for quarter in rounded_down(low / quarter_turn)..rounded_up(high / quarter_turn) {
     [start, end] = [quarter, quarter + 1].map(n => (F64(n) * quarter_turn).clamp(low, high))
       else panic("a part has two ends")
     arc = Arc { centre, radius, side: if quarter.floor_mod(4) < 2 { 1.0 } else { -1.0 } }

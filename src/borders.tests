@@ -1,3 +1,5 @@
+import ./floats { rounded }
+
 fn spots(corners: [(Int, Int)]) -> List<Spot> {
   corners.map(((across, along)) => Spot { along: F64(along), across: F64(across) })
 }
@@ -12,7 +14,7 @@ fn area_in(borders: [Border]) -> F64 {
 }
 
 fn meetings_of(first: [Border], second: [Border]) -> Set<Int> {
-  Set.of(first.flat_map(a => second.flat_map(b => a.meetings(b, 2.0))).map(place => nearest(place)))
+  Set.of(first.flat_map(a => second.flat_map(b => a.meetings(b, 2.0))).map(place => rounded(place)))
 }
 
 test "a circle and a corridor have their true areas" {

@@ -1,5 +1,6 @@
 // Finds room on the map for labels, so that none hides another or a mark. Sizes are in millimetres.
-import ./ground { Span, nearest }
+import ./floats { rounded_down, rounded_up }
+import ./ground { Span }
 import ./lettering { name_height }
 import ./view { Line, Panel, Place }
 
@@ -25,7 +26,7 @@ const band_inset = 0.5
 
 pub fn Crowd.new(panel: Panel) -> Crowd {
   inner = panel.inset(band_inset)
-  band_count = nearest(((inner.height - name_height) / band_pitch).floor()) + 1
+  band_count = rounded_down((inner.height - name_height) / band_pitch) + 1
   whole: List<Span> = [Span { from: inner.left, to: inner.right() }]
   Crowd { panel, free: List.filled(band_count, whole) }
 }
@@ -45,7 +46,7 @@ pub fn Crowd.add_name(edit self, box: Panel, leader: Line?) {
 
 // A round label may still stand on this disc.
 pub fn Crowd.keep_names_off(edit self, centre: Place, radius: F64) {
-  first = nearest(((centre.y - radius - name_height - @band(0).top) / band_pitch).ceil())
+  first = rounded_up((centre.y - radius - name_height - @band(0).top) / band_pitch)
   for i in max(first, 0)..@free.size {
     band = @band(i)
     if band.top > centre.y + radius { break }

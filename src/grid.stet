@@ -1,7 +1,7 @@
 // The map's frame, and its lines at round distances east and north of the view's origin.
 import markup
+import ./floats { rounded_down, rounded_up }
 import ./formats
-import ./ground { nearest }
 import ./palette
 import ./svg
 import ./view { Place, View }
@@ -31,7 +31,7 @@ fn rulings(least: F64, most: F64, view: View) -> List<Ruling> {
   metres = view.grid_metres()
   step = view.on_paper(100 * metres)
   var found = List<Ruling>()
-  for n in nearest((least / step).ceil())..=nearest((most / step).floor()) {
+  for n in rounded_up(least / step)..=rounded_down(most / step) {
     found.push(Ruling { offset: F64(n) * step, metres: n * metres })
   }
 

@@ -1,4 +1,5 @@
 // The field, turned so that the passes run along one axis. This works in floats, in centimetres.
+import ./floats { rounded, rounded_down, rounded_up }
 import ./geometry { Point, Segment }
 import ./job { Job }
 
@@ -31,21 +32,16 @@ pub fn Frame.spot(self, point: Point) -> Spot {
 
 pub fn Frame.point(self, spot: Spot) -> Point {
   Point {
-    x: @anchor.x + nearest(spot.along * @sine + spot.across * @cosine),
-    y: @anchor.y + nearest(spot.along * @cosine - spot.across * @sine),
+    x: @anchor.x + rounded(spot.along * @sine + spot.across * @cosine),
+    y: @anchor.y + rounded(spot.along * @cosine - spot.across * @sine),
   }
 }
 
 // The swath that a pass along this heading is in, and its stretch of that swath.
 pub fn Frame.locate(self, pass: Segment, width: F64) -> (Int, Span) {
   (a, b) = (@spot(pass.from), @spot(pass.to))
-  (
-    nearest((a.across / width).floor()),
-    Span { from: min(a.along, b.along), to: max(a.along, b.along) },
-  )
+  (rounded_down(a.across / width), Span { from: min(a.along, b.along), to: max(a.along, b.along) })
 }
-
-pub fn nearest(value: F64) -> Int { value.round().to_int() else panic("a measurement is finite") }
 
 // Rounding to whole centimetres moves a path by less than this, so paths are laid this much wider
 // of what's off limits than they have to be.
@@ -75,7 +71,7 @@ pub fn Ground.new(job: Job, heading: Heading) -> Ground {
 
 // The swaths that touch the field are first..end, where swath n is from n to n + 1 widths across.
 pub fn Ground.swaths(self, width: F64) -> (Int, Int) {
-  (nearest((@boundary.extent.from / width).floor()), nearest((@boundary.extent.to / width).ceil()))
+  (rounded_down(@boundary.extent.from / width), rounded_up(@boundary.extent.to / width))
 }
 
 // The stretches, in order, where all the width of the band is in the field and clear of obstacles.

@@ -1,8 +1,8 @@
 // What's written over the map: the stops, the flights' numbers and marks, and the names of things.
 import markup
 import ./crowd { Crowd }
+import ./floats { rounded }
 import ./geometry { Point, Segment }
-import ./ground { nearest }
 import ./job { Area, Width, stop_name }
 import ./lettering
 import ./names
@@ -79,7 +79,7 @@ fn draw_stops(shown: Plan, view: View, edit taken: Crowd) -> Html {
     marks.push(symbols.stop_tag(badge.centre, name, badge.radius / stop_badge_radius))
 
     // The line is drawn over the flights' marks, so their numbers keep off it.
-    for millimetres in 1..nearest(place.distance_to(badge.centre)) {
+    for millimetres in 1..rounded(place.distance_to(badge.centre)) {
       taken.add(place.moved_toward(badge.centre, F64(millimetres)), 0.5)
     }
   }

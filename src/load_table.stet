@@ -1,7 +1,7 @@
 // The list of flights and their loads, in columns, which runs on to more pages if it has to.
 import markup
+import ./floats { rounded_down }
 import ./formats { counted, grouped, in_thousands }
-import ./ground { nearest }
 import ./job { stop_name }
 import ./page { margin, page_height, page_width }
 import ./palette { Colour }
@@ -138,7 +138,7 @@ fn Layout.new(entries: [Entry], top: F64) -> Layout {
   while done < entries.size {
     start = if layout.page_count == 0 { top } else { margin + 4.0 }
     y = page_height * F64(layout.page_count) + start
-    rows_that_fit = nearest(((last_row_bottom - start) / row_height).floor())
+    rows_that_fit = rounded_down((last_row_bottom - start) / row_height)
     depth = min(rows_that_fit, least_depth(entries[done..]))
     for column in 0..column_count {
       if done == entries.size { break }

@@ -1,6 +1,6 @@
 import random
 import ./crowd { Footprint }
-import ./ground { nearest }
+import ./floats { rounded_up }
 import ./job { Job }
 import ./legibility { expect_labels_clear }
 import ./planner { Choice }
@@ -143,7 +143,7 @@ fn Mark.places(self, pitch: F64) -> List<Place> {
 }
 
 fn spread(middle: F64, half: F64, pitch: F64) -> List<F64> {
-  steps = nearest((2.0 * half / pitch).ceil())
+  steps = rounded_up(2.0 * half / pitch)
   List.filled_by(steps + 1, i => middle + half * (2.0 * F64(i) / F64(steps) - 1.0))
 }
 

@@ -1,4 +1,4 @@
-import ./ground { nearest }
+import ./floats { rounded }
 import ./planner
 import ./samples { Plot, Sketch, Trail, area, at, job_with, outline, planned, rectangle, tree }
 import ./seed_model
@@ -10,7 +10,7 @@ fn patches_of(field: Job) -> List<Patch> {
 }
 
 fn areas_of(field: Job) -> List<Int> {
-  patches_of(field).map(patch => nearest(patch.square_metres))
+  patches_of(field).map(patch => rounded(patch.square_metres))
 }
 
 test "a field that the swaths fill has no patches" { expect areas_of(job_with([])) == [] }
@@ -18,7 +18,7 @@ test "a field that the swaths fill has no patches" { expect areas_of(job_with([]
 test "what's too narrow for a swath is one long patch" {
   [patch] =
     patches_of(Job { ..job_with([]), boundary: rectangle(0, 0, 105, 200) }) else panic("one patch")
-  expect nearest(patch.square_metres) == 1_000
+  expect rounded(patch.square_metres) == 1_000
   expect 10_000 < patch.middle.x < 10_500 and patch.middle.y == 10_000
 }
 

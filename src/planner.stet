@@ -1,6 +1,7 @@
 // Tries headings, and returns the checked plan for the best one.
 import parallel
 import ./flights { Proposal, pass_effort, refill_effort }
+import ./floats { rounded_down }
 import ./geometry { Segment }
 import ./ground { Frame, Heading }
 import ./job { Area, Job }
@@ -129,8 +130,7 @@ fn shortlist(job: Job, headings: [Heading]) -> List<Heading> {
   var best_in_sector = Map<Int, Size>()
   for i, heading in headings {
     if costs[i] == F64.infinity() { continue }
-    edit best =
-      best_in_sector.get_or_insert(ground.nearest((heading.degrees / sector_degrees).floor()), i)
+    edit best = best_in_sector.get_or_insert(rounded_down(heading.degrees / sector_degrees), i)
     if costs[i] < costs[best] { best = i }
   }
 

@@ -1,5 +1,6 @@
+import ./floats { rounded }
 import ./geometry { Point }
-import ./ground { Frame, Heading, nearest }
+import ./ground { Frame, Heading }
 import ./job { Area, Job }
 import ./samples { at, job_with, outline, rectangle, tree }
 import ./seed_model
@@ -17,7 +18,7 @@ fn regions_of(field: Job, degrees: u8) -> List<Region> {
 // a sharp corner is a sliver, which may be a region of its own, so what rounds to 0 is left out.
 fn sizes_among(obstacles: [Area], degrees: u8) -> List<Int> {
   regions_of(job_with(copy obstacles), degrees)
-    .map(region => nearest(region.area / 1e4))
+    .map(region => rounded(region.area / 1e4))
     .filter(size => size > 0)
     .sorted()
 }

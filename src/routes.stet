@@ -1,8 +1,8 @@
 // Short routes that stay out of what's off limits. A route is a list of straight paths.
 import parallel
 import ./airspace { Airspace, Corner }
+import ./floats { rounded }
 import ./geometry { Point, Segment, distance }
-import ./ground
 import ./job { Job }
 import ./search { Corners, Ways }
 
@@ -62,7 +62,7 @@ fn Router.doors(self, point: Point) -> List<Point> {
 
 // The ways out for a point that can't see its own corner, as in the notch between two trees.
 fn exits_from(from: Point, all_corners: Corners, space: Airspace) -> List<Corner> {
-  for corner in all_corners.near(from, ground.nearest(airspace.longest_side)) {
+  for corner in all_corners.near(from, rounded(airspace.longest_side)) {
     exits = corner.exits(from) else continue
     if space.is_clear(Segment { from, to: corner.point }) { continue }
     clear = exits.filter(exit => space.is_clear(Segment { from, to: exit.point }))

@@ -1,7 +1,8 @@
 // Divides the strips between the stops, so that a tour can finish the ground around one stop before
 // it moves on. This only shapes the tour: a flight may still sow any ground that it can reach.
+import ./floats { rounded_down }
 import ./geometry { Point, Segment }
-import ./ground { Frame, Heading, Span, Spot, nearest }
+import ./ground { Frame, Heading, Span, Spot }
 import ./job { Job }
 import ./routes { Router }
 import ./strips { Strip }
@@ -47,7 +48,7 @@ fn end_of_run(first: Int, count: Int, is_alike: fn(Int) -> Bool) -> Int {
 }
 
 fn Cells.new(strip: Strip, frame: Frame, width: F64) -> Cells {
-  count = max(nearest((strip.span.length() / width).floor()), 1)
+  count = max(rounded_down(strip.span.length() / width), 1)
   Cells { strip, frame, across: (F64(strip.swath) + 0.5) * width, count }
 }
 

@@ -2,9 +2,9 @@
 import markup
 import ./colours
 import ./far
+import ./floats { rounded }
 import ./formats { counted, grouped, printable, shortened }
 import ./grid
-import ./ground { nearest }
 import ./job { stop_name }
 import ./labels
 import ./legend
@@ -177,7 +177,7 @@ fn swath_area(length: Int, choice: Choice) -> Text {
 }
 
 fn area_text(square_metres: F64) -> Text {
-  if square_metres < 10_000.0 { return "{grouped(nearest(square_metres))} m²" }
+  if square_metres < 10_000.0 { return "{grouped(rounded(square_metres))} m²" }
   "{(square_metres / 10_000.0).to_fixed(2)} ha"
 }
 

@@ -1,4 +1,5 @@
 import ./geometry { Point }
+import ./ground
 import ./job { Job }
 import ./printout {
   all_between, area_in, attribute, rows_in, segments_in, sheet_for, texts_in, whole,

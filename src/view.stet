@@ -1,6 +1,6 @@
 // Which part of the ground the map shows, at what scale, and where on the paper.
+import ./floats { rounded, rounded_down }
 import ./geometry { Coordinate, Point }
-import ./ground { nearest }
 import ./plan { Plan }
 
 // A place on the paper, in millimetres from its top left corner.
@@ -75,8 +75,8 @@ pub fn Panel.inset(self, edge: F64) -> Panel {
 
 // The centres of as many squares of this size as fit in the panel, row by row.
 pub fn Panel.rows(self, side: F64) -> List<List<Place>> {
-  List.filled_by(nearest((@height / side).floor()), row => {
-    List.filled_by(nearest((@width / side).floor()), column => Place {
+  List.filled_by(rounded_down(@height / side), row => {
+    List.filled_by(rounded_down(@width / side), column => Place {
       x: @left + (F64(column) + 0.5) * side,
       y: @top + (F64(row) + 0.5) * side,
     })
@@ -147,8 +147,8 @@ pub fn View.place(self, point: Point) -> Place {
 // Returns none for a place that's beyond any ground, as the margin of a vast field may be.
 pub fn View.point(self, place: Place) -> Point? {
   Point {
-    x: try Coordinate.of(@origin.x + nearest(@on_ground(place.x - @origin_place.x))),
-    y: try Coordinate.of(@origin.y - nearest(@on_ground(place.y - @origin_place.y))),
+    x: try Coordinate.of(@origin.x + rounded(@on_ground(place.x - @origin_place.x))),
+    y: try Coordinate.of(@origin.y - rounded(@on_ground(place.y - @origin_place.y))),
   }
 }
 
