@@ -3,7 +3,8 @@
 // than 0.
 import math { pi, tau }
 import ./floats { rounded_down, rounded_up }
-import ./ground { Span, Spot }
+import ./ground { Spot }
+import ./spans { Span }
 
 // A border never turns back on either axis, so it stays in the box between its two ends. `left` is
 // the end that's less far across. `step` is 1 where a line goes into the shape, and -1 where it

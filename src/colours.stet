@@ -1,7 +1,8 @@
 // Gives each flight a colour that tells it from the flights beside it.
-import ./ground { Frame, Heading, Span }
+import ./ground { Frame, Heading }
 import ./palette { Colour }
 import ./plan { Plan }
+import ./spans { Span }
 
 // One colour for each flight. A flight that touches every colour takes the one that it touches
 // least.

@@ -1,7 +1,7 @@
 // Finds room on the map for labels, so that none hides another or a mark. Sizes are in millimetres.
 import ./floats { rounded_down, rounded_up }
-import ./ground { Span }
 import ./lettering { name_height }
+import ./spans { Span, subtract }
 import ./view { Line, Panel, Place }
 
 // A disc that a mark or a label fits in.
@@ -69,7 +69,7 @@ fn Crowd.fill_band(edit self, index: Int, from: F64, to: F64) {
   end = spans.partition_point(span => span.from < to)
   if first == end { return }
 
-  left = ground.subtract(spans[first..end], [Span { from, to }])
+  left = subtract(spans[first..end], [Span { from, to }])
   spans.remove_range(first, end)
   for i, span in left { spans.insert(first + i, span) }
 }

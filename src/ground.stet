@@ -2,21 +2,13 @@
 import ./floats { rounded, rounded_down, rounded_up }
 import ./geometry { Point, Segment }
 import ./job { Job }
+import ./spans { Span, subtract }
 
 // The passes run at `degrees` clockwise from north, and one swath's edge goes through `anchor`.
 pub data Heading { degrees: F64, anchor: Point }
 
 // A position relative to a heading's anchor. `across` grows to the right of the heading.
 pub data Spot { along: F64, across: F64 }
-
-// A stretch of one axis.
-pub data Span { from: F64, to: F64 }
-
-pub fn Span.length(self) -> F64 { @to - @from }
-
-pub fn Span.middle(self) -> F64 { (@from + @to) / 2.0 }
-
-pub fn Span.overlaps(self, other: Span) -> Bool { @from < other.to and other.from < @to }
 
 pub type Frame { anchor: Point, sine: F64, cosine: F64 }
 
@@ -96,24 +88,6 @@ pub fn Ground.unflyable(self, across: F64) -> List<Span> {
   blocked
 }
 
-// What's left of some spans, which are in order and apart, once any others are removed.
-pub fn subtract(spans: [Span], take holes: List<Span>) -> List<Span> {
-  holes.sort_by(hole => hole.from)
-  var left = List<Span>()
-  for span in spans {
-    var from = span.from
-    for hole in holes {
-      if hole.from >= span.to { break }
-      if hole.from > from { left.push(Span { from, to: hole.from }) }
-      from = max(from, hole.to)
-    }
-
-    if from < span.to { left.push(Span { from, to: span.to }) }
-  }
-
-  left
-}
-
 fn Shape.new(frame: Frame, outline: [Point]) -> Shape {
   corners = outline.map(point => frame.spot(point))
   var extent = Span { from: corners[0].across, to: corners[0].across }
@@ -152,13 +126,13 @@ fn Shape.add_side_shadows(self, edit shadows: List<Span>, band: Span, radius: F6
     if min(a.across, b.across) - radius > band.to { continue }
 
     var shadow = Span { from: F64.infinity(), to: -F64.infinity() }
-    shadow.cover_disc(a, radius, band)
-    shadow.cover_disc(b, radius, band)
+    cover_disc(edit shadow, a, radius, band)
+    cover_disc(edit shadow, b, radius, band)
     length = (b.along - a.along).hypot(b.across - a.across)
     if length > 0.0 {
       for offset in [radius / length, -radius / length] {
         (along, across) = ((a.across - b.across) * offset, (b.along - a.along) * offset)
-        shadow.cover_line(a.moved(along, across), b.moved(along, across), band)
+        cover_line(edit shadow, a.moved(along, across), b.moved(along, across), band)
       }
     }
 
@@ -175,23 +149,18 @@ pub fn along_at(a: Spot, b: Spot, across: F64) -> F64 {
   a.along + (b.along - a.along) * (across - a.across) / (b.across - a.across)
 }
 
-fn Span.cover(edit self, along: F64) {
-  @from = min(@from, along)
-  @to = max(@to, along)
-}
-
 // Widens the span to cover the part of a disc that's in the band.
-fn Span.cover_disc(edit self, centre: Spot, radius: F64, band: Span) {
+fn cover_disc(edit span: Span, centre: Spot, radius: F64, band: Span) {
   away = (centre.across - centre.across.clamp(band.from, band.to)).abs()
   if away > radius { return }
   half_chord = (radius * radius - away * away).sqrt()
-  @cover(centre.along - half_chord)
-  @cover(centre.along + half_chord)
+  span.cover(centre.along - half_chord)
+  span.cover(centre.along + half_chord)
 }
 
 // Widens the span to cover where a line crosses the edges of the band. The discs cover its ends.
-fn Span.cover_line(edit self, a: Spot, b: Spot, band: Span) {
+fn cover_line(edit span: Span, a: Spot, b: Spot, band: Span) {
   for edge in [band.from, band.to] {
-    if (a.across > edge) != (b.across > edge) { @cover(along_at(a, b, edge)) }
+    if (a.across > edge) != (b.across > edge) { span.cover(along_at(a, b, edge)) }
   }
 }

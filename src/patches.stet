@@ -1,9 +1,10 @@
 // Measures the ground that could be sown but that no pass covers.
 import ./borders { Border }
 import ./geometry { Point, Segment }
-import ./ground { Frame, Ground, Heading, Span, Spot }
+import ./ground { Frame, Ground, Heading, Spot }
 import ./job { Job }
 import ./regions { Region, sliver_width }
+import ./spans { Span, subtract }
 
 // A connected piece of unsown ground. `middle` is a point in it.
 pub data Patch { square_metres: F64, middle: Point }
@@ -62,11 +63,9 @@ fn seams(land: Ground, passes: [Segment], width: F64) -> List<Border> {
     for side in [-1, 1] {
       edge = (F64(swath) + 0.5 + F64(side) / 2.0) * width
       beyond = edge + F64(side) * sliver_width / 2.0
-      bare = ground.subtract(
-        land.sowable(Span { from: beyond, to: beyond }),
-        sown.get(swath + side) else [],
-      )
-      for span in ground.subtract(spans.sorted_by(span => span.from), bare) {
+      bare =
+        subtract(land.sowable(Span { from: beyond, to: beyond }), sown.get(swath + side) else [])
+      for span in subtract(spans.sorted_by(span => span.from), bare) {
         corners = [(span.from, -0.5), (span.to, -0.5), (span.to, 0.5), (span.from, 0.5)].map(
           ((along, part)) => Spot { along, across: edge + part * sliver_width }
         )

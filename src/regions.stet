@@ -2,7 +2,8 @@
 // crosses another, so each row is made of simple cells whose areas are exact.
 import graph { UnionFind }
 import ./borders { Border }
-import ./ground { Span, Spot }
+import ./ground { Spot }
+import ./spans { Span }
 
 // `area` is in square centimetres, and `middle` is a point in the region.
 pub data Region { area: F64, middle: Spot }

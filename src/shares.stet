@@ -2,9 +2,10 @@
 // it moves on. This only shapes the tour: a flight may still sow any ground that it can reach.
 import ./floats { rounded_down }
 import ./geometry { Point, Segment }
-import ./ground { Frame, Heading, Span, Spot }
+import ./ground { Frame, Heading, Spot }
 import ./job { Job }
 import ./routes { Router }
+import ./spans { Span }
 import ./strips { Strip }
 import ./trips { Trips }
 

@@ -1,8 +1,9 @@
 // Divides the field into parallel strips, which stop at the boundary and at obstacles. A strip is
 // sown by one pass, or by several if the drone has to refill on the way.
 import ./geometry { Segment }
-import ./ground { Ground, Heading, Span, Spot }
+import ./ground { Ground, Heading, Spot }
 import ./job { Job }
+import ./spans { Span, subtract }
 
 // `path` runs down the middle of the strip, in the heading's direction.
 pub data Strip { swath: Int, span: Span, path: Segment }
@@ -21,7 +22,7 @@ pub fn lay(job: Job, heading: Heading) -> List<Strip> {
   for swath in first..end {
     band = Span { from: F64(swath) * width + overhang, to: F64(swath + 1) * width - overhang }
     across = band.middle()
-    for span in ground.subtract(land.sowable(band), land.unflyable(across)) {
+    for span in subtract(land.sowable(band), land.unflyable(across)) {
       if span.length() < width - overhang { continue }
       path = Segment {
         from: land.frame.point(Spot { along: span.from, across }),
