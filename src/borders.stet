@@ -2,7 +2,7 @@
 // heading is in a shape wherever the steps of the borders that it has crossed add up to more
 // than 0.
 import math { pi, tau }
-import ./floats { rounded_down, rounded_up }
+import ./floats { half_chord, rounded_down, rounded_up }
 import ./ground { Spot }
 import ./spans { Span }
 
@@ -129,9 +129,6 @@ fn Arc.meet_circle(self, other: Arc) -> List<F64> {
   distance = (apart * apart + @radius * @radius - other.radius * other.radius) / (2.0 * apart)
   @meet_line(toward(@centre, angle, distance), angle + quarter_turn)
 }
-
-// Half the length of a chord that's `away` from a circle's centre, or 0 if it misses the circle.
-fn half_chord(radius: F64, away: F64) -> F64 { max(radius * radius - away * away, 0.0).sqrt() }
 
 fn is_clockwise(outline: [Spot]) -> Bool {
   var twice_area = 0.0, a = outline[outline.size - 1]

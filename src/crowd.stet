@@ -1,5 +1,5 @@
 // Finds room on the map for labels, so that none hides another or a mark. Sizes are in millimetres.
-import ./floats { rounded_down, rounded_up }
+import ./floats { half_chord, rounded_down, rounded_up }
 import ./lettering { name_height }
 import ./spans { Span, subtract }
 import ./view { Line, Panel, Place }
@@ -52,8 +52,8 @@ pub fn Crowd.keep_names_off(edit self, centre: Place, radius: F64) {
     if band.top > centre.y + radius { break }
     away = centre.y - band.nearest_to(centre).y
     if away.abs() >= radius { continue }
-    half_chord = (radius.powi(2) - away.powi(2)).sqrt()
-    @fill_band(i, centre.x - half_chord, centre.x + half_chord)
+    half = half_chord(radius, away)
+    @fill_band(i, centre.x - half, centre.x + half)
   }
 }
 

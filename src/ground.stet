@@ -1,5 +1,5 @@
 // The field, turned so that the passes run along one axis. This works in floats, in centimetres.
-import ./floats { rounded, rounded_down, rounded_up }
+import ./floats { half_chord, rounded, rounded_down, rounded_up }
 import ./geometry { Point, Segment }
 import ./job { Job }
 import ./spans { Span, subtract }
@@ -153,9 +153,9 @@ pub fn along_at(a: Spot, b: Spot, across: F64) -> F64 {
 fn cover_disc(edit span: Span, centre: Spot, radius: F64, band: Span) {
   away = (centre.across - centre.across.clamp(band.from, band.to)).abs()
   if away > radius { return }
-  half_chord = (radius * radius - away * away).sqrt()
-  span.cover(centre.along - half_chord)
-  span.cover(centre.along + half_chord)
+  half = half_chord(radius, away)
+  span.cover(centre.along - half)
+  span.cover(centre.along + half)
 }
 
 // Widens the span to cover where a line crosses the edges of the band. The discs cover its ends.

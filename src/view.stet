@@ -1,4 +1,5 @@
 // Which part of the ground the map shows, at what scale, and where on the paper.
+import ./boxes { Bounds }
 import ./floats { rounded, rounded_down }
 import ./geometry { Coordinate, Point }
 import ./plan { Plan }
@@ -96,15 +97,8 @@ pub fn View.new(shown: Plan, room: Panel) -> View {
   claim result.origin == shown.origin()
 
   origin = shown.origin()
-  var west = origin.x, east = origin.x, south = origin.y, north = origin.y
-  for point in shown.job.boundary
-      + shown.flights.flat_map(flight => flight.legs.map(leg => leg.path.to)) {
-    west = min(west, point.x)
-    east = max(east, point.x)
-    south = min(south, point.y)
-    north = max(north, point.y)
-  }
-
+  waypoints = shown.flights.flat_map(flight => flight.legs.map(leg => leg.path.to))
+  Bounds { west, south, east, north } = Bounds.of(shown.job.boundary + waypoints + [origin])
   scale = round_number_from(
     10.0 * max(
       F64(east - west) / (room.width - 2.0 * padding),
