@@ -1,5 +1,6 @@
 // Reads a job from its JSON file, which is in metres and kilograms. README.md describes the format.
 import json { Json }
+import ./floats { rounded }
 import ./geometry { Point }
 import ./job { Area, Drone, Job, Kind, Outline, Stops }
 
@@ -165,6 +166,4 @@ fn read_point(position: Position) -> Point {
   Point { x: centimetres(position.0), y: centimetres(position.1) }
 }
 
-fn centimetres(metres: Ordinate) -> Int {
-  (metres * 100.0).round().to_int() else panic("an ordinate is finite")
-}
+fn centimetres(metres: Ordinate) -> Int { rounded(metres * 100.0) }

@@ -1,6 +1,7 @@
 // Jobs for the tests, which are written in metres.
 import math { tau }
 import random { Rng }
+import ./floats { rounded }
 import ./geometry { Point }
 import ./job { Area, Drone, Job, Kind }
 import ./planner { Choice }
@@ -183,7 +184,7 @@ pub fn WideZone.area(self) -> Area {
 
 // This is in centimetres.
 pub fn polar(distance: Int, angle: F64) -> Point {
-  Point { x: whole(F64(distance) * angle.cos()), y: whole(F64(distance) * angle.sin()) }
+  Point { x: rounded(F64(distance) * angle.cos()), y: rounded(F64(distance) * angle.sin()) }
 }
 
 // A job that's hard on rounding. Its width is anything from 10 cm to 20 m, and most often small,
@@ -267,16 +268,17 @@ pub fn Plot.job(self) -> Job {
 fn Plot.point(self, ahead: Int, right: Int) -> Point {
   (sine, cosine) = (@degrees().to_radians().sin(), @degrees().to_radians().cos())
   Point {
-    x: whole(F64(ahead) * sine + F64(right) * cosine),
-    y: whole(F64(ahead) * cosine - F64(right) * sine),
+    x: rounded(F64(ahead) * sine + F64(right) * cosine),
+    y: rounded(F64(ahead) * cosine - F64(right) * sine),
   }
 }
 
 pub fn star(x: Int, y: Int, spokes: [Int]) -> List<Point> {
   List.filled_by(spokes.size, i => {
     angle = tau * F64(i) / F64(spokes.size)
-    Point { x: x + whole(F64(spokes[i]) * angle.cos()), y: y + whole(F64(spokes[i]) * angle.sin()) }
+    Point {
+      x: x + rounded(F64(spokes[i]) * angle.cos()),
+      y: y + rounded(F64(spokes[i]) * angle.sin()),
+    }
   })
 }
-
-fn whole(value: F64) -> Int { value.round().to_int() else panic("it's finite") }
